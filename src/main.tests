@@ -1,0 +1,106 @@
+// These tests run the real main on a simulated network, disk and clock.
+import server/scenarios { checkpoint, power_loss, send_sigterm, set_disk_fault, start, write_bytes }
+
+with scenarios
+
+fn token_of(name: Str) -> Text { "{name}-0123456789abcdef" }
+
+fn token_file(names: [Str]) -> Text { names.map(name => "{name} 0 {token_of(name)}\n").join("") }
+
+fn with_broker(scene: fn()) {
+  scenarios.run(
+    main,
+    settings: ["--listen", "127.0.0.1:8090", "--restaurants", "restaurants.txt"],
+    files: [("restaurants.txt", token_file(["luigi", "sakura"]))],
+    scene,
+  )
+}
+
+// Returns the lines that arrive on the named connection, with single quotes for double ones, and
+// then "closed" if the broker has closed it.
+fn exchange(connection: Str, bytes: Str) -> List<Text> {
+  reply = write_bytes(connection, bytes, 200ms)
+  text = reply.bytes().utf8_lossy().replace("\"", "'")
+  var lines = text.lines().map(line => copy line)
+  if reply.is_closed() { lines.push("closed") }
+  lines
+}
+
+// Sends a line, which is written with single quotes too.
+fn send(connection: Str, line: Str) -> List<Text> {
+  exchange(connection, "{line.replace("'", "\"")}\n")
+}
+
+fn refusal(reason: Str) -> Text { "\{'type':'refused','reason':'{reason}'}" }
+fn problem(reason: Str) -> Text { "\{'type':'error','reason':'{reason}'}" }
+
+// The time in this many seconds.
+fn after(seconds: Int) -> Int { checkpoint().at.ceil_div(1000) + seconds }
+
+fn open_restaurant(name: Str) {
+  expect send(name, "\{'type':'restaurant','token':'{token_of(name)}'}")
+    == ["\{'type':'welcome','name':'{name}'}"]
+}
+
+fn publish(restaurant: Str, ticket: Str, deliver_by: Int, size: Int = 1) -> List<Text> {
+  delivery = "\{'from':'c','to':'d','size':{size},'deliver_by':{deliver_by}}"
+  send(restaurant, "\{'type':'publish','id':'{ticket}','delivery':{delivery}}")
+}
+
+test "an order can be sent twice, even across a power failure, but can't be changed" {
+  with_broker(() => {
+    deadline = after(3600)
+    open_restaurant("luigi")
+    expect publish("luigi", "1", deadline) == ["\{'type':'open','order':'luigi/1'}"]
+
+    power_loss()
+    start([])
+    scenarios.close("luigi")
+    open_restaurant("luigi")
+    expect publish("luigi", "1", deadline, size: 2) == [refusal("id_in_use")]
+    expect publish("luigi", "1", deadline) == ["\{'type':'open','order':'luigi/1'}"]
+
+    open_restaurant("sakura")
+    expect publish("sakura", "1", deadline, size: 2) == ["\{'type':'open','order':'sakura/1'}"]
+    expect publish("sakura", "2", after(-1)) == [refusal("too_late")]
+  })
+}
+
+test "a wrong token closes the connection, and the lines after it aren't run" {
+  with_broker(() => {
+    guess = `{'type':'restaurant','token':'guess'}`
+    expect send("stranger", "{guess}\n{guess}") == [refusal("bad_token"), "closed"]
+  })
+}
+
+test "a malformed request is told what's wrong, and closes the connection" {
+  with_broker(() => {
+    open_restaurant("luigi")
+    expect publish("luigi", "1", after(60), size: 0) == [
+      `{'type':'error','reason':'bad_request','detail':'\'delivery.size\': must be 1 to 1000000'}`,
+      "closed",
+    ]
+
+    open_restaurant("sakura")
+    expect send("sakura", "x".repeat(200_000)) == [problem("too_long"), "closed"]
+  })
+}
+
+test "an order that can't be saved isn't confirmed" {
+  with_broker(() => {
+    open_restaurant("luigi")
+    set_disk_fault(:full)
+    expect publish("luigi", "1", after(60)) == [problem("down"), "closed"]
+  })
+}
+
+test "a shutdown doesn't wait for an idle client" {
+  with_broker(() => {
+    open_restaurant("luigi")
+    since = checkpoint()
+    send_sigterm()
+    expect since.exit_codes() == [0]
+    expect checkpoint().at - since.at < 1000
+    expect exchange("luigi", "") == [problem("shutting_down"), "closed"]
+  })
+}

@@ -1,0 +1,28 @@
+// What a restaurant asks to have delivered.
+import json { Json }
+import ./clock { Time }
+
+pub const max_bag_size = 1_000_000
+
+// A courier's or a restaurant's name.
+pub type Name = Text
+
+// What a restaurant calls one of its own orders.
+pub type Ticket = Text where is_ticket(it), "must be 1 to 64 letters, digits, - or _"
+
+fn is_ticket(text: Str) -> Bool {
+  1 <= text.size <= 64 and text.bytes.all(c => c is 'a'..='z' | 'A'..='Z' | '0'..='9' | '-' | '_')
+}
+
+// What everyone else calls an order, such as "luigi/17".
+pub type OrderId = Text
+
+// A ticket has no slash, so two restaurants can't make the same id.
+pub fn order_id(restaurant: Str, ticket: Ticket) -> OrderId { "{restaurant}/{ticket}" }
+
+// How much room an order takes in a bag.
+pub type OrderSize = Int where 1 <= it <= max_bag_size
+
+pub data Delivery is Json { from: Text, to: Text, size: OrderSize, deliver_by: Time }
+
+pub data Order { restaurant: Name, delivery: Delivery }

@@ -1,0 +1,39 @@
+// The messages. Each is one line of JSON, whose "type" says which it is. README.md describes them.
+import json { Json }
+import ./orders { Delivery, Name, OrderId, Ticket }
+import ./refusal { Refusal }
+
+pub const max_line_size = 128 << 10
+
+// ## From a client
+
+pub type SignIn = restaurant(RestaurantSignIn)
+pub SignIn is Json { tag = :member("type") }
+
+pub data RestaurantSignIn { token: Text }
+
+pub type RestaurantRequest = publish(Publish)
+pub RestaurantRequest is Json { tag = :member("type") }
+
+pub data Publish { id: Ticket, delivery: Delivery }
+
+// ## From the broker
+
+pub type Message = welcome(Welcome) | open(About) | refused(Refused) | error(Problem)
+pub Message is Json { tag = :member("type") }
+
+pub data Welcome { name: Name }
+pub data About { order: OrderId }
+pub data Refused { reason: Refusal }
+
+// The connection closes after this.
+pub data Problem { reason: ProblemKind, detail: Text? = none }
+pub type ProblemKind = bad_request | too_long | down | full | shutting_down
+
+pub fn Message.line(self) -> Text { "{json.encode(self)}\n" }
+
+pub fn refused(reason: Refusal) -> Message { :refused(Refused { reason }) }
+
+pub fn problem(reason: ProblemKind, detail: Text? = none) -> Message {
+  :error(Problem { reason, detail })
+}

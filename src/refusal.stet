@@ -1,0 +1,11 @@
+// Why a request was refused. The client gets the case's name.
+import json { Json }
+
+pub type Refusal =
+  | bad_token        // Nobody has that token.
+  | try_later        // This address has tried too many wrong tokens.
+  | id_in_use        // The restaurant has a different order with that id.
+  | too_late         // The order's deadline has already passed.
+  | too_many_orders  // The restaurant has too many open orders.
+
+pub Refusal is Json

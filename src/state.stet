@@ -1,0 +1,26 @@
+// The broker's tables, and the rules that every change to them has to follow.
+import server/saved_state
+import server/store
+import ./orders { Name, Order, OrderId }
+
+pub data OrderIndexes { open_at: store.Index<Name> }
+
+pub OrderIndexes is store.Indexes<OrderId, Order> {
+  fn add_keys(edit self, _id: OrderId, order: Order) { @open_at.add(order.restaurant) }
+}
+
+pub type State {
+  pub orders: store.Table<OrderId, Order, store.InMemory, OrderIndexes> = store.Table(),
+}
+
+pub State is store.Tables
+
+pub const database = saved_state.Database<State>.new()
+
+pub State is saved_state.Stored {
+  // This runs after every change, and nothing is saved if a rule is broken.
+  fn rules(before: State, after: State, edit tx: saved_state.Tx) {
+    terms_are_fixed = after.orders.all_old_rows(before.orders, _ => false)
+    tx.guard_rule("a published delivery never changes", terms_are_fixed)
+  }
+}
