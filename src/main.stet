@@ -1,29 +1,32 @@
-// broker --listen HOST:PORT --restaurants FILE [--data DIR]
+// broker --listen HOST:PORT --city FILE --restaurants FILE [--data DIR]
 //
 // Offers each delivery to couriers in widening waves. README.md describes the protocol.
 import cli
 import net
+import settings
 import system
 import tasks
 import server/config
 import server/listener
 import server/saved_state
+import ./city { City, CityFile }
 import ./state { database }
 import ./talk
 
 data Options is cli.Cli {
   listen: net.Address,    // where clients connect
+  city: cli.File,         // the places, and the travel times between them
   restaurants: cli.File,  // the restaurants' names and tokens
   data: cli.File?,        // the folder that holds the orders (data by default)
 }
 
-fn run_listener(address: net.Address, members: talk.Members) {
+fn run_listener(address: net.Address, city: City, members: talk.Members) {
   has_listened = listener.serve(
     address.host,
     address.port,
     talk.options,
     port => Console.line("listening on {address.line_with_port(port)}"),
-    connection => talk.handle_connection(edit connection, members),
+    connection => talk.handle_connection(edit connection, city, members),
     talk.send_goodbye,
   )
   if not has_listened { tasks.quit(1) }
@@ -32,9 +35,10 @@ fn run_listener(address: net.Address, members: talk.Members) {
 fn main() {
   system.private_file_modes()  // so that this machine's other users can't read what it saves
   options = cli.read<Options>("broker")
+  city = City(settings.json_file<CityFile>(options.city.path()))
   members = talk.Members { restaurants: config.tokens_from_file(options.restaurants.path()) }
   data: Path = options.data?.path() else "data"
   with saved_state.Store = database.open_in(data) {
-    database.upkeep().run(() => run_listener(options.listen, members))
+    database.upkeep().run(() => run_listener(options.listen, city, members))
   }
 }

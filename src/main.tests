@@ -1,7 +1,16 @@
 // These tests run the real main on a simulated network, disk and clock.
+import json
 import server/scenarios { checkpoint, power_loss, send_sigterm, set_disk_fault, start, write_bytes }
 
 with scenarios
+
+// Places along one street, a minute apart.
+fn street() -> CityFile {
+  CityFile {
+    places: ["a", "b", "c", "d", "e", "f", "g", "h"],
+    seconds: List.filled_by(8, from => List.filled_by(8, to => city.Leg(60 * (from - to).abs()))),
+  }
+}
 
 fn token_of(name: Str) -> Text { "{name}-0123456789abcdef" }
 
@@ -10,8 +19,13 @@ fn token_file(names: [Str]) -> Text { names.map(name => "{name} 0 {token_of(name
 fn with_broker(scene: fn()) {
   scenarios.run(
     main,
-    settings: ["--listen", "127.0.0.1:8090", "--restaurants", "restaurants.txt"],
-    files: [("restaurants.txt", token_file(["luigi", "sakura"]))],
+    settings: [
+      "--listen", "127.0.0.1:8090", "--city", "city.json", "--restaurants", "restaurants.txt",
+    ],
+    files: [
+      ("city.json", json.encode(street())),
+      ("restaurants.txt", token_file(["luigi", "sakura"])),
+    ],
     scene,
   )
 }
@@ -63,6 +77,15 @@ test "an order can be sent twice, even across a power failure, but can't be chan
     open_restaurant("sakura")
     expect publish("sakura", "1", deadline, size: 2) == ["\{'type':'open','order':'sakura/1'}"]
     expect publish("sakura", "2", after(-1)) == [refusal("too_late")]
+  })
+}
+
+test "an order has to be between places in the city" {
+  with_broker(() => {
+    open_restaurant("luigi")
+    delivery = "\{'from':'c','to':'moon','size':1,'deliver_by':{after(60)}}"
+    expect send("luigi", "\{'type':'publish','id':'1','delivery':{delivery}}")
+      == [refusal("unknown_place")]
   })
 }
 

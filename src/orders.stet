@@ -1,5 +1,6 @@
 // What a restaurant asks to have delivered.
 import json { Json }
+import ./city { Place }
 import ./clock { Time }
 
 pub const max_bag_size = 1_000_000
@@ -23,6 +24,6 @@ pub fn order_id(restaurant: Str, ticket: Ticket) -> OrderId { "{restaurant}/{tic
 // How much room an order takes in a bag.
 pub type OrderSize = Int where 1 <= it <= max_bag_size
 
-pub data Delivery is Json { from: Text, to: Text, size: OrderSize, deliver_by: Time }
+pub data Delivery is Json { from: Place, to: Place, size: OrderSize, deliver_by: Time }
 
 pub data Order { restaurant: Name, delivery: Delivery }

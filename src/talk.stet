@@ -5,6 +5,7 @@ import net
 import server/auth_throttle
 import server/config
 import server/listener
+import ./city { City }
 import ./orders { Name }
 import ./protocol { SignIn }
 import ./refusal { Refusal }
@@ -20,8 +21,8 @@ pub const options: listener.Options = listener.Options {
 // Who may sign in.
 pub data Members { restaurants: config.Tokens }
 
-pub fn handle_connection(edit connection: listener.Connection, members: Members) {
-  sign_in_and_serve(edit connection, members) catch e {
+pub fn handle_connection(edit connection: listener.Connection, city: City, members: Members) {
+  sign_in_and_serve(edit connection, city, members) catch e {
     last_message = match e {
       listener.EndReason(reason) => fail reason
       Refusal(reason) => protocol.refused(reason)
@@ -36,12 +37,12 @@ pub fn handle_connection(edit connection: listener.Connection, members: Members)
   }
 }
 
-fn sign_in_and_serve(edit connection: listener.Connection, members: Members) {
+fn sign_in_and_serve(edit connection: listener.Connection, city: City, members: Members) {
   connection.mark_idle()
   match json.decode_strict<SignIn>(connection.read_line(protocol.max_line_size)) {
     :restaurant(hello) => {
       name = admit(edit connection, hello.token, members.restaurants)
-      restaurant_talk.serve(edit connection, name)
+      restaurant_talk.serve(edit connection, city, name)
     }
   }
 }
