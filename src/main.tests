@@ -1,16 +1,9 @@
 // These tests run the real main on a simulated network, disk and clock.
 import json
 import server/scenarios { checkpoint, power_loss, send_sigterm, set_disk_fault, start, write_bytes }
+import ./samples
 
 with scenarios
-
-// Places along one street, a minute apart.
-fn street() -> CityFile {
-  CityFile {
-    places: ["a", "b", "c", "d", "e", "f", "g", "h"],
-    seconds: List.filled_by(8, from => List.filled_by(8, to => city.Leg(60 * (from - to).abs()))),
-  }
-}
 
 fn token_of(name: Str) -> Text { "{name}-0123456789abcdef" }
 
@@ -23,7 +16,7 @@ fn with_broker(scene: fn()) {
       "--listen", "127.0.0.1:8090", "--city", "city.json", "--restaurants", "restaurants.txt",
     ],
     files: [
-      ("city.json", json.encode(street())),
+      ("city.json", json.encode(samples.street_file())),
       ("restaurants.txt", token_file(["luigi", "sakura"])),
     ],
     scene,

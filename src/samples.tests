@@ -1,0 +1,18 @@
+// Values that the tests of several modules use.
+import ./city { City, CityFile, Leg, Place }
+import ./clock { Time }
+import ./routes { Load, Stop }
+
+// Places along one street, a minute apart.
+pub fn street_file() -> CityFile {
+  CityFile {
+    places: ["a", "b", "c", "d", "e", "f", "g", "h"],
+    seconds: List.filled_by(8, from => List.filled_by(8, to => Leg(60 * (from - to).abs()))),
+  }
+}
+
+pub fn street() -> City {
+  City(street_file()) catch _ { panic("the table is square") }
+}
+
+pub fn stop(place: Place, load: Load, by: Time) -> Stop { Stop { place, load, by } }
