@@ -44,8 +44,13 @@ pub fn City.has(self, place: Str) -> Bool { @positions.has(place) }
 
 // Returns none if either place isn't in the city.
 pub fn City.travel(self, from: Str, to: Str) -> Leg? {
-  @seconds[try @positions.get(from)][try @positions.get(to)]
+  @between(try @position(from), try @position(to))
 }
+
+// A search looks each place up once, and then calls `between` with the positions.
+pub fn City.position(self, place: Str) -> Size? { @positions.get(place) }
+
+pub fn City.between(self, from: Size, to: Size) -> Leg { @seconds[from][to] }
 
 test "a row has the times from its place" {
   city = City(CityFile { places: ["hill", "quay"], seconds: [[0, 60], [300, 5]] })

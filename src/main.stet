@@ -1,4 +1,4 @@
-// broker --listen HOST:PORT --city FILE --restaurants FILE [--data DIR]
+// broker --listen HOST:PORT --city FILE --restaurants FILE --couriers FILE [--data DIR]
 //
 // Offers each delivery to couriers in widening waves. README.md describes the protocol.
 import cli
@@ -17,6 +17,7 @@ data Options is cli.Cli {
   listen: net.Address,    // where clients connect
   city: cli.File,         // the places, and the travel times between them
   restaurants: cli.File,  // the restaurants' names and tokens
+  couriers: cli.File,     // the couriers' names and tokens
   data: cli.File?,        // the folder that holds the orders (data by default)
 }
 
@@ -36,7 +37,11 @@ fn main() {
   system.private_file_modes()  // so that this machine's other users can't read what it saves
   options = cli.read<Options>("broker")
   city = City(settings.json_file<CityFile>(options.city.path()))
-  members = talk.Members { restaurants: config.tokens_from_file(options.restaurants.path()) }
+  members = talk.Members {
+    restaurants: config.tokens_from_file(options.restaurants.path()),
+    couriers: config.tokens_from_file(options.couriers.path()),
+  }
+
   data: Path = options.data?.path() else "data"
   with saved_state.Store = database.open_in(data) {
     database.upkeep().run(() => run_listener(options.listen, city, members))

@@ -13,11 +13,15 @@ fn with_broker(scene: fn()) {
   scenarios.run(
     main,
     settings: [
-      "--listen", "127.0.0.1:8090", "--city", "city.json", "--restaurants", "restaurants.txt",
+      "--listen=127.0.0.1:8090",
+      "--city=city.json",
+      "--restaurants=restaurants.txt",
+      "--couriers=couriers.txt",
     ],
     files: [
       ("city.json", json.encode(samples.street_file())),
       ("restaurants.txt", token_file(["luigi", "sakura"])),
+      ("couriers.txt", token_file(["ann", "bo", "cy", "di", "ed"])),
     ],
     scene,
   )
@@ -54,6 +58,24 @@ fn publish(restaurant: Str, ticket: Str, deliver_by: Int, size: Int = 1) -> List
   send(restaurant, "\{'type':'publish','id':'{ticket}','delivery':{delivery}}")
 }
 
+const ok = "\{'type':'ok'}"
+
+fn sign_in(connection: Str, name: Str) -> List<Text> {
+  send(connection, "\{'type':'courier','token':'{token_of(name)}'}")
+}
+
+fn report(connection: Str, at: Str, space: Int = 4, stops: Str = "") -> List<Text> {
+  send(connection, "\{'type':'report','route':\{'at':'{at}','space':{space},'stops':[{stops}]}}")
+}
+
+// Signs a courier in on a connection of the same name.
+fn start_shift(name: Str, at: Str, space: Int = 4, stops: Str = "") {
+  expect sign_in(name, name) == ["\{'type':'welcome','name':'{name}'}"]
+  expect report(name, at, space, stops) == [ok]
+}
+
+// ## Restaurants
+
 test "an order can be sent twice, even across a power failure, but can't be changed" {
   with_broker(() => {
     deadline = after(3600)
@@ -79,6 +101,36 @@ test "an order has to be between places in the city" {
     delivery = "\{'from':'c','to':'moon','size':1,'deliver_by':{after(60)}}"
     expect send("luigi", "\{'type':'publish','id':'1','delivery':{delivery}}")
       == [refusal("unknown_place")]
+  })
+}
+
+// ## Couriers
+
+test "a route has to stay in the city" {
+  with_broker(() => {
+    start_shift("ann", "a")
+    expect report("ann", "moon") == [refusal("unknown_place")]
+    expect report("ann", "a", stops: "\{'place':'moon','load':0,'by':0}")
+      == [refusal("unknown_place")]
+  })
+}
+
+test "a courier's newest connection takes over from the old one" {
+  with_broker(() => {
+    start_shift("ann", "a")
+    expect sign_in("new phone", "ann") == ["\{'type':'welcome','name':'ann'}"]
+    expect exchange("ann", "") == [refusal("replaced"), "closed"]
+    expect report("new phone", "b") == [ok]
+  })
+}
+
+// ## Connections
+
+test "a token only works for its own kind of client" {
+  with_broker(() => {
+    expect sign_in("luigi", "luigi") == [refusal("bad_token"), "closed"]
+    expect send("ann", "\{'type':'restaurant','token':'{token_of("ann")}'}")
+      == [refusal("bad_token"), "closed"]
   })
 }
 

@@ -2,24 +2,31 @@
 import json { Json }
 import ./orders { Delivery, Name, OrderId, Ticket }
 import ./refusal { Refusal }
+import ./routes { Route }
 
 pub const max_line_size = 128 << 10
 
 // ## From a client
 
-pub type SignIn = restaurant(RestaurantSignIn)
+pub type SignIn = restaurant(RestaurantSignIn) | courier(CourierSignIn)
 pub SignIn is Json { tag = :member("type") }
 
 pub data RestaurantSignIn { token: Text }
+pub data CourierSignIn { token: Text }
 
 pub type RestaurantRequest = publish(Publish)
 pub RestaurantRequest is Json { tag = :member("type") }
 
 pub data Publish { id: Ticket, delivery: Delivery }
 
+pub type CourierRequest = report(Report)
+pub CourierRequest is Json { tag = :member("type") }
+
+pub data Report { route: Route }
+
 // ## From the broker
 
-pub type Message = welcome(Welcome) | open(About) | refused(Refused) | error(Problem)
+pub type Message = welcome(Welcome) | ok | open(About) | refused(Refused) | error(Problem)
 pub Message is Json { tag = :member("type") }
 
 pub data Welcome { name: Name }

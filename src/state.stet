@@ -1,7 +1,15 @@
 // The broker's tables, and the rules that every change to them has to follow.
 import server/saved_state
 import server/store
+import ./clock { Time }
 import ./orders { Name, Order, OrderId }
+import ./routes { Route }
+
+// Tells one of a courier's connections from another.
+pub type Session = Text
+
+// A courier who is connected. They get no offers until they've reported a route.
+pub data Shift { session: Session, waiting_since: Time, route: Route? = none }
 
 pub data OrderIndexes { open_at: store.Index<Name> }
 
@@ -11,6 +19,9 @@ pub OrderIndexes is store.Indexes<OrderId, Order> {
 
 pub type State {
   pub orders: store.Table<OrderId, Order, store.InMemory, OrderIndexes> = store.Table(),
+
+  // This belongs to connections, so it ends with the process.
+  pub shifts: store.Table<Name, Shift, store.Unsaved> = store.Table(),
 }
 
 pub State is store.Tables

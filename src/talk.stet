@@ -6,6 +6,7 @@ import server/auth_throttle
 import server/config
 import server/listener
 import ./city { City }
+import ./courier_talk
 import ./orders { Name }
 import ./protocol { SignIn }
 import ./refusal { Refusal }
@@ -19,7 +20,7 @@ pub const options: listener.Options = listener.Options {
 }
 
 // Who may sign in.
-pub data Members { restaurants: config.Tokens }
+pub data Members { restaurants: config.Tokens, couriers: config.Tokens }
 
 pub fn handle_connection(edit connection: listener.Connection, city: City, members: Members) {
   sign_in_and_serve(edit connection, city, members) catch e {
@@ -43,6 +44,10 @@ fn sign_in_and_serve(edit connection: listener.Connection, city: City, members: 
     :restaurant(hello) => {
       name = admit(edit connection, hello.token, members.restaurants)
       restaurant_talk.serve(edit connection, city, name)
+    }
+    :courier(hello) => {
+      name = admit(edit connection, hello.token, members.couriers)
+      courier_talk.serve(edit connection, city, name)
     }
   }
 }
