@@ -4,10 +4,11 @@ import uuid
 import server/listener
 import server/rules
 import ./city { City }
-import ./clock
+import ./clock { Time }
 import ./couriers { Courier }
 import ./protocol { CourierRequest, Message, Welcome }
 import ./refusal { Refusal }
+import ./screen { Screen }
 import ./state { database }
 
 // However the connection ends, even in a panic, this is dropped and the shift ends.
@@ -31,10 +32,15 @@ pub fn serve(edit connection: listener.Connection, city: City, name: Str) {
   )
   connection.send(Message.welcome(Welcome { name }).line())
 
+  var screen = Screen(name)
   loop {
-    if not couriers.is_signed_in(database.state(), courier) { fail Refusal.replaced }
+    now = clock.time_of(Clock.now())
+    for message in catch_up(edit screen, courier, now) { connection.send(message.line()) }
 
-    news = database.watch(state => not couriers.is_signed_in(state, courier))
+    news = database.watch(state => {
+      not couriers.is_signed_in(state, courier) or screen.is_behind(state, now)
+    })
+
     connection.mark_idle()
     line =
       connection.read_line_or(protocol.max_line_size, news.key, () => news.is_due()) else continue
@@ -45,12 +51,24 @@ pub fn serve(edit connection: listener.Connection, city: City, name: Str) {
   }
 }
 
+fn catch_up(edit screen: Screen, courier: Courier, now: Time) -> List<Message> {
+  state = database.state()
+  if not couriers.is_signed_in(state, courier) { fail Refusal.replaced }
+  screen.catch_up(state, now)
+}
+
 fn respond(city: City, courier: Courier, request: CourierRequest) -> Message {
   match request {
     :report(report) => {
       database.change(
         rules.no_caller(),
-        (state, _) => couriers.report(edit state, city, courier, report.route),
+        (state, tx) => couriers.report(
+          edit state,
+          city,
+          courier,
+          report.route,
+          clock.time_of(tx.now),
+        ),
       )
       :ok
     }

@@ -2,16 +2,22 @@
 // function fails. None of them waits or reads the clock.
 import ./city { City }
 import ./clock { Time }
-import ./orders { Delivery, Order, Ticket }
+import ./insertion
+import ./orders { Delivery, Name, Order, OrderId, Ticket }
 import ./refusal { Refusal }
-import ./state { State }
+import ./routes { Route }
+import ./state { Offer, State }
+import ./waves { Candidate, WaveSize }
 
 const max_open_orders = 1_000  // for each restaurant
+
+// What the operator chose at startup.
+pub data Setup { city: City, wave_size: WaveSize }
 
 // Publishing the same delivery again changes nothing, so a restaurant that got no reply can retry.
 pub fn publish(
   edit state: State,
-  city: City,
+  setup: Setup,
   restaurant: Str,
   ticket: Ticket,
   delivery: Delivery,
@@ -23,11 +29,63 @@ pub fn publish(
     return
   }
 
-  if not (city.has(delivery.from) and city.has(delivery.to)) { fail Refusal.unknown_place }
+  if not (setup.city.has(delivery.from) and setup.city.has(delivery.to)) {
+    fail Refusal.unknown_place
+  }
+
   if delivery.deliver_by < now { fail Refusal.too_late }
   if state.orders.count_by(it => it.open_at, restaurant) >= max_open_orders {
     fail Refusal.too_many_orders
   }
 
   state.orders.insert(id, Order { restaurant, delivery })
+  send_wave(edit state, setup, id, now)
+}
+
+// ## Offers
+
+fn send_wave(edit state: State, setup: Setup, id: OrderId, now: Time) {
+  delivery = state.order(id).delivery
+  for chosen in waves.best_few(candidates(state, setup.city, delivery, now), setup.wave_size) {
+    route = state.shifts.get(chosen.name)?.route else panic("a candidate has a route")
+    offer_if_it_fits(edit state, setup.city, chosen.name, route, id, now)
+  }
+}
+
+fn candidates(state: State, city: City, delivery: Delivery, now: Time) -> List<Candidate> {
+  var found = List<Candidate>()
+  for row in state.shifts.all() {
+    detour = row.read(shift => insertion.cheapest(city, try shift.route, delivery, now)?.detour)
+      else continue
+    found.push(Candidate {
+      name: row.key(),
+      detour,
+      waiting_since: row.read(shift => shift.waiting_since),
+    })
+  }
+
+  found
+}
+
+// Makes or updates an offer, or else withdraws it. Nothing else makes one.
+fn offer_if_it_fits(
+  edit state: State,
+  city: City,
+  name: Name,
+  route: Route,
+  id: OrderId,
+  now: Time,
+) {
+  if insertion.plan(city, route, id, state.order(id).delivery, now) is some(plan) {
+    state.offers.put((name, id), Offer { detour: plan.detour, claim_by: plan.start_by })
+  } else {
+    state.offers.remove((name, id))
+  }
+}
+
+// Call this whenever a courier's route changes.
+pub fn review_offers(edit state: State, city: City, name: Name, route: Route, now: Time) {
+  for (_, id) in state.offers.all().under(name).keys() {
+    offer_if_it_fits(edit state, city, name, route, id, now)
+  }
 }

@@ -1,4 +1,5 @@
 // broker --listen HOST:PORT --city FILE --restaurants FILE --couriers FILE [--data DIR]
+//   [--wave-size N]
 //
 // Offers each delivery to couriers in widening waves. README.md describes the protocol.
 import cli
@@ -10,24 +11,27 @@ import server/config
 import server/listener
 import server/saved_state
 import ./city { City, CityFile }
+import ./dispatch { Setup }
 import ./state { database }
 import ./talk
+import ./waves { WaveSize }
 
 data Options is cli.Cli {
-  listen: net.Address,    // where clients connect
-  city: cli.File,         // the places, and the travel times between them
-  restaurants: cli.File,  // the restaurants' names and tokens
-  couriers: cli.File,     // the couriers' names and tokens
-  data: cli.File?,        // the folder that holds the orders (data by default)
+  listen: net.Address,      // where clients connect
+  city: cli.File,           // the places, and the travel times between them
+  restaurants: cli.File,    // the restaurants' names and tokens
+  couriers: cli.File,       // the couriers' names and tokens
+  data: cli.File?,          // the folder that holds the orders (data by default)
+  wave_size: WaveSize = 3,  // how many couriers each wave adds
 }
 
-fn run_listener(address: net.Address, city: City, members: talk.Members) {
+fn run_listener(address: net.Address, setup: Setup, members: talk.Members) {
   has_listened = listener.serve(
     address.host,
     address.port,
     talk.options,
     port => Console.line("listening on {address.line_with_port(port)}"),
-    connection => talk.handle_connection(edit connection, city, members),
+    connection => talk.handle_connection(edit connection, setup, members),
     talk.send_goodbye,
   )
   if not has_listened { tasks.quit(1) }
@@ -37,6 +41,7 @@ fn main() {
   system.private_file_modes()  // so that this machine's other users can't read what it saves
   options = cli.read<Options>("broker")
   city = City(settings.json_file<CityFile>(options.city.path()))
+  setup = Setup { city, wave_size: options.wave_size }
   members = talk.Members {
     restaurants: config.tokens_from_file(options.restaurants.path()),
     couriers: config.tokens_from_file(options.couriers.path()),
@@ -44,6 +49,6 @@ fn main() {
 
   data: Path = options.data?.path() else "data"
   with saved_state.Store = database.open_in(data) {
-    database.upkeep().run(() => run_listener(options.listen, city, members))
+    database.upkeep().run(() => run_listener(options.listen, setup, members))
   }
 }

@@ -17,6 +17,7 @@ fn with_broker(scene: fn()) {
       "--city=city.json",
       "--restaurants=restaurants.txt",
       "--couriers=couriers.txt",
+      "--wave-size=2",
     ],
     files: [
       ("city.json", json.encode(samples.street_file())),
@@ -74,6 +75,22 @@ fn start_shift(name: Str, at: Str, space: Int = 4, stops: Str = "") {
   expect report(name, at, space, stops) == [ok]
 }
 
+// Shortens each message to its type, order and reason, as in "withdrawn luigi/1 taken".
+fn brief(lines: [Text]) -> List<Text> {
+  lines.map(line => {
+    message = json.parse(line.replace("'", "\"")) catch _ { return line }
+    ["type", "order", "reason"].filter_map(field => message.at(field).as_text()).join(" ")
+  })
+}
+
+fn news(connection: Str) -> List<Text> { brief(exchange(connection, "")) }
+
+// Publishes luigi/1, which goes from c to d within the hour.
+fn publish_first_order() {
+  open_restaurant("luigi")
+  expect brief(publish("luigi", "1", after(3600))) == ["open luigi/1"]
+}
+
 // ## Restaurants
 
 test "an order can be sent twice, even across a power failure, but can't be changed" {
@@ -121,6 +138,51 @@ test "a courier's newest connection takes over from the old one" {
     expect sign_in("new phone", "ann") == ["\{'type':'welcome','name':'ann'}"]
     expect exchange("ann", "") == [refusal("replaced"), "closed"]
     expect report("new phone", "b") == [ok]
+  })
+}
+
+// ## Offers
+
+test "an order goes to the couriers with the smallest detours, among those whom it fits" {
+  with_broker(() => {
+    start_shift("ann", "h")
+    start_shift("bo", "c", space: 0)
+    start_shift("cy", "a", stops: "\{'place':'h','load':-1,'by':{after(3000)}}")
+    start_shift("di", "b")
+    start_shift("ed", "c", stops: "\{'place':'a','load':-1,'by':{after(60)}}")
+    open_restaurant("luigi")
+    deadline = after(3600)
+    _ = publish("luigi", "1", deadline)
+
+    delivery = "\{'from':'c','to':'d','size':1,'deliver_by':{deadline}}"
+    terms = "'detour':120,'claim_by':{deadline - 120}"
+    expect exchange("di", "")
+      == ["\{'type':'offer','order':'luigi/1','delivery':{delivery},{terms}}"]
+    expect news("cy") == ["offer luigi/1"]
+    for name in ["ann", "bo", "ed"] { expect news(name) == [] }
+  })
+}
+
+test "an offer follows the courier's route, and is withdrawn once it doesn't fit" {
+  with_broker(() => {
+    start_shift("ann", "a")
+    publish_first_order()
+    expect news("ann") == ["offer luigi/1"]
+    expect report("ann", "a") == [ok]
+    expect report("ann", "c") is [_, offer] and offer.contains("'detour':60,")
+    expect brief(report("ann", "c", space: 0)) == ["ok", "withdrawn luigi/1 no_longer_fits"]
+  })
+}
+
+test "a courier who has left, or hasn't reported, takes no place in a wave" {
+  with_broker(() => {
+    start_shift("ann", "c")
+    scenarios.close("ann")
+    _ = sign_in("bo", "bo")
+    for name in ["cy", "di"] { start_shift(name, "h") }
+    publish_first_order()
+    for name in ["cy", "di"] { expect news(name) == ["offer luigi/1"] }
+    expect news("bo") == []
   })
 }
 

@@ -1,5 +1,6 @@
 // The messages. Each is one line of JSON, whose "type" says which it is. README.md describes them.
 import json { Json }
+import ./clock { Time }
 import ./orders { Delivery, Name, OrderId, Ticket }
 import ./refusal { Refusal }
 import ./routes { Route }
@@ -26,12 +27,23 @@ pub data Report { route: Route }
 
 // ## From the broker
 
-pub type Message = welcome(Welcome) | ok | open(About) | refused(Refused) | error(Problem)
+pub type Message =
+  | welcome(Welcome)
+  | ok
+  | open(About)
+  | offer(OfferDetails)
+  | withdrawn(Withdrawn)
+  | refused(Refused)
+  | error(Problem)
+
 pub Message is Json { tag = :member("type") }
 
 pub data Welcome { name: Name }
 pub data About { order: OrderId }
 pub data Refused { reason: Refusal }
+pub data OfferDetails { order: OrderId, delivery: Delivery, detour: Int, claim_by: Time }
+pub data Withdrawn { order: OrderId, reason: Withdrawal }
+pub type Withdrawal = | no_longer_fits
 
 // The connection closes after this.
 pub data Problem { reason: ProblemKind, detail: Text? = none }

@@ -2,29 +2,28 @@
 import json
 import server/listener
 import server/rules
-import ./city { City }
 import ./clock
-import ./dispatch
+import ./dispatch { Setup }
 import ./orders
 import ./protocol { About, Message, RestaurantRequest, Welcome }
 import ./refusal { Refusal }
 import ./state { database }
 
-pub fn serve(edit connection: listener.Connection, city: City, name: Str) {
+pub fn serve(edit connection: listener.Connection, setup: Setup, name: Str) {
   connection.send(Message.welcome(Welcome { name }).line())
   loop {
     connection.mark_idle()
     request = json.decode_strict<RestaurantRequest>(connection.read_line(protocol.max_line_size))
-    reply = respond(city, name, request) catch Refusal(reason) { protocol.refused(reason) }
+    reply = respond(setup, name, request) catch Refusal(reason) { protocol.refused(reason) }
     connection.send(reply.line())
   }
 }
 
-fn respond(city: City, name: Str, request: RestaurantRequest) -> Message {
+fn respond(setup: Setup, name: Str, request: RestaurantRequest) -> Message {
   match request {
     :publish(order) => {
       database.change(rules.no_caller(), (state, tx) => {
-        dispatch.publish(edit state, city, name, order.id, order.delivery, clock.time_of(tx.now))
+        dispatch.publish(edit state, setup, name, order.id, order.delivery, clock.time_of(tx.now))
       })
 
       :open(About { order: orders.order_id(name, order.id) })

@@ -11,6 +11,9 @@ pub type Session = Text
 // A courier who is connected. They get no offers until they've reported a route.
 pub data Shift { session: Session, waiting_since: Time, route: Route? = none }
 
+// The order fits the courier's route with this detour, until the end of `claim_by`.
+pub data Offer { detour: Int, claim_by: Time }
+
 pub data OrderIndexes { open_at: store.Index<Name> }
 
 pub OrderIndexes is store.Indexes<OrderId, Order> {
@@ -20,8 +23,9 @@ pub OrderIndexes is store.Indexes<OrderId, Order> {
 pub type State {
   pub orders: store.Table<OrderId, Order, store.InMemory, OrderIndexes> = store.Table(),
 
-  // This belongs to connections, so it ends with the process.
+  // These belong to connections, so they end with the process.
   pub shifts: store.Table<Name, Shift, store.Unsaved> = store.Table(),
+  pub offers: store.Table<(Name, OrderId), Offer, store.Unsaved> = store.Table(),
 }
 
 pub State is store.Tables
@@ -34,4 +38,9 @@ pub State is saved_state.Stored {
     terms_are_fixed = after.orders.all_old_rows(before.orders, _ => false)
     tx.guard_rule("a published delivery never changes", terms_are_fixed)
   }
+}
+
+// For an order that an offer or an index has just named.
+pub fn State.order(self, id: OrderId) -> Order {
+  @orders.get(id) else panic("the order was removed before what refers to it")
 }

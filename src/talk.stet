@@ -5,8 +5,8 @@ import net
 import server/auth_throttle
 import server/config
 import server/listener
-import ./city { City }
 import ./courier_talk
+import ./dispatch { Setup }
 import ./orders { Name }
 import ./protocol { SignIn }
 import ./refusal { Refusal }
@@ -22,8 +22,8 @@ pub const options: listener.Options = listener.Options {
 // Who may sign in.
 pub data Members { restaurants: config.Tokens, couriers: config.Tokens }
 
-pub fn handle_connection(edit connection: listener.Connection, city: City, members: Members) {
-  sign_in_and_serve(edit connection, city, members) catch e {
+pub fn handle_connection(edit connection: listener.Connection, setup: Setup, members: Members) {
+  sign_in_and_serve(edit connection, setup, members) catch e {
     last_message = match e {
       listener.EndReason(reason) => fail reason
       Refusal(reason) => protocol.refused(reason)
@@ -38,16 +38,16 @@ pub fn handle_connection(edit connection: listener.Connection, city: City, membe
   }
 }
 
-fn sign_in_and_serve(edit connection: listener.Connection, city: City, members: Members) {
+fn sign_in_and_serve(edit connection: listener.Connection, setup: Setup, members: Members) {
   connection.mark_idle()
   match json.decode_strict<SignIn>(connection.read_line(protocol.max_line_size)) {
     :restaurant(hello) => {
       name = admit(edit connection, hello.token, members.restaurants)
-      restaurant_talk.serve(edit connection, city, name)
+      restaurant_talk.serve(edit connection, setup, name)
     }
     :courier(hello) => {
       name = admit(edit connection, hello.token, members.couriers)
-      courier_talk.serve(edit connection, city, name)
+      courier_talk.serve(edit connection, setup.city, name)
     }
   }
 }

@@ -1,0 +1,49 @@
+// What a courier's connection has been shown. It's compared with the State to find what to send, so
+// nothing queues up for a slow courier, who just skips the offers that ended in the meantime.
+import ./clock { Time }
+import ./orders { Name, OrderId }
+import ./protocol { Message, OfferDetails, Withdrawal, Withdrawn }
+import ./state { Offer, State }
+
+pub type Screen { courier: Name, shown: Map<OrderId, Offer> = Map() }
+
+pub fn Screen.new(courier: Name) -> Screen { Screen { courier } }
+
+// An offer that has run out is left out, even if the timer hasn't reached it yet.
+fn Screen.standing_offers(self, state: State, now: Time) -> Map<OrderId, Offer> {
+  var standing = Map<OrderId, Offer>()
+  for row in state.offers.all().under(@courier) {
+    offer = row.value()
+    if now <= offer.claim_by { standing[row.key().1] = offer }
+  }
+
+  standing
+}
+
+pub fn Screen.is_behind(self, state: State, now: Time) -> Bool {
+  @standing_offers(state, now) != @shown
+}
+
+// Returns the messages that bring the courier up to date.
+pub fn Screen.catch_up(edit self, state: State, now: Time) -> List<Message> {
+  standing = @standing_offers(state, now)
+  var messages = List<Message>()
+  for id, _ in @shown {
+    if not standing.has(id) {
+      messages.push(:withdrawn(Withdrawn { order: id, reason: Withdrawal.no_longer_fits }))
+    }
+  }
+
+  for id, offer in standing {
+    if @shown.get(id) == offer { continue }
+    messages.push(:offer(OfferDetails {
+      order: id,
+      delivery: state.order(id).delivery,
+      detour: offer.detour,
+      claim_by: offer.claim_by,
+    }))
+  }
+
+  @shown = standing
+  messages
+}

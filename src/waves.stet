@@ -1,0 +1,35 @@
+// Chooses who is in a wave.
+import ./clock { Time }
+import ./orders { Name }
+
+pub type WaveSize = Int where 1 <= it
+
+// A courier whom the order fits.
+pub data Candidate { name: Name, detour: Int, waiting_since: Time }
+
+// Returns the `count` candidates with the smallest detours. A tie goes to whoever has waited
+// longest.
+pub fn best_few(candidates: [Candidate], count: Size) -> List<Candidate> {
+  claim result.size == min(count, candidates.size)
+  claim every chosen in result { candidates.has(chosen) }
+
+  // Nobody is passed over for someone who needs a longer detour.
+  claim every candidate in candidates {
+    result.has(candidate) or every chosen in result { chosen.detour <= candidate.detour }
+  }
+
+  var ranked = candidates.sorted_by(each => (each.detour, each.waiting_since))
+  ranked.truncate(count)
+  ranked
+}
+
+test "a tie goes to the courier who has waited longest" {
+  candidates = [
+    Candidate { name: "ann", detour: 60, waiting_since: 9 },
+    Candidate { name: "bo", detour: 61, waiting_since: 1 },
+    Candidate { name: "cy", detour: 60, waiting_since: 5 },
+    Candidate { name: "di", detour: -5, waiting_since: 9 },
+  ]
+  expect best_few(candidates, 2).map(each => each.name) == ["di", "cy"]
+  expect best_few(candidates, 9).size == 4
+}
