@@ -26,11 +26,13 @@ fn end_shift(courier: Courier) {
 pub fn serve(edit connection: listener.Connection, city: City, name: Str) {
   presence = Presence { courier: Courier { name, session: "{uuid.v4(Random.bytes(16))}" } }
   courier = presence.courier
-  database.change(
-    rules.no_caller(),
-    (state, tx) => couriers.sign_in(edit state, courier, clock.time_of(tx.now)),
-  )
-  connection.send(Message.welcome(Welcome { name }).line())
+  record = database.change(rules.no_caller(), (state, tx) => {
+    couriers.sign_in(edit state, courier, clock.time_of(tx.now))
+    state.records.get(name)
+  })
+
+  welcome = Welcome { name, wins: record?.wins else 0, route: record?.route }
+  connection.send(Message.welcome(welcome).line())
 
   var screen = Screen(name)
   loop {
@@ -58,19 +60,17 @@ fn catch_up(edit screen: Screen, courier: Courier, now: Time) -> List<Message> {
 }
 
 fn respond(city: City, courier: Courier, request: CourierRequest) -> Message {
-  match request {
-    :report(report) => {
-      database.change(
-        rules.no_caller(),
-        (state, tx) => couriers.report(
-          edit state,
-          city,
-          courier,
-          report.route,
-          clock.time_of(tx.now),
-        ),
-      )
-      :ok
+  database.change(rules.no_caller(), (state, tx) => {
+    now = clock.time_of(tx.now)
+    match request {
+      :report(report) => {
+        couriers.report(edit state, city, courier, report.wins, report.route, now)
+        Message.ok
+      }
+      :claim(about) => {
+        couriers.claim_order(edit state, city, courier, about.order, now)
+        protocol.won(about.order, state.record_of_winner(courier.name))
+      }
     }
-  }
+  })
 }

@@ -3,10 +3,11 @@
 import ./city { City }
 import ./clock { Time }
 import ./dispatch
-import ./orders { Name }
+import ./insertion
+import ./orders { Name, OrderId }
 import ./refusal { Refusal }
 import ./routes { Route }
-import ./state { Session, Shift, State }
+import ./state { Record, Session, Shift, State }
 
 // A courier on one connection.
 pub data Courier { name: Name, session: Session }
@@ -37,9 +38,41 @@ fn shift_of(state: State, courier: Courier) -> Shift {
   shift
 }
 
-pub fn report(edit state: State, city: City, courier: Courier, route: Route, now: Time) {
+// Replaces the courier's route. `wins` is how many wins they knew of, since a report that missed
+// one would drop its stops, and free space that's promised.
+pub fn report(
+  edit state: State,
+  city: City,
+  courier: Courier,
+  wins: Size,
+  route: Route,
+  now: Time,
+) {
   shift = shift_of(state, courier)
+  if wins != win_count(state, courier.name) { fail Refusal.stale_route }
   if not route.is_in(city) { fail Refusal.unknown_place }
   state.shifts.put(courier.name, Shift { ..shift, route })
   dispatch.review_offers(edit state, city, courier.name, route, now)
+}
+
+fn win_count(state: State, name: Name) -> Size { state.records.get(name)?.wins else 0 }
+
+// The winner can claim again, which changes nothing, so they can retry if they got no reply.
+pub fn claim_order(edit state: State, city: City, courier: Courier, id: OrderId, now: Time) {
+  name = courier.name
+  shift = shift_of(state, courier)
+  order = state.orders.get(id) else fail Refusal.unknown_order
+  match order.status {
+    :open => if not state.offers.has((name, id)) { fail Refusal.not_offered }
+    :won(winner) => if winner == name { return } else { fail Refusal.taken }
+  }
+
+  // Time has passed since the offer, so plan again.
+  route = shift.route else panic("a courier with an offer has a route")
+  plan = insertion.plan(city, route, id, order.delivery, now) else fail Refusal.no_longer_fits
+
+  dispatch.close(edit state, id, :won(name))
+  state.records.put(name, Record { wins: win_count(state, name) + 1, route: plan.route })
+  state.shifts.put(name, Shift { ..shift, waiting_since: now, route: plan.route })
+  dispatch.review_offers(edit state, city, name, plan.route, now)
 }

@@ -3,7 +3,7 @@
 import ./city { City }
 import ./clock { Time }
 import ./insertion
-import ./orders { Delivery, Name, Order, OrderId, Ticket }
+import ./orders { Delivery, Name, Order, OrderId, Status, Ticket }
 import ./refusal { Refusal }
 import ./routes { Route }
 import ./state { Offer, State }
@@ -15,6 +15,7 @@ const max_open_orders = 1_000  // for each restaurant
 pub data Setup { city: City, wave_size: WaveSize }
 
 // Publishing the same delivery again changes nothing, so a restaurant that got no reply can retry.
+// Returns the order's status.
 pub fn publish(
   edit state: State,
   setup: Setup,
@@ -22,11 +23,11 @@ pub fn publish(
   ticket: Ticket,
   delivery: Delivery,
   now: Time,
-) {
+) -> Status {
   id = orders.order_id(restaurant, ticket)
   if state.orders.get(id) is some(order) {
     if order.delivery != delivery { fail Refusal.id_in_use }
-    return
+    return order.status
   }
 
   if not (setup.city.has(delivery.from) and setup.city.has(delivery.to)) {
@@ -40,6 +41,13 @@ pub fn publish(
 
   state.orders.insert(id, Order { restaurant, delivery })
   send_wave(edit state, setup, id, now)
+  :open
+}
+
+// Records an open order's outcome, and withdraws all of its offers.
+pub fn close(edit state: State, id: OrderId, status: Status) {
+  state.orders.put(id, Order { ..state.order(id), status })
+  for key in state.offers.all_with_key(it => it.order, id).keys() { state.offers.remove(key) }
 }
 
 // ## Offers

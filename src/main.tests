@@ -1,5 +1,6 @@
 // These tests run the real main on a simulated network, disk and clock.
 import json
+import tasks
 import server/scenarios { checkpoint, power_loss, send_sigterm, set_disk_fault, start, write_bytes }
 import ./samples
 
@@ -71,8 +72,12 @@ fn report(connection: Str, at: Str, space: Int = 4, stops: Str = "") -> List<Tex
 
 // Signs a courier in on a connection of the same name.
 fn start_shift(name: Str, at: Str, space: Int = 4, stops: Str = "") {
-  expect sign_in(name, name) == ["\{'type':'welcome','name':'{name}'}"]
+  expect sign_in(name, name) == ["\{'type':'welcome','name':'{name}','wins':0}"]
   expect report(name, at, space, stops) == [ok]
+}
+
+fn claim_order(connection: Str, order: Str = "luigi/1") -> List<Text> {
+  send(connection, "\{'type':'claim','order':'{order}'}")
 }
 
 // Shortens each message to its type, order and reason, as in "withdrawn luigi/1 taken".
@@ -135,7 +140,7 @@ test "a route has to stay in the city" {
 test "a courier's newest connection takes over from the old one" {
   with_broker(() => {
     start_shift("ann", "a")
-    expect sign_in("new phone", "ann") == ["\{'type':'welcome','name':'ann'}"]
+    expect sign_in("new phone", "ann") == ["\{'type':'welcome','name':'ann','wins':0}"]
     expect exchange("ann", "") == [refusal("replaced"), "closed"]
     expect report("new phone", "b") == [ok]
   })
@@ -183,6 +188,80 @@ test "a courier who has left, or hasn't reported, takes no place in a wave" {
     publish_first_order()
     for name in ["cy", "di"] { expect news(name) == ["offer luigi/1"] }
     expect news("bo") == []
+  })
+}
+
+// ## Claims
+
+test "the first claim wins, and the others who saw the offer get a withdrawal" {
+  with_broker(() => {
+    for (name, at) in [("ann", "c"), ("bo", "b"), ("cy", "a")] { start_shift(name, at) }
+    open_restaurant("luigi")
+    deadline = after(3600)
+    _ = publish("luigi", "1", deadline)
+    for name in ["ann", "bo"] { expect news(name) == ["offer luigi/1"] }
+
+    expect claim_order("cy") == [refusal("not_offered")]
+    expect claim_order("bo", "luigi/2") == [refusal("unknown_order")]
+
+    label = "'by':{deadline},'order':'luigi/1'"
+    stops = "\{'place':'c','load':1,{label}},\{'place':'d','load':-1,{label}}"
+    won =
+      "\{'type':'won','order':'luigi/1','wins':1,'route':\{'at':'b','space':4,'stops':[{stops}]}}"
+    expect claim_order("bo") == [won]
+    expect claim_order("bo") == [won]
+    expect news("ann") == ["withdrawn luigi/1 taken"]
+    expect claim_order("ann") == [refusal("taken")]
+    expect news("cy") == []
+    expect publish("luigi", "1", deadline)
+      == ["\{'type':'assigned','order':'luigi/1','courier':'bo'}"]
+  })
+}
+
+test "of couriers who claim at once, exactly one wins" {
+  with_broker(() => {
+    names = ["ann", "bo"]
+    for name in names { start_shift(name, "c") }
+    publish_first_order()
+    for name in names { expect news(name) == ["offer luigi/1"] }
+
+    replies = simulate(only: [], () => tasks.map(names, name => brief(claim_order(name)).sorted()))
+    expect replies.sorted() == [["refused taken", "withdrawn luigi/1 taken"], ["won luigi/1"]]
+  })
+}
+
+// There's only time for one ride from c to d, and the bag holds one order.
+fn offer_ann_two_orders_that_clash() {
+  start_shift("ann", "c", space: 1)
+  open_restaurant("luigi")
+  for ticket in ["1", "2"] { _ = publish("luigi", ticket, after(150)) }
+  expect news("ann") == ["offer luigi/1", "offer luigi/2"]
+}
+
+test "a courier can't win two orders that only fit one at a time" {
+  with_broker(() => {
+    offer_ann_two_orders_that_clash()
+    replies =
+      send("ann", "\{'type':'claim','order':'luigi/1'}\n\{'type':'claim','order':'luigi/2'}")
+    expect brief(replies)
+      == ["won luigi/1", "withdrawn luigi/2 no_longer_fits", "refused not_offered"]
+  })
+}
+
+test "a report that doesn't know of a win can't undo it, even after a power failure" {
+  with_broker(() => {
+    offer_ann_two_orders_that_clash()
+    _ = claim_order("ann")
+    expect report("ann", "c") == [refusal("stale_route")]
+
+    power_loss()
+    start([])
+    expect sign_in("again", "ann") is [welcome]
+      and welcome.contains("'wins':1,")
+      and welcome.count("'order':'luigi/1'") == 2
+    expect report("again", "c") == [refusal("stale_route")]
+    expect send("again", "\{'type':'report','wins':1,'route':\{'at':'d','space':1,'stops':[]}}")
+      == [ok]
   })
 }
 

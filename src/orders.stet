@@ -26,4 +26,6 @@ pub type OrderSize = Int where 1 <= it <= max_bag_size
 
 pub data Delivery is Json { from: Place, to: Place, size: OrderSize, deliver_by: Time }
 
-pub data Order { restaurant: Name, delivery: Delivery }
+pub type Status = open | won(Name)
+
+pub data Order { restaurant: Name, delivery: Delivery, status: Status = :open }

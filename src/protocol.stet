@@ -1,9 +1,10 @@
 // The messages. Each is one line of JSON, whose "type" says which it is. README.md describes them.
 import json { Json }
 import ./clock { Time }
-import ./orders { Delivery, Name, OrderId, Ticket }
+import ./orders { Delivery, Name, OrderId, Status, Ticket }
 import ./refusal { Refusal }
 import ./routes { Route }
+import ./state { Record }
 
 pub const max_line_size = 128 << 10
 
@@ -20,10 +21,10 @@ pub RestaurantRequest is Json { tag = :member("type") }
 
 pub data Publish { id: Ticket, delivery: Delivery }
 
-pub type CourierRequest = report(Report)
+pub type CourierRequest = report(Report) | claim(About)
 pub CourierRequest is Json { tag = :member("type") }
 
-pub data Report { route: Route }
+pub data Report { wins: Size = 0, route: Route }
 
 // ## From the broker
 
@@ -31,6 +32,8 @@ pub type Message =
   | welcome(Welcome)
   | ok
   | open(About)
+  | assigned(Assigned)
+  | won(Won)
   | offer(OfferDetails)
   | withdrawn(Withdrawn)
   | refused(Refused)
@@ -38,18 +41,31 @@ pub type Message =
 
 pub Message is Json { tag = :member("type") }
 
-pub data Welcome { name: Name }
+pub data Welcome { name: Name, wins: Size? = none, route: Route? = none }
 pub data About { order: OrderId }
+pub data Assigned { order: OrderId, courier: Name }
+pub data Won { order: OrderId, wins: Size, route: Route }
 pub data Refused { reason: Refusal }
 pub data OfferDetails { order: OrderId, delivery: Delivery, detour: Int, claim_by: Time }
 pub data Withdrawn { order: OrderId, reason: Withdrawal }
-pub type Withdrawal = | no_longer_fits
+pub type Withdrawal = taken | no_longer_fits
 
 // The connection closes after this.
 pub data Problem { reason: ProblemKind, detail: Text? = none }
 pub type ProblemKind = bad_request | too_long | down | full | shutting_down
 
 pub fn Message.line(self) -> Text { "{json.encode(self)}\n" }
+
+pub fn status_of(order: OrderId, status: Status) -> Message {
+  match status {
+    :open => :open(About { order })
+    :won(courier) => :assigned(Assigned { order, courier })
+  }
+}
+
+pub fn won(order: OrderId, record: Record) -> Message {
+  :won(Won { order, wins: record.wins, route: record.route })
+}
 
 pub fn refused(reason: Refusal) -> Message { :refused(Refused { reason }) }
 

@@ -9,5 +9,10 @@ pub type Refusal =
   | id_in_use        // The restaurant has a different order with that id.
   | too_late         // The order's deadline has already passed.
   | too_many_orders  // The restaurant has too many open orders.
+  | stale_route      // The report was written before the courier's latest win.
+  | unknown_order    // There's no such order.
+  | taken            // Another courier has won the order.
+  | not_offered      // The courier doesn't hold an offer for the order.
+  | no_longer_fits   // They do, but it has just become too late for their route.
 
 pub Refusal is Json

@@ -5,7 +5,7 @@ import server/rules
 import ./clock
 import ./dispatch { Setup }
 import ./orders
-import ./protocol { About, Message, RestaurantRequest, Welcome }
+import ./protocol { Message, RestaurantRequest, Welcome }
 import ./refusal { Refusal }
 import ./state { database }
 
@@ -22,11 +22,11 @@ pub fn serve(edit connection: listener.Connection, setup: Setup, name: Str) {
 fn respond(setup: Setup, name: Str, request: RestaurantRequest) -> Message {
   match request {
     :publish(order) => {
-      database.change(rules.no_caller(), (state, tx) => {
+      status = database.change(rules.no_caller(), (state, tx) => {
         dispatch.publish(edit state, setup, name, order.id, order.delivery, clock.time_of(tx.now))
       })
 
-      :open(About { order: orders.order_id(name, order.id) })
+      protocol.status_of(orders.order_id(name, order.id), status)
     }
   }
 }

@@ -29,9 +29,9 @@ pub fn Screen.catch_up(edit self, state: State, now: Time) -> List<Message> {
   standing = @standing_offers(state, now)
   var messages = List<Message>()
   for id, _ in @shown {
-    if not standing.has(id) {
-      messages.push(:withdrawn(Withdrawn { order: id, reason: Withdrawal.no_longer_fits }))
-    }
+    if standing.has(id) { continue }
+    reason = withdrawal(state, @courier, id) else continue
+    messages.push(:withdrawn(Withdrawn { order: id, reason }))
   }
 
   for id, offer in standing {
@@ -46,4 +46,12 @@ pub fn Screen.catch_up(edit self, state: State, now: Time) -> List<Message> {
 
   @shown = standing
   messages
+}
+
+// Why a courier no longer has an offer, or none if they won it.
+fn withdrawal(state: State, courier: Name, id: OrderId) -> Withdrawal? {
+  match state.order(id).status {
+    :open => :no_longer_fits
+    :won(winner) => if winner == courier { none } else { :taken }
+  }
 }

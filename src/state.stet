@@ -14,18 +14,30 @@ pub data Shift { session: Session, waiting_since: Time, route: Route? = none }
 // The order fits the courier's route with this detour, until the end of `claim_by`.
 pub data Offer { detour: Int, claim_by: Time }
 
+// How many orders a courier has won, and their route just after the latest.
+pub data Record { wins: Size, route: Route }
+
 pub data OrderIndexes { open_at: store.Index<Name> }
 
 pub OrderIndexes is store.Indexes<OrderId, Order> {
-  fn add_keys(edit self, _id: OrderId, order: Order) { @open_at.add(order.restaurant) }
+  fn add_keys(edit self, _id: OrderId, order: Order) {
+    if order.status is :open { @open_at.add(order.restaurant) }
+  }
+}
+
+pub data OfferIndexes { order: store.Index<OrderId> }
+
+pub OfferIndexes is store.Indexes<(Name, OrderId), Offer> {
+  fn add_keys(edit self, key: (Name, OrderId), _offer: Offer) { @order.add(key.1) }
 }
 
 pub type State {
   pub orders: store.Table<OrderId, Order, store.InMemory, OrderIndexes> = store.Table(),
+  pub records: store.Table<Name, Record> = store.Table(),
 
   // These belong to connections, so they end with the process.
   pub shifts: store.Table<Name, Shift, store.Unsaved> = store.Table(),
-  pub offers: store.Table<(Name, OrderId), Offer, store.Unsaved> = store.Table(),
+  pub offers: store.Table<(Name, OrderId), Offer, store.Unsaved, OfferIndexes> = store.Table(),
 }
 
 pub State is store.Tables
@@ -35,12 +47,28 @@ pub const database = saved_state.Database<State>.new()
 pub State is saved_state.Stored {
   // This runs after every change, and nothing is saved if a rule is broken.
   fn rules(before: State, after: State, edit tx: saved_state.Tx) {
-    terms_are_fixed = after.orders.all_old_rows(before.orders, _ => false)
+    terms_are_fixed = after.orders.all_changes(before.orders, (_, earlier, later) => {
+      earlier is none or later?.delivery == earlier?.delivery
+    })
+
     tx.guard_rule("a published delivery never changes", terms_are_fixed)
+
+    outcome_is_final = after.orders.all_old_rows(before.orders, order => order.status is :open)
+    tx.guard_rule("an order's outcome is final", outcome_is_final)
+
+    was_offered = after.orders.all_changes(before.orders, (id, _, later) => {
+      later?.status is not some(:won(winner)) or before.offers.has((winner, id))
+    })
+
+    tx.guard_rule("an order is only won by a courier who held an offer", was_offered)
   }
 }
 
 // For an order that an offer or an index has just named.
 pub fn State.order(self, id: OrderId) -> Order {
   @orders.get(id) else panic("the order was removed before what refers to it")
+}
+
+pub fn State.record_of_winner(self, name: Name) -> Record {
+  @records.get(name) else panic("a win is saved with its record")
 }
