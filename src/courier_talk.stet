@@ -71,6 +71,10 @@ fn respond(city: City, courier: Courier, request: CourierRequest) -> Message {
         couriers.claim_order(edit state, city, courier, about.order, now)
         protocol.won(about.order, state.record_of_winner(courier.name))
       }
+      :decline(about) => {
+        couriers.decline(edit state, courier, about.order)
+        Message.ok
+      }
     }
   })
 }

@@ -7,7 +7,7 @@ import ./insertion
 import ./orders { Name, OrderId }
 import ./refusal { Refusal }
 import ./routes { Route }
-import ./state { Record, Session, Shift, State }
+import ./state { Decline, Record, Session, Shift, State }
 
 // A courier on one connection.
 pub data Courier { name: Name, session: Session }
@@ -75,4 +75,13 @@ pub fn claim_order(edit state: State, city: City, courier: Courier, id: OrderId,
   state.records.put(name, Record { wins: win_count(state, name) + 1, route: plan.route })
   state.shifts.put(name, Shift { ..shift, waiting_since: now, route: plan.route })
   dispatch.review_offers(edit state, city, name, plan.route, now)
+}
+
+// This doesn't need an offer, since the offer may have ended just before, and could come back.
+pub fn decline(edit state: State, courier: Courier, id: OrderId) {
+  _ = shift_of(state, courier)
+  order = state.orders.get(id) else fail Refusal.unknown_order
+  if order.status == :won(courier.name) { fail Refusal.already_won }
+  state.declines.put((id, courier.name), Decline {})
+  state.offers.remove((courier.name, id))
 }

@@ -84,7 +84,8 @@ fn offer_if_it_fits(
   id: OrderId,
   now: Time,
 ) {
-  if insertion.plan(city, route, id, state.order(id).delivery, now) is some(plan) {
+  if state.may_ask(name, id)
+      and insertion.plan(city, route, id, state.order(id).delivery, now) is some(plan) {
     state.offers.put((name, id), Offer { detour: plan.detour, claim_by: plan.start_by })
   } else {
     state.offers.remove((name, id))

@@ -80,6 +80,10 @@ fn claim_order(connection: Str, order: Str = "luigi/1") -> List<Text> {
   send(connection, "\{'type':'claim','order':'{order}'}")
 }
 
+fn decline(connection: Str, order: Str = "luigi/1") -> List<Text> {
+  brief(send(connection, "\{'type':'decline','order':'{order}'}"))
+}
+
 // Shortens each message to its type, order and reason, as in "withdrawn luigi/1 taken".
 fn brief(lines: [Text]) -> List<Text> {
   lines.map(line => {
@@ -262,6 +266,23 @@ test "a report that doesn't know of a win can't undo it, even after a power fail
     expect report("again", "c") == [refusal("stale_route")]
     expect send("again", "\{'type':'report','wins':1,'route':\{'at':'d','space':1,'stops':[]}}")
       == [ok]
+  })
+}
+
+// ## Declines
+
+test "a decline ends the offer, and a win can't be declined" {
+  with_broker(() => {
+    for name in ["ann", "bo"] { start_shift(name, "c") }
+    publish_first_order()
+    for name in ["ann", "bo"] { expect news(name) == ["offer luigi/1"] }
+
+    expect decline("ann", "luigi/2") == ["refused unknown_order"]
+    expect decline("ann") == ["ok", "withdrawn luigi/1 declined"]
+    expect decline("ann") == ["ok"]
+    expect claim_order("ann") == [refusal("not_offered")]
+    expect brief(claim_order("bo")) == ["won luigi/1"]
+    expect decline("bo") == ["refused already_won"]
   })
 }
 

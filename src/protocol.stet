@@ -21,7 +21,7 @@ pub RestaurantRequest is Json { tag = :member("type") }
 
 pub data Publish { id: Ticket, delivery: Delivery }
 
-pub type CourierRequest = report(Report) | claim(About)
+pub type CourierRequest = report(Report) | claim(About) | decline(About)
 pub CourierRequest is Json { tag = :member("type") }
 
 pub data Report { wins: Size = 0, route: Route }
@@ -48,7 +48,7 @@ pub data Won { order: OrderId, wins: Size, route: Route }
 pub data Refused { reason: Refusal }
 pub data OfferDetails { order: OrderId, delivery: Delivery, detour: Int, claim_by: Time }
 pub data Withdrawn { order: OrderId, reason: Withdrawal }
-pub type Withdrawal = taken | no_longer_fits
+pub type Withdrawal = taken | declined | no_longer_fits
 
 // The connection closes after this.
 pub data Problem { reason: ProblemKind, detail: Text? = none }

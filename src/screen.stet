@@ -51,7 +51,7 @@ pub fn Screen.catch_up(edit self, state: State, now: Time) -> List<Message> {
 // Why a courier no longer has an offer, or none if they won it.
 fn withdrawal(state: State, courier: Name, id: OrderId) -> Withdrawal? {
   match state.order(id).status {
-    :open => :no_longer_fits
+    :open => if state.declines.has((id, courier)) { :declined } else { :no_longer_fits }
     :won(winner) => if winner == courier { none } else { :taken }
   }
 }

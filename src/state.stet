@@ -17,6 +17,8 @@ pub data Offer { detour: Int, claim_by: Time }
 // How many orders a courier has won, and their route just after the latest.
 pub data Record { wins: Size, route: Route }
 
+pub data Decline {}
+
 pub data OrderIndexes { open_at: store.Index<Name> }
 
 pub OrderIndexes is store.Indexes<OrderId, Order> {
@@ -33,6 +35,7 @@ pub OfferIndexes is store.Indexes<(Name, OrderId), Offer> {
 
 pub type State {
   pub orders: store.Table<OrderId, Order, store.InMemory, OrderIndexes> = store.Table(),
+  pub declines: store.Table<(OrderId, Name), Decline> = store.Table(),
   pub records: store.Table<Name, Record> = store.Table(),
 
   // These belong to connections, so they end with the process.
@@ -61,7 +64,26 @@ pub State is saved_state.Stored {
     })
 
     tx.guard_rule("an order is only won by a courier who held an offer", was_offered)
+
+    decline_is_kept = after.declines.all_old_rows(before.declines, _ => false)
+    tx.guard_rule("a decline is never forgotten", decline_is_kept)
+
+    decline_ends_offer = after.declines.all_changes(before.declines, (key, _, later) => {
+      later is none or not after.offers.has((key.1, key.0))
+    })
+
+    tx.guard_rule("a decline ends the courier's offer", decline_ends_offer)
+
+    may_be_asked = after.offers.all_changes(before.offers, (key, _, later) => {
+      later is none or after.may_ask(key.0, key.1)
+    })
+
+    tx.guard_rule("an offer is for an open order that the courier hasn't declined", may_be_asked)
   }
+}
+
+pub fn State.may_ask(self, name: Name, id: OrderId) -> Bool {
+  @orders.get(id)?.status is some(:open) and not @declines.has((id, name))
 }
 
 // For an order that an offer or an index has just named.
