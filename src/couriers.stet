@@ -65,10 +65,11 @@ pub fn claim_order(edit state: State, city: City, courier: Courier, id: OrderId,
   match order.status {
     :open => if not state.offers.has((name, id)) { fail Refusal.not_offered }
     :won(winner) => if winner == name { return } else { fail Refusal.taken }
+    :expired => fail Refusal.expired
   }
 
   // Time has passed since the offer, so plan again.
-  route = shift.route else panic("a courier with an offer has a route")
+  route = state.route_of(name)
   plan = insertion.plan(city, route, id, order.delivery, now) else fail Refusal.no_longer_fits
 
   dispatch.close(edit state, id, :won(name))

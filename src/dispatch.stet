@@ -7,12 +7,12 @@ import ./orders { Delivery, Name, Order, OrderId, Status, Ticket }
 import ./refusal { Refusal }
 import ./routes { Route }
 import ./state { Offer, State }
-import ./waves { Candidate, WaveSize }
+import ./waves { Candidate, WaveSeconds, WaveSize }
 
 const max_open_orders = 1_000  // for each restaurant
 
 // What the operator chose at startup.
-pub data Setup { city: City, wave_size: WaveSize }
+pub data Setup { city: City, wave_size: WaveSize, wave_seconds: WaveSeconds }
 
 // Publishing the same delivery again changes nothing, so a restaurant that got no reply can retry.
 // Returns the order's status.
@@ -39,9 +39,20 @@ pub fn publish(
     fail Refusal.too_many_orders
   }
 
-  state.orders.insert(id, Order { restaurant, delivery })
+  state.orders.insert(id, Order { restaurant, delivery, next_wave: now })
   send_wave(edit state, setup, id, now)
   :open
+}
+
+// Does what's due for an order, if anything still is.
+pub fn advance(edit state: State, setup: Setup, id: OrderId, now: Time) {
+  order = state.order(id)
+  if order.status is not :open { return }
+  if now > order.delivery.deliver_by {
+    close(edit state, id, :expired)
+  } else if now >= order.next_wave {
+    send_wave(edit state, setup, id, now)
+  }
 }
 
 // Records an open order's outcome, and withdraws all of its offers.
@@ -52,24 +63,33 @@ pub fn close(edit state: State, id: OrderId, status: Status) {
 
 // ## Offers
 
+// Widens the audience, and fills it. Those who hold the offer keep it, and the places of those who
+// no longer do are filled too.
 fn send_wave(edit state: State, setup: Setup, id: OrderId, now: Time) {
-  delivery = state.order(id).delivery
-  for chosen in waves.best_few(candidates(state, setup.city, delivery, now), setup.wave_size) {
-    route = state.shifts.get(chosen.name)?.route else panic("a candidate has a route")
-    offer_if_it_fits(edit state, setup.city, chosen.name, route, id, now)
+  order = state.order(id)
+  audience = order.audience + setup.wave_size
+  state.orders.put(id, Order { ..order, audience, next_wave: now + setup.wave_seconds })
+
+  free_places = audience - state.offers.count_by(it => it.order, id)
+  for chosen in waves.best_few(candidates(state, setup.city, id, now), free_places) {
+    offer_if_it_fits(edit state, setup.city, chosen.name, state.route_of(chosen.name), id, now)
   }
 }
 
-fn candidates(state: State, city: City, delivery: Delivery, now: Time) -> List<Candidate> {
+// The couriers whom the order fits, apart from those who hold it or have declined it.
+fn candidates(state: State, city: City, id: OrderId, now: Time) -> List<Candidate> {
+  delivery = state.order(id).delivery
+  var left_out = Set<Name>()
+  for (name, _) in state.offers.all_with_key(it => it.order, id).keys() { left_out.add(name) }
+  for (_, name) in state.declines.all().under(id).keys() { left_out.add(name) }
+
   var found = List<Candidate>()
   for row in state.shifts.all() {
     detour = row.read(shift => insertion.cheapest(city, try shift.route, delivery, now)?.detour)
       else continue
-    found.push(Candidate {
-      name: row.key(),
-      detour,
-      waiting_since: row.read(shift => shift.waiting_since),
-    })
+    name = row.key()
+    if left_out.has(name) { continue }
+    found.push(Candidate { name, detour, waiting_since: row.read(shift => shift.waiting_since) })
   }
 
   found
@@ -97,4 +117,10 @@ pub fn review_offers(edit state: State, city: City, name: Name, route: Route, no
   for (_, id) in state.offers.all().under(name).keys() {
     offer_if_it_fits(edit state, city, name, route, id, now)
   }
+}
+
+// Once an offer has run out, the order may still fit at another point in the route.
+pub fn renew_offer(edit state: State, city: City, name: Name, id: OrderId, now: Time) {
+  if not state.offers.has((name, id)) { return }
+  offer_if_it_fits(edit state, city, name, state.route_of(name), id, now)
 }

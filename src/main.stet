@@ -1,5 +1,5 @@
 // broker --listen HOST:PORT --city FILE --restaurants FILE --couriers FILE [--data DIR]
-//   [--wave-size N]
+//   [--wave-size N] [--wave-seconds N]
 //
 // Offers each delivery to couriers in widening waves. README.md describes the protocol.
 import cli
@@ -14,15 +14,17 @@ import ./city { City, CityFile }
 import ./dispatch { Setup }
 import ./state { database }
 import ./talk
-import ./waves { WaveSize }
+import ./timer
+import ./waves { WaveSeconds, WaveSize }
 
 data Options is cli.Cli {
-  listen: net.Address,      // where clients connect
-  city: cli.File,           // the places, and the travel times between them
-  restaurants: cli.File,    // the restaurants' names and tokens
-  couriers: cli.File,       // the couriers' names and tokens
-  data: cli.File?,          // the folder that holds the orders (data by default)
-  wave_size: WaveSize = 3,  // how many couriers each wave adds
+  listen: net.Address,             // where clients connect
+  city: cli.File,                  // the places, and the travel times between them
+  restaurants: cli.File,           // the restaurants' names and tokens
+  couriers: cli.File,              // the couriers' names and tokens
+  data: cli.File?,                 // the folder that holds the orders (data by default)
+  wave_size: WaveSize = 3,         // how many couriers each wave adds
+  wave_seconds: WaveSeconds = 10,  // the time between waves
 }
 
 fn run_listener(address: net.Address, setup: Setup, members: talk.Members) {
@@ -33,6 +35,7 @@ fn run_listener(address: net.Address, setup: Setup, members: talk.Members) {
     port => Console.line("listening on {address.line_with_port(port)}"),
     connection => talk.handle_connection(edit connection, setup, members),
     talk.send_goodbye,
+    background: () => timer.run(setup),
   )
   if not has_listened { tasks.quit(1) }
 }
@@ -41,7 +44,7 @@ fn main() {
   system.private_file_modes()  // so that this machine's other users can't read what it saves
   options = cli.read<Options>("broker")
   city = City(settings.json_file<CityFile>(options.city.path()))
-  setup = Setup { city, wave_size: options.wave_size }
+  setup = Setup { city, wave_size: options.wave_size, wave_seconds: options.wave_seconds }
   members = talk.Members {
     restaurants: config.tokens_from_file(options.restaurants.path()),
     couriers: config.tokens_from_file(options.couriers.path()),

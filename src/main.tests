@@ -1,7 +1,9 @@
 // These tests run the real main on a simulated network, disk and clock.
 import json
 import tasks
-import server/scenarios { checkpoint, power_loss, send_sigterm, set_disk_fault, start, write_bytes }
+import server/scenarios {
+  checkpoint, power_loss, send_sigterm, set_disk_fault, start, wait, write_bytes,
+}
 import ./samples
 
 with scenarios
@@ -283,6 +285,75 @@ test "a decline ends the offer, and a win can't be declined" {
     expect claim_order("ann") == [refusal("not_offered")]
     expect brief(claim_order("bo")) == ["won luigi/1"]
     expect decline("bo") == ["refused already_won"]
+  })
+}
+
+// ## Waves
+
+test "every ten seconds, the next best couriers get the offer too" {
+  with_broker(() => {
+    for (name, at) in [("ed", "c"), ("di", "d"), ("cy", "e"), ("bo", "f"), ("ann", "g")] {
+      start_shift(name, at)
+    }
+
+    publish_first_order()
+    for name in ["ed", "di"] { expect news(name) == ["offer luigi/1"] }
+    wait(8s)
+    expect news("cy") == []
+    wait(2s)
+    for name in ["cy", "bo"] { expect news(name) == ["offer luigi/1"] }
+    for name in ["ed", "di", "ann"] { expect news(name) == [] }
+    wait(10s)
+    expect news("ann") == ["offer luigi/1"]
+
+    expect brief(claim_order("ann")) == ["won luigi/1"]
+    for name in ["bo", "cy", "di", "ed"] { expect news(name) == ["withdrawn luigi/1 taken"] }
+  })
+}
+
+test "a courier who declined isn't asked again, even after a power failure" {
+  with_broker(() => {
+    start_shift("ann", "c")
+    publish_first_order()
+    expect news("ann") == ["offer luigi/1"]
+    _ = decline("ann")
+    expect report("ann", "d") == [ok]
+    wait(25s)
+    expect news("ann") == []
+
+    power_loss()
+    start([])
+    scenarios.close("ann")
+    for name in ["ann", "bo"] { start_shift(name, "c") }
+    wait(25s)
+    expect news("ann") == []
+    expect news("bo") == ["offer luigi/1"]
+  })
+}
+
+test "an offer that runs out is renewed if the order fits elsewhere in the route, or else withdrawn" {
+  with_broker(() => {
+    // She has 20 seconds in which to set out for c, d and b, and 40 for c, b and d.
+    start_shift("ann", "c", stops: "\{'place':'b','load':0,'by':{after(200)}}")
+    open_restaurant("luigi")
+    _ = publish("luigi", "1", after(220))
+    expect news("ann") == ["offer luigi/1"]
+    wait(25s)
+    expect news("ann") == ["offer luigi/1"]
+    wait(20s)
+    expect news("ann") == ["withdrawn luigi/1 no_longer_fits"]
+  })
+}
+
+test "an order that nobody wins expires at its deadline" {
+  with_broker(() => {
+    start_shift("ann", "h")
+    open_restaurant("luigi")
+    deadline = after(15)
+    _ = publish("luigi", "1", deadline)
+    wait(17s)
+    expect claim_order("ann") == [refusal("expired")]
+    expect brief(publish("luigi", "1", deadline)) == ["expired luigi/1"]
   })
 }
 

@@ -26,6 +26,17 @@ pub type OrderSize = Int where 1 <= it <= max_bag_size
 
 pub data Delivery is Json { from: Place, to: Place, size: OrderSize, deliver_by: Time }
 
-pub type Status = open | won(Name)
+pub type Status = open | won(Name) | expired
 
-pub data Order { restaurant: Name, delivery: Delivery, status: Status = :open }
+pub data Order {
+  restaurant: Name,
+  delivery: Delivery,
+  status: Status = :open,
+  audience: Size = 0,  // how many couriers the latest wave was to bring the offer to, in all
+  next_wave: Int,
+}
+
+// When the timer next has something to do for this order.
+pub fn Order.due(self) -> Int? {
+  if @status is :open { min(@next_wave, @delivery.deliver_by + 1) } else { none }
+}

@@ -33,6 +33,7 @@ pub type Message =
   | ok
   | open(About)
   | assigned(Assigned)
+  | expired(About)
   | won(Won)
   | offer(OfferDetails)
   | withdrawn(Withdrawn)
@@ -48,7 +49,7 @@ pub data Won { order: OrderId, wins: Size, route: Route }
 pub data Refused { reason: Refusal }
 pub data OfferDetails { order: OrderId, delivery: Delivery, detour: Int, claim_by: Time }
 pub data Withdrawn { order: OrderId, reason: Withdrawal }
-pub type Withdrawal = taken | declined | no_longer_fits
+pub type Withdrawal = taken | expired | declined | no_longer_fits
 
 // The connection closes after this.
 pub data Problem { reason: ProblemKind, detail: Text? = none }
@@ -60,6 +61,7 @@ pub fn status_of(order: OrderId, status: Status) -> Message {
   match status {
     :open => :open(About { order })
     :won(courier) => :assigned(Assigned { order, courier })
+    :expired => :expired(About { order })
   }
 }
 

@@ -12,6 +12,7 @@ pub type Refusal =
   | stale_route      // The report was written before the courier's latest win.
   | unknown_order    // There's no such order.
   | taken            // Another courier has won the order.
+  | expired          // Nobody won the order before its deadline.
   | already_won      // The courier has won the order, so can't decline it.
   | not_offered      // The courier doesn't hold an offer for the order.
   | no_longer_fits   // They do, but it has just become too late for their route.

@@ -53,5 +53,6 @@ fn withdrawal(state: State, courier: Name, id: OrderId) -> Withdrawal? {
   match state.order(id).status {
     :open => if state.declines.has((id, courier)) { :declined } else { :no_longer_fits }
     :won(winner) => if winner == courier { none } else { :taken }
+    :expired => :expired
   }
 }

@@ -19,18 +19,22 @@ pub data Record { wins: Size, route: Route }
 
 pub data Decline {}
 
-pub data OrderIndexes { open_at: store.Index<Name> }
+pub data OrderIndexes { open_at: store.Index<Name>, due: store.Index<Int> }
 
 pub OrderIndexes is store.Indexes<OrderId, Order> {
   fn add_keys(edit self, _id: OrderId, order: Order) {
     if order.status is :open { @open_at.add(order.restaurant) }
+    if order.due() is some(time) { @due.add(time) }
   }
 }
 
-pub data OfferIndexes { order: store.Index<OrderId> }
+pub data OfferIndexes { order: store.Index<OrderId>, claim_by: store.Index<Int> }
 
 pub OfferIndexes is store.Indexes<(Name, OrderId), Offer> {
-  fn add_keys(edit self, key: (Name, OrderId), _offer: Offer) { @order.add(key.1) }
+  fn add_keys(edit self, key: (Name, OrderId), offer: Offer) {
+    @order.add(key.1)
+    @claim_by.add(offer.claim_by)
+  }
 }
 
 pub type State {
@@ -93,4 +97,9 @@ pub fn State.order(self, id: OrderId) -> Order {
 
 pub fn State.record_of_winner(self, name: Name) -> Record {
   @records.get(name) else panic("a win is saved with its record")
+}
+
+// For a courier who is a candidate or holds an offer.
+pub fn State.route_of(self, name: Name) -> Route {
+  @shifts.get(name)?.route else panic("only a courier with a route gets offers")
 }

@@ -1,0 +1,54 @@
+// Does the work that falls due with time. What's due is read from the State, so it survives a
+// restart.
+import tasks
+import server/rules
+import ./clock { Time }
+import ./dispatch { Setup }
+import ./state { database, State }
+
+const tick = 250ms
+const pause_after_failure = 2s
+
+// Changes that overlap share a write to disk, but a claim may have to wait behind them all.
+const max_changes_at_once = 8
+
+// Runs until the server stops. Offers have their own loop, so that a backlog of waves can't delay
+// them.
+pub fn run(setup: Setup) {
+  _ = tasks.all(
+    () => repeat(
+      (state, now) => state.orders.all_by(it => it.due).through(now).keys(),
+      (state, id, now) => dispatch.advance(edit state, setup, id, now),
+    ),
+    () => repeat(
+      (state, now) => state.offers.all_by(it => it.claim_by).before(now).keys(),
+      (state, key, now) => dispatch.renew_offer(edit state, setup.city, key.0, key.1, now),
+    ),
+  )
+}
+
+// Makes a change for each key that's due. One that fails is still due, so it's tried again.
+fn repeat<K: Copy + Owned>(
+  due: fn(State, Time) -> List<K>,
+  apply: pure fn(edit State, K, Time) uses nothing,
+) {
+  while tasks.sleep(tick) is :woke {
+    keys = due(database.state(), clock.time_of(Clock.now()))
+    failures = tasks
+      .map(keys, max_tasks: max_changes_at_once, key => {
+        tasks.isolated(() => database.change(rules.no_caller(), (state, tx) => {
+          apply(edit state, key, clock.time_of(tx.now))
+        })) catch e {
+          return "{e}"
+        }
+
+        none
+      })
+      .filter_map(failure => failure)
+
+    if failures.first() is some(reason) and not tasks.is_canceled() {
+      Log.line("{failures.size} timed changes failed, and will be tried again: {reason}")
+      _ = tasks.sleep(pause_after_failure)
+    }
+  }
+}
