@@ -6,6 +6,7 @@ import server/rules
 import ./city { City }
 import ./clock { Time }
 import ./couriers { Courier }
+import ./orders { OrderId }
 import ./protocol { CourierRequest, Message, Welcome }
 import ./refusal { Refusal }
 import ./screen { Screen }
@@ -23,7 +24,7 @@ fn end_shift(courier: Courier) {
   }
 }
 
-pub fn serve(edit connection: listener.Connection, city: City, name: Str) {
+pub fn serve(edit connection: listener.Connection, city: City, name: Str, showing: [OrderId]) {
   presence = Presence { courier: Courier { name, session: "{uuid.v4(Random.bytes(16))}" } }
   courier = presence.courier
   record = database.change(rules.no_caller(), (state, tx) => {
@@ -35,6 +36,10 @@ pub fn serve(edit connection: listener.Connection, city: City, name: Str) {
   connection.send(Message.welcome(welcome).line())
 
   var screen = Screen(name)
+  for id in showing {
+    connection.send(screen.settle_old_offer(database.state(), id).line())
+  }
+
   loop {
     now = clock.time_of(Clock.now())
     for message in catch_up(edit screen, courier, now) { connection.send(message.line()) }

@@ -271,6 +271,27 @@ test "a report that doesn't know of a win can't undo it, even after a power fail
   })
 }
 
+test "a courier who was cut off is told what became of the offers that they saw" {
+  with_broker(() => {
+    for name in ["ann", "bo"] { start_shift(name, "c") }
+    open_restaurant("luigi")
+    for ticket in ["1", "2", "3"] { _ = publish("luigi", ticket, after(3600)) }
+    _ = claim_order("ann", "luigi/2")
+    scenarios.close("ann")
+    _ = claim_order("bo", "luigi/1")
+
+    showing = "['luigi/1','luigi/2','luigi/3','luigi/4']"
+    expect brief(send("ann", "\{'type':'courier','token':'{token_of("ann")}','showing':{showing}}"))
+      == [
+        "welcome",
+        "withdrawn luigi/1 taken",
+        "won luigi/2",
+        "withdrawn luigi/3 disconnected",
+        "withdrawn luigi/4 unknown_order",
+      ]
+  })
+}
+
 // ## Declines
 
 test "a decline ends the offer, and a win can't be declined" {

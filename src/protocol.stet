@@ -14,7 +14,9 @@ pub type SignIn = restaurant(RestaurantSignIn) | courier(CourierSignIn)
 pub SignIn is Json { tag = :member("type") }
 
 pub data RestaurantSignIn { token: Text }
-pub data CourierSignIn { token: Text }
+
+// `showing` lists the offers that an earlier connection left on the courier's screen.
+pub data CourierSignIn { token: Text, showing: List<OrderId> = [] }
 
 pub type RestaurantRequest = publish(Publish)
 pub RestaurantRequest is Json { tag = :member("type") }
@@ -49,7 +51,7 @@ pub data Won { order: OrderId, wins: Size, route: Route }
 pub data Refused { reason: Refusal }
 pub data OfferDetails { order: OrderId, delivery: Delivery, detour: Int, claim_by: Time }
 pub data Withdrawn { order: OrderId, reason: Withdrawal }
-pub type Withdrawal = taken | expired | declined | no_longer_fits
+pub type Withdrawal = taken | expired | declined | no_longer_fits | disconnected | unknown_order
 
 // The connection closes after this.
 pub data Problem { reason: ProblemKind, detail: Text? = none }

@@ -30,7 +30,7 @@ pub fn Screen.catch_up(edit self, state: State, now: Time) -> List<Message> {
   var messages = List<Message>()
   for id, _ in @shown {
     if standing.has(id) { continue }
-    reason = withdrawal(state, @courier, id) else continue
+    reason = withdrawal(state, @courier, id, if_open: :no_longer_fits) else continue
     messages.push(:withdrawn(Withdrawn { order: id, reason }))
   }
 
@@ -48,10 +48,18 @@ pub fn Screen.catch_up(edit self, state: State, now: Time) -> List<Message> {
   messages
 }
 
+// Says what became of an offer that an earlier connection was sent, and that ended with it.
+pub fn Screen.settle_old_offer(self, state: State, id: OrderId) -> Message {
+  reason = withdrawal(state, @courier, id, if_open: :disconnected)
+    else return protocol.won(id, state.record_of_winner(@courier))
+  :withdrawn(Withdrawn { order: id, reason })
+}
+
 // Why a courier no longer has an offer, or none if they won it.
-fn withdrawal(state: State, courier: Name, id: OrderId) -> Withdrawal? {
-  match state.order(id).status {
-    :open => if state.declines.has((id, courier)) { :declined } else { :no_longer_fits }
+fn withdrawal(state: State, courier: Name, id: OrderId, if_open: Withdrawal) -> Withdrawal? {
+  order = state.orders.get(id) else return :unknown_order
+  match order.status {
+    :open => if state.declines.has((id, courier)) { :declined } else { if_open }
     :won(winner) => if winner == courier { none } else { :taken }
     :expired => :expired
   }
