@@ -132,6 +132,26 @@ test "an order has to be between places in the city" {
   })
 }
 
+fn status(restaurant: Str, ticket: Str) -> List<Text> {
+  brief(send(restaurant, "\{'type':'status','id':'{ticket}'}"))
+}
+
+test "a restaurant that reconnects can ask what it missed, and is told the rest" {
+  with_broker(() => {
+    start_shift("ann", "c")
+    publish_first_order()
+    _ = publish("luigi", "2", after(3600))
+    scenarios.close("luigi")
+    _ = claim_order("ann", "luigi/1")
+
+    for name in ["luigi", "sakura"] { open_restaurant(name) }
+    expect status("luigi", "1") == ["assigned luigi/1"]
+    _ = claim_order("ann", "luigi/2")
+    expect news("luigi") == ["assigned luigi/2"]
+    expect status("sakura", "1") == ["refused unknown_order"]
+  })
+}
+
 // ## Couriers
 
 test "a route has to stay in the city" {
@@ -219,8 +239,9 @@ test "the first claim wins, and the others who saw the offer get a withdrawal" {
     expect news("ann") == ["withdrawn luigi/1 taken"]
     expect claim_order("ann") == [refusal("taken")]
     expect news("cy") == []
-    expect publish("luigi", "1", deadline)
-      == ["\{'type':'assigned','order':'luigi/1','courier':'bo'}"]
+    assigned = "\{'type':'assigned','order':'luigi/1','courier':'bo'}"
+    expect exchange("luigi", "") == [assigned]
+    expect publish("luigi", "1", deadline) == [assigned]
   })
 }
 
@@ -373,6 +394,7 @@ test "an order that nobody wins expires at its deadline" {
     deadline = after(15)
     _ = publish("luigi", "1", deadline)
     wait(17s)
+    expect news("luigi") == ["expired luigi/1"]
     expect claim_order("ann") == [refusal("expired")]
     expect brief(publish("luigi", "1", deadline)) == ["expired luigi/1"]
   })

@@ -86,8 +86,10 @@ pub State is saved_state.Stored {
   }
 }
 
+pub fn State.is_open(self, id: OrderId) -> Bool { @orders.get(id)?.status is some(:open) }
+
 pub fn State.may_ask(self, name: Name, id: OrderId) -> Bool {
-  @orders.get(id)?.status is some(:open) and not @declines.has((id, name))
+  @is_open(id) and not @declines.has((id, name))
 }
 
 // For an order that an offer or an index has just named.
