@@ -46,9 +46,10 @@ pub fn publish(
 
 // Does what's due for an order, if anything still is.
 pub fn advance(edit state: State, setup: Setup, id: OrderId, now: Time) {
-  order = state.order(id)
-  if order.status is not :open { return }
-  if now > order.delivery.deliver_by {
+  order = state.orders.get(id) else return
+  if order.status is not :open {
+    if now >= order.forget_at() { forget(edit state, id) }
+  } else if now > order.delivery.deliver_by {
     close(edit state, id, :expired)
   } else if now >= order.next_wave {
     send_wave(edit state, setup, id, now)
@@ -59,6 +60,11 @@ pub fn advance(edit state: State, setup: Setup, id: OrderId, now: Time) {
 pub fn close(edit state: State, id: OrderId, status: Status) {
   state.orders.put(id, Order { ..state.order(id), status })
   for key in state.offers.all_with_key(it => it.order, id).keys() { state.offers.remove(key) }
+}
+
+fn forget(edit state: State, id: OrderId) {
+  state.orders.remove(id)
+  for key in state.declines.all().under(id).keys() { state.declines.remove(key) }
 }
 
 // ## Offers

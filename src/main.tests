@@ -400,6 +400,27 @@ test "an order that nobody wins expires at its deadline" {
   })
 }
 
+test "an order is forgotten a week after its deadline, and a late retry doesn't reopen it" {
+  with_broker(() => {
+    for name in ["ann", "bo"] { start_shift(name, "c") }
+    open_restaurant("luigi")
+    deadline = after(3600)
+    _ = publish("luigi", "1", deadline)
+    _ = decline("ann")
+    _ = claim_order("bo")
+    expect news("luigi") == ["assigned luigi/1"]
+
+    scenarios.move_clock(scenarios.day * 7)
+    wait(1s)
+    expect status("luigi", "1") == ["assigned luigi/1"]
+    scenarios.move_clock(1h)
+    wait(1s)
+    expect status("luigi", "1") == ["refused unknown_order"]
+    expect scenarios.stored_rows("declines").is_empty()
+    expect publish("luigi", "1", deadline) == [refusal("too_late")]
+  })
+}
+
 // ## Connections
 
 test "a token only works for its own kind of client" {

@@ -4,6 +4,7 @@ import ./city { Place }
 import ./clock { Time }
 
 pub const max_bag_size = 1_000_000
+const seconds_remembered = 7 * 86_400
 
 // A courier's or a restaurant's name.
 pub type Name = Text
@@ -37,6 +38,9 @@ pub data Order {
 }
 
 // When the timer next has something to do for this order.
-pub fn Order.due(self) -> Int? {
-  if @status is :open { min(@next_wave, @delivery.deliver_by + 1) } else { none }
+pub fn Order.due(self) -> Int {
+  if @status is :open { min(@next_wave, @delivery.deliver_by + 1) } else { @forget_at() }
 }
+
+// By then the delivery is too late to publish, so a restaurant's retry can't open it again.
+pub fn Order.forget_at(self) -> Int { @delivery.deliver_by + seconds_remembered }

@@ -24,7 +24,7 @@ pub data OrderIndexes { open_at: store.Index<Name>, due: store.Index<Int> }
 pub OrderIndexes is store.Indexes<OrderId, Order> {
   fn add_keys(edit self, _id: OrderId, order: Order) {
     if order.status is :open { @open_at.add(order.restaurant) }
-    if order.due() is some(time) { @due.add(time) }
+    @due.add(order.due())
   }
 }
 
@@ -54,14 +54,16 @@ pub const database = saved_state.Database<State>.new()
 pub State is saved_state.Stored {
   // This runs after every change, and nothing is saved if a rule is broken.
   fn rules(before: State, after: State, edit tx: saved_state.Tx) {
-    terms_are_fixed = after.orders.all_changes(before.orders, (_, earlier, later) => {
-      earlier is none or later?.delivery == earlier?.delivery
+    now = clock.time_of(tx.now)
+    is_final = after.orders.all_changes(before.orders, (_, earlier, later) => {
+      match (earlier, later) {
+        (none, _) => true
+        (some(was), none) => was.status is not :open and now > was.delivery.deliver_by
+        (some(was), some(order)) => was.status is :open and order.delivery == was.delivery
+      }
     })
 
-    tx.guard_rule("a published delivery never changes", terms_are_fixed)
-
-    outcome_is_final = after.orders.all_old_rows(before.orders, order => order.status is :open)
-    tx.guard_rule("an order's outcome is final", outcome_is_final)
+    tx.guard_rule("an order's delivery and outcome are final, and outlast its deadline", is_final)
 
     was_offered = after.orders.all_changes(before.orders, (id, _, later) => {
       later?.status is not some(:won(winner)) or before.offers.has((winner, id))
@@ -69,8 +71,11 @@ pub State is saved_state.Stored {
 
     tx.guard_rule("an order is only won by a courier who held an offer", was_offered)
 
-    decline_is_kept = after.declines.all_old_rows(before.declines, _ => false)
-    tx.guard_rule("a decline is never forgotten", decline_is_kept)
+    decline_is_kept = after.declines.all_changes(before.declines, (key, _, later) => {
+      later is not none or not after.orders.has(key.0)
+    })
+
+    tx.guard_rule("a decline is kept for as long as its order", decline_is_kept)
 
     decline_ends_offer = after.declines.all_changes(before.declines, (key, _, later) => {
       later is none or not after.offers.has((key.1, key.0))
