@@ -97,6 +97,14 @@ pub fn State.may_ask(self, name: Name, id: OrderId) -> Bool {
   @is_open(id) and not @declines.has((id, name))
 }
 
+pub fn State.due_orders(self, now: Time) -> List<OrderId> {
+  @orders.all_by(it => it.due).through(now).keys()
+}
+
+pub fn State.lapsed_offers(self, now: Time) -> List<(Name, OrderId)> {
+  @offers.all_by(it => it.claim_by).before(now).keys()
+}
+
 // For an order that an offer or an index has just named.
 pub fn State.order(self, id: OrderId) -> Order {
   @orders.get(id) else panic("the order was removed before what refers to it")

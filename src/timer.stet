@@ -17,11 +17,11 @@ const max_changes_at_once = 8
 pub fn run(setup: Setup) {
   _ = tasks.all(
     () => repeat(
-      (state, now) => state.orders.all_by(it => it.due).through(now).keys(),
+      (state, now) => state.due_orders(now),
       (state, id, now) => dispatch.advance(edit state, setup, id, now),
     ),
     () => repeat(
-      (state, now) => state.offers.all_by(it => it.claim_by).before(now).keys(),
+      (state, now) => state.lapsed_offers(now),
       (state, key, now) => dispatch.renew_offer(edit state, setup.city, key.0, key.1, now),
     ),
   )

@@ -1,0 +1,185 @@
+// Runs random shifts on both the broker and the model, and compares what the couriers see.
+import random
+import server/saved_state
+import ./city { CityFile, Leg, Place }
+import ./dispatch { Setup }
+import ./model { Model }
+import ./orders { Delivery }
+import ./protocol { OfferDetails }
+import ./samples { stop }
+import ./screen { Screen }
+
+const names: List<Text> = ["ann", "bo", "cy", "di"]
+const places: List<Place> = ["a", "b", "c"]
+
+// A courier's app, which only knows what it has been sent.
+data Phone { screen: Screen, offers: Map<OrderId, OfferDetails> = Map() }
+
+data Trial { setup: Setup, model: Model, state: State = State {}, phones: Map<Text, Phone> = Map() }
+
+// Makes a change as the store does. Returns whether it was accepted.
+fn change(edit state: State, now: Time, apply: fn(edit State) fails Refusal) -> Bool {
+  var draft = copy state, tx = saved_state.fake_tx("", Moment.from_seconds(now))
+  apply(edit draft) catch _ { return false }
+  saved_state.run_rules(state, draft, edit tx)
+  expect tx.broken_rule is none
+  state = draft
+  true
+}
+
+fn Trial.take_step(edit self, edit rng: random.Rng) {
+  courier = Courier { name: names[rng.below(names.size)], session: "" }
+  name = courier.name
+  now = Time(@model.now)
+  id = "luigi/{@model.orders.size - rng.below(3)}"
+  is_online = @phones.has(name)
+  match rng.below(20) {
+    0 => {
+      expect change(edit @state, now, draft => sign_out(edit draft, courier))
+      @model.routes.swap_remove(name)
+      @phones.swap_remove(name)
+    }
+    1..=4 => @report_route(edit rng, courier)
+    5..=7 => @publish_order(edit rng)
+    8..=11 => {
+      has_won =
+        change(edit @state, now, draft => claim_order(edit draft, @setup.city, courier, id, now))
+      expect has_won == (is_online and @model.claim_order(name, id))
+    }
+    12..=13 => {
+      _ = change(edit @state, now, draft => decline(edit draft, courier, id))
+      if is_online { @model.decline(name, id) }
+    }
+    else => @model.now += rng.below(3)
+  }
+}
+
+fn Trial.report_route(edit self, edit rng: random.Rng, courier: Courier) {
+  now = Time(@model.now)
+  if not @phones.has(courier.name) or rng.below(8) == 0 {
+    expect change(edit @state, now, draft => sign_in(edit draft, courier, now))
+    @model.connect(courier.name)
+    @model.settle()
+    @phones[courier.name] = Phone { screen: Screen(courier.name) }
+  }
+
+  stops = List.filled_by(rng.below(3), _ => {
+    stop(places[rng.below(3)], rng.below(4) - 2, now + rng.below(30))
+  })
+
+  route = Route { at: places[rng.below(3)], space: rng.below(4), stops }
+  wins = @model.wins.get(courier.name) else 0
+  expect change(
+    edit @state,
+    now,
+    draft => report(edit draft, @setup.city, courier, wins, route, now),
+  )
+  @model.routes[courier.name] = route
+}
+
+fn Trial.publish_order(edit self, edit rng: random.Rng) {
+  now = Time(@model.now)
+  ticket = "{@model.orders.size + 1}"
+  delivery = Delivery {
+    from: places[rng.below(3)],
+    to: places[rng.below(3)],
+    size: 1 + rng.below(2),
+    deliver_by: now + rng.below(25),
+  }
+
+  expect change(edit @state, now, draft => {
+    _ = dispatch.publish(edit draft, @setup, "luigi", ticket, delivery, now)
+  })
+
+  @model.publish("luigi/{ticket}", delivery)
+}
+
+fn Trial.run_timer(edit self) {
+  now = Time(@model.now)
+  for (name, id) in @state.lapsed_offers(now) {
+    expect change(
+      edit @state,
+      now,
+      draft => dispatch.renew_offer(edit draft, @setup.city, name, id, now),
+    )
+  }
+
+  for id in @state.due_orders(now) {
+    expect change(edit @state, now, draft => dispatch.advance(edit draft, @setup, id, now))
+  }
+
+  @model.settle()
+}
+
+fn Phone.receive(edit self, state: State, now: Time) {
+  for message in @screen.catch_up(state, now) {
+    match message {
+      :offer(offer) => @offers[offer.order] = offer
+      :withdrawn(notice) => expect @offers.swap_remove(notice.order) is not none
+      else => panic("only offers and withdrawals are pushed")
+    }
+  }
+
+  expect not @screen.is_behind(state, now)
+}
+
+fn Phone.compare(edit self, name: Str, expected: Model) {
+  for id, order in expected.orders {
+    // The reply to a winning claim ends that offer.
+    if order.winner == name { @offers.swap_remove(id) }
+    expect @offers.has(id) == order.holders.has(name)
+
+    offer = @offers.get(id) else continue
+    best = expected.best(name, id) else panic("the offer doesn't fit")
+    expect offer.delivery == order.delivery and offer.detour == best.detour
+
+    // The same detour is there at `claim_by`.
+    later = Model { ..expected, now: offer.claim_by }
+    expect offer.claim_by >= expected.now and later.best(name, id)?.detour == offer.detour
+  }
+}
+
+test "couriers see just what the model says that they should" (seed: u32) {
+  var rng = random.new(seed)
+  file = CityFile {
+    places,
+    seconds: List.filled_by(3, _ => List.filled_by(3, _ => Leg(rng.below(6)))),
+  }
+
+  var trial = Trial {
+    setup: Setup { city: City(file), wave_size: model.wave_size, wave_seconds: model.wave_seconds },
+    model: Model { file },
+  }
+
+  for _ in 0..80 {
+    trial.take_step(edit rng)
+    trial.run_timer()
+    for name in names {
+      edit phone = trial.phones.get(name) else continue
+      phone.receive(trial.state, Time(trial.model.now))
+      phone.compare(name, trial.model)
+      expect trial.state.shifts.get(name)?.route == trial.model.routes.get(name)
+    }
+  }
+}
+
+test "a claim is checked at its own time, even if the timer hasn't withdrawn the offer yet" {
+  setup = Setup { city: samples.street(), wave_size: 1, wave_seconds: 10 }
+  ann = Courier { name: "ann", session: "" }
+  var state = State {}
+  sign_in(edit state, ann, 0)
+  report(edit state, setup.city, ann, 0, Route { at: "a", space: 1, stops: [] }, 0)
+  delivery = Delivery { from: "a", to: "b", size: 1, deliver_by: 100 }
+  _ = dispatch.publish(edit state, setup, "luigi", "1", delivery, 0)
+
+  expect Screen("ann").is_behind(state, 40) and not Screen("ann").is_behind(state, 41)
+  expect claim_order(edit state, setup.city, ann, "luigi/1", 41) fails :no_longer_fits
+  expect claim_order(
+    edit state,
+    setup.city,
+    Courier { ..ann, session: "old" },
+    "luigi/1",
+    40,
+  ) fails :replaced
+  claim_order(edit state, setup.city, ann, "luigi/1", 40)
+}

@@ -1,0 +1,82 @@
+// A slow and obvious broker, written from the spec and README.md. It calls none of the real one's
+// code, and works out who holds each offer from scratch after every step.
+import ./city { CityFile }
+import ./orders { Delivery }
+import ./plain
+import ./routes { Route }
+
+pub const wave_size = 1
+pub const wave_seconds = 3
+
+pub data ModelOrder {
+  delivery: Delivery,
+  next_wave: Int,
+  waves: Int = 0,
+  winner: Text? = none,
+  holders: Set<Text> = Set(),
+  decliners: Set<Text> = Set(),
+}
+
+pub data Model {
+  file: CityFile,
+  now: Int = 0,
+  routes: Map<Text, Route> = Map(),
+  waiting_since: Map<Text, Int> = Map(),
+  wins: Map<Text, Int> = Map(),
+  orders: Map<Text, ModelOrder> = Map(),
+}
+
+pub fn Model.best(self, name: Str, id: Str) -> plain.Best? {
+  plain.best(@file, try @routes.get(name), id, (try @orders.get(id)).delivery, @now)
+}
+
+pub fn Model.connect(edit self, name: Str) {
+  @routes.swap_remove(name)
+  @waiting_since[name] = @now
+}
+
+pub fn Model.publish(edit self, id: Str, delivery: Delivery) {
+  @orders[id] = ModelOrder { delivery, next_wave: @now }
+}
+
+pub fn Model.decline(edit self, name: Str, id: Str) {
+  edit order = @orders.get(id) else return
+  order.decliners.add(name)
+}
+
+// Returns whether the courier is the order's winner.
+pub fn Model.claim_order(edit self, name: Str, id: Str) -> Bool {
+  best = @best(name, id)
+  edit order = @orders.get(id) else return false
+  if order.winner is none and order.holders.has(name) and best is some(found) {
+    order.winner = name
+    edit route = @routes.get(name) else panic("there's a plan, so there's a route")
+    route = Route { ..route, stops: found.stops }
+    @wins.increment(name)
+    @waiting_since[name] = @now
+  }
+
+  order.winner == name
+}
+
+pub fn Model.settle(edit self) {
+  for id in @orders.keys() {
+    var order = @orders.get(id) else continue
+    ranked = @routes.keys()
+      .filter(name => order.winner is none and not order.decliners.has(name))
+      .filter_map(name => ((try @best(name, id)).detour, try @waiting_since.get(name), copy name))
+      .sorted()
+      .map(each => each.2)
+    order.holders.retain(name => ranked.has(name))
+
+    if @now >= order.next_wave {
+      order.waves += 1
+      order.next_wave = @now + wave_seconds
+      for name in ranked {
+        if order.holders.size < order.waves * wave_size { order.holders.add(name) }
+      }
+    }
+
+    @orders[id] = order
+  }
+}
