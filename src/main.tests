@@ -469,3 +469,79 @@ test "a shutdown doesn't wait for an idle client" {
     expect exchange("luigi", "") == [problem("shutting_down"), "closed"]
   })
 }
+
+// ## Failures
+
+// Each of these runs many times, with a crash, a power loss or a bad disk at each step in turn.
+test "whatever fails, an order has one winner at most, and a confirmed win stands" {
+  with_broker(() => {
+    names = ["ann", "bo"]
+    for name in names { start_shift(name, "c") }
+    publish_first_order()
+    replies = simulate(() => tasks.map(names, name => brief(claim_order(name))))
+
+    var winners = 0
+    for index, name in names {
+      has_won = sign_in("{name} again", name) is [welcome] and welcome.contains("'wins':1,")
+      if replies[index].has("won luigi/1") { expect has_won }
+      if has_won { winners += 1 }
+    }
+
+    scenarios.close("luigi")
+    open_restaurant("luigi")
+    expect winners <= 1
+    expect status("luigi", "1") == [if winners == 1 { "assigned luigi/1" } else { "open luigi/1" }]
+  })
+}
+
+test "whatever fails, a confirmed decline is kept, and the waves go on" {
+  with_broker(() => {
+    start_shift("ann", "c")
+    publish_first_order()
+    expect news("ann") == ["offer luigi/1"]
+    reply = simulate(() => decline("ann"))
+
+    scenarios.close("ann")
+    for name in ["ann", "bo"] {
+      _ = sign_in(name, name)
+      _ = report(name, "c")
+    }
+
+    wait(15s)
+    if reply.has("ok") { expect news("ann") == [] }
+    expect brief(claim_order("bo")).has("won luigi/1")
+  })
+}
+
+test "waves wait for a full disk, and then go on" {
+  with_broker(() => {
+    publish_first_order()
+    set_disk_fault(:full)
+    start_shift("ann", "c")
+    wait(15s)
+    expect news("ann") == []
+    set_disk_fault(:ok)
+    wait(15s)
+    expect news("ann") == ["offer luigi/1"]
+  })
+}
+
+test "a courier who stops reading holds up nobody, and gets a withdrawal for each offer" {
+  set_time_limit(120s)
+  with_broker(() => {
+    start_shift("ann", "c")
+    open_restaurant("luigi")
+    deadline = after(400)
+    for ticket in 0..600 {
+      expect brief(publish("luigi", "{ticket}", deadline)).size == 1
+    }
+
+    start_shift("bo", "d")
+    wait(11s)
+    expect brief(claim_order("bo", "luigi/0")).has("won luigi/0")
+
+    seen = news("ann")
+    expect seen.count(line => line.starts_with("offer ")) == 600
+    expect seen.filter(line => not line.starts_with("offer ")) == ["withdrawn luigi/0 taken"]
+  })
+}

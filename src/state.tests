@@ -1,0 +1,45 @@
+// These tests break each rule in `State.rules` on purpose, which the broker never does.
+import ./orders { Delivery, Status }
+
+const offer = Offer { detour: 0, claim_by: 50 }
+
+fn order_with(status: Status, size: orders.OrderSize = 1) -> Order {
+  delivery = Delivery { from: "a", to: "b", size, deliver_by: 100 }
+  Order { restaurant: "luigi", delivery, status, next_wave: 0 }
+}
+
+// Ann holds an offer for "open", which Bo has declined. Cy has won "won".
+fn is_allowed(make_edit: fn(edit State), now: Time = 0) -> Bool {
+  var before = State {}
+  before.orders.put("open", order_with(:open))
+  before.orders.put("won", order_with(:won("cy")))
+  before.offers.put(("ann", "open"), offer)
+  before.declines.put(("open", "bo"), Decline {})
+
+  var after = copy before, tx = saved_state.fake_tx("", Moment.from_seconds(now))
+  make_edit(edit after)
+  saved_state.run_rules(before, after, edit tx)
+  tx.broken_rule is none
+}
+
+test "an order is won once, by a courier who held an offer" {
+  expect is_allowed(state => state.orders.put("open", order_with(:won("ann"))))
+  expect not is_allowed(state => state.orders.put("open", order_with(:won("di"))))
+  expect not is_allowed(state => state.orders.put("won", order_with(:won("ann"))))
+  expect not is_allowed(state => state.orders.put("won", order_with(:open)))
+}
+
+test "an order can't be changed, or forgotten while it could be published again" {
+  expect not is_allowed(state => state.orders.put("open", order_with(:open, size: 2)))
+  expect not is_allowed(state => state.orders.remove("open"), now: 101)
+  expect not is_allowed(state => state.orders.remove("won"), now: 100)
+  expect is_allowed(state => state.orders.remove("won"), now: 101)
+}
+
+test "a decline and an offer never go together" {
+  expect is_allowed(state => state.offers.put(("di", "open"), offer))
+  expect not is_allowed(state => state.offers.put(("bo", "open"), offer))
+  expect not is_allowed(state => state.offers.put(("di", "won"), offer))
+  expect not is_allowed(state => state.declines.put(("open", "ann"), Decline {}))
+  expect not is_allowed(state => state.declines.remove(("open", "bo")))
+}
