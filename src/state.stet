@@ -63,31 +63,41 @@ pub State is saved_state.Stored {
       }
     })
 
-    tx.guard_rule("an order's delivery and outcome are final, and outlast its deadline", is_final)
+    kept_is_final =
+      tx.keeps_rule("an order's delivery and outcome are final, and outlast its deadline", is_final)
+    proved require kept_is_final
 
     was_offered = after.orders.all_changes(before.orders, (id, _, later) => {
       later?.status is not some(:won(winner)) or before.offers.has((winner, id))
     })
 
-    tx.guard_rule("an order is only won by a courier who held an offer", was_offered)
+    kept_was_offered =
+      tx.keeps_rule("an order is only won by a courier who held an offer", was_offered)
+    proved require kept_was_offered
 
     decline_is_kept = after.declines.all_changes(before.declines, (key, _, later) => {
       later is not none or not after.orders.has(key.0)
     })
 
-    tx.guard_rule("a decline is kept for as long as its order", decline_is_kept)
+    kept_decline_is_kept =
+      tx.keeps_rule("a decline is kept for as long as its order", decline_is_kept)
+    proved require kept_decline_is_kept
 
     decline_ends_offer = after.declines.all_changes(before.declines, (key, _, later) => {
       later is none or not after.offers.has((key.1, key.0))
     })
 
-    tx.guard_rule("a decline ends the courier's offer", decline_ends_offer)
+    kept_decline_ends_offer =
+      tx.keeps_rule("a decline ends the courier's offer", decline_ends_offer)
+    proved require kept_decline_ends_offer
 
     may_be_asked = after.offers.all_changes(before.offers, (key, _, later) => {
       later is none or after.may_ask(key.0, key.1)
     })
 
-    tx.guard_rule("an offer is for an open order that the courier hasn't declined", may_be_asked)
+    kept_may_be_asked =
+      tx.keeps_rule("an offer is for an open order that the courier hasn't declined", may_be_asked)
+    proved require kept_may_be_asked
   }
 }
 
