@@ -14,18 +14,30 @@ pub data Courier { name: Name, session: Session }
 
 // A phone can lose a connection without closing it, so the newest one takes over.
 pub fn sign_in(edit state: State, courier: Courier, now: Time) {
+  claim every city: City {
+    if old state.offers_fit(city) { state.offers_fit(city) }
+  }
+
   drop_offers(edit state, courier.name)
   state.shifts.put(courier.name, Shift { session: courier.session, waiting_since: now })
 }
 
 pub fn sign_out(edit state: State, courier: Courier) {
+  claim every city: City {
+    if old state.offers_fit(city) { state.offers_fit(city) }
+  }
+
   if not is_signed_in(state, courier) { return }
   drop_offers(edit state, courier.name)
   state.shifts.remove(courier.name)
 }
 
 fn drop_offers(edit state: State, name: Name) {
-  for key in state.offers.all().under(name).keys() { state.offers.remove(key) }
+  claim every key: (Name, OrderId) {
+    state.offers.row(key) == if key.0 == name { none } else { old state.offers.row(key) }
+  }
+
+  state.remove_offers(state.offers.all().under(name).keys())
 }
 
 pub fn is_signed_in(state: State, courier: Courier) -> Bool {
@@ -48,17 +60,39 @@ pub fn report(
   route: Route,
   now: Time,
 ) {
+  claim if succeeds and old state.offers_fit(city) { state.offers_fit(city) }
+
   shift = shift_of(state, courier)
   if wins != win_count(state, courier.name) { fail Refusal.stale_route }
   if not route.is_in(city) { fail Refusal.unknown_place }
   state.shifts.put(courier.name, Shift { ..shift, route })
-  dispatch.review_offers(edit state, city, courier.name, route, now)
+  dispatch.review_offers(edit state, city, courier.name, now)
 }
 
 fn win_count(state: State, name: Name) -> Size { state.records.get(name)?.wins else 0 }
 
 // The winner can claim again, which changes nothing, so they can retry if they got no reply.
 pub fn claim_order(edit state: State, city: City, courier: Courier, id: OrderId, now: Time) {
+  claim if succeeds {
+    state.orders.row(id)?.status is some(:won(winner)) and winner == courier.name
+  }
+
+  // A new win adds the order to the winner's route, which still works if they set out now.
+  claim if succeeds and old state.is_open(id) {
+    old state.shifts.row(courier.name)?.route is some(before)
+      and state.shifts.row(courier.name)?.route is some(after)
+      and state.records.row(courier.name)?.route == after
+      and state.orders.row(id) is some(won)
+      and insertion.is_safe_plan(city, before, after, won.delivery, now)
+  }
+
+  // Nobody is left holding an offer for it.
+  claim if succeeds and old state.is_open(id) {
+    every other: Name { state.offers.row((other, id)) is none }
+  }
+
+  claim if succeeds and old state.offers_fit(city) { state.offers_fit(city) }
+
   name = courier.name
   shift = shift_of(state, courier)
   order = state.orders.get(id) else fail Refusal.unknown_order
@@ -75,11 +109,16 @@ pub fn claim_order(edit state: State, city: City, courier: Courier, id: OrderId,
   dispatch.close(edit state, id, :won(name))
   state.records.put(name, Record { wins: win_count(state, name) + 1, route: plan.route })
   state.shifts.put(name, Shift { ..shift, waiting_since: now, route: plan.route })
-  dispatch.review_offers(edit state, city, name, plan.route, now)
+  dispatch.review_offers(edit state, city, name, now)
 }
 
 // This doesn't need an offer, since the offer may have ended just before, and could come back.
 pub fn decline(edit state: State, courier: Courier, id: OrderId) {
+  claim if succeeds { not state.may_ask(courier.name, id) }
+  claim every city: City {
+    if succeeds and old state.offers_fit(city) { state.offers_fit(city) }
+  }
+
   _ = shift_of(state, courier)
   order = state.orders.get(id) else fail Refusal.unknown_order
   if order.status == :won(courier.name) { fail Refusal.already_won }

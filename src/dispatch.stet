@@ -5,7 +5,6 @@ import ./clock { Time }
 import ./insertion
 import ./orders { Delivery, Name, Order, OrderId, Status, Ticket }
 import ./refusal { Refusal }
-import ./routes { Route }
 import ./state { Offer, State }
 import ./waves { Candidate, WaveSeconds, WaveSize }
 
@@ -24,6 +23,8 @@ pub fn publish(
   delivery: Delivery,
   now: Time,
 ) -> Status {
+  claim if succeeds and old state.offers_fit(setup.city) { state.offers_fit(setup.city) }
+
   id = orders.order_id(restaurant, ticket)
   if state.orders.get(id) is some(order) {
     if order.delivery != delivery { fail Refusal.id_in_use }
@@ -46,6 +47,8 @@ pub fn publish(
 
 // Does what's due for an order, if anything still is.
 pub fn advance(edit state: State, setup: Setup, id: OrderId, now: Time) {
+  claim if old state.offers_fit(setup.city) { state.offers_fit(setup.city) }
+
   order = state.orders.get(id) else return
   if order.status is not :open {
     if now >= order.forget_at() { forget(edit state, id) }
@@ -58,8 +61,12 @@ pub fn advance(edit state: State, setup: Setup, id: OrderId, now: Time) {
 
 // Records an open order's outcome, and withdraws all of its offers.
 pub fn close(edit state: State, id: OrderId, status: Status) {
+  claim every key: (Name, OrderId) {
+    state.offers.row(key) == if key.1 == id { none } else { old state.offers.row(key) }
+  }
+
   state.orders.put(id, Order { ..state.order(id), status })
-  for key in state.offers.all_with_key(it => it.order, id).keys() { state.offers.remove(key) }
+  state.remove_offers(state.offers.all_with_key(it => it.order, id).keys())
 }
 
 fn forget(edit state: State, id: OrderId) {
@@ -78,7 +85,7 @@ fn send_wave(edit state: State, setup: Setup, id: OrderId, now: Time) {
 
   free_places = audience - state.offers.count_by(it => it.order, id)
   for chosen in waves.best_few(candidates(state, setup.city, id, now), free_places) {
-    offer_if_it_fits(edit state, setup.city, chosen.name, state.route_of(chosen.name), id, now)
+    offer_if_it_fits(edit state, setup.city, chosen.name, id, now)
   }
 }
 
@@ -102,16 +109,13 @@ fn candidates(state: State, city: City, id: OrderId, now: Time) -> List<Candidat
 }
 
 // Makes or updates an offer, or else withdraws it. Nothing else makes one.
-fn offer_if_it_fits(
-  edit state: State,
-  city: City,
-  name: Name,
-  route: Route,
-  id: OrderId,
-  now: Time,
-) {
+fn offer_if_it_fits(edit state: State, city: City, name: Name, id: OrderId, now: Time) {
+  claim state.offer_fits(city, name, id)
+  claim state.offers.differs_only_at(old state.offers, (name, id))
+
   if state.may_ask(name, id)
-      and insertion.plan(city, route, id, state.order(id).delivery, now) is some(plan) {
+      and insertion.plan(city, state.route_of(name), id, state.order(id).delivery, now)
+        is some(plan) {
     state.offers.put((name, id), Offer { detour: plan.detour, claim_by: plan.start_by })
   } else {
     state.offers.remove((name, id))
@@ -119,14 +123,28 @@ fn offer_if_it_fits(
 }
 
 // Call this whenever a courier's route changes.
-pub fn review_offers(edit state: State, city: City, name: Name, route: Route, now: Time) {
-  for (_, id) in state.offers.all().under(name).keys() {
-    offer_if_it_fits(edit state, city, name, route, id, now)
+pub fn review_offers(edit state: State, city: City, name: Name, now: Time) {
+  claim every id: OrderId { state.offer_fits(city, name, id) }
+  claim every key: (Name, OrderId) {
+    state.offers.row(key) == old state.offers.row(key)
+      or (key.0 == name and old state.offers.row(key) is not none)
+  }
+
+  held = state.offers.all().under(name).keys()
+  for done, offer in held {
+    invariant every earlier in 0..done { state.offer_fits(city, name, held[earlier].1) }
+    invariant every key: (Name, OrderId) {
+      state.offers.row(key) == old state.offers.row(key) or held.has(key)
+    }
+
+    offer_if_it_fits(edit state, city, name, offer.1, now)
   }
 }
 
 // Once an offer has run out, the order may still fit at another point in the route.
 pub fn renew_offer(edit state: State, city: City, name: Name, id: OrderId, now: Time) {
+  claim if old state.offers_fit(city) { state.offers_fit(city) }
+
   if not state.offers.has((name, id)) { return }
-  offer_if_it_fits(edit state, city, name, state.route_of(name), id, now)
+  offer_if_it_fits(edit state, city, name, id, now)
 }

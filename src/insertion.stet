@@ -65,6 +65,23 @@ pub spec fn adds_delivery(before: Route, after: Route, delivery: Delivery) -> Bo
   }
 }
 
+// `after` is a way for the courier to take the delivery, if they set out at `start`.
+pub spec fn is_safe_plan(
+  city: City,
+  before: Route,
+  after: Route,
+  delivery: Delivery,
+  start: Int,
+) -> Bool {
+  adds_delivery(before, after, delivery)
+    and never_overfills(after)
+    and keeps_deadlines(city, after, start)
+}
+
+pub spec fn can_take(city: City, route: Route, delivery: Delivery, start: Int) -> Bool {
+  any planned: Route { is_safe_plan(city, route, planned, delivery, start) }
+}
+
 // ## The search
 
 // The courier's position, or one of their stops, as the route is now.

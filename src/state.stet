@@ -1,7 +1,9 @@
 // The broker's tables, and the rules that every change to them has to follow.
 import server/saved_state
 import server/store
+import ./city { City }
 import ./clock { Time }
+import ./insertion
 import ./orders { Name, Order, OrderId }
 import ./routes { Route }
 
@@ -101,6 +103,20 @@ pub State is saved_state.Stored {
   }
 }
 
+// If the courier holds an offer for this order, it's open, and their present route can take it.
+pub spec fn State.offer_fits(self, city: City, name: Name, id: OrderId) -> Bool {
+  offer = @offers.row((name, id)) else return true
+  route = @shifts.row(name)?.route else return false
+  order = @orders.row(id) else return false
+  order.status is :open and insertion.can_take(city, route, order.delivery, offer.claim_by)
+}
+
+pub spec fn State.offers_fit(self, city: City) -> Bool {
+  every name: Name {
+    every id: OrderId { @offer_fits(city, name, id) }
+  }
+}
+
 pub fn State.is_open(self, id: OrderId) -> Bool { @orders.get(id)?.status is some(:open) }
 
 pub fn State.may_ask(self, name: Name, id: OrderId) -> Bool {
@@ -127,4 +143,18 @@ pub fn State.record_of_winner(self, name: Name) -> Record {
 // For a courier who is a candidate or holds an offer.
 pub fn State.route_of(self, name: Name) -> Route {
   @shifts.get(name)?.route else panic("only a courier with a route gets offers")
+}
+
+pub fn State.remove_offers(edit self, keys: [(Name, OrderId)]) {
+  claim every key: (Name, OrderId) {
+    @offers.row(key) == if keys.has(key) { none } else { old @offers.row(key) }
+  }
+
+  for done, ended in keys {
+    invariant every key: (Name, OrderId) {
+      @offers.row(key) == if keys[..done].has(key) { none } else { old @offers.row(key) }
+    }
+
+    @offers.remove(ended)
+  }
 }
