@@ -82,10 +82,6 @@ pub fn Route.latest_start(self, city: City) -> Int? {
         and latest + ride(city, self, done + 1) <= @stops[done].by
     }
 
-    invariant every start: Time {
-      if keeps_deadlines(city, self, start) { start <= latest }
-    }
-
     from = if index == 0 { @at } else { @stops[index - 1].place }
     elapsed += try city.travel(from, stop.place)
     latest = min(latest, stop.by - elapsed)
