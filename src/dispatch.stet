@@ -8,7 +8,9 @@ import ./refusal { Refusal }
 import ./state { Offer, State }
 import ./waves { Candidate, WaveSeconds, WaveSize }
 
-const max_open_orders = 1_000  // for each restaurant
+// These are for each restaurant, so that one can't use up the room that they all share.
+const max_open_orders = 1_000
+const max_remembered_orders = 100_000
 
 // What the operator chose at startup.
 pub data Setup { city: City, wave_size: WaveSize, wave_seconds: WaveSeconds }
@@ -36,7 +38,8 @@ pub fn publish(
   }
 
   if delivery.deliver_by < now { fail Refusal.too_late }
-  if state.orders.count_by(it => it.open_at, restaurant) >= max_open_orders {
+  if state.orders.count_by(it => it.open_at, restaurant) >= max_open_orders
+      or state.orders.count_by(it => it.restaurant, restaurant) >= max_remembered_orders {
     fail Refusal.too_many_orders
   }
 

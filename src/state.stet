@@ -21,10 +21,15 @@ pub data Record { wins: Size, route: Route }
 
 pub data Decline {}
 
-pub data OrderIndexes { open_at: store.Index<Name>, due: store.Index<Int> }
+pub data OrderIndexes {
+  restaurant: store.Index<Name>,
+  open_at: store.Index<Name>,
+  due: store.Index<Int>,
+}
 
 pub OrderIndexes is store.Indexes<OrderId, Order> {
   fn add_keys(edit self, _id: OrderId, order: Order) {
+    @restaurant.add(order.restaurant)
     if order.status is :open { @open_at.add(order.restaurant) }
     @due.add(order.due())
   }
