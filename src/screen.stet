@@ -11,6 +11,10 @@ pub fn Screen.new(courier: Name) -> Screen { Screen { courier } }
 
 // An offer that has run out is left out, even if the timer hasn't reached it yet.
 fn Screen.standing_offers(self, state: State, now: Time) -> Map<OrderId, Offer> {
+  claim every id, offer in result {
+    state.offers.row((@courier, id)) == offer and now <= offer.claim_by
+  }
+
   var standing = Map<OrderId, Offer>()
   for row in state.offers.all().under(@courier) {
     offer = row.value()
@@ -26,6 +30,15 @@ pub fn Screen.is_behind(self, state: State, now: Time) -> Bool {
 
 // Returns the messages that bring the courier up to date.
 pub fn Screen.catch_up(edit self, state: State, now: Time) -> List<Message> {
+  // Each offer that they were shown, and that another courier has won, is withdrawn.
+  claim every id, _ in old @shown {
+    if state.offers.row((@courier, id)) is none
+        and state.orders.row(id)?.status is some(:won(winner))
+        and winner != @courier {
+      any message in result { message is :withdrawn(notice) and notice.order == id }
+    }
+  }
+
   standing = @standing_offers(state, now)
   var messages = List<Message>()
   for id, _ in @shown {
