@@ -1,2 +1,99 @@
 # Widening Courier Offers
-A broker that offers a delivery to couriers in widening waves, starting with those whose routes need the smallest detour.
+A broker that offers each delivery to couriers in widening waves, starting with those whose routes need the smallest detour. Nobody is offered an order that would overfill their bag or make them miss a deadline. The first valid claim wins, and everyone else who holds the offer gets a withdrawal.
+
+## Running it
+    stet build
+    mkdir -p run
+    echo '{"places":["square","quay","hill"],"seconds":[[0,120,400],[120,0,300],[240,180,0]]}' > run/city.json
+    echo "luigi 0 $(od -An -N16 -tx1 /dev/urandom | tr -d ' ')" > run/restaurants.txt
+    echo "ann 0 $(od -An -N16 -tx1 /dev/urandom | tr -d ' ')" > run/couriers.txt
+    tmp/main --listen 127.0.0.1:9000 --city run/city.json \
+      --restaurants run/restaurants.txt --couriers run/couriers.txt --data run/data
+
+- In the city, `seconds[i][j]` is the travel time from place i to place j. Include any time that's spent at a stop.
+- Each line of a token file is a name, a 0 and that member's token. These files and the city are read at startup.
+- The first wave reaches 3 couriers, and every 10 seconds the audience grows by 3. Change those with `--wave-size` and `--wave-seconds`.
+- Orders, wins and declines are saved in the `--data` folder before they're confirmed.
+- There's no TLS, so put a TLS proxy in front before tokens cross a network.
+
+To watch Ann win an order, run this in bash, in a second terminal:
+
+    exec 3<>/dev/tcp/127.0.0.1/9000 4<>/dev/tcp/127.0.0.1/9000
+    ask() { echo "$2" >&$1; read -r reply <&$1; echo "$reply"; }
+    ask 3 '{"type":"courier","token":"'$(cut -d' ' -f3 run/couriers.txt)'"}'
+    ask 3 '{"type":"report","route":{"at":"square","space":2,"stops":[]}}'
+    ask 4 '{"type":"restaurant","token":"'$(cut -d' ' -f3 run/restaurants.txt)'"}'
+    ask 4 '{"type":"publish","id":"17","delivery":{"from":"quay","to":"hill","size":1,"deliver_by":'$(($(date +%s) + 1800))'}}'
+    head -1 <&3  # the offer, with a detour of 420 seconds
+    ask 3 '{"type":"claim","order":"luigi/17"}'
+    head -1 <&4  # who won
+
+## The protocol
+Each message is one line of JSON over TCP, whose `type` says what it is. Times are Unix seconds. Each request gets one reply, in order, and pushes may come between replies.
+
+A **route** is `{"at", "space", "stops"}`: the courier's place, the free space in their bag now, and their remaining stops in order. A **stop** is `{"place", "load", "by"}`, where `load` is what goes into the bag (negative for a drop-off) and `by` is its deadline. The stops that the broker adds also have an `order`. A **delivery** is `{"from", "to", "size", "deliver_by"}`.
+
+| A courier sends | With | The reply |
+|-|-|-|
+| `courier`, first | `token`, and optionally `showing` | `welcome`, with `name`, `wins` and, if they've ever won, the `route` just after their latest win |
+| `report` | `route`, and `wins` if it isn't 0 | `ok`. Send one after signing in, and whenever the route or position changes |
+| `claim` | `order` | `won`, with `order`, the new count of `wins` and the new `route` |
+| `decline` | `order` | `ok` |
+
+| A courier is pushed | With |
+|-|-|
+| `offer` | `order`, `delivery`, `detour` in seconds and `claim_by`, until which that detour is possible. A later offer for the same order replaces it |
+| `withdrawn` | `order`, and a `reason`: `taken`, `declined`, `expired`, `no_longer_fits`, `disconnected` or `unknown_order` |
+
+- A report replaces the whole route. Its `wins` has to be the count from the latest `welcome` or `won`, so that a report which crosses a win can't erase that order's stops.
+- Offers end with their connection. After reconnecting, list the orders that are still on screen in `showing`, and each gets a `withdrawn` or a `won`.
+
+| A restaurant sends | With | The reply |
+|-|-|-|
+| `restaurant`, first | `token` | `welcome`, with `name` |
+| `publish` | `id` and `delivery` | the order's status |
+| `status` | `id` | the order's status |
+
+A status is `open`, `assigned` (with `courier`) or `expired`. Each has the `order`, which is the restaurant's name and the id, as in `luigi/17`. A restaurant is also pushed the status of each order that ends while it's connected.
+
+Any request may be answered by `refused`, which changes nothing:
+
+| `reason` | Meaning |
+|-|-|
+| `bad_token`, `try_later` | The token is wrong, or this address has guessed too often. The connection closes |
+| `replaced` | The courier has signed in elsewhere. This is pushed too, and the connection closes |
+| `unknown_place`, `unknown_order` | There's no such place or order |
+| `id_in_use`, `too_late`, `too_many_orders` | That id has another delivery, the deadline has passed, or the restaurant is at its quota |
+| `stale_route` | The report's `wins` is wrong |
+| `taken`, `expired`, `not_offered`, `no_longer_fits` | Why a claim lost |
+| `already_won` | The winner can't decline |
+
+An `error` closes the connection. Its `reason` is `bad_request` (with a `detail`), `too_long`, `full`, `shutting_down` or `down`. After `down` or a lost reply, the request may or may not have been saved. It's safe to send again.
+
+**Limits.** A line has up to 128 KiB, a route 64 stops, a place's name 64 bytes, and an id 64 letters, digits, `-` or `_`. Sizes go up to a million, and a travel time up to a week. A restaurant may have 1,000 open orders, and 100,000 that the broker still remembers.
+
+**Speed.** A wave looks at every courier. Publishing 1,000 orders took 2 seconds with 2,000 couriers who had 6 stops each, and 2 minutes with 5,000 who had 62. If the broker falls behind, waves come late.
+
+## What's proved
+The proofs take the store library's word for how its tables behave.
+- Each request and each step of the timer leaves every offer fitting its courier's route. That means that there's a way to add the pickup and then the drop-off that keeps their stops in order, never overfills the bag, and meets every deadline if they set out by `claim_by`. A winner's new route is such a way, from the time of the claim. The search for it isn't proved: its answer is checked on every call, by a check that is.
+- An order is only won by a courier who held an offer. Its winner never changes, and it isn't forgotten before its deadline.
+- A decline ends the offer, and is kept for as long as the order. No offer is made to a courier with a decline for that order.
+- A win ends all of the order's offers. The next messages that are worked out for each other courier who was shown it include a withdrawal. Sending them is only tested.
+- Of the candidates for a wave, none is passed over for one with a longer detour. Finding them and their detours is only tested.
+
+## What's only tested
+- That the search finds the smallest detour whenever there is one, against riding every possible route, and that travel times are looked up correctly.
+- Who is in each wave, and that a valid claim does win, against a plain model of the broker.
+- Sign-in, the messages, the timer, claims made at once, and that confirmed wins and declines survive crashes and bad disks, on a simulated machine.
+- The longest routes and the most open orders, on real sockets, by test/rush.py.
+
+## The code
+| In src/ | Job |
+|-|-|
+| city, clock, orders, routes | the values, and what makes a route possible |
+| insertion, waves | where an order fits in a route, and who is best placed |
+| state | the tables, and the rules for every change |
+| dispatch, couriers, refusal | the changes, none of which waits |
+| screen | which offers and withdrawals a connection is due |
+| protocol, talk, courier_talk, restaurant_talk, timer, main | messages, connections and time |
