@@ -472,25 +472,49 @@ test "a shutdown doesn't wait for an idle client" {
 
 // ## Failures
 
-// Each of these runs many times, with a crash, a power loss or a bad disk at each step in turn.
+const rivals: List<Text> = ["ann", "bo"]
+
+fn offer_to_rivals() {
+  for name in rivals { start_shift(name, "c") }
+  publish_first_order()
+}
+
+fn claim_together() -> List<List<Text>> { tasks.map(rivals, name => brief(claim_order(name))) }
+
+fn expect_one_winner_at_most(replies: [List<Text>]) {
+  wait(10s)  // A slow disk may still be saving a claim.
+  var winners = 0
+  for index, name in rivals {
+    was_confirmed = (replies[index] + news(name)).has("won luigi/1")
+    [welcome] = sign_in("{name} again", name) else panic("there was no welcome")
+    has_won = welcome.contains("'wins':1,")
+    if was_confirmed { expect has_won }
+    if has_won { winners += 1 }
+  }
+
+  scenarios.close("luigi")
+  open_restaurant("luigi")
+  expect winners <= 1
+  expect status("luigi", "1") == [if winners == 1 { "assigned luigi/1" } else { "open luigi/1" }]
+}
+
+// This runs many times, with a crash, a power loss or a bad disk at each step in turn.
 test "whatever fails, an order has one winner at most, and a confirmed win stands" {
   with_broker(() => {
-    names = ["ann", "bo"]
-    for name in names { start_shift(name, "c") }
-    publish_first_order()
-    replies = simulate(() => tasks.map(names, name => brief(claim_order(name))))
+    offer_to_rivals()
+    expect_one_winner_at_most(simulate(() => claim_together()))
+  })
+}
 
-    var winners = 0
-    for index, name in names {
-      has_won = sign_in("{name} again", name) is [welcome] and welcome.contains("'wins':1,")
-      if replies[index].has("won luigi/1") { expect has_won }
-      if has_won { winners += 1 }
-    }
-
-    scenarios.close("luigi")
-    open_restaurant("luigi")
-    expect winners <= 1
-    expect status("luigi", "1") == [if winners == 1 { "assigned luigi/1" } else { "open luigi/1" }]
+test "a win that a slow disk confirms late stands too" {
+  with_broker(() => {
+    offer_to_rivals()
+    set_disk_fault(:slow(700ms))
+    replies = claim_together()
+    set_disk_fault(:ok)
+    expect replies.all(reply => not reply.has("won luigi/1"))
+    expect_one_winner_at_most(replies)
+    expect status("luigi", "1") == ["assigned luigi/1"]
   })
 }
 
@@ -500,6 +524,8 @@ test "whatever fails, a confirmed decline is kept, and the waves go on" {
     publish_first_order()
     expect news("ann") == ["offer luigi/1"]
     reply = simulate(() => decline("ann"))
+    wait(10s)  // A slow disk may still be saving it.
+    was_confirmed = (reply + news("ann")).has("ok")
 
     scenarios.close("ann")
     for name in ["ann", "bo"] {
@@ -508,7 +534,7 @@ test "whatever fails, a confirmed decline is kept, and the waves go on" {
     }
 
     wait(15s)
-    if reply.has("ok") { expect news("ann") == [] }
+    if was_confirmed { expect news("ann") == [] }
     expect brief(claim_order("bo")).has("won luigi/1")
   })
 }
