@@ -94,18 +94,19 @@ fn Trial.publish_order(edit self, edit rng: random.Rng) {
   @model.publish("luigi/{ticket}", delivery)
 }
 
-fn Trial.run_timer(edit self) {
-  now = Time(@model.now)
-  for (name, id) in @state.lapsed_offers(now) {
-    expect change(
-      edit @state,
-      now,
-      draft => dispatch.renew_offer(edit draft, @setup.city, name, id, now),
-    )
-  }
+type TimedJob = renew(Name, OrderId) | advance(OrderId)
 
-  for id in @state.due_orders(now) {
-    expect change(edit @state, now, draft => dispatch.advance(edit draft, @setup, id, now))
+// The timer's two loops run side by side, so their jobs may come in any order.
+fn Trial.run_timer(edit self, edit rng: random.Rng) {
+  now = Time(@model.now)
+  var jobs = @state.lapsed_offers(now).map(key => TimedJob.renew(key.0, key.1))
+  jobs += @state.due_orders(now).map(id => TimedJob.advance(id))
+  rng.shuffle(edit jobs)
+  for job in jobs {
+    expect change(edit @state, now, draft => match job {
+      :renew(name, id) => dispatch.renew_offer(edit draft, @setup.city, name, id, now)
+      :advance(id) => dispatch.advance(edit draft, @setup, id, now)
+    })
   }
 
   @model.settle()
@@ -153,7 +154,7 @@ test "couriers see just what the model says that they should" (seed: u32) {
 
   for _ in 0..80 {
     trial.take_step(edit rng)
-    trial.run_timer()
+    trial.run_timer(edit rng)
     for name in names {
       edit phone = trial.phones.get(name) else continue
       phone.receive(trial.state, Time(trial.model.now))

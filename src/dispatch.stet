@@ -86,9 +86,19 @@ fn send_wave(edit state: State, setup: Setup, id: OrderId, now: Time) {
   audience = order.audience + setup.wave_size
   state.orders.put(id, Order { ..order, audience, next_wave: now + setup.wave_seconds })
 
+  renew_lapsed_offers(edit state, setup.city, id, now)
   free_places = audience - state.offers.count_by(it => it.order, id)
   for chosen in waves.best_few(candidates(state, setup.city, id, now), free_places) {
     offer_if_it_fits(edit state, setup.city, chosen.name, id, now)
+  }
+}
+
+// The timer may not have reached an offer that has just run out, and it mustn't take up a place.
+fn renew_lapsed_offers(edit state: State, city: City, id: OrderId, now: Time) {
+  for (name, _) in state.offers.all_with_key(it => it.order, id).keys() {
+    if state.offers.get((name, id)) is some(offer) and offer.claim_by < now {
+      offer_if_it_fits(edit state, city, name, id, now)
+    }
   }
 }
 

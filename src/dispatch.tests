@@ -1,3 +1,5 @@
+import ./couriers { Courier }
+import ./routes { Route }
 import ./samples
 
 const delivery = Delivery { from: "a", to: "b", size: 1, deliver_by: 100 }
@@ -27,4 +29,21 @@ test "a restaurant's quotas stop its new orders, but not its retries or anyone e
   expect try_publish(edit state, "luigi", "extra") fails :too_many_orders
   expect try_publish(edit state, "luigi", "last") is :open
   expect try_publish(edit state, "sakura", "first") is :open
+}
+
+test "a wave fills the place of an offer that has run out, even if it gets there before the timer" {
+  setup = Setup { city: samples.street(), wave_size: 1, wave_seconds: 10 }
+  var state = State {}
+
+  // Ann is on the way, but has to set out within 9 seconds. The others have 40.
+  for (name, stops) in [("ann", [samples.stop("b", 0, 69)][..]), ("bo", []), ("cy", [])] {
+    courier = Courier { name, session: "" }
+    couriers.sign_in(edit state, courier, 0)
+    couriers.report(edit state, setup.city, courier, 0, Route { at: "a", space: 1, stops }, 0)
+  }
+
+  _ = publish(edit state, setup, "luigi", "1", delivery, 0)
+  expect state.offers.all().keys() == [("ann", "luigi/1")]
+  advance(edit state, setup, "luigi/1", 10)
+  expect state.offers.all().keys() == [("bo", "luigi/1"), ("cy", "luigi/1")]
 }
