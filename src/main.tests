@@ -1,5 +1,6 @@
 // These tests run the real main on a simulated network, disk and clock.
 import json
+import net
 import tasks
 import server/scenarios {
   checkpoint, power_loss, send_sigterm, set_disk_fault, start, wait, write_bytes,
@@ -12,24 +13,27 @@ fn token_of(name: Str) -> Text { "{name}-0123456789abcdef" }
 
 fn token_file(names: [Str]) -> Text { names.map(name => "{name} 0 {token_of(name)}\n").join("") }
 
-fn with_broker(scene: fn()) {
+const file_flags: [Str] = [
+  "--listen=127.0.0.1:8090",
+  "--city=city.json",
+  "--restaurants=restaurants.txt",
+  "--couriers=couriers.txt",
+]
+
+fn run_broker(flags: [Str], scene: fn()) {
   scenarios.run(
     main,
-    settings: [
-      "--listen=127.0.0.1:8090",
-      "--city=city.json",
-      "--restaurants=restaurants.txt",
-      "--couriers=couriers.txt",
-      "--wave-size=2",
-    ],
+    settings: file_flags + flags,
     files: [
       ("city.json", json.encode(samples.street_file())),
       ("restaurants.txt", token_file(["luigi", "sakura"])),
-      ("couriers.txt", token_file(["ann", "bo", "cy", "di", "ed"])),
+      ("couriers.txt", token_file(["ann", "bo", "cy", "di", "ed", "flo", "gus"])),
     ],
     scene,
   )
 }
+
+fn with_broker(scene: fn()) { run_broker(["--wave-size=2"], scene) }
 
 // Returns the lines that arrive on the named connection, with single quotes for double ones, and
 // then "closed" if the broker has closed it.
@@ -353,6 +357,60 @@ test "every ten seconds, the next best couriers get the offer too" {
   })
 }
 
+// Starts seven shifts, and returns the names in order of their detours.
+fn line_up_couriers() -> List<Text> {
+  names: List<Text> = ["gus", "ed", "flo", "di", "cy", "bo", "ann"]
+  for index, at in ["c", "d", "b", "e", "f", "g", "h"] { start_shift(names[index], at) }
+  names
+}
+
+// Which of these couriers have been sent an offer since they last looked.
+fn newly_offered(names: [Text]) -> List<Text> {
+  offered =
+    tasks.map(names, name => if news(name) == ["offer luigi/1"] { some(name) } else { none })
+  offered.filter_map(name => name)
+}
+
+test "by default, each wave adds three couriers" {
+  run_broker([], () => {
+    names = line_up_couriers()
+    publish_first_order()
+    expect newly_offered(names) == names[..3]
+    wait(8s)
+    expect newly_offered(names) == []
+    wait(2s)
+    expect newly_offered(names) == names[3..6]
+    wait(10s)
+    expect newly_offered(names) == names[6..]
+  })
+}
+
+test "the operator sets the time between waves" {
+  seconds = each(3, 45)
+  run_broker(["--wave-size=1", "--wave-seconds={seconds}"], () => {
+    names = line_up_couriers()
+    publish_first_order()
+    published = checkpoint().at
+    expect newly_offered(names) == names[..1]
+    for wave in 1..=2 {
+      due = published + wave * seconds * 1000
+      wait(Duration.from_ms(due - 1500 - checkpoint().at))
+      expect newly_offered(names) == []
+      wait(Duration.from_ms(due + 500 - checkpoint().at))
+      expect newly_offered(names) == [names[wave]]
+    }
+  })
+}
+
+test "the broker won't start with waves that are empty or take no time" {
+  with_broker(() => {
+    send_sigterm()
+    flag = each("--wave-size", "--wave-seconds")
+    outcome = scenarios.run_command("{file_flags.join(" ")} {flag}=0")
+    expect outcome.exit_code == 2 and outcome.stderr.contains(flag)
+  })
+}
+
 test "a courier who declined isn't asked again, even after a power failure" {
   with_broker(() => {
     start_shift("ann", "c")
@@ -435,6 +493,28 @@ test "a wrong token closes the connection, and the lines after it aren't run" {
   with_broker(() => {
     guess = `{'type':'restaurant','token':'guess'}`
     expect send("stranger", "{guess}\n{guess}") == [refusal("bad_token"), "closed"]
+  })
+}
+
+// A scene's clients are all local, and only a public address has its guesses counted. The broker
+// asks for the address three times on each connection.
+fn sign_in_from_afar(connection: Str, token: Str) -> List<Text> {
+  for _ in 0..3 {
+    Net.peer_key.answer_next(some(net.PeerKey { network: 1, subnet: 1, is_public: true }))
+  }
+
+  send(connection, "\{'type':'courier','token':'{token}'}")
+}
+
+test "an address that guesses too often is told to try later, but a member there gets in" {
+  with_broker(() => {
+    replies = List.filled_by(40, attempt => sign_in_from_afar("stranger {attempt}", "guess"))
+    expect replies[..30].all(reply => reply == [refusal("bad_token"), "closed"])
+    expect replies[30..].has([refusal("try_later"), "closed"])
+    expect brief(sign_in_from_afar("ann", token_of("ann"))) == ["welcome"]
+
+    wait(10s)
+    expect sign_in_from_afar("later", "guess") == [refusal("bad_token"), "closed"]
   })
 }
 
