@@ -26,6 +26,19 @@ BadCity is Shown {
 }
 
 pub fn City.new(take file: CityFile) -> City {
+  // The city has just the file's places, with the file's times between them.
+  claim if succeeds {
+    every place: Place { result.has(place) == (old file).places.has(place) }
+  }
+
+  claim if succeeds {
+    every row, from in (old file).places {
+      every column, to in (old file).places {
+        result.travel(from, to) == (old file).seconds[row][column]
+      }
+    }
+  }
+
   CityFile { places, seconds } = take file
   if seconds.size != places.size or seconds.any(row => row.size != places.size) {
     fail BadCity.not_square
