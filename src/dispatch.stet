@@ -111,7 +111,7 @@ fn candidates(state: State, city: City, id: OrderId, now: Time) -> List<Candidat
 
   var found = List<Candidate>()
   for row in state.shifts.all() {
-    detour = row.read(shift => insertion.cheapest(city, try shift.route, delivery, now)?.detour)
+    detour = row.read(shift => insertion.smallest_detour(city, try shift.route, delivery, now))
       else continue
     name = row.key()
     if left_out.has(name) { continue }

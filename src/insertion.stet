@@ -1,19 +1,29 @@
-// Finds where a delivery fits into a route. A fast search proposes the positions, and the proved
-// checks in routes.stet have the last word.
-import ./city { City }
+// Finds where a delivery fits into a route, by the rules in routes.stet.
+part proofs/insertion
+
+import ./city { City, Place }
 import ./clock { Time }
 import ./orders { Delivery, OrderId }
-import ./routes { Route, Stop, keeps_deadlines, max_stops, never_overfills }
+import ./routes { Route, Stop, keeps_deadlines, leg_to, max_stops, never_overfills, ride }
 
 // The pickup and the drop-off each come after this many of the route's own stops. The detour is the
 // travel time that they add, which is negative if they make a shortcut.
-pub data Insertion { pickup: Size, drop_off: Size, detour: Int }
+data Insertion { pickup: Size, drop_off: Size, detour: Int }
 
 // A route with a delivery in it. It works if the courier sets out by `start_by`.
 pub data Plan { route: Route, detour: Int, start_by: Time }
 
 // Returns the plan with the smallest detour, or none if the delivery doesn't fit.
 pub fn plan(city: City, route: Route, id: OrderId, delivery: Delivery, now: Time) -> Plan? {
+  claim never panics
+
+  // There's a plan whenever there could be one, and none has a smaller detour.
+  claim (result is not none) == can_take(city, route, delivery, now)
+  claim if result is some(found) {
+    found.detour == added_time(city, route, found.route)
+      and is_smallest_detour(city, route, delivery, now, found.detour)
+  }
+
   // The bag is never overfilled, and every deadline is kept if they set out by `start_by`.
   claim if result is some(found) { never_overfills(found.route) and now <= found.start_by }
   claim if result is some(found) {
@@ -25,7 +35,10 @@ pub fn plan(city: City, route: Route, id: OrderId, delivery: Delivery, now: Time
   // The plan is the courier's own route with the delivery added, so no promise is left out.
   claim if result is some(found) { adds_delivery(route, found.route, delivery) }
 
-  insertion = try cheapest(city, route, delivery, now)
+  best = cheapest(city, route, delivery, now)
+  spec search = Search { trip: Trip { city, route, now }, delivery }
+  proof best_is_smallest(search, best)
+  insertion = try best
   var stops = copy route.stops
   stops.insert(insertion.drop_off, Stop {
     place: delivery.to,
@@ -42,27 +55,44 @@ pub fn plan(city: City, route: Route, id: OrderId, delivery: Delivery, now: Time
   })
 
   planned = Route { at: route.at, space: route.space, stops }
+  proof working_positions_are_safe(search, planned, insertion.pickup, insertion.drop_off)
   start_by = planned.latest_start(city) else panic("the search left the city")
   if start_by < now { panic("the search missed a deadline") }
   if not planned.fits_in_bag() { panic("the search overfilled the bag") }
   Plan { route: planned, detour: insertion.detour, start_by }
 }
 
+// Returns the detour that `plan` would, without building its route.
+pub fn smallest_detour(city: City, route: Route, delivery: Delivery, now: Time) -> Int? {
+  claim never panics
+  claim (result is not none) == can_take(city, route, delivery, now)
+  claim if result is some(detour) { is_smallest_detour(city, route, delivery, now, detour) }
+
+  best = cheapest(city, route, delivery, now)
+  proof best_is_smallest(Search { trip: Trip { city, route, now }, delivery }, best)
+  best?.detour
+}
+
 // `after` is `before` with the delivery's pickup, and somewhere after it the drop-off.
 pub spec fn adds_delivery(before: Route, after: Route, delivery: Delivery) -> Bool {
-  after.at == before.at and after.space == before.space and any last in 0..after.stops.size {
-    any first in 0..last {
-      pickup = after.stops[first]
-      drop_off = after.stops[last]
-      pickup.place == delivery.from
-        and pickup.load == delivery.size
-        and drop_off.place == delivery.to
-        and drop_off.load == -delivery.size
-        and drop_off.by == delivery.deliver_by
-        and after.stops[..first] + after.stops[first + 1..last] + after.stops[last + 1..]
-          == before.stops
-    }
+  any last in 0..after.stops.size {
+    any first in 0..last { adds_at(before, after, delivery, first, last) }
   }
+}
+
+spec fn adds_at(before: Route, after: Route, delivery: Delivery, first: Int, last: Int) -> Bool {
+  if not (0 <= first < last < after.stops.size) { return false }
+  pickup = after.stops[first]
+  drop_off = after.stops[last]
+  after.at == before.at
+    and after.space == before.space
+    and pickup.place == delivery.from
+    and pickup.load == delivery.size
+    and drop_off.place == delivery.to
+    and drop_off.load == -delivery.size
+    and drop_off.by == delivery.deliver_by
+    and after.stops[..first] + after.stops[first + 1..last] + after.stops[last + 1..]
+      == before.stops
 }
 
 // `after` is a way for the courier to take the delivery, if they set out at `start`.
@@ -82,6 +112,30 @@ pub spec fn can_take(city: City, route: Route, delivery: Delivery, start: Int) -
   any planned: Route { is_safe_plan(city, route, planned, delivery, start) }
 }
 
+// How much longer `after` takes than `before`.
+pub spec fn added_time(city: City, before: Route, after: Route) -> Int {
+  ride(city, after, after.stops.size) - ride(city, before, before.stops.size)
+}
+
+// Some safe way to take the delivery adds this much time, and none adds less.
+pub spec fn is_smallest_detour(
+  city: City,
+  route: Route,
+  delivery: Delivery,
+  start: Int,
+  detour: Int,
+) -> Bool {
+  (any planned: Route {
+    is_safe_plan(city, route, planned, delivery, start)
+      and added_time(city, route, planned) == detour
+  })
+    and every other: Route {
+      if is_safe_plan(city, route, other, delivery, start) {
+        detour <= added_time(city, route, other)
+      }
+    }
+}
+
 // ## The search
 
 // The courier's position, or one of their stops, as the route is now.
@@ -95,6 +149,10 @@ data Point {
 
 // Returns none if the route leaves the city or already overfills the bag.
 fn points_of(city: City, route: Route, now: Time) -> List<Point>? {
+  spec trip = Trip { city, route, now }
+  claim if result is some(found) { trip.has_points(found) }
+  claim if result is none { not (trip.is_in_city() and trip.has_room()) }
+
   var last = Point {
     place: try city.position(route.at),
     arrival: now,
@@ -106,7 +164,15 @@ fn points_of(city: City, route: Route, now: Time) -> List<Point>? {
   var points = List<Point>()
   points.reserve(route.stops.size + 1)
   points.push(last)
-  for stop in route.stops {
+  for done, stop in route.stops {
+    invariant points.size == done + 1 and trip.is_point(last, done)
+    invariant every index in 0..points.size {
+      trip.is_point(points[index], index)
+        and points[index].spare == points[index].by - points[index].arrival
+    }
+
+    prove stop.place == trip.place(done + 1)
+    prove trip.space(done + 1) == trip.space(done) - stop.load
     place = try city.position(stop.place)
     arrival = last.arrival + city.between(last.place, place)
     last = Point {
@@ -122,6 +188,14 @@ fn points_of(city: City, route: Route, now: Time) -> List<Point>? {
   }
 
   for index in reverse 1..points.size {
+    invariant points.size == trip.last() + 1
+    invariant every each in 0..points.size { trip.is_point(points[each], each) }
+    invariant every each in 0..index - 1 {
+      points[each].spare == points[each].by - points[each].arrival
+    }
+
+    invariant every each in index - 1..points.size { trip.is_spare(points[each].spare, each) }
+
     points[index - 1].spare = min(points[index - 1].spare, points[index].spare)
   }
 
@@ -130,8 +204,10 @@ fn points_of(city: City, route: Route, now: Time) -> List<Point>? {
 
 // Tries every pair of positions, each in constant time. Of equal detours, it takes the earliest
 // pickup and then the earliest drop-off.
-pub fn cheapest(city: City, route: Route, delivery: Delivery, now: Time) -> Insertion? {
-  claim if result is some(found) { found.pickup <= found.drop_off }
+fn cheapest(city: City, route: Route, delivery: Delivery, now: Time) -> Insertion? {
+  spec search = Search { trip: Trip { city, route, now }, delivery }
+  claim search.is_real(result)
+  claim search.is_best(result)
 
   if route.stops.size + 2 > max_stops { return none }
   from = try city.position(delivery.from)
@@ -140,6 +216,12 @@ pub fn cheapest(city: City, route: Route, delivery: Delivery, now: Time) -> Inse
 
   var best: Insertion? = none
   for pickup, start in points {
+    invariant search.is_real(best)
+    invariant every point in 0..pickup { search.trip.arrival(point) <= search.trip.deadline(point) }
+    invariant every tried in 0..pickup {
+      every other in 0..points.size { search.covers(best, tried, other) }
+    }
+
     if start.arrival > start.by { break }  // Only an earlier pickup could change that.
     if start.space < delivery.size { continue }
 
@@ -147,6 +229,21 @@ pub fn cheapest(city: City, route: Route, delivery: Delivery, now: Time) -> Inse
     var place = from, time = start.arrival + city.between(start.place, from)
     if time > delivery.deliver_by { continue }
     for drop_off in pickup..points.size {
+      spec reached = max(drop_off - 1, pickup)
+
+      invariant search.is_real(best)
+      invariant every tried in 0..pickup {
+        every other in 0..points.size { search.covers(best, tried, other) }
+      }
+
+      invariant every other in 0..drop_off { search.covers(best, pickup, other) }
+      invariant time == search.carried(pickup, reached)
+      invariant place == if reached == pickup { from } else { points[reached].place }
+      invariant every point in pickup + 1..drop_off {
+        search.carried(pickup, point) <= search.trip.deadline(point)
+          and search.trip.space(point) >= delivery.size
+      }
+
       if drop_off > pickup {
         point = points[drop_off]
         time += city.between(place, point.place)

@@ -21,7 +21,7 @@ pub data Route is Json { at: Place, space: Space, stops: List<Stop> }
 // ## The rules
 
 // The time from the previous place to this stop.
-spec fn leg_to(city: City, route: Route, stop: Int) -> Int? {
+pub spec fn leg_to(city: City, route: Route, stop: Int) -> Int? {
   if not (0 <= stop < route.stops.size) { return none }
   from = if stop == 0 { route.at } else { route.stops[stop - 1].place }
   city.travel(from, route.stops[stop].place)
