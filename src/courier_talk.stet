@@ -3,7 +3,6 @@ import json
 import uuid
 import server/listener
 import server/rules
-import ./city { City }
 import ./clock { Time }
 import ./couriers { Courier }
 import ./orders { OrderId }
@@ -24,7 +23,7 @@ fn end_shift(courier: Courier) {
   }
 }
 
-pub fn serve(edit connection: listener.Connection, city: City, name: Str, showing: [OrderId]) {
+pub fn serve(edit connection: listener.Connection, name: Str, showing: [OrderId]) {
   presence = Presence { courier: Courier { name, session: "{uuid.v4(Random.bytes(16))}" } }
   courier = presence.courier
   record = database.change(rules.no_caller(), (state, tx) => {
@@ -53,7 +52,7 @@ pub fn serve(edit connection: listener.Connection, city: City, name: Str, showin
       connection.read_line_or(protocol.max_line_size, news.key, () => news.is_due()) else continue
 
     request = json.decode_strict<CourierRequest>(line)
-    reply = respond(city, courier, request) catch Refusal(reason) { protocol.refused(reason) }
+    reply = respond(courier, request) catch Refusal(reason) { protocol.refused(reason) }
     connection.send(reply.line())
   }
 }
@@ -64,16 +63,16 @@ fn catch_up(edit screen: Screen, courier: Courier, now: Time) -> List<Message> {
   screen.catch_up(state, now)
 }
 
-fn respond(city: City, courier: Courier, request: CourierRequest) -> Message {
+fn respond(courier: Courier, request: CourierRequest) -> Message {
   database.change(rules.no_caller(), (state, tx) => {
     now = clock.time_of(tx.now)
     match request {
       :report(report) => {
-        couriers.report(edit state, city, courier, report.wins, report.route, now)
+        couriers.report(edit state, courier, report.wins, report.route, now)
         Message.ok
       }
       :claim(about) => {
-        couriers.claim_order(edit state, city, courier, about.order, now)
+        couriers.claim_order(edit state, courier, about.order, now)
         protocol.won(about.order, state.record_of_winner(courier.name))
       }
       :decline(about) => {

@@ -1,6 +1,5 @@
 // What a courier does. Each function edits a draft of the State, which is discarded if the function
 // fails. None of them waits or reads the clock.
-import ./city { City }
 import ./clock { Time }
 import ./dispatch
 import ./insertion
@@ -14,18 +13,14 @@ pub data Courier { name: Name, session: Session }
 
 // A phone can lose a connection without closing it, so the newest one takes over.
 pub fn sign_in(edit state: State, courier: Courier, now: Time) {
-  claim every city: City {
-    if old state.offers_fit(city) { state.offers_fit(city) }
-  }
+  claim if old state.offers_fit() { state.offers_fit() }
 
   drop_offers(edit state, courier.name)
   state.shifts.put(courier.name, Shift { session: courier.session, waiting_since: now })
 }
 
 pub fn sign_out(edit state: State, courier: Courier) {
-  claim every city: City {
-    if old state.offers_fit(city) { state.offers_fit(city) }
-  }
+  claim if old state.offers_fit() { state.offers_fit() }
 
   if not is_signed_in(state, courier) { return }
   drop_offers(edit state, courier.name)
@@ -52,27 +47,20 @@ fn shift_of(state: State, courier: Courier) -> Shift {
 
 // Replaces the courier's route. `wins` is how many wins they knew of, since a report that missed
 // one would drop its stops, and free space that's promised.
-pub fn report(
-  edit state: State,
-  city: City,
-  courier: Courier,
-  wins: Size,
-  route: Route,
-  now: Time,
-) {
-  claim if succeeds and old state.offers_fit(city) { state.offers_fit(city) }
+pub fn report(edit state: State, courier: Courier, wins: Size, route: Route, now: Time) {
+  claim if succeeds and old state.offers_fit() { state.offers_fit() }
 
   shift = shift_of(state, courier)
   if wins != win_count(state, courier.name) { fail Refusal.stale_route }
-  if not route.is_in(city) { fail Refusal.unknown_place }
+  if not route.is_in(state.city()) { fail Refusal.unknown_place }
   state.shifts.put(courier.name, Shift { ..shift, route })
-  dispatch.review_offers(edit state, city, courier.name, now)
+  dispatch.review_offers(edit state, courier.name, now)
 }
 
 fn win_count(state: State, name: Name) -> Size { state.records.get(name)?.wins else 0 }
 
 // The winner can claim again, which changes nothing, so they can retry if they got no reply.
-pub fn claim_order(edit state: State, city: City, courier: Courier, id: OrderId, now: Time) {
+pub fn claim_order(edit state: State, courier: Courier, id: OrderId, now: Time) {
   claim if succeeds {
     state.orders.row(id)?.status is some(:won(winner)) and winner == courier.name
   }
@@ -83,7 +71,7 @@ pub fn claim_order(edit state: State, city: City, courier: Courier, id: OrderId,
       and state.shifts.row(courier.name)?.route is some(after)
       and state.records.row(courier.name)?.route == after
       and state.orders.row(id) is some(won)
-      and insertion.is_safe_plan(city, before, after, won.delivery, now)
+      and insertion.is_safe_plan(state.city(), before, after, won.delivery, now)
   }
 
   // Nobody is left holding an offer for it.
@@ -91,7 +79,7 @@ pub fn claim_order(edit state: State, city: City, courier: Courier, id: OrderId,
     every other: Name { state.offers.row((other, id)) is none }
   }
 
-  claim if succeeds and old state.offers_fit(city) { state.offers_fit(city) }
+  claim if succeeds and old state.offers_fit() { state.offers_fit() }
 
   name = courier.name
   shift = shift_of(state, courier)
@@ -104,20 +92,19 @@ pub fn claim_order(edit state: State, city: City, courier: Courier, id: OrderId,
 
   // Time has passed since the offer, so plan again.
   route = state.route_of(name)
-  plan = insertion.plan(city, route, id, order.delivery, now) else fail Refusal.no_longer_fits
+  plan =
+    insertion.plan(state.city(), route, id, order.delivery, now) else fail Refusal.no_longer_fits
 
   dispatch.close(edit state, id, :won(name))
   state.records.put(name, Record { wins: win_count(state, name) + 1, route: plan.route })
   state.shifts.put(name, Shift { ..shift, waiting_since: now, route: plan.route })
-  dispatch.review_offers(edit state, city, name, now)
+  dispatch.review_offers(edit state, name, now)
 }
 
 // This doesn't need an offer, since the offer may have ended just before, and could come back.
 pub fn decline(edit state: State, courier: Courier, id: OrderId) {
   claim if succeeds { not state.may_ask(courier.name, id) }
-  claim every city: City {
-    if succeeds and old state.offers_fit(city) { state.offers_fit(city) }
-  }
+  claim if succeeds and old state.offers_fit() { state.offers_fit() }
 
   _ = shift_of(state, courier)
   order = state.orders.get(id) else fail Refusal.unknown_order

@@ -1,7 +1,7 @@
 // Runs random shifts on both the broker and the model, and compares what the couriers see.
 import random
 import server/saved_state
-import ./city { CityFile, Leg, Place }
+import ./city { City, CityFile, Leg, Place }
 import ./dispatch { Setup }
 import ./model { Model }
 import ./orders { Delivery }
@@ -15,7 +15,7 @@ const places: List<Place> = ["a", "b", "c"]
 // A courier's app, which only knows what it has been sent.
 data Phone { screen: Screen, offers: Map<OrderId, OfferDetails> = Map() }
 
-data Trial { setup: Setup, model: Model, state: State = State {}, phones: Map<Text, Phone> = Map() }
+data Trial { setup: Setup, model: Model, state: State, phones: Map<Text, Phone> = Map() }
 
 // Makes a change as the store does. Returns whether it was accepted.
 fn change(edit state: State, now: Time, apply: fn(edit State) fails Refusal) -> Bool {
@@ -42,8 +42,7 @@ fn Trial.take_step(edit self, edit rng: random.Rng) {
     1..=4 => @report_route(edit rng, courier)
     5..=7 => @publish_order(edit rng)
     8..=11 => {
-      has_won =
-        change(edit @state, now, draft => claim_order(edit draft, @setup.city, courier, id, now))
+      has_won = change(edit @state, now, draft => claim_order(edit draft, courier, id, now))
       expect has_won == (is_online and @model.claim_order(name, id))
     }
     12..=13 => {
@@ -69,11 +68,7 @@ fn Trial.report_route(edit self, edit rng: random.Rng, courier: Courier) {
 
   route = Route { at: places[rng.below(3)], space: rng.below(4), stops }
   wins = @model.wins.get(courier.name) else 0
-  expect change(
-    edit @state,
-    now,
-    draft => report(edit draft, @setup.city, courier, wins, route, now),
-  )
+  expect change(edit @state, now, draft => report(edit draft, courier, wins, route, now))
   @model.routes[courier.name] = route
 }
 
@@ -104,7 +99,7 @@ fn Trial.run_timer(edit self, edit rng: random.Rng) {
   rng.shuffle(edit jobs)
   for job in jobs {
     expect change(edit @state, now, draft => match job {
-      :renew(name, id) => dispatch.renew_offer(edit draft, @setup.city, name, id, now)
+      :renew(name, id) => dispatch.renew_offer(edit draft, name, id, now)
       :advance(id) => dispatch.advance(edit draft, @setup, id, now)
     })
   }
@@ -148,7 +143,8 @@ test "couriers see just what the model says that they should" (seed: u32) {
   }
 
   var trial = Trial {
-    setup: Setup { city: City(file), wave_size: model.wave_size, wave_seconds: model.wave_seconds },
+    setup: Setup { wave_size: model.wave_size, wave_seconds: model.wave_seconds },
+    state: samples.state_in(City(file)),
     model: Model { file },
   }
 
@@ -165,22 +161,16 @@ test "couriers see just what the model says that they should" (seed: u32) {
 }
 
 test "a claim is checked at its own time, even if the timer hasn't withdrawn the offer yet" {
-  setup = Setup { city: samples.street(), wave_size: 1, wave_seconds: 10 }
+  setup = Setup { wave_size: 1, wave_seconds: 10 }
   ann = Courier { name: "ann", session: "" }
-  var state = State {}
+  var state = samples.state_in(samples.street())
   sign_in(edit state, ann, 0)
-  report(edit state, setup.city, ann, 0, Route { at: "a", space: 1, stops: [] }, 0)
+  report(edit state, ann, 0, Route { at: "a", space: 1, stops: [] }, 0)
   delivery = Delivery { from: "a", to: "b", size: 1, deliver_by: 100 }
   _ = dispatch.publish(edit state, setup, "luigi", "1", delivery, 0)
 
   expect Screen("ann").is_behind(state, 40) and not Screen("ann").is_behind(state, 41)
-  expect claim_order(edit state, setup.city, ann, "luigi/1", 41) fails :no_longer_fits
-  expect claim_order(
-    edit state,
-    setup.city,
-    Courier { ..ann, session: "old" },
-    "luigi/1",
-    40,
-  ) fails :replaced
-  claim_order(edit state, setup.city, ann, "luigi/1", 40)
+  expect claim_order(edit state, ann, "luigi/1", 41) fails :no_longer_fits
+  expect claim_order(edit state, Courier { ..ann, session: "old" }, "luigi/1", 40) fails :replaced
+  claim_order(edit state, ann, "luigi/1", 40)
 }

@@ -1,6 +1,5 @@
 // What happens to an order. Each function edits a draft of the State, which is discarded if the
 // function fails. None of them waits or reads the clock.
-import ./city { City }
 import ./clock { Time }
 import ./insertion
 import ./orders { Delivery, Name, Order, OrderId, Status, Ticket }
@@ -13,7 +12,7 @@ const max_open_orders = 1_000
 const max_remembered_orders = 100_000
 
 // What the operator chose at startup.
-pub data Setup { city: City, wave_size: WaveSize, wave_seconds: WaveSeconds }
+pub data Setup { wave_size: WaveSize, wave_seconds: WaveSeconds }
 
 // Publishing the same delivery again changes nothing, so a restaurant that got no reply can retry.
 // Returns the order's status.
@@ -25,7 +24,7 @@ pub fn publish(
   delivery: Delivery,
   now: Time,
 ) -> Status {
-  claim if succeeds and old state.offers_fit(setup.city) { state.offers_fit(setup.city) }
+  claim if succeeds and old state.offers_fit() { state.offers_fit() }
 
   id = orders.order_id(restaurant, ticket)
   if state.orders.get(id) is some(order) {
@@ -33,9 +32,8 @@ pub fn publish(
     return order.status
   }
 
-  if not (setup.city.has(delivery.from) and setup.city.has(delivery.to)) {
-    fail Refusal.unknown_place
-  }
+  city = state.city()
+  if not (city.has(delivery.from) and city.has(delivery.to)) { fail Refusal.unknown_place }
 
   if delivery.deliver_by < now { fail Refusal.too_late }
   if state.orders.count_by(it => it.open_at, restaurant) >= max_open_orders
@@ -50,7 +48,7 @@ pub fn publish(
 
 // Does what's due for an order, if anything still is.
 pub fn advance(edit state: State, setup: Setup, id: OrderId, now: Time) {
-  claim if old state.offers_fit(setup.city) { state.offers_fit(setup.city) }
+  claim if old state.offers_fit() { state.offers_fit() }
 
   order = state.orders.get(id) else return
   if order.status is not :open {
@@ -86,24 +84,25 @@ fn send_wave(edit state: State, setup: Setup, id: OrderId, now: Time) {
   audience = order.audience + setup.wave_size
   state.orders.put(id, Order { ..order, audience, next_wave: now + setup.wave_seconds })
 
-  renew_lapsed_offers(edit state, setup.city, id, now)
+  renew_lapsed_offers(edit state, id, now)
   free_places = audience - state.offers.count_by(it => it.order, id)
-  for chosen in waves.best_few(candidates(state, setup.city, id, now), free_places) {
-    offer_if_it_fits(edit state, setup.city, chosen.name, id, now)
+  for chosen in waves.best_few(candidates(state, id, now), free_places) {
+    offer_if_it_fits(edit state, chosen.name, id, now)
   }
 }
 
 // The timer may not have reached an offer that has just run out, and it mustn't take up a place.
-fn renew_lapsed_offers(edit state: State, city: City, id: OrderId, now: Time) {
+fn renew_lapsed_offers(edit state: State, id: OrderId, now: Time) {
   for (name, _) in state.offers.all_with_key(it => it.order, id).keys() {
     if state.offers.get((name, id)) is some(offer) and offer.claim_by < now {
-      offer_if_it_fits(edit state, city, name, id, now)
+      offer_if_it_fits(edit state, name, id, now)
     }
   }
 }
 
 // The couriers whom the order fits, apart from those who hold it or have declined it.
-fn candidates(state: State, city: City, id: OrderId, now: Time) -> List<Candidate> {
+fn candidates(state: State, id: OrderId, now: Time) -> List<Candidate> {
+  city = state.city()
   delivery = state.order(id).delivery
   var left_out = Set<Name>()
   for (name, _) in state.offers.all_with_key(it => it.order, id).keys() { left_out.add(name) }
@@ -122,12 +121,12 @@ fn candidates(state: State, city: City, id: OrderId, now: Time) -> List<Candidat
 }
 
 // Makes or updates an offer, or else withdraws it. Nothing else makes one.
-fn offer_if_it_fits(edit state: State, city: City, name: Name, id: OrderId, now: Time) {
-  claim state.offer_fits(city, name, id)
+fn offer_if_it_fits(edit state: State, name: Name, id: OrderId, now: Time) {
+  claim state.offer_fits(name, id)
   claim state.offers.differs_only_at(old state.offers, (name, id))
 
   if state.may_ask(name, id)
-      and insertion.plan(city, state.route_of(name), id, state.order(id).delivery, now)
+      and insertion.plan(state.city(), state.route_of(name), id, state.order(id).delivery, now)
         is some(plan) {
     state.offers.put((name, id), Offer { detour: plan.detour, claim_by: plan.start_by })
   } else {
@@ -136,8 +135,8 @@ fn offer_if_it_fits(edit state: State, city: City, name: Name, id: OrderId, now:
 }
 
 // Call this whenever a courier's route changes.
-pub fn review_offers(edit state: State, city: City, name: Name, now: Time) {
-  claim every id: OrderId { state.offer_fits(city, name, id) }
+pub fn review_offers(edit state: State, name: Name, now: Time) {
+  claim every id: OrderId { state.offer_fits(name, id) }
   claim every key: (Name, OrderId) {
     state.offers.row(key) == old state.offers.row(key)
       or (key.0 == name and old state.offers.row(key) is not none)
@@ -145,19 +144,19 @@ pub fn review_offers(edit state: State, city: City, name: Name, now: Time) {
 
   held = state.offers.all().under(name).keys()
   for done, offer in held {
-    invariant every earlier in 0..done { state.offer_fits(city, name, held[earlier].1) }
+    invariant every earlier in 0..done { state.offer_fits(name, held[earlier].1) }
     invariant every key: (Name, OrderId) {
       state.offers.row(key) == old state.offers.row(key) or held.has(key)
     }
 
-    offer_if_it_fits(edit state, city, name, offer.1, now)
+    offer_if_it_fits(edit state, name, offer.1, now)
   }
 }
 
 // Once an offer has run out, the order may still fit at another point in the route.
-pub fn renew_offer(edit state: State, city: City, name: Name, id: OrderId, now: Time) {
-  claim if old state.offers_fit(city) { state.offers_fit(city) }
+pub fn renew_offer(edit state: State, name: Name, id: OrderId, now: Time) {
+  claim if old state.offers_fit() { state.offers_fit() }
 
   if not state.offers.has((name, id)) { return }
-  offer_if_it_fits(edit state, city, name, id, now)
+  offer_if_it_fits(edit state, name, id, now)
 }

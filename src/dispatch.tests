@@ -5,12 +5,12 @@ import ./samples
 const delivery = Delivery { from: "a", to: "b", size: 1, deliver_by: 100 }
 
 fn try_publish(edit state: State, restaurant: Str, ticket: Ticket) -> Status {
-  setup = Setup { city: samples.street(), wave_size: 1, wave_seconds: 10 }
+  setup = Setup { wave_size: 1, wave_seconds: 10 }
   publish(edit state, setup, restaurant, ticket, delivery, 0)
 }
 
 fn state_with(count: Int, status: Status) -> State {
-  var state = State {}
+  var state = samples.state_in(samples.street())
   for ticket in 0..count {
     state.orders.put("luigi/{ticket}", Order {
       restaurant: "luigi",
@@ -32,14 +32,14 @@ test "a restaurant's quotas stop its new orders, but not its retries or anyone e
 }
 
 test "a wave fills the place of an offer that has run out, even if it gets there before the timer" {
-  setup = Setup { city: samples.street(), wave_size: 1, wave_seconds: 10 }
-  var state = State {}
+  setup = Setup { wave_size: 1, wave_seconds: 10 }
+  var state = samples.state_in(samples.street())
 
   // Ann is on the way, but has to set out within 9 seconds. The others have 40.
   for (name, stops) in [("ann", [samples.stop("b", 0, 69)][..]), ("bo", []), ("cy", [])] {
     courier = Courier { name, session: "" }
     couriers.sign_in(edit state, courier, 0)
-    couriers.report(edit state, setup.city, courier, 0, Route { at: "a", space: 1, stops }, 0)
+    couriers.report(edit state, courier, 0, Route { at: "a", space: 1, stops }, 0)
   }
 
   _ = publish(edit state, setup, "luigi", "1", delivery, 0)

@@ -9,6 +9,7 @@ import system
 import tasks
 import server/config
 import server/listener
+import server/rules
 import server/saved_state
 import ./city { City, CityFile }
 import ./dispatch { Setup }
@@ -43,8 +44,8 @@ fn run_listener(address: net.Address, setup: Setup, members: talk.Members) {
 fn main() {
   system.private_file_modes()  // so that this machine's other users can't read what it saves
   options = cli.read<Options>("broker")
-  city = City(settings.json_file<CityFile>(options.city.path()))
-  setup = Setup { city, wave_size: options.wave_size, wave_seconds: options.wave_seconds }
+  city = Frozen.of(City(settings.json_file<CityFile>(options.city.path())))
+  setup = Setup { wave_size: options.wave_size, wave_seconds: options.wave_seconds }
   members = talk.Members {
     restaurants: config.tokens_from_file(options.restaurants.path()),
     couriers: config.tokens_from_file(options.couriers.path()),
@@ -52,6 +53,11 @@ fn main() {
 
   data: Path = options.data?.path() else "data"
   with saved_state.Store = database.open_in(data) {
+    database.change(rules.no_caller(), (state, tx) => {
+      tx.allow_when_full()
+      state.set_city(city)
+    })
+
     database.upkeep().run(() => run_listener(options.listen, setup, members))
   }
 }

@@ -632,6 +632,22 @@ test "waves wait for a full disk, and then go on" {
   })
 }
 
+test "a restart reads the travel times again, even if the disk is full" {
+  with_broker(() => {
+    publish_first_order()
+    send_sigterm()
+    scenarios.write_file("city.json", `{"places":["c","d"],"seconds":[[0,777],[777,0]]}`)
+    set_disk_fault(:full)
+    start([])
+    start_shift("ann", "c")
+    expect report("ann", "a") == [refusal("unknown_place")]
+
+    set_disk_fault(:ok)
+    wait(30s)
+    expect exchange("ann", "") is [offer] and offer.contains("'detour':777,")
+  })
+}
+
 test "a courier who stops reading holds up nobody, and gets a withdrawal for each offer" {
   set_time_limit(120s)
   with_broker(() => {

@@ -2,6 +2,7 @@
 import ./city { City, CityFile, Leg, Place }
 import ./clock { Time }
 import ./routes { Load, Stop }
+import ./state { State }
 
 // Places along one street, a minute apart.
 pub fn street_file() -> CityFile {
@@ -13,6 +14,12 @@ pub fn street_file() -> CityFile {
 
 pub fn street() -> City {
   City(street_file()) catch _ { panic("the table is square") }
+}
+
+pub fn state_in(city: City) -> State {
+  var state = State {}
+  state.set_city(Frozen.of(city))
+  state
 }
 
 pub fn stop(place: Place, load: Load, by: Time) -> Stop { Stop { place, load, by } }

@@ -44,10 +44,16 @@ pub OfferIndexes is store.Indexes<(Name, OrderId), Offer> {
   }
 }
 
+const only_row = 0
+
 pub type State {
   pub orders: store.Table<OrderId, Order, store.InMemory, OrderIndexes> = store.Table(),
   pub declines: store.Table<(OrderId, Name), Decline> = store.Table(),
   pub records: store.Table<Name, Record> = store.Table(),
+
+  // This has one row, which is read from the operator's file at each start. It's here so that the
+  // rules can speak of travel times.
+  pub cities: store.Table<Int, Frozen<City>, store.Unsaved> = store.Table(),
 
   // These belong to connections, so they end with the process.
   pub shifts: store.Table<Name, Shift, store.Unsaved> = store.Table(),
@@ -109,17 +115,28 @@ pub State is saved_state.Stored {
 }
 
 // If the courier holds an offer for this order, it's open, and their present route can take it.
-pub spec fn State.offer_fits(self, city: City, name: Name, id: OrderId) -> Bool {
+pub spec fn State.offer_fits(self, name: Name, id: OrderId) -> Bool {
   offer = @offers.row((name, id)) else return true
+  city = @cities.row(only_row) else return false
   route = @shifts.row(name)?.route else return false
   order = @orders.row(id) else return false
   order.status is :open and insertion.can_take(city, route, order.delivery, offer.claim_by)
 }
 
-pub spec fn State.offers_fit(self, city: City) -> Bool {
+pub spec fn State.offers_fit(self) -> Bool {
   every name: Name {
-    every id: OrderId { @offer_fits(city, name, id) }
+    every id: OrderId { @offer_fits(name, id) }
   }
+}
+
+// Call this at startup, when the tables that aren't saved are empty.
+pub fn State.set_city(edit self, city: Frozen<City>) {
+  if @cities.has(only_row) or @offers.size() > 0 { panic("the broker has already started") }
+  @cities.put(only_row, city)
+}
+
+pub fn State.city(self) -> Frozen<City> {
+  @cities.get(only_row) else panic("the city is set before anything else is done")
 }
 
 pub fn State.is_open(self, id: OrderId) -> Bool { @orders.get(id)?.status is some(:open) }

@@ -47,7 +47,7 @@ fn sign_in_and_serve(edit connection: listener.Connection, setup: Setup, members
     }
     :courier(hello) => {
       name = admit(edit connection, hello.token, members.couriers)
-      courier_talk.serve(edit connection, setup.city, name, hello.showing)
+      courier_talk.serve(edit connection, name, hello.showing)
     }
   }
 }

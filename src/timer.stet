@@ -22,7 +22,7 @@ pub fn run(setup: Setup) {
     ),
     () => repeat(
       (state, now) => state.lapsed_offers(now),
-      (state, key, now) => dispatch.renew_offer(edit state, setup.city, key.0, key.1, now),
+      (state, key, now) => dispatch.renew_offer(edit state, key.0, key.1, now),
     ),
   )
 }
