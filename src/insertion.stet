@@ -24,6 +24,11 @@ pub fn plan(city: City, route: Route, id: OrderId, delivery: Delivery, now: Time
       and is_smallest_detour(city, route, delivery, now, found.detour)
   }
 
+  // That's still the smallest detour at `start_by`.
+  claim if result is some(found) {
+    is_smallest_detour(city, route, delivery, found.start_by, found.detour)
+  }
+
   // The bag is never overfilled, and every deadline is kept if they set out by `start_by`.
   claim if result is some(found) { never_overfills(found.route) and now <= found.start_by }
   claim if result is some(found) {

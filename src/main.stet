@@ -13,7 +13,7 @@ import server/rules
 import server/saved_state
 import ./city { City, CityFile }
 import ./dispatch { Setup }
-import ./state { database }
+import ./state { State, database }
 import ./talk
 import ./timer
 import ./waves { WaveSeconds, WaveSize }
@@ -42,6 +42,12 @@ fn run_listener(address: net.Address, setup: Setup, members: talk.Members) {
 }
 
 fn main() {
+  // Nothing is served until the State has the city that was read.
+  claim before run_listener(_, _, _) { State.set_city returned _ }
+  claim before State.set_city(_, stored) {
+    any City.new(_) returned read { identical(stored, Frozen.of(read)) }
+  }
+
   system.private_file_modes()  // so that this machine's other users can't read what it saves
   options = cli.read<Options>("broker")
   city = Frozen.of(City(settings.json_file<CityFile>(options.city.path())))

@@ -111,16 +111,32 @@ pub State is saved_state.Stored {
     kept_may_be_asked =
       tx.keeps_rule("an offer is for an open order that the courier hasn't declined", may_be_asked)
     proved require kept_may_be_asked
+
+    // These are only proved, since they can't be tested quickly.
+    if not tx.skips_proof {
+      proved require if before.offers_fit() { after.offers_fit() }
+      proved require if before.cities.row(only_row) is some(city) {
+        after.cities.row(only_row) is some(kept) and identical(kept, city)
+      }
+    }
   }
 }
 
-// If the courier holds an offer for this order, it's open, and their present route can take it.
-pub spec fn State.offer_fits(self, name: Name, id: OrderId) -> Bool {
-  offer = @offers.row((name, id)) else return true
+// This is the smallest detour with which the courier's present route can safely take the order.
+pub spec fn State.needs_detour(self, name: Name, id: OrderId, start: Int, detour: Int) -> Bool {
   city = @cities.row(only_row) else return false
   route = @shifts.row(name)?.route else return false
   order = @orders.row(id) else return false
-  order.status is :open and insertion.can_take(city, route, order.delivery, offer.claim_by)
+  insertion.is_smallest_detour(city, route, order.delivery, start, detour)
+}
+
+// If the courier holds an offer for this order, it's open, they haven't declined it, and their
+// present route can take it on the offer's terms.
+pub spec fn State.offer_fits(self, name: Name, id: OrderId) -> Bool {
+  offer = @offers.row((name, id)) else return true
+  @orders.row(id)?.status is some(:open)
+    and @declines.row((id, name)) is none
+    and @needs_detour(name, id, offer.claim_by, offer.detour)
 }
 
 pub spec fn State.offers_fit(self) -> Bool {
@@ -131,6 +147,9 @@ pub spec fn State.offers_fit(self) -> Bool {
 
 // Call this at startup, when the tables that aren't saved are empty.
 pub fn State.set_city(edit self, city: Frozen<City>) {
+  // Whatever was saved, the broker starts out with no offer that doesn't fit.
+  claim @offers_fit()
+
   if @cities.has(only_row) or @offers.size() > 0 { panic("the broker has already started") }
   @cities.put(only_row, city)
 }
