@@ -39,6 +39,11 @@ pub fn is_signed_in(state: State, courier: Courier) -> Bool {
   state.shifts.read(courier.name, shift => shift.session == courier.session) == true
 }
 
+// This connection is the courier's newest.
+spec fn is_current(state: State, courier: Courier) -> Bool {
+  state.shifts.row(courier.name)?.session == courier.session
+}
+
 fn shift_of(state: State, courier: Courier) -> Shift {
   shift = state.shifts.get(courier.name) else fail Refusal.replaced
   if shift.session != courier.session { fail Refusal.replaced }
@@ -48,19 +53,60 @@ fn shift_of(state: State, courier: Courier) -> Shift {
 // Replaces the courier's route. `wins` is how many wins they knew of, since a report that missed
 // one would drop its stops, and free space that's promised.
 pub fn report(edit state: State, courier: Courier, wins: Size, route: Route, now: Time) {
+  // A report is accepted just when it has the right count and stays in the city.
+  spec wins_so_far = old state.records.row(courier.name)?.wins else 0
+  claim if wins != wins_so_far { fails }
+  claim if is_current(old state, courier)
+      and wins == wins_so_far
+      and old state.knows_places_of(route) {
+    succeeds
+  }
+
+  claim if succeeds {
+    is_current(old state, courier) and old state.knows_places_of(route)
+  }
+
+  claim if succeeds { state.shifts.row(courier.name)?.route == route }
+  claim state.shifts.differs_only_at(old state.shifts, courier.name)
   claim if succeeds and old state.offers_fit() { state.offers_fit() }
 
   shift = shift_of(state, courier)
-  if wins != win_count(state, courier.name) { fail Refusal.stale_route }
+  if wins != state.win_count(courier.name) { fail Refusal.stale_route }
   if not route.is_in(state.city()) { fail Refusal.unknown_place }
   state.shifts.put(courier.name, Shift { ..shift, route })
   dispatch.review_offers(edit state, courier.name, now)
 }
 
-fn win_count(state: State, name: Name) -> Size { state.records.get(name)?.wins else 0 }
-
 // The winner can claim again, which changes nothing, so they can retry if they got no reply.
 pub fn claim_order(edit state: State, courier: Courier, id: OrderId, now: Time) {
+  spec offer = old state.offers.row((courier.name, id))
+  spec was_open = old state.orders.row(id)?.status is some(:open)
+  spec had_won = old state.orders.row(id)?.status == :won(courier.name)
+
+  // A claim wins just when it's valid.
+  spec is_valid = was_open and offer is not none and old state.can_take(courier.name, id, now)
+  claim succeeds == (is_current(old state, courier) and (is_valid or had_won))
+
+  // An offer is honored: claimed in time, it wins, and with no more than the detour that it gave.
+  claim if old state.offers_fit()
+      and is_current(old state, courier)
+      and offer is some(terms)
+      and now <= terms.claim_by {
+    succeeds
+      and state.city_row() is some(city)
+      and old state.shifts.row(courier.name)?.route is some(before)
+      and state.shifts.row(courier.name)?.route is some(after)
+      and insertion.added_time(city, before, after) <= terms.detour
+  }
+
+  // A new win counts once, and a repeat changes nothing.
+  claim if succeeds and was_open {
+    state.records.row(courier.name)?.wins == (old state.records.row(courier.name)?.wins else 0) + 1
+  }
+
+  claim if had_won { identical(state, old state) }
+  claim state.shifts.differs_only_at(old state.shifts, courier.name)
+
   claim if succeeds {
     state.orders.row(id)?.status is some(:won(winner)) and winner == courier.name
   }
@@ -71,7 +117,8 @@ pub fn claim_order(edit state: State, courier: Courier, id: OrderId, now: Time) 
       and state.shifts.row(courier.name)?.route is some(after)
       and state.records.row(courier.name)?.route == after
       and state.orders.row(id) is some(won)
-      and insertion.is_safe_plan(state.city(), before, after, won.delivery, now)
+      and state.city_row() is some(city)
+      and insertion.is_safe_plan(city, before, after, won.delivery, now)
   }
 
   // Nobody is left holding an offer for it.
@@ -96,7 +143,7 @@ pub fn claim_order(edit state: State, courier: Courier, id: OrderId, now: Time) 
     insertion.plan(state.city(), route, id, order.delivery, now) else fail Refusal.no_longer_fits
 
   dispatch.close(edit state, id, :won(name))
-  state.records.put(name, Record { wins: win_count(state, name) + 1, route: plan.route })
+  state.records.put(name, Record { wins: state.win_count(name) + 1, route: plan.route })
   state.shifts.put(name, Shift { ..shift, waiting_since: now, route: plan.route })
   dispatch.review_offers(edit state, name, now)
 }

@@ -1,7 +1,7 @@
 // The broker's tables, and the rules that every change to them has to follow.
 import server/saved_state
 import server/store
-import ./city { City }
+import ./city { City, Place }
 import ./clock { Time }
 import ./insertion
 import ./orders { Name, Order, OrderId }
@@ -88,6 +88,21 @@ pub State is saved_state.Stored {
       tx.keeps_rule("an order is only won by a courier who held an offer", was_offered)
     proved require kept_was_offered
 
+    // These two are why a report that was written before a win is refused ever after.
+    win_is_counted = after.orders.all_changes(before.orders, (_, _, later) => {
+      later?.status is not some(:won(winner)) or after.win_count(winner) > before.win_count(winner)
+    })
+
+    kept_win_is_counted = tx.keeps_rule("a win raises the winner's count", win_is_counted)
+    proved require kept_win_is_counted
+
+    count_rises = after.records.all_changes(before.records, (name, _, _) => {
+      after.win_count(name) > before.win_count(name)
+    })
+
+    kept_count_rises = tx.keeps_rule("a record only changes as its count rises", count_rises)
+    proved require kept_count_rises
+
     decline_is_kept = after.declines.all_changes(before.declines, (key, _, later) => {
       later is not none or not after.orders.has(key.0)
     })
@@ -115,19 +130,37 @@ pub State is saved_state.Stored {
     // These are only proved, since they can't be tested quickly.
     if not tx.skips_proof {
       proved require if before.offers_fit() { after.offers_fit() }
-      proved require if before.cities.row(only_row) is some(city) {
-        after.cities.row(only_row) is some(kept) and identical(kept, city)
+      proved require every id: OrderId { after.win_is_safe(before, id, now) }
+      proved require if before.city_row() is some(city) {
+        after.city_row() is some(kept) and identical(kept, city)
       }
     }
   }
 }
 
+pub spec fn State.city_row(self) -> Frozen<City>? { @cities.row(only_row) }
+
+pub spec fn State.knows(self, place: Place) -> Bool {
+  @city_row() is some(city) and city.has(place)
+}
+
+pub spec fn State.knows_places_of(self, route: Route) -> Bool {
+  @knows(route.at) and every stop in route.stops { @knows(stop.place) }
+}
+
 // This is the smallest detour with which the courier's present route can safely take the order.
 pub spec fn State.needs_detour(self, name: Name, id: OrderId, start: Int, detour: Int) -> Bool {
-  city = @cities.row(only_row) else return false
+  city = @city_row() else return false
   route = @shifts.row(name)?.route else return false
   order = @orders.row(id) else return false
   insertion.is_smallest_detour(city, route, order.delivery, start, detour)
+}
+
+pub spec fn State.can_take(self, name: Name, id: OrderId, start: Int) -> Bool {
+  city = @city_row() else return false
+  route = @shifts.row(name)?.route else return false
+  order = @orders.row(id) else return false
+  insertion.can_take(city, route, order.delivery, start)
 }
 
 // If the courier holds an offer for this order, it's open, they haven't declined it, and their
@@ -143,6 +176,19 @@ pub spec fn State.offers_fit(self) -> Bool {
   every name: Name {
     every id: OrderId { @offer_fits(name, id) }
   }
+}
+
+// If this order has been won since `before`, it was added to the winner's route in a way that works
+// if they set out now, and that route was saved.
+spec fn State.win_is_safe(self, before: State, id: OrderId, now: Int) -> Bool {
+  order = @orders.row(id) else return true
+  :won(winner) = order.status else return true
+  if before.orders.row(id)?.status is some(:won(_)) { return true }
+  @city_row() is some(city)
+    and before.shifts.row(winner)?.route is some(earlier)
+    and @shifts.row(winner)?.route is some(later)
+    and @records.row(winner)?.route == later
+    and insertion.is_safe_plan(city, earlier, later, order.delivery, now)
 }
 
 // Call this at startup, when the tables that aren't saved are empty.
@@ -162,6 +208,12 @@ pub fn State.is_open(self, id: OrderId) -> Bool { @orders.get(id)?.status is som
 
 pub fn State.may_ask(self, name: Name, id: OrderId) -> Bool {
   @is_open(id) and not @declines.has((id, name))
+}
+
+pub fn State.win_count(self, name: Name) -> Size {
+  claim result == (@records.row(name)?.wins else 0)
+
+  @records.get(name)?.wins else 0
 }
 
 pub fn State.due_orders(self, now: Time) -> List<OrderId> {

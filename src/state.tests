@@ -8,11 +8,12 @@ fn order_with(status: Status, size: orders.OrderSize = 1) -> Order {
   Order { restaurant: "luigi", delivery, status, next_wave: 0 }
 }
 
-// Ann holds an offer for "open", which Bo has declined. Cy has won "won".
+// Ann holds an offer for "open", which Bo has declined. Cy has won "won", and one before it.
 fn is_allowed(make_edit: fn(edit State), now: Time = 0) -> Bool {
   var before = State {}
   before.orders.put("open", order_with(:open))
   before.orders.put("won", order_with(:won("cy")))
+  before.records.put("cy", record(2))
   before.offers.put(("ann", "open"), offer)
   before.declines.put(("open", "bo"), Decline {})
 
@@ -22,11 +23,28 @@ fn is_allowed(make_edit: fn(edit State), now: Time = 0) -> Bool {
   tx.broken_rule is none
 }
 
+fn record(wins: Size, at: Place = "a") -> Record {
+  Record { wins, route: Route { at, space: 1, stops: [] } }
+}
+
+fn give(edit state: State, id: OrderId, winner: Name) {
+  state.orders.put(id, order_with(:won(winner)))
+  state.records.put(winner, record(1))
+}
+
 test "an order is won once, by a courier who held an offer" {
-  expect is_allowed(state => state.orders.put("open", order_with(:won("ann"))))
-  expect not is_allowed(state => state.orders.put("open", order_with(:won("di"))))
-  expect not is_allowed(state => state.orders.put("won", order_with(:won("ann"))))
+  expect is_allowed(state => give(edit state, "open", "ann"))
+  expect not is_allowed(state => give(edit state, "open", "di"))
+  expect not is_allowed(state => give(edit state, "won", "ann"))
   expect not is_allowed(state => state.orders.put("won", order_with(:open)))
+}
+
+test "a win is counted, and a count never goes back" {
+  expect not is_allowed(state => state.orders.put("open", order_with(:won("ann"))))
+  expect is_allowed(state => state.records.put("cy", record(3)))
+  expect not is_allowed(state => state.records.put("cy", record(1)))
+  expect not is_allowed(state => state.records.put("cy", record(2, at: "b")))
+  expect not is_allowed(state => state.records.remove("cy"))
 }
 
 test "an order can't be changed, or forgotten while it could be published again" {
