@@ -131,6 +131,10 @@ pub State is saved_state.Stored {
     if not tx.skips_proof {
       proved require if before.offers_fit() { after.offers_fit() }
       proved require every id: OrderId { after.win_is_safe(before, id, now) }
+      proved require every name: Name {
+        every id: OrderId { after.passes_nobody_over(before, name, id, now) }
+      }
+
       proved require if before.city_row() is some(city) {
         after.city_row() is some(kept) and identical(kept, city)
       }
@@ -163,6 +167,26 @@ pub spec fn State.can_take(self, name: Name, id: OrderId, start: Int) -> Bool {
   insertion.can_take(city, route, order.delivery, start)
 }
 
+// The courier could be offered this order now, and doesn't hold it.
+pub spec fn State.is_waiting(self, name: Name, id: OrderId, now: Int) -> Bool {
+  @orders.row(id)?.status is some(:open)
+    and @declines.row((id, name)) is none
+    and @offers.row((name, id)) is none
+    and @can_take(name, id, now)
+}
+
+spec fn State.offers_for(self, id: OrderId) -> SpecMap<(Name, OrderId), Offer> {
+  @offers.contents().filter((key, _) => key.1 == id)
+}
+
+pub spec fn State.holder_count(self, id: OrderId) -> Int { @offers_for(id).size() }
+
+pub fn State.count_holders(self, id: OrderId) -> Int {
+  claim result == min(@holder_count(id), 1 << 50)
+
+  @offers.count_by(it => it.order, id)
+}
+
 // If the courier holds an offer for this order, it's open, they haven't declined it, and their
 // present route can take it on the offer's terms.
 pub spec fn State.offer_fits(self, name: Name, id: OrderId) -> Bool {
@@ -175,6 +199,25 @@ pub spec fn State.offer_fits(self, name: Name, id: OrderId) -> Bool {
 pub spec fn State.offers_fit(self) -> Bool {
   every name: Name {
     every id: OrderId { @offer_fits(name, id) }
+  }
+}
+
+// If the courier has been offered this order since `before`, nobody who is still waiting for it
+// needs a shorter detour.
+pub spec fn State.passes_nobody_over(
+  self,
+  before: State,
+  name: Name,
+  id: OrderId,
+  now: Int,
+) -> Bool {
+  offer = @offers.row((name, id)) else return true
+  before.offers.row((name, id)) is not none or every other: Name {
+    every detour: Int {
+      if @is_waiting(other, id, now) and @needs_detour(other, id, now, detour) {
+        offer.detour <= detour
+      }
+    }
   }
 }
 
@@ -236,6 +279,25 @@ pub fn State.record_of_winner(self, name: Name) -> Record {
 // For a courier who is a candidate or holds an offer.
 pub fn State.route_of(self, name: Name) -> Route {
   @shifts.get(name)?.route else panic("only a courier with a route gets offers")
+}
+
+pub fn State.put_offer(edit self, name: Name, id: OrderId, offer: Offer) {
+  claim @offers.row((name, id)) == offer and @offers.differs_only_at(old @offers, (name, id))
+  claim if old @offers.row((name, id)) is none { @holder_count(id) == old @holder_count(id) + 1 }
+
+  spec earlier = @offers_for(id)
+  @offers.put((name, id), offer)
+  prove every key: (Name, OrderId) {
+    @offers_for(id).get(key) == earlier.with_entry((name, id), offer).get(key)
+  }
+
+  prove @offers_for(id) == earlier.with_entry((name, id), offer)
+  prove if old @offers.row((name, id)) is none { earlier.get((name, id)) is none }
+  prove if old @offers.row((name, id)) is none {
+    earlier.with_entry((name, id), offer).size() == earlier.size() + 1
+  }
+
+  prove @offers_for(id).size() == earlier.with_entry((name, id), offer).size()
 }
 
 pub fn State.remove_offers(edit self, keys: [(Name, OrderId)]) {

@@ -8,11 +8,23 @@ pub type WaveSeconds = Int where 1 <= it <= 86_400
 // A courier whom the order fits.
 pub data Candidate { name: Name, detour: Int, waiting_since: Time }
 
+pub spec fn has_no_repeats(candidates: [Candidate]) -> Bool {
+  every later in 0..candidates.size {
+    every earlier in 0..later { candidates[earlier].name != candidates[later].name }
+  }
+}
+
 // Returns the `count` candidates with the smallest detours. A tie goes to whoever has waited
 // longest.
 pub fn best_few(candidates: [Candidate], count: Size) -> List<Candidate> {
   claim result.size == min(count, candidates.size)
   claim every chosen in result { candidates.has(chosen) }
+
+  claim if result.size < count {
+    every candidate in candidates { result.has(candidate) }
+  }
+
+  claim if has_no_repeats(candidates) { has_no_repeats(result) }
 
   // Nobody is passed over for someone who needs a longer detour.
   claim every candidate in candidates {
