@@ -150,6 +150,11 @@ pub fn claim_order(edit state: State, courier: Courier, id: OrderId, now: Time) 
 
 // This doesn't need an offer, since the offer may have ended just before, and could come back.
 pub fn decline(edit state: State, courier: Courier, id: OrderId) {
+  // A courier can decline any order that they haven't won, and the decline is recorded.
+  spec status = old state.orders.row(id)?.status
+  claim succeeds
+    == (is_current(old state, courier) and status is not none and status != :won(courier.name))
+  claim if succeeds { state.declines.row((id, courier.name)) is not none }
   claim if succeeds { not state.may_ask(courier.name, id) }
   claim if succeeds and old state.offers_fit() { state.offers_fit() }
 

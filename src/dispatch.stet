@@ -26,6 +26,22 @@ pub fn publish(
 ) -> Status {
   spec named = orders.order_id(restaurant, ticket)
 
+  // A new order is accepted if it's in the city, isn't late, and is within the quotas.
+  claim if old state.orders.row(named) is none
+      and old state.knows(delivery.from)
+      and old state.knows(delivery.to)
+      and now <= delivery.deliver_by
+      and old state.orders.count_by(it => it.open_at, restaurant) < 1_000
+      and old state.orders.count_by(it => it.restaurant, restaurant) < 100_000 {
+    succeeds
+  }
+
+  claim if succeeds {
+    state.orders.row(named) is some(saved) and saved.delivery == delivery and saved.status == result
+  }
+
+  claim if old state.orders.row(named) is not none { identical(state, old state) }
+
   // A new order's first wave goes out at once.
   claim if succeeds and old state.orders.row(named) is none {
     is_widened(state, setup, named, now, from: 0)
@@ -61,6 +77,20 @@ pub fn publish(
 
 // Does what's due for an order, if anything still is.
 pub fn advance(edit state: State, setup: Setup, id: OrderId, now: Time) {
+  // An open order stays open through its deadline, and expires after it.
+  claim if old state.orders.row(id) is some(was) and was.status is :open {
+    state.orders.row(id)?.status
+      == if now <= was.delivery.deliver_by { Status.open } else { Status.expired }
+  }
+
+  // No wave comes early.
+  claim if old state.orders.row(id) is some(was)
+      and was.status is :open
+      and now < was.next_wave
+      and now <= was.delivery.deliver_by {
+    identical(state, old state)
+  }
+
   // A wave that's due goes out, and those who hold a standing offer keep it.
   claim if old state.orders.row(id) is some(was)
       and was.status is :open
@@ -313,6 +343,7 @@ pub fn review_offers(edit state: State, name: Name, now: Time) {
 
 // Once an offer has run out, the order may still fit at another point in the route.
 pub fn renew_offer(edit state: State, name: Name, id: OrderId, now: Time) {
+  claim if old state.offers.row((name, id)) is not none { is_planned_afresh(state, name, id, now) }
   claim if old state.offers_fit() { state.offers_fit() }
 
   if not state.offers.has((name, id)) { return }

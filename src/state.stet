@@ -80,6 +80,13 @@ pub State is saved_state.Stored {
       tx.keeps_rule("an order's delivery and outcome are final, and outlast its deadline", is_final)
     proved require kept_is_final
 
+    has_run_out = after.orders.all_changes(before.orders, (_, _, later) => {
+      later is not some(order) or order.status is not :expired or now > order.delivery.deliver_by
+    })
+
+    kept_has_run_out = tx.keeps_rule("an order only expires after its deadline", has_run_out)
+    proved require kept_has_run_out
+
     was_offered = after.orders.all_changes(before.orders, (id, _, later) => {
       later?.status is not some(:won(winner)) or before.offers.has((winner, id))
     })
@@ -260,10 +267,23 @@ pub fn State.win_count(self, name: Name) -> Size {
 }
 
 pub fn State.due_orders(self, now: Time) -> List<OrderId> {
+  // The timer misses no wave and no deadline.
+  claim every id: OrderId {
+    if @orders.row(id) is some(order)
+        and order.status is :open
+        and (now >= order.next_wave or now > order.delivery.deliver_by) {
+      result.has(id)
+    }
+  }
+
   @orders.all_by(it => it.due).through(now).keys()
 }
 
 pub fn State.lapsed_offers(self, now: Time) -> List<(Name, OrderId)> {
+  claim every key: (Name, OrderId) {
+    result.has(key) == (@offers.row(key) is some(offer) and offer.claim_by < now)
+  }
+
   @offers.all_by(it => it.claim_by).before(now).keys()
 }
 

@@ -54,6 +54,11 @@ test "an order can't be changed, or forgotten while it could be published again"
   expect is_allowed(state => state.orders.remove("won"), now: 101)
 }
 
+test "an order doesn't expire while it could still be delivered" {
+  expect not is_allowed(state => state.orders.put("open", order_with(:expired)), now: 100)
+  expect is_allowed(state => state.orders.put("open", order_with(:expired)), now: 101)
+}
+
 test "a decline and an offer never go together" {
   expect is_allowed(state => state.offers.put(("di", "open"), offer))
   expect not is_allowed(state => state.offers.put(("bo", "open"), offer))
