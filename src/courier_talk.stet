@@ -9,7 +9,7 @@ import ./orders { OrderId }
 import ./protocol { CourierRequest, Message, Welcome }
 import ./refusal { Refusal }
 import ./screen { Screen }
-import ./state { database }
+import ./state { database, State }
 
 // However the connection ends, even in a panic, this is dropped and the shift ends.
 unique type Presence { courier: Courier } cleanup end_shift(courier)
@@ -65,20 +65,37 @@ fn catch_up(edit screen: Screen, courier: Courier, now: Time) -> List<Message> {
 
 fn respond(courier: Courier, request: CourierRequest) -> Message {
   database.change(rules.no_caller(), (state, tx) => {
-    now = clock.time_of(tx.now)
-    match request {
-      :report(report) => {
-        couriers.report(edit state, courier, report.wins, report.route, now)
-        Message.ok
-      }
-      :claim(about) => {
-        couriers.claim_order(edit state, courier, about.order, now)
-        protocol.won(about.order, state.record_of_winner(courier.name))
-      }
-      :decline(about) => {
-        couriers.decline(edit state, courier, about.order)
-        Message.ok
-      }
-    }
+    carry_out(edit state, courier, request, clock.time_of(tx.now))
   })
+}
+
+fn carry_out(edit state: State, courier: Courier, request: CourierRequest, now: Time) -> Message {
+  // A reply only confirms what has been done.
+  claim if succeeds {
+    match request {
+      :report(report) => result is :ok
+        and report.wins == (old state.records.row(courier.name)?.wins else 0)
+        and state.shifts.row(courier.name)?.route == report.route
+      :claim(about) => result is :won(won)
+        and won.order == about.order
+        and protocol.is_true_win(state, courier.name, won)
+      :decline(about) =>
+        result is :ok and state.declines.row((about.order, courier.name)) is not none
+    }
+  }
+
+  match request {
+    :report(report) => {
+      couriers.report(edit state, courier, report.wins, report.route, now)
+      Message.ok
+    }
+    :claim(about) => {
+      couriers.claim_order(edit state, courier, about.order, now)
+      protocol.won(about.order, state.record_of_winner(courier.name))
+    }
+    :decline(about) => {
+      couriers.decline(edit state, courier, about.order)
+      Message.ok
+    }
+  }
 }

@@ -4,7 +4,7 @@ import ./clock { Time }
 import ./orders { Delivery, Name, OrderId, Status, Ticket }
 import ./refusal { Refusal }
 import ./routes { Route }
-import ./state { Record }
+import ./state { Record, State }
 
 pub const max_line_size = 128 << 10
 
@@ -70,6 +70,14 @@ pub fn status_of(order: OrderId, status: Status) -> Message {
 
 pub fn won(order: OrderId, record: Record) -> Message {
   :won(Won { order, wins: record.wins, route: record.route })
+}
+
+// The courier is the order's winner, and the message has their count and their saved route.
+pub spec fn is_true_win(state: State, courier: Name, message: Won) -> Bool {
+  state.orders.row(message.order)?.status == :won(courier)
+    and state.records.row(courier) is some(record)
+    and message.wins == record.wins
+    and message.route == record.route
 }
 
 pub fn refused(reason: Refusal) -> Message { :refused(Refused { reason }) }

@@ -1,6 +1,7 @@
 // What a courier's connection has been shown. It's compared with the State to find what to send, so
 // nothing queues up for a slow courier, who just skips the offers that ended in the meantime.
 import ./clock { Time }
+import ./insertion
 import ./orders { Name, OrderId }
 import ./protocol { Message, OfferDetails, Withdrawal, Withdrawn }
 import ./state { Offer, State }
@@ -10,13 +11,25 @@ pub type Screen { courier: Name, shown: Map<OrderId, Offer> = Map() }
 pub fn Screen.new(courier: Name) -> Screen { Screen { courier } }
 
 // An offer that has run out is left out, even if the timer hasn't reached it yet.
+spec fn standing_offer(state: State, courier: Name, id: OrderId, now: Int) -> Offer? {
+  offer = try state.offers.row((courier, id))
+  if now <= offer.claim_by { offer } else { none }
+}
+
 fn Screen.standing_offers(self, state: State, now: Time) -> Map<OrderId, Offer> {
-  claim every id, offer in result {
-    state.offers.row((@courier, id)) == offer and now <= offer.claim_by
-  }
+  claim every id: OrderId { result.get(id) == standing_offer(state, @courier, id, now) }
 
   var standing = Map<OrderId, Offer>()
   for row in state.offers.all().under(@courier) {
+    invariant every id: OrderId {
+      standing.get(id)
+        == if _rest.rows_left().has((@courier, id)) {
+          none
+        } else {
+          standing_offer(state, @courier, id, now)
+        }
+    }
+
     offer = row.value()
     if now <= offer.claim_by { standing[row.key().1] = offer }
   }
@@ -25,17 +38,52 @@ fn Screen.standing_offers(self, state: State, now: Time) -> Map<OrderId, Offer> 
 }
 
 pub fn Screen.is_behind(self, state: State, now: Time) -> Bool {
+  claim result or every id: OrderId { @shown.get(id) == standing_offer(state, @courier, id, now) }
+
   @standing_offers(state, now) != @shown
 }
 
 // Returns the messages that bring the courier up to date.
 pub fn Screen.catch_up(edit self, state: State, now: Time) -> List<Message> {
-  // Each offer that they were shown, and that another courier has won, is withdrawn.
+  // Every message is true.
+  claim every message in result {
+    match message {
+      :offer(details) => is_stored(state, @courier, details, now)
+      :withdrawn(notice) => (old @shown).has(notice.order)
+        and standing_offer(state, @courier, notice.order, now) is none
+        and is_reason(state, @courier, notice, if_open: :no_longer_fits)
+      else => false
+    }
+  }
+
+  // They're never asked to take what they've declined, or what they couldn't fit in.
+  claim if state.offers_fit() {
+    every message in result {
+      if message is :offer(details) { is_fair_to_ask(state, @courier, details, now) }
+    }
+  }
+
+  // They're shown each offer that they hold, and told of each that has ended, unless they won it.
+  claim every id: OrderId { @shown.get(id) == standing_offer(state, @courier, id, now) }
+  claim every id, offer in @shown {
+    (old @shown).get(id) == offer
+      or any message in result { message is :offer(details) and details.order == id }
+  }
+
   claim every id, _ in old @shown {
-    if state.offers.row((@courier, id)) is none
+    @shown.has(id)
+      or state.orders.row(id)?.status == :won(@courier)
+      or any message in result { message is :withdrawn(notice) and notice.order == id }
+  }
+
+  // Each offer that they were shown, and that another courier has won, is withdrawn as taken.
+  claim every id, _ in old @shown {
+    if (state.offers_fit() or state.offers.row((@courier, id)) is none)
         and state.orders.row(id)?.status is some(:won(winner))
         and winner != @courier {
-      any message in result { message is :withdrawn(notice) and notice.order == id }
+      any message in result {
+        message is :withdrawn(notice) and notice.order == id and notice.reason is :taken
+      }
     }
   }
 
@@ -61,8 +109,49 @@ pub fn Screen.catch_up(edit self, state: State, now: Time) -> List<Message> {
   messages
 }
 
+// The message has the terms of an offer that the courier holds, and that order's delivery.
+spec fn is_stored(state: State, courier: Name, details: OfferDetails, now: Int) -> Bool {
+  standing_offer(state, courier, details.order, now) is some(offer)
+    and details.detour == offer.detour
+    and details.claim_by == offer.claim_by
+    and state.orders.row(details.order)?.delivery == details.delivery
+}
+
+// The order is open, they haven't declined it, and the delivery in the message fits their route
+// with the detour that it gives, up to the time that it gives.
+spec fn is_fair_to_ask(state: State, courier: Name, details: OfferDetails, now: Int) -> Bool {
+  state.orders.row(details.order)?.status is some(:open)
+    and state.declines.row((details.order, courier)) is none
+    and state.city_row() is some(city)
+    and state.shifts.row(courier)?.route is some(route)
+    and now <= details.claim_by
+    and insertion.is_smallest_detour(
+      city, route, details.delivery, details.claim_by, details.detour,
+    )
+}
+
+spec fn is_reason(state: State, courier: Name, notice: Withdrawn, if_open: Withdrawal) -> Bool {
+  status = state.orders.row(notice.order)?.status
+  has_declined = state.declines.row((notice.order, courier)) is not none
+  match notice.reason {
+    :taken => status is some(:won(winner)) and winner != courier
+    :expired => status is some(:expired)
+    :declined => status is some(:open) and has_declined
+    :unknown_order => status is none
+    :no_longer_fits | :disconnected =>
+      status is some(:open) and not has_declined and notice.reason == if_open
+  }
+}
+
 // Says what became of an offer that an earlier connection was sent, and that ended with it.
 pub fn Screen.settle_old_offer(self, state: State, id: OrderId) -> Message {
+  claim match result {
+    :withdrawn(notice) =>
+      notice.order == id and is_reason(state, @courier, notice, if_open: :disconnected)
+    :won(won) => won.order == id and protocol.is_true_win(state, @courier, won)
+    else => false
+  }
+
   reason = withdrawal(state, @courier, id, if_open: :disconnected)
     else return protocol.won(id, state.record_of_winner(@courier))
   :withdrawn(Withdrawn { order: id, reason })
