@@ -518,6 +518,24 @@ test "an address that guesses too often is told to try later, but a member there
   })
 }
 
+test "a token is never sent back, logged or saved, even with a request that's refused" {
+  with_broker(() => {
+    since = checkpoint()
+    token = token_of("ann")
+    offer_to_rivals()
+    var replies = claim_order("ann")
+    replies += send("wrong kind", "\{'type':'restaurant','token':'{token}'}")
+    replies += send("malformed", "\{'type':'courier','token':'{token}','showing':7}")
+    replies += send("ann", "\{'type':'courier','token':'{token}'}")
+    replies += exchange("luigi", "") + exchange("bo", "")
+
+    expect replies.count(line => line == "closed") == 3
+    expect not replies.any(line => line.contains(token))
+    expect since.places_reached(token) == []
+    expect scenarios.count_files_containing(token) == 1  // the operator's own
+  })
+}
+
 test "a malformed request is told what's wrong, and closes the connection" {
   with_broker(() => {
     open_restaurant("luigi")
