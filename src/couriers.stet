@@ -13,6 +13,9 @@ pub data Courier { name: Name, session: Session }
 
 // A phone can lose a connection without closing it, so the newest one takes over.
 pub fn sign_in(edit state: State, courier: Courier, now: Time) {
+  // Nothing is planned on a route from an earlier connection.
+  claim is_current(state, courier) and state.shifts.row(courier.name)?.route is none
+  claim state.shifts.differs_only_at(old state.shifts, courier.name)
   claim if old state.offers_fit() { state.offers_fit() }
 
   drop_offers(edit state, courier.name)
@@ -20,6 +23,14 @@ pub fn sign_in(edit state: State, courier: Courier, now: Time) {
 }
 
 pub fn sign_out(edit state: State, courier: Courier) {
+  // The end of a connection that was replaced leaves the new one alone.
+  claim if is_current(old state, courier) {
+    state.shifts.row(courier.name) is none
+  } else {
+    identical(state, old state)
+  }
+
+  claim state.shifts.differs_only_at(old state.shifts, courier.name)
   claim if old state.offers_fit() { state.offers_fit() }
 
   if not is_signed_in(state, courier) { return }

@@ -38,7 +38,7 @@ fn Screen.standing_offers(self, state: State, now: Time) -> Map<OrderId, Offer> 
 }
 
 pub fn Screen.is_behind(self, state: State, now: Time) -> Bool {
-  claim result or every id: OrderId { @shown.get(id) == standing_offer(state, @courier, id, now) }
+  claim result == any id: OrderId { @shown.get(id) != standing_offer(state, @courier, id, now) }
 
   @standing_offers(state, now) != @shown
 }
