@@ -307,15 +307,8 @@ pub fn State.put_offer(edit self, name: Name, id: OrderId, offer: Offer) {
 
   spec earlier = @offers_for(id)
   @offers.put((name, id), offer)
-  prove every key: (Name, OrderId) {
-    @offers_for(id).get(key) == earlier.with_entry((name, id), offer).get(key)
-  }
 
-  prove @offers_for(id) == earlier.with_entry((name, id), offer)
   prove if old @offers.row((name, id)) is none { earlier.get((name, id)) is none }
-  prove if old @offers.row((name, id)) is none {
-    earlier.with_entry((name, id), offer).size() == earlier.size() + 1
-  }
 
   prove @offers_for(id).size() == earlier.with_entry((name, id), offer).size()
 }

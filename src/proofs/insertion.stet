@@ -165,13 +165,6 @@ proof fn room_is_needed(search: Search, planned: Route, pickup: Int, drop_off: I
   require search.gives(planned, pickup, drop_off), never_overfills(planned)
   claim search.has_room(pickup, drop_off)
 
-  prove every count in 0..planned.stops.size + 1 { load_of(planned, count) <= planned.space }
-  prove every point in pickup..drop_off + 1 {
-    search.trip.space(point) >= search.delivery.size
-  } by {
-    planned_space(search, planned, pickup, drop_off, point + 1)
-  }
-
   prove every point in 0..search.trip.last() + 1 { search.trip.space(point) >= 0 } by {
     planned_space(
       search,
@@ -189,32 +182,11 @@ proof fn time_is_enough(search: Search, planned: Route, pickup: Int, drop_off: I
   require search.is_in_city(), search.is_on_time(pickup, drop_off)
   claim keeps_deadlines(search.trip.city, planned, search.trip.now)
 
-  prove every stop in 0..planned.stops.size { search.trip.city.has(planned.stops[stop].place) } by {
-    prove search.trip.city.has(
-      search.trip.place(
-        if stop < pickup { stop + 1 } else if stop <= drop_off { stop } else { stop - 1 }
-      )
-    )
-  }
-
-  prove search.trip.city.has(search.trip.place(0))
-  prove every stop in 0..planned.stops.size { leg_to(search.trip.city, planned, stop) is not none }
-
-  ride_grows(search.trip.city, search.trip.route, pickup + 1, max(drop_off, pickup + 1))
-  prove search.carried(pickup, pickup) <= search.delivered(pickup, drop_off)
   prove every stop in 0..planned.stops.size {
     search.trip.now + ride(search.trip.city, planned, stop + 1) <= planned.stops[stop].by
   } by {
     planned_arrival(search, planned, pickup, drop_off, stop + 1)
   }
-}
-
-proof fn ride_grows(city: City, route: Route, earlier: Int, later: Int) {
-  require earlier <= later
-  decreases later - earlier
-  claim ride(city, route, earlier) <= ride(city, route, later)
-
-  if earlier < later { ride_grows(city, route, earlier, later - 1) }
 }
 
 proof fn time_is_needed(search: Search, planned: Route, pickup: Int, drop_off: Int) {
@@ -223,28 +195,13 @@ proof fn time_is_needed(search: Search, planned: Route, pickup: Int, drop_off: I
   claim search.is_in_city() and search.is_on_time(pickup, drop_off)
 
   prove leg_to(search.trip.city, planned, 0) is not none
-  prove every stop in 0..planned.stops.size { search.trip.city.has(planned.stops[stop].place) } by {
-    prove leg_to(search.trip.city, planned, stop) is not none
-  }
-
-  prove every point in 1..search.trip.last() + 1 {
-    search.trip.city.has(search.trip.place(point))
-  } by {
-    prove search.trip.place(point)
-      == planned.stops[
-        if point <= pickup { point - 1 } else if point <= drop_off { point } else { point + 1 }
-      ].place
-  }
+  prove every stop in 0..planned.stops.size { search.trip.city.has(planned.stops[stop].place) }
 
   prove every count in 1..planned.stops.size + 1 {
     search.trip.now + ride(search.trip.city, planned, count) <= planned.stops[count - 1].by
   }
 
-  prove every point in 0..pickup + 1 {
-    search.trip.arrival(point) <= search.trip.deadline(point)
-  } by {
-    planned_arrival(search, planned, pickup, drop_off, point)
-  }
+  prove every point in 0..pickup + 1 { search.trip.arrival(point) <= search.trip.deadline(point) }
 
   prove every point in pickup + 1..drop_off + 1 {
     search.carried(pickup, point) <= search.trip.deadline(point)
@@ -261,23 +218,12 @@ proof fn time_is_needed(search: Search, planned: Route, pickup: Int, drop_off: I
   planned_arrival(search, planned, pickup, drop_off, drop_off + 2)
 }
 
-proof fn gives_adds_delivery(search: Search, planned: Route, pickup: Int, drop_off: Int) {
-  require search.gives(planned, pickup, drop_off)
-  claim adds_delivery(search.trip.route, planned, search.delivery)
-
-  stops = planned.stops
-  prove stops[..pickup] + stops[pickup + 1..drop_off + 1] + stops[drop_off + 2..]
-    == search.trip.route.stops
-  prove adds_at(search.trip.route, planned, search.delivery, pickup, drop_off + 1)
-}
-
 proof fn working_positions_are_safe(search: Search, planned: Route, pickup: Int, drop_off: Int) {
   require search.works(pickup, drop_off), search.gives(planned, pickup, drop_off)
   require planned.stops[pickup].by == search.delivery.deliver_by
   claim is_safe_plan(search.trip.city, search.trip.route, planned, search.delivery, search.trip.now)
   claim added_time(search.trip.city, search.trip.route, planned) == search.detour(pickup, drop_off)
 
-  gives_adds_delivery(search, planned, pickup, drop_off)
   room_is_enough(search, planned, pickup, drop_off)
   time_is_enough(search, planned, pickup, drop_off)
   detour_is_added_time(search, planned, pickup, drop_off)
@@ -288,8 +234,6 @@ proof fn safe_positions_work(search: Search, planned: Route, first: Int, last: I
   require never_overfills(planned), keeps_deadlines(search.trip.city, planned, search.trip.now)
   claim search.works(first, last - 1) and search.trip.last() + 2 <= max_stops
   claim added_time(search.trip.city, search.trip.route, planned) == search.detour(first, last - 1)
-
-  prove search.gives(planned, first, last - 1)
 
   room_is_needed(search, planned, first, last - 1)
   time_is_needed(search, planned, first, last - 1)
@@ -347,7 +291,6 @@ proof fn best_beats_a_safe_plan(search: Search, best: Insertion?, planned: Route
     }
   } by {
     safe_positions_work(search, planned, first, last)
-    prove search.covers(best, first, last - 1)
   }
 }
 
