@@ -149,6 +149,8 @@ pub State is saved_state.Stored {
   }
 }
 
+// ## Terms for claims
+
 pub spec fn State.city_row(self) -> Frozen<City>? { @cities.row(only_row) }
 
 pub spec fn State.knows(self, place: Place) -> Bool {
@@ -187,12 +189,6 @@ spec fn State.offers_for(self, id: OrderId) -> SpecMap<(Name, OrderId), Offer> {
 }
 
 pub spec fn State.holder_count(self, id: OrderId) -> Int { @offers_for(id).size() }
-
-pub fn State.count_holders(self, id: OrderId) -> Int {
-  claim result == min(@holder_count(id), 1 << 50)
-
-  @offers.count_by(it => it.order, id)
-}
 
 // If the courier holds an offer for this order, it's open, they haven't declined it, and their
 // present route can take it on the offer's terms.
@@ -241,6 +237,8 @@ spec fn State.win_is_safe(self, before: State, id: OrderId, now: Int) -> Bool {
     and insertion.is_safe_plan(city, earlier, later, order.delivery, now)
 }
 
+// ## Reading and editing the tables
+
 // Call this at startup, when the tables that aren't saved are empty.
 pub fn State.set_city(edit self, city: Frozen<City>) {
   // Whatever was saved, the broker starts out with no offer that doesn't fit.
@@ -258,6 +256,12 @@ pub fn State.is_open(self, id: OrderId) -> Bool { @orders.get(id)?.status is som
 
 pub fn State.may_ask(self, name: Name, id: OrderId) -> Bool {
   @is_open(id) and not @declines.has((id, name))
+}
+
+pub fn State.count_holders(self, id: OrderId) -> Int {
+  claim result == min(@holder_count(id), 1 << 50)
+
+  @offers.count_by(it => it.order, id)
 }
 
 pub fn State.win_count(self, name: Name) -> Size {
