@@ -17,11 +17,13 @@
 - An order is ready as soon as it's published, and its only deadline is the drop-off's. Arriving exactly at a deadline is on time, and the present time is rounded up to a whole second.
 - A detour is the travel time that an order adds to the whole route. The courier's own stops are never reordered. Of equal detours in one route, the earliest pickup is taken, and then the earliest drop-off.
 - Between couriers with equal detours, the one who has waited longest since signing in or winning goes first, and then the first by name.
-- Wave n tops the audience up to n times the wave size. A courier keeps an offer for as long as it fits, even if better couriers arrive. A place that's freed, and a courier who has just arrived, wait for the next wave.
+- Wave n tops the audience up to n times the wave size. A courier keeps an offer for as long as it fits, even if better couriers arrive. An offer that runs out in the second of a wave, and can't be renewed, has no place in it. A place that's freed later, and a courier who has just arrived, wait for the next wave.
 - A courier whose route can't be kept even with the order in it gets no offer, and neither does one with more than 62 stops.
 - A courier whose offer stopped fitting, or who was disconnected, may be offered that order again.
+- An offer that runs out is renewed if the order fits elsewhere in the route. If the courier is sent anything in the moment between, they get a `no_longer_fits` first, and then the new offer.
 - A decline counts even if the courier holds no offer at the time. One who declines gets their withdrawal at once, and no second one when the order is won.
 - A claim is planned again when it arrives, so one that comes just after `claim_by` may win with a longer detour. A winner who claims again gets the route from their latest win.
 - A courier's report is believed. If it has the right `wins` and leaves out a stop, that stop is taken as done.
 - An order that nobody wins expires just after its deadline. Every order is forgotten a week after its deadline, and its id can then be used for a new one.
+- Only a public address is told `try_later`, after 30 wrong tokens, and then it gets one more guess every 2 seconds. A token of 16 bytes or more is always checked.
 - Deadlines and waves follow the machine's clock. If that's set back, the next wave waits for it.

@@ -75,24 +75,49 @@ An `error` closes the connection. Its `reason` is `bad_request` (with a `detail`
 **Speed.** A wave looks at every courier. Publishing 1,000 orders took 2 seconds with 2,000 couriers who had 6 stops each, and 2 minutes with 5,000 who had 62. If the broker falls behind, waves come late.
 
 ## What's proved
-The proofs take the store library's word for how its tables behave.
-- Each request and each step of the timer leaves every offer fitting its courier's route. That means that there's a way to add the pickup and then the drop-off that keeps their stops in order, never overfills the bag, and meets every deadline if they set out by `claim_by`. A winner's new route is such a way, from the time of the claim. The search for it isn't proved: its answer is checked on every call, by a check that is.
-- An order is only won by a courier who held an offer. Its winner never changes, and it isn't forgotten before its deadline.
-- A decline ends the offer, and is kept for as long as the order. No offer is made to a courier with a decline for that order.
-- A win ends all of the order's offers. The next messages that are worked out for each other courier who was shown it include a withdrawal. Sending them is only tested.
-- Of the candidates for a wave, none is passed over for one with a longer detour. Finding them and their detours is only tested.
+A *safe* way to take an order adds its pickup and then its drop-off to the courier's route, keeps their own stops in order and the total within 64, never overfills the bag, and meets every deadline. The route is the one that they last reported or won, and the travel times are those in the operator's table.
+
+**Of every change,** including any that's added later:
+- Each offer is for an open order that the courier hasn't declined. There's a safe way to take it if they set out by `claim_by`, and `detour` is the least time that such a way adds. That holds at startup too.
+- No courier gets a new offer while another, who could safely take that order and neither holds nor has declined it, needs a shorter detour.
+- An order is only won by a courier who held an offer. Their new route is a safe way to take it from the time of the claim. The win is recorded with that route and raises their `wins`, which never falls.
+- An order's winner never changes. It doesn't expire, and isn't forgotten, until its deadline has passed. A decline is kept for as long as its order.
+
+**Of each request:**
+- A claim on the courier's newest connection wins just when they hold an offer that they can still safely take, or have already won that order. One that's made by `claim_by` wins, with no more than the offered detour, unless the offer has ended.
+- A report with the wrong `wins` is refused. One with the right count, on the newest connection and inside the city, replaces the route.
+- A courier can decline any order that the broker remembers and they haven't won.
+- A new order that's inside the city, not late and within the quotas is accepted, and its first wave is made at once.
+
+**Of waves and the timer's steps:**
+- The search finds the smallest detour whenever there's a safe way, and never panics.
+- A wave adds the wave size to the audience, and fills each place with an offer that hasn't run out, unless nobody is left to ask. Those who hold such an offer keep it.
+- The timer's lists have every wave, expiry and offer that's due. A step makes the wave or expires the order if that's due, and not before.
+
+**Of the messages that are worked out for a courier:**
+- An `offer` has the terms of an offer that they hold, and that order's delivery. So it fits, and they haven't declined it.
+- They're shown each offer that they hold and that hasn't run out. Each that they were shown and that has ended is withdrawn, unless they won it.
+- A withdrawal's reason is true, and is `taken` if another courier has won. `no_longer_fits` and `disconnected` say only that the order is open and they haven't declined it.
+- Only an order's winner is told `won`, with their saved count and route. An `ok` means that the report or the decline was recorded.
+
+**Where the proofs stop.**
+- They take the store library's word for its tables, for running the rules on each change, and for showing readers only whole changes.
+- They're about calls that return. Outside the search, a panic isn't ruled out. It would undo its change, and end that connection or that step of the timer.
+- A courier's report and the machine's clock are believed.
+
+**Checked at run time too.** The store tests each change against the rules about winners, counts, expiry and declines, and saves nothing if one is broken. Each plan is checked against the bag and the deadlines. Startup checks that there are no offers yet.
 
 ## What's only tested
-- That the search finds the smallest detour whenever there is one, against riding every possible route, and that travel times are looked up correctly.
-- Who is in each wave, and that a valid claim does win, against a plain model of the broker.
-- Sign-in, the messages, the timer, claims made at once, and that confirmed wins and declines survive crashes and bad disks, on a simulated machine.
-- The longest routes and the most open orders, on real sockets, by test/rush.py.
+- How ties are broken, against riding every possible route and against a plain model of the broker. The model also compares who holds each offer through random shifts, with the timer's steps in any order.
+- On a simulated machine: reading the files and flags, sign-in, the limit on guesses, that tokens aren't sent back, logged or saved, writing and sending the messages, all that a restaurant is told, that the timer runs on time, claims made at once, and that confirmed wins and declines survive crashes and bad disks.
+- On real sockets: the longest routes and the most open orders, by test/rush.py, and a full broker, by test/crowd.py.
 
 ## The code
 | In src/ | Job |
 |-|-|
 | city, clock, orders, routes | the values, and what makes a route possible |
 | insertion, waves | where an order fits in a route, and who is best placed |
+| proofs/insertion | why the search is right |
 | state | the tables, and the rules for every change |
 | dispatch, couriers, refusal | the changes, none of which waits |
 | screen | which offers and withdrawals a connection is due |
