@@ -20,7 +20,7 @@
 - Wave n tops the audience up to n times the wave size. A courier keeps an offer for as long as it fits, even if better couriers arrive. An offer that runs out in the second of a wave, and can't be renewed, has no place in it. A place that's freed later, and a courier who has just arrived, wait for the next wave.
 - A courier whose route can't be kept even with the order in it gets no offer, and neither does one with more than 62 stops.
 - A courier whose offer stopped fitting, or who was disconnected, may be offered that order again.
-- An offer that runs out is renewed if the order fits elsewhere in the route. If the courier is sent anything in the moment between, they get a `no_longer_fits` first, and then the new offer.
+- An offer that runs out is renewed if the order fits elsewhere in the route. If the courier sends or is sent anything in the moment between, they get a `no_longer_fits` first, and then the new offer.
 - A decline counts even if the courier holds no offer at the time. One who declines gets their withdrawal at once, and no second one when the order is won.
 - A claim is planned again when it arrives, so one that comes just after `claim_by` may win with a longer detour. A winner who claims again gets the route from their latest win.
 - A courier's report is believed. If it has the right `wins` and leaves out a stop, that stop is taken as done.

@@ -75,7 +75,7 @@ An `error` closes the connection. Its `reason` is `bad_request` (with a `detail`
 **Speed.** A wave looks at every courier. Publishing 1,000 orders took 2 seconds with 2,000 couriers who had 6 stops each, and 2 minutes with 5,000 who had 62. If the broker falls behind, waves come late.
 
 ## What's proved
-A *safe* way to take an order adds its pickup and then its drop-off to the courier's route, keeps their own stops in order and the total within 64, never overfills the bag, and meets every deadline. The route is the one that they last reported or won, and the travel times are those in the operator's table.
+A *safe* way to take an order adds its pickup and then its drop-off to the courier's route, keeps their own stops in order and the total within 64, never overfills the bag, and meets every deadline. The travel times are those in the operator's table.
 
 **Of every change,** including any that's added later:
 - Each offer is for an open order that the courier hasn't declined. There's a safe way to take it if they set out by `claim_by`, and `detour` is the least time that such a way adds. That holds at startup too.
@@ -86,6 +86,7 @@ A *safe* way to take an order adds its pickup and then its drop-off to the couri
 **Of each request:**
 - A claim on the courier's newest connection wins just when they hold an offer that they can still safely take, or have already won that order. One that's made by `claim_by` wins, with no more than the offered detour, unless the offer has ended.
 - A report with the wrong `wins` is refused. One with the right count, on the newest connection and inside the city, replaces the route.
+- Signing in or out clears a courier's route. Apart from that, only their own report or win changes it, and no step of the timer does.
 - A courier can decline any order that the broker remembers and they haven't won.
 - A new order that's inside the city, not late and within the quotas is accepted, and its first wave is made at once.
 
@@ -109,7 +110,7 @@ A *safe* way to take an order adds its pickup and then its drop-off to the couri
 
 ## What's only tested
 - How ties are broken, against riding every possible route and against a plain model of the broker. The model also compares who holds each offer through random shifts, with the timer's steps in any order.
-- On a simulated machine: reading the files and flags, sign-in, the limit on guesses, that tokens aren't sent back, logged or saved, writing and sending the messages, all that a restaurant is told, that the timer runs on time, claims made at once, and that confirmed wins and declines survive crashes and bad disks.
+- On a simulated machine: reading the files and flags, sign-in, the limit on guesses, that tokens aren't sent back, logged or saved, the reasons for refusals, writing and sending the messages, all that a restaurant is told, that the timer runs on time, claims made at once, and that confirmed wins and declines survive crashes and bad disks.
 - On real sockets: the longest routes and the most open orders, by test/rush.py, and a full broker, by test/crowd.py.
 
 ## The code

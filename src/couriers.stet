@@ -167,6 +167,7 @@ pub fn decline(edit state: State, courier: Courier, id: OrderId) {
     == (is_current(old state, courier) and status is not none and status != :won(courier.name))
   claim if succeeds { state.declines.row((id, courier.name)) is not none }
   claim if succeeds { not state.may_ask(courier.name, id) }
+  claim identical(state.shifts, old state.shifts)
   claim if succeeds and old state.offers_fit() { state.offers_fit() }
 
   _ = shift_of(state, courier)

@@ -53,6 +53,7 @@ pub fn publish(
     }
   }
 
+  claim identical(state.shifts, old state.shifts)
   claim if succeeds and old state.offers_fit() { state.offers_fit() }
 
   id = orders.order_id(restaurant, ticket)
@@ -106,6 +107,7 @@ pub fn advance(edit state: State, setup: Setup, id: OrderId, now: Time) {
     every other: OrderId { state.passes_nobody_over(old state, name, other, now) }
   }
 
+  claim identical(state.shifts, old state.shifts)
   claim if old state.offers_fit() { state.offers_fit() }
 
   order = state.orders.get(id) else return
@@ -344,6 +346,7 @@ pub fn review_offers(edit state: State, name: Name, now: Time) {
 // Once an offer has run out, the order may still fit at another point in the route.
 pub fn renew_offer(edit state: State, name: Name, id: OrderId, now: Time) {
   claim if old state.offers.row((name, id)) is not none { is_planned_afresh(state, name, id, now) }
+  claim identical(state.shifts, old state.shifts)
   claim if old state.offers_fit() { state.offers_fit() }
 
   if not state.offers.has((name, id)) { return }
