@@ -650,6 +650,22 @@ test "waves wait for a full disk, and then go on" {
   })
 }
 
+test "a courier who is cut off by a failing disk takes no place in later waves" {
+  run_broker(["--wave-size=1"], () => {
+    start_shift("ann", "c")
+    start_shift("bo", "d")
+    publish_first_order()
+    expect news("ann") == ["offer luigi/1"]
+
+    set_disk_fault(:error)
+    expect claim_order("ann") == [problem("down"), "closed"]
+    set_disk_fault(:ok)
+    wait(5s)
+    _ = publish("luigi", "2", after(3600))
+    expect news("bo").has("offer luigi/2")
+  })
+}
+
 test "a restart reads the travel times again, even if the disk is full" {
   with_broker(() => {
     publish_first_order()
