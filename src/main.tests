@@ -666,6 +666,47 @@ test "a courier who is cut off by a failing disk takes no place in later waves" 
   })
 }
 
+type Departure = hangs_up | claims | declines | reports | talks_nonsense | signs_in_again
+
+fn depart(name: Str, how: Departure) {
+  match how {
+    :hangs_up => {}
+    :claims => _ = claim_order(name)
+    :declines => _ = decline(name)
+    :reports => _ = report(name, "c")
+    :talks_nonsense => _ = send(name, "?")
+    :signs_in_again => {
+      _ = sign_in("other phone", name)
+      _ = report("other phone", "c")
+      scenarios.close("other phone")
+    }
+  }
+
+  scenarios.close(name)
+}
+
+test "however a connection ends, and whatever the disk does, waves go to those who are left" {
+  how = each(Departure.all)
+  fault = each(scenarios.DiskFault.ok, :full, :error, :error_after(1), :slow(700ms))
+  run_broker(["--wave-size=1"], () => {
+    start_shift("ann", "c")
+    start_shift("bo", "d")
+    publish_first_order()
+    open_restaurant("sakura")
+
+    // Sakura's order is being saved as Ann leaves.
+    set_disk_fault(fault, optional: true)
+    _ = publish("sakura", "1", after(3600))
+    depart("ann", how)
+    wait(each(0s, 30s))
+    set_disk_fault(:ok)
+    wait(5s)
+
+    _ = publish("luigi", "2", after(3600))
+    expect news("bo").has("offer luigi/2")
+  })
+}
+
 test "a restart reads the travel times again, even if the disk is full" {
   with_broker(() => {
     publish_first_order()
