@@ -19,6 +19,7 @@
 - Between couriers with equal detours, the one who has waited longest since signing in or winning goes first, and then the first by name.
 - Wave n tops the audience up to n times the wave size. A courier keeps an offer for as long as it fits, even if better couriers arrive. An offer that runs out in the second of a wave, and can't be renewed, has no place in it. A place that's freed later, and a courier who has just arrived, wait for the next wave.
 - A courier whose route can't be kept even with the order in it gets no offer, and neither does one with more than 62 stops.
+- A courier leaves the waves when their connection ends. If the disk is failing then, they leave within a few seconds of its working again.
 - A courier whose offer stopped fitting, or who was disconnected, may be offered that order again.
 - An offer that runs out is renewed if the order fits elsewhere in the route. If the courier sends or is sent anything in the moment between, they get a `no_longer_fits` first, and then the new offer.
 - A decline counts even if the courier holds no offer at the time. One who declines gets their withdrawal at once, and no second one when the order is won.

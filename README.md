@@ -86,7 +86,7 @@ A *safe* way to take an order adds its pickup and then its drop-off to the couri
 **Of each request:**
 - A claim on the courier's newest connection wins just when they hold an offer that they can still safely take, or have already won that order. One that's made by `claim_by` wins, with no more than the offered detour, unless the offer has ended.
 - A report with the wrong `wins` is refused. One with the right count, on the newest connection and inside the city, replaces the route.
-- Signing in or out clears a courier's route. Apart from that, only their own report or win changes it, and no step of the timer does.
+- Signing in or out clears a courier's route. Apart from that, only their own report or win changes it, and no wave, expiry or renewal does.
 - A courier can decline any order that the broker remembers and they haven't won.
 - A new order that's inside the city, not late and within the quotas is accepted, and its first wave is made at once.
 
@@ -110,7 +110,7 @@ A *safe* way to take an order adds its pickup and then its drop-off to the couri
 
 ## What's only tested
 - How ties are broken, against riding every possible route and against a plain model of the broker. The model also compares who holds each offer through random shifts, with the timer's steps in any order.
-- On a simulated machine: reading the files and flags, sign-in, the limit on guesses, that tokens aren't sent back, logged or saved, the reasons for refusals, writing and sending the messages, all that a restaurant is told, that the timer runs on time, claims made at once, and that confirmed wins and declines survive crashes and bad disks.
+- On a simulated machine: reading the files and flags, sign-in, the limit on guesses, that tokens aren't sent back, logged or saved, the reasons for refusals, writing and sending the messages, all that a restaurant is told, that the timer runs on time, that a courier whose connection has ended is signed out, claims made at once, and that confirmed wins and declines survive crashes and bad disks.
 - On real sockets: the longest routes and the most open orders, by test/rush.py, and a full broker, by test/crowd.py.
 
 ## The code
@@ -121,5 +121,6 @@ A *safe* way to take an order adds its pickup and then its drop-off to the couri
 | proofs/insertion | why the search is right |
 | state | the tables, and the rules for every change |
 | dispatch, couriers, refusal | the changes, none of which waits |
+| presence | ending a shift when its connection ends |
 | screen | which offers and withdrawals a connection is due |
 | protocol, talk, courier_talk, restaurant_talk, timer, main | messages, connections and time |

@@ -1,31 +1,19 @@
 // Serves a courier who has signed in.
 import json
-import uuid
 import server/listener
 import server/rules
 import ./clock { Time }
 import ./couriers { Courier }
 import ./orders { OrderId }
+import ./presence { Presence }
 import ./protocol { CourierRequest, Message, Welcome }
 import ./refusal { Refusal }
 import ./screen { Screen }
 import ./state { database, State }
 
-// However the connection ends, even in a panic, this is dropped and the shift ends.
-unique type Presence { courier: Courier } cleanup end_shift(courier)
-
-fn end_shift(courier: Courier) {
-  database.change(rules.no_caller(), (state, tx) => {
-    tx.allow_when_full()
-    couriers.sign_out(edit state, courier)
-  }) catch e {
-    Log.line("can't end a shift: {e}")
-  }
-}
-
 pub fn serve(edit connection: listener.Connection, name: Str, showing: [OrderId]) {
-  presence = Presence { courier: Courier { name, session: "{uuid.v4(Random.bytes(16))}" } }
-  courier = presence.courier
+  here = Presence(name)
+  courier = here.courier
   record = database.change(rules.no_caller(), (state, tx) => {
     couriers.sign_in(edit state, courier, clock.time_of(tx.now))
     state.records.get(name)

@@ -13,6 +13,7 @@ import server/rules
 import server/saved_state
 import ./city { City, CityFile }
 import ./dispatch { Setup }
+import ./presence { Connected, Sessions }
 import ./state { State, database }
 import ./talk
 import ./timer
@@ -58,7 +59,7 @@ fn main() {
   }
 
   data: Path = options.data?.path() else "data"
-  with saved_state.Store = database.open_in(data) {
+  with saved_state.Store = database.open_in(data), Connected = Sessions() {
     database.change(rules.no_caller(), (state, tx) => {
       tx.allow_when_full()
       state.set_city(city)

@@ -3,7 +3,9 @@
 import tasks
 import server/rules
 import ./clock { Time }
+import ./couriers
 import ./dispatch { Setup }
+import ./presence
 import ./state { database, State }
 
 const tick = 250ms
@@ -12,8 +14,8 @@ const pause_after_failure = 2s
 // Changes that overlap share a write to disk, but a claim may have to wait behind them all.
 const max_changes_at_once = 8
 
-// Runs until the server stops. Offers have their own loop, so that a backlog of waves can't delay
-// them.
+// Runs until the server stops. Offers and shifts have their own loops, so that a backlog of waves
+// can't delay them.
 pub fn run(setup: Setup) {
   _ = tasks.all(
     () => repeat(
@@ -23,6 +25,10 @@ pub fn run(setup: Setup) {
     () => repeat(
       (state, now) => state.lapsed_offers(now),
       (state, key, now) => dispatch.renew_offer(edit state, key.0, key.1, now),
+    ),
+    () => repeat(
+      (state, _) => presence.departed(state),
+      (state, courier, _) => couriers.sign_out(edit state, courier),
     ),
   )
 }

@@ -1,0 +1,46 @@
+// Ties each shift to its connection. Ending a shift is a change to the store, which may fail, so
+// the connections that are open are listed here too, and the timer ends any shift that has none.
+import uuid
+import server/rules
+import ./couriers { Courier }
+import ./state { database, Session, State }
+
+pub shared port Connected = Sessions { add, remove, has }
+
+pub type Sessions { open: Set<Session> = Set() }
+
+pub fn Sessions.new() -> Sessions { Sessions {} }
+
+fn Sessions.add(edit self, session: Str) { @open.add(session) }
+fn Sessions.remove(edit self, session: Str) { @open.swap_remove(session) }
+fn Sessions.has(self, session: Str) -> Bool { @open.has(session) }
+
+// However the connection ends, even in a panic, this is dropped and the shift ends.
+pub unique type Presence { pub readonly courier: Courier } cleanup leave(courier)
+
+pub fn Presence.new(name: Str) -> Presence {
+  presence = Presence { courier: Courier { name, session: "{uuid.v4(Random.bytes(16))}" } }
+  Connected.add(presence.courier.session)
+  presence
+}
+
+fn leave(courier: Courier) {
+  Connected.remove(courier.session)
+  database.change(rules.no_caller(), (state, tx) => {
+    tx.allow_when_full()
+    couriers.sign_out(edit state, courier)
+  }) catch e {
+    Log.line("can't end a shift yet: {e}")
+  }
+}
+
+// The couriers who are still on shift, though their connection has ended.
+pub fn departed(state: State) -> List<Courier> {
+  var found = List<Courier>()
+  for row in state.shifts.all() {
+    session = row.read(shift => shift.session)
+    if not Connected.has(session) { found.push(Courier { name: row.key(), session }) }
+  }
+
+  found
+}
