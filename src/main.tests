@@ -156,6 +156,16 @@ test "a restaurant that reconnects can ask what it missed, and is told the rest"
   })
 }
 
+test "a restaurant with two connections is told on both how an order ends" {
+  with_broker(() => {
+    start_shift("ann", "c")
+    _ = send("kitchen", "\{'type':'restaurant','token':'{token_of("luigi")}'}")
+    publish_first_order()
+    _ = claim_order("ann")
+    for connection in ["luigi", "kitchen"] { expect news(connection) == ["assigned luigi/1"] }
+  })
+}
+
 // ## Couriers
 
 test "a route has to stay in the city" {
