@@ -1,6 +1,7 @@
 // These tests run the real main on a simulated network, disk and clock.
 import json
 import net
+import random
 import tasks
 import server/scenarios {
   checkpoint, power_loss, send_sigterm, set_disk_fault, start, wait, write_bytes,
@@ -163,6 +164,67 @@ test "a restaurant with two connections is told on both how an order ends" {
     publish_first_order()
     _ = claim_order("ann")
     for connection in ["luigi", "kitchen"] { expect news(connection) == ["assigned luigi/1"] }
+  })
+}
+
+// Each connection's name, and the restaurant that signs in on it.
+const terminals: List<(Text, Text)> = [("till", "luigi"), ("kitchen", "luigi"), ("bar", "sakura")]
+
+// What each connection that's open has to be told, and what it has been.
+data Outcomes { due: Map<Text, List<Text>> = Map(), told: Map<Text, List<Text>> = Map() }
+
+fn Outcomes.record(edit self, restaurant: Str, outcome: Str) {
+  for (connection, owner) in terminals {
+    if owner == restaurant and edit @due.get(connection) is some(due) { due.push(outcome) }
+  }
+}
+
+fn Outcomes.listen(edit self, connection: Str, lines: [Text]) {
+  @told.get_or_insert(connection, []).extend(lines.filter(line => not line.starts_with("open ")))
+}
+
+fn Outcomes.check(edit self, connection: Str) {
+  @listen(connection, news(connection))
+  expect @told.swap_remove(connection) == @due.swap_remove(connection)
+}
+
+test "each connection is told once of each of its restaurant's orders that ends" (seed: u32) {
+  with_broker(() => {
+    var rng = random.new(seed), outcomes = Outcomes {}, open = List<(Text, Text)>()
+    start_shift("ann", "c")
+    for step in 0..20 {
+      (connection, restaurant) = terminals[rng.below(terminals.size)]
+      order = "{restaurant}/{step}"
+      if not outcomes.due.has(connection) {
+        _ = send(connection, "\{'type':'restaurant','token':'{token_of(restaurant)}'}")
+        outcomes.due[connection] = []
+        continue
+      }
+
+      match rng.below(6) {
+        0 => {
+          outcomes.check(connection)
+          scenarios.close(connection)
+        }
+        1 => {
+          outcomes.listen(connection, brief(publish(connection, "{step}", after(0))))
+          wait(2s)
+          outcomes.record(restaurant, "expired {order}")
+        }
+        2..=3 => {
+          outcomes.listen(connection, brief(publish(connection, "{step}", after(3600))))
+          open.push((restaurant, order))
+        }
+        else => {
+          if open.is_empty() { continue }
+          (owner, claimed) = open.swap_remove(rng.below(open.size))
+          expect brief(claim_order("ann", claimed)).has("won {claimed}")
+          outcomes.record(owner, "assigned {claimed}")
+        }
+      }
+    }
+
+    for connection in outcomes.due.keys() { outcomes.check(connection) }
   })
 }
 
