@@ -54,7 +54,7 @@ A **route** is `{"at", "space", "stops"}`: the courier's place, the free space i
 | `publish` | `id` and `delivery` | the order's status |
 | `status` | `id` | the order's status |
 
-A status is `open`, `assigned` (with `courier`) or `expired`. Each has the `order`, which is the restaurant's name and the id, as in `luigi/17`. A restaurant is also pushed the status of each order that ends while it's connected.
+A status is `open`, `assigned` (with `courier`) or `expired`. Each has the `order`, which is the restaurant's name and the id, as in `luigi/17`. A restaurant may have several connections, and each is also pushed the status of every order that ends while that connection is open.
 
 Any request may be answered by `refused`, which changes nothing:
 

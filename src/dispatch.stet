@@ -4,7 +4,7 @@ import ./clock { Time }
 import ./insertion
 import ./orders { Delivery, Name, Order, OrderId, Status, Ticket }
 import ./refusal { Refusal }
-import ./state { Offer, State }
+import ./state { Offer, State, Tally }
 import ./waves { Candidate, WaveSeconds, WaveSize }
 
 // These are for each restaurant, so that one can't use up the room that they all share.
@@ -126,7 +126,10 @@ pub fn close(edit state: State, id: OrderId, status: Status) {
     state.offers.row(key) == if key.1 == id { none } else { old state.offers.row(key) }
   }
 
-  state.orders.put(id, Order { ..state.order(id), status })
+  order = state.order(id)
+  outcomes = state.outcome_count(order.restaurant) + 1
+  state.tallies.put(order.restaurant, Tally { outcomes })
+  state.orders.put(id, Order { ..order, status, outcome_number: outcomes })
   state.remove_offers(state.offers.all_with_key(it => it.order, id).keys())
 }
 

@@ -35,6 +35,7 @@ pub data Order {
   status: Status = :open,
   audience: Size = 0,  // how many couriers the latest wave was to bring the offer to, in all
   next_wave: Int,
+  outcome_number: Size? = none,  // It was the restaurant's nth order to end, counting from 1.
 }
 
 // When the timer next has something to do for this order.

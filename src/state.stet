@@ -21,10 +21,14 @@ pub data Record { wins: Size, route: Route }
 
 pub data Decline {}
 
+// How many of a restaurant's orders have been won or have expired.
+pub data Tally { outcomes: Size }
+
 pub data OrderIndexes {
   restaurant: store.Index<Name>,
   open_at: store.Index<Name>,
   due: store.Index<Int>,
+  outcome: store.Index<(Name, Int)>,
 }
 
 pub OrderIndexes is store.Indexes<OrderId, Order> {
@@ -32,6 +36,7 @@ pub OrderIndexes is store.Indexes<OrderId, Order> {
     @restaurant.add(order.restaurant)
     if order.status is :open { @open_at.add(order.restaurant) }
     @due.add(order.due())
+    if order.outcome_number is some(number) { @outcome.add((order.restaurant, number)) }
   }
 }
 
@@ -50,6 +55,7 @@ pub type State {
   pub orders: store.Table<OrderId, Order, store.InMemory, OrderIndexes> = store.Table(),
   pub declines: store.Table<(OrderId, Name), Decline> = store.Table(),
   pub records: store.Table<Name, Record> = store.Table(),
+  pub tallies: store.Table<Name, Tally> = store.Table(),
 
   // This has one row, which is read from the operator's file at each start. It's here so that the
   // rules can speak of travel times.
@@ -268,6 +274,15 @@ pub fn State.win_count(self, name: Name) -> Size {
   claim result == (@records.row(name)?.wins else 0)
 
   @records.get(name)?.wins else 0
+}
+
+pub fn State.outcome_count(self, restaurant: Name) -> Size {
+  @tallies.get(restaurant)?.outcomes else 0
+}
+
+// The restaurant's orders that ended after its first `count`, in the order that they did.
+pub fn State.outcomes_after(self, restaurant: Name, count: Size) -> List<(OrderId, Order)> {
+  @orders.all_by(it => it.outcome).under(restaurant).after((restaurant, count)).to_list()
 }
 
 pub fn State.due_orders(self, now: Time) -> List<OrderId> {
