@@ -174,3 +174,20 @@ test "a claim is checked at its own time, even if the timer hasn't withdrawn the
   expect claim_order(edit state, Courier { ..ann, session: "old" }, "luigi/1", 40) fails :replaced
   claim_order(edit state, ann, "luigi/1", 40)
 }
+
+test "an offer that has run out isn't withdrawn while the order fits elsewhere in the route" {
+  setup = Setup { wave_size: 1, wave_seconds: 10 }
+  ann = Courier { name: "ann", session: "" }
+  var state = samples.state_in(samples.street()), screen = Screen("ann")
+  sign_in(edit state, ann, 0)
+
+  // She has 20 seconds in which to set out for c, d and b, and 40 for c, b and d.
+  report(edit state, ann, 0, Route { at: "c", space: 1, stops: [stop("b", 0, 200)] }, 0)
+  delivery = Delivery { from: "c", to: "d", size: 1, deliver_by: 220 }
+  _ = dispatch.publish(edit state, setup, "luigi", "1", delivery, 0)
+  expect screen.catch_up(state, 0) is [:offer(first)] and first.claim_by == 20
+
+  expect screen.catch_up(state, 21) == []
+  dispatch.renew_offer(edit state, "ann", "luigi/1", 21)
+  expect screen.catch_up(state, 21) is [:offer(second)] and second.claim_by == 40
+}
