@@ -107,11 +107,15 @@ fn Trial.run_timer(edit self, edit rng: random.Rng) {
   @model.settle()
 }
 
-fn Phone.receive(edit self, state: State, now: Time) {
+fn Phone.receive(edit self, name: Str, state: State, expected: Model) {
+  now = Time(expected.now)
   for message in @screen.catch_up(state, now) {
     match message {
       :offer(offer) => @offers[offer.order] = offer
-      :withdrawn(notice) => expect @offers.swap_remove(notice.order) is not none
+      :withdrawn(notice) => {
+        expect @offers.swap_remove(notice.order) is not none
+        if notice.reason is :no_longer_fits { expect expected.best(name, notice.order) is none }
+      }
       else => panic("only offers and withdrawals are pushed")
     }
   }
@@ -150,10 +154,17 @@ test "couriers see just what the model says that they should" (seed: u32) {
 
   for _ in 0..80 {
     trial.take_step(edit rng)
+
+    // A phone may also hear from the broker before the timer has caught up.
+    for name in names {
+      edit phone = trial.phones.get(name) else continue
+      if rng.below(2) == 0 { phone.receive(name, trial.state, trial.model) }
+    }
+
     trial.run_timer(edit rng)
     for name in names {
       edit phone = trial.phones.get(name) else continue
-      phone.receive(trial.state, Time(trial.model.now))
+      phone.receive(name, trial.state, trial.model)
       phone.compare(name, trial.model)
       expect trial.state.shifts.get(name)?.route == trial.model.routes.get(name)
     }

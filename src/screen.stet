@@ -56,6 +56,11 @@ pub fn Screen.catch_up(edit self, state: State, now: Time) -> List<Message> {
     }
   }
 
+  // No order is withdrawn that they could still claim.
+  claim every message in result {
+    if message is :withdrawn(notice) { state.offers.row((@courier, notice.order)) is none }
+  }
+
   // They're never asked to take what they've declined, or what they couldn't fit in.
   claim if state.offers_fit() {
     every message in result {
