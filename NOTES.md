@@ -21,7 +21,7 @@
 - A courier whose route can't be kept even with the order in it gets no offer, and neither does one with more than 62 stops.
 - A courier leaves the waves when their connection ends. If the disk is failing then, they leave within a few seconds of its working again.
 - A courier whose offer stopped fitting, or who was disconnected, may be offered that order again.
-- An offer that runs out is renewed if the order fits elsewhere in the route. If the courier sends or is sent anything in the moment between, they get a `no_longer_fits` first, and then the new offer.
+- An offer that runs out is renewed if the order fits elsewhere in the route. The courier then just gets the new offer. Otherwise it's withdrawn. Either comes a moment after `claim_by`.
 - A decline counts even if the courier holds no offer at the time. One who declines gets their withdrawal at once, and no second one when the order is won.
 - A claim is planned again when it arrives, so one that comes just after `claim_by` may win with a longer detour. A winner who claims again gets the route from their latest win.
 - A courier's report is believed. If it has the right `wins` and leaves out a stop, that stop is taken as done.

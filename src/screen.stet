@@ -10,37 +10,39 @@ pub type Screen { courier: Name, shown: Map<OrderId, Offer> = Map() }
 
 pub fn Screen.new(courier: Name) -> Screen { Screen { courier } }
 
-// An offer that has run out is left out, even if the timer hasn't reached it yet.
-spec fn standing_offer(state: State, courier: Name, id: OrderId, now: Int) -> Offer? {
-  offer = try state.offers.row((courier, id))
-  if now <= offer.claim_by { offer } else { none }
+// The terms that the courier should have on screen. An offer that has run out is about to be
+// renewed or ended by the timer, so until then it's neither sent nor withdrawn.
+spec fn Screen.due_offer(self, state: State, id: OrderId, now: Int) -> Offer? {
+  offer = try state.offers.row((@courier, id))
+  if now <= offer.claim_by { offer } else { @shown.get(id) }
 }
 
-fn Screen.standing_offers(self, state: State, now: Time) -> Map<OrderId, Offer> {
-  claim every id: OrderId { result.get(id) == standing_offer(state, @courier, id, now) }
+fn Screen.due_offers(self, state: State, now: Time) -> Map<OrderId, Offer> {
+  claim every id: OrderId { result.get(id) == @due_offer(state, id, now) }
 
-  var standing = Map<OrderId, Offer>()
+  var due = Map<OrderId, Offer>()
   for row in state.offers.all().under(@courier) {
     invariant every id: OrderId {
-      standing.get(id)
-        == if _rest.rows_left().has((@courier, id)) {
-          none
-        } else {
-          standing_offer(state, @courier, id, now)
-        }
+      due.get(id)
+        == if _rest.rows_left().has((@courier, id)) { none } else { @due_offer(state, id, now) }
     }
 
+    id = row.key().1
     offer = row.value()
-    if now <= offer.claim_by { standing[row.key().1] = offer }
+    if now <= offer.claim_by {
+      due[id] = offer
+    } else if @shown.get(id) is some(shown) {
+      due[id] = shown
+    }
   }
 
-  standing
+  due
 }
 
 pub fn Screen.is_behind(self, state: State, now: Time) -> Bool {
-  claim result == any id: OrderId { @shown.get(id) != standing_offer(state, @courier, id, now) }
+  claim result == any id: OrderId { @shown.get(id) != @due_offer(state, id, now) }
 
-  @standing_offers(state, now) != @shown
+  @due_offers(state, now) != @shown
 }
 
 // Returns the messages that bring the courier up to date.
@@ -50,7 +52,6 @@ pub fn Screen.catch_up(edit self, state: State, now: Time) -> List<Message> {
     match message {
       :offer(details) => is_stored(state, @courier, details, now)
       :withdrawn(notice) => (old @shown).has(notice.order)
-        and standing_offer(state, @courier, notice.order, now) is none
         and is_reason(state, @courier, notice, if_open: :no_longer_fits)
       else => false
     }
@@ -69,7 +70,7 @@ pub fn Screen.catch_up(edit self, state: State, now: Time) -> List<Message> {
   }
 
   // They're shown each offer that they hold, and told of each that has ended, unless they won it.
-  claim every id: OrderId { @shown.get(id) == standing_offer(state, @courier, id, now) }
+  claim every id: OrderId { @shown.get(id) == (old self).due_offer(state, id, now) }
   claim every id, offer in @shown {
     (old @shown).get(id) == offer
       or any message in result { message is :offer(details) and details.order == id }
@@ -92,15 +93,15 @@ pub fn Screen.catch_up(edit self, state: State, now: Time) -> List<Message> {
     }
   }
 
-  standing = @standing_offers(state, now)
+  due = @due_offers(state, now)
   var messages = List<Message>()
   for id, _ in @shown {
-    if standing.has(id) { continue }
+    if due.has(id) { continue }
     reason = withdrawal(state, @courier, id, if_open: :no_longer_fits) else continue
     messages.push(:withdrawn(Withdrawn { order: id, reason }))
   }
 
-  for id, offer in standing {
+  for id, offer in due {
     if @shown.get(id) == offer { continue }
     messages.push(:offer(OfferDetails {
       order: id,
@@ -110,13 +111,14 @@ pub fn Screen.catch_up(edit self, state: State, now: Time) -> List<Message> {
     }))
   }
 
-  @shown = standing
+  @shown = due
   messages
 }
 
 // The message has the terms of an offer that the courier holds, and that order's delivery.
 spec fn is_stored(state: State, courier: Name, details: OfferDetails, now: Int) -> Bool {
-  standing_offer(state, courier, details.order, now) is some(offer)
+  state.offers.row((courier, details.order)) is some(offer)
+    and now <= offer.claim_by
     and details.detour == offer.detour
     and details.claim_by == offer.claim_by
     and state.orders.row(details.order)?.delivery == details.delivery
