@@ -1,14 +1,17 @@
 #!/usr/bin/env python3
 """Gives the built broker little memory, and more orders than it has room to offer to everyone.
 
-It may turn orders away and hold waves back. But it has to go on answering, expire the orders that
-it took, and then take new ones.
+However the offers pile up, it may turn orders away and hold waves back. But it has to go on
+answering, expire the orders that it took, and then take new ones.
 """
 import asyncio, json, os, subprocess, time
 
 PORT = int(os.environ["PORT"])
 COURIERS = [f"courier-{n}" for n in range(200)]
 SECONDS_OPEN = 15
+
+# The offers pile up in first waves, in later ones, or all at once for couriers who come late.
+FLOODS = [(200, "early"), (20, "early"), (200, "late")]
 
 
 def token(name):
@@ -48,13 +51,17 @@ async def start_shift(name):
     return asyncio.create_task(client.ignore_offers())
 
 
+async def start_shifts():
+    return [await start_shift(name) for name in COURIERS]
+
+
 def order(id, deadline):
     delivery = {"from": "square", "to": "square", "size": 1, "deliver_by": deadline}
     return {"type": "publish", "id": id, "delivery": delivery}
 
 
-async def flood():
-    shifts = [await start_shift(name) for name in COURIERS]
+async def flood(arrival):
+    shifts = await start_shifts() if arrival == "early" else []
     kitchen = await Client().sign_in("restaurant", "luigi")
     till = await Client().sign_in("restaurant", "luigi")
 
@@ -68,6 +75,8 @@ async def flood():
     print(f"took {len(taken)} orders")
 
     assert taken
+    if arrival == "late":
+        shifts = await start_shifts()
     while taken:
         outcome = await kitchen.receive()
         assert outcome["type"] == "expired", outcome
@@ -78,21 +87,23 @@ async def flood():
     assert not any(shift.done() for shift in shifts)
 
 
-def main():
-    write_files()
+def run_broker(wave_size, arrival):
     flags = ["--city", "city.json", "--couriers", "couriers.txt", "--restaurants", "restaurants.txt"]
+    flags += ["--data", f"data-{wave_size}-{arrival}", "--wave-size", str(wave_size)]
     broker = subprocess.Popen(
-        [os.environ["PROGRAM"], "--listen", f"127.0.0.1:{PORT}", *flags, "--wave-size", "200"],
+        [os.environ["PROGRAM"], "--listen", f"127.0.0.1:{PORT}", *flags, "--wave-seconds", "1"],
         stdout=subprocess.PIPE,
         env={**os.environ, "STET_MEMORY": "32M"},
     )
     try:
         assert broker.stdout.readline().startswith(b"listening on")
-        asyncio.run(asyncio.wait_for(flood(), 90))
+        asyncio.run(asyncio.wait_for(flood(arrival), 90))
         broker.terminate()
         assert broker.wait(30) == 0
     finally:
         broker.kill()
 
 
-main()
+write_files()
+for wave_size, arrival in FLOODS:
+    run_broker(wave_size, arrival)
