@@ -72,6 +72,8 @@ An `error` closes the connection. Its `reason` is `bad_request` (with a `detail`
 
 **Limits.** A line has up to 128 KiB, a route 64 stops, a place's name 64 bytes, and an id 64 letters, digits, `-` or `_`. Sizes go up to a million, and a travel time up to a week. A restaurant may have 1,000 open orders, and 100,000 that the broker still remembers.
 
+**Memory.** Allow 32 MB, 64 KB for each connection, and 4 KB for each offer that may be held at once, or 6 KB if names are very long. The limit is the machine's or the container's, unless `STET_MEMORY` is set. While there's no room for more offers, or the disk is full, waves wait and a new order gets `down`.
+
 **Speed.** A wave looks at every courier. Publishing 1,000 orders took 2 seconds with 2,000 couriers who had 6 stops each, and 2 minutes with 5,000 who had 62. If the broker falls behind, waves come late.
 
 ## What's proved
@@ -104,6 +106,7 @@ A *safe* way to take an order adds its pickup and then its drop-off to the couri
 **Where the proofs stop.**
 - They take the store library's word for its tables, for running the rules on each change, and for showing readers only whole changes.
 - They're about calls that return. Outside the search, a panic isn't ruled out. It would undo its change, and end that connection or that step of the timer.
+- Any request or wave also needs a disk that works, and memory to spare.
 - A courier's report and the machine's clock are believed.
 
 **Checked at run time too.** The store tests each change against the rules about winners, counts, expiry and declines, and saves nothing if one is broken. Each plan is checked against the bag and the deadlines. Startup checks that there are no offers yet.
@@ -111,7 +114,7 @@ A *safe* way to take an order adds its pickup and then its drop-off to the couri
 ## What's only tested
 - How ties are broken, against riding every possible route and against a plain model of the broker. The model also compares who holds each offer through random shifts, with the timer's steps in any order.
 - On a simulated machine: reading the files and flags, sign-in, the limit on guesses, that tokens aren't sent back, logged or saved, the reasons for refusals, writing and sending the messages, all that a restaurant is told, that the timer runs on time, that a courier whose connection has ended is signed out, claims made at once, and that confirmed wins and declines survive crashes and bad disks.
-- On real sockets: the longest routes and the most open orders, by test/rush.py, and a full broker, by test/crowd.py.
+- On real sockets: the longest routes and the most open orders, by test/rush.py, a full broker, by test/crowd.py, and one that's short of memory, by test/memory.py.
 
 ## The code
 | In src/ | Job |
@@ -121,6 +124,7 @@ A *safe* way to take an order adds its pickup and then its drop-off to the couri
 | proofs/insertion | why the search is right |
 | state | the tables, and the rules for every change |
 | dispatch, couriers, refusal | the changes, none of which waits |
+| memory | when there's no room for more offers |
 | presence | ending a shift when its connection ends |
 | screen | which offers and withdrawals a connection is due |
 | protocol, talk, courier_talk, restaurant_talk, timer, main | messages, connections and time |

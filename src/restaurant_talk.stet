@@ -1,9 +1,11 @@
 // Serves a restaurant that has signed in, and tells it how each of its orders ends.
+import error
 import json
 import server/listener
 import server/rules
 import ./clock
 import ./dispatch { Setup }
+import ./memory
 import ./orders
 import ./protocol { Message, RestaurantRequest, Welcome }
 import ./refusal { Refusal }
@@ -38,11 +40,16 @@ fn catch_up(name: Str, edit told: Size) -> List<Message> {
 fn respond(setup: Setup, name: Str, request: RestaurantRequest) -> Message {
   match request {
     :publish(order) => {
+      id = orders.order_id(name, order.id)
+      if not (memory.has_room_for_offers() or database.state().orders.has(id)) {
+        fail error.new(507, "there's no memory for more offers")
+      }
+
       status = database.change(rules.no_caller(), (state, tx) => {
         dispatch.publish(edit state, setup, name, order.id, order.delivery, clock.time_of(tx.now))
       })
 
-      protocol.status_of(orders.order_id(name, order.id), status)
+      protocol.status_of(id, status)
     }
     :status(query) => {
       id = orders.order_id(name, query.id)

@@ -5,6 +5,8 @@ import server/rules
 import ./clock { Time }
 import ./couriers
 import ./dispatch { Setup }
+import ./memory
+import ./orders { OrderId }
 import ./presence
 import ./state { database, State }
 
@@ -21,6 +23,7 @@ pub fn run(setup: Setup) {
     () => repeat(
       (state, now) => state.due_orders(now),
       (state, id, now) => dispatch.advance(edit state, setup, id, now),
+      must_wait: is_wave_without_room,
     ),
     () => repeat(
       (state, now) => state.lapsed_offers(now),
@@ -33,15 +36,26 @@ pub fn run(setup: Setup) {
   )
 }
 
-// Makes a change for each key that's due. One that fails is still due, so it's tried again.
+// Expiring or forgetting an order frees memory, so only a wave waits for it.
+fn is_wave_without_room(id: OrderId) -> Bool {
+  order = database.state().orders.get(id) else return false
+  order.status is :open
+    and clock.time_of(Clock.now()) <= order.delivery.deliver_by
+    and not memory.has_room_for_offers()
+}
+
+// Makes a change for each key that's due. One that fails or has to wait is still due, so it's tried
+// again.
 fn repeat<K: Copy + Owned>(
   due: fn(State, Time) -> List<K>,
   apply: pure fn(edit State, K, Time) uses nothing,
+  must_wait: fn(K) -> Bool = never_waits,
 ) {
   while tasks.sleep(tick) is :woke {
     keys = due(database.state(), clock.time_of(Clock.now()))
     failures = tasks
       .map(keys, max_tasks: max_changes_at_once, key => {
+        if must_wait(key) { return none }
         tasks.isolated(() => database.change(rules.no_caller(), (state, tx) => {
           apply(edit state, key, clock.time_of(tx.now))
         })) catch e {
@@ -58,3 +72,5 @@ fn repeat<K: Copy + Owned>(
     }
   }
 }
+
+fn never_waits<K>(_key: K) -> Bool { false }

@@ -85,6 +85,8 @@ async def flood(arrival):
     till = await Client().sign_in("restaurant", "luigi")
     assert await till.ask(**order("new", deadline + 3600)) == {"type": "open", "order": "luigi/new"}
     assert not any(shift.done() for shift in shifts)
+    for shift in shifts:
+        shift.cancel()
 
 
 def run_broker(wave_size, arrival):
@@ -93,13 +95,16 @@ def run_broker(wave_size, arrival):
     broker = subprocess.Popen(
         [os.environ["PROGRAM"], "--listen", f"127.0.0.1:{PORT}", *flags, "--wave-seconds", "1"],
         stdout=subprocess.PIPE,
-        env={**os.environ, "STET_MEMORY": "32M"},
+        stderr=open("log.txt", "w"),
+        env={**os.environ, "STET_MEMORY": "48M"},
     )
     try:
         assert broker.stdout.readline().startswith(b"listening on")
         asyncio.run(asyncio.wait_for(flood(arrival), 90))
         broker.terminate()
         assert broker.wait(30) == 0
+        log = open("log.txt").read()
+        assert "task stopped" not in log and "timed changes failed" not in log, log[:2000]
     finally:
         broker.kill()
 
