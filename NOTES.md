@@ -4,6 +4,10 @@
 - **Who supplies the travel times?** The operator does, as one table between named places, which is read at startup. They don't vary with the time of day.
 - **Where is a courier between reports?** Still at the place that they last reported, and setting out now. A courier who rides on without reporting may be offered what would only fit from there.
 - **Can a win be undone?** No. The spec has no cancellation, so a restaurant can't take an order back, and a courier can't hand one back.
+- **Should a claim name the detour that the courier agreed to?** It doesn't. One who claims two offers at once, or claims just after `claim_by`, may win on a longer detour than they saw, and can't hand the order back. The claim could carry a limit, and lose if that's passed.
+- **Should a report be able to drop a stop that was won?** It can, since that's how a stop is marked done. So an app that signs in, takes `wins` from the `welcome` and reports an old route is offered orders that clash with its win. Couriers could have to confirm each such stop.
+- **How far off may a deadline be?** Any time up to the year 9999. An order that nobody wants then stays open for good, and goes on using its restaurant's quota and the memory for offers, which all restaurants share. A limit such as a day would end that.
+- **Should a restart, or a clock that's set back, bring the next wave forward?** Neither does. Offers end with the process, and an order reaches nobody until its next wave, which keeps its time even if `--wave-seconds` has been lowered. A clock that's set back ten minutes holds waves up for ten minutes.
 
 ## Rules that must always hold
 1. I'm never offered an order, and never win one, that would overfill my bag.
@@ -27,4 +31,4 @@
 - A courier's report is believed. If it has the right `wins` and leaves out a stop, that stop is taken as done.
 - An order that nobody wins expires just after its deadline. Every order is forgotten a week after its deadline, and its id can then be used for a new one.
 - Only a public address is told `try_later`, after 30 wrong tokens, and then it gets one more guess every 2 seconds. A token of 16 bytes or more is always checked.
-- Deadlines and waves follow the machine's clock. If that's set back, the next wave waits for it.
+- Deadlines and waves follow the machine's clock, in whole seconds. So the first wave's head start may be up to a second short, which leaves almost none with `--wave-seconds 1`.

@@ -14,7 +14,7 @@ A broker that offers each delivery to couriers in widening waves, starting with 
 - Each line of a token file is a name, a 0 and that member's token. These files and the city are read at startup.
 - The first wave reaches 3 couriers, and every 10 seconds the audience grows by 3. Change those with `--wave-size` and `--wave-seconds`.
 - Orders, wins and declines are saved in the `--data` folder before they're confirmed.
-- There's no TLS, so put a TLS proxy in front before tokens cross a network.
+- There's no TLS, so put a TLS proxy in front before tokens cross a network. Guesses that come through a local proxy aren't limited, so make each token from 16 random bytes, as above.
 
 To watch Ann win an order, run this in bash, in a second terminal:
 
@@ -86,7 +86,7 @@ A *safe* way to take an order adds its pickup and then its drop-off to the couri
 - An order's winner never changes. It doesn't expire, and isn't forgotten, until its deadline has passed. A decline is kept for as long as its order.
 
 **Of each request:**
-- A claim on the courier's newest connection wins just when they hold an offer that they can still safely take, or have already won that order. One that's made by `claim_by` wins, with no more than the offered detour, unless the offer has ended.
+- A claim on the courier's newest connection wins just when they hold an offer that they can still safely take, or have already won that order. One that's made by `claim_by` wins, with no more than the offered detour, unless the offer has ended or been replaced. A report or another win can replace it before the courier has seen the new terms.
 - A report with the wrong `wins` is refused. One with the right count, on the newest connection and inside the city, replaces the route.
 - Signing in or out clears a courier's route. Apart from that, only their own report or win changes it, and no wave, expiry or renewal does.
 - A courier can decline any order that the broker remembers and they haven't won.
@@ -95,7 +95,7 @@ A *safe* way to take an order adds its pickup and then its drop-off to the couri
 **Of waves and the timer's steps:**
 - The search finds the smallest detour whenever there's a safe way, and never panics.
 - A wave adds the wave size to the audience, and fills each place with an offer that hasn't run out, unless nobody is left to ask. Those who hold such an offer keep it.
-- The timer's lists have every wave, expiry and offer that's due. A step makes the wave or expires the order if that's due, and not before.
+- The timer's lists have every wave, expiry and offer that's due. A step makes the wave or expires the order if that's due, and not before, counting in whole seconds.
 
 **Of the messages that are worked out for a courier:**
 - An `offer` has the terms of an offer that they hold, and that order's delivery. So it fits, and they haven't declined it.
