@@ -99,7 +99,7 @@ A *safe* way to take an order adds its pickup and then its drop-off to the couri
 
 **Of the messages that are worked out for a courier:**
 - An `offer` has the terms of an offer that they hold, and that order's delivery. So it fits, and they haven't declined it.
-- They're shown each offer that they hold and that hasn't run out. Each that they were shown and no longer hold is withdrawn, unless they won it. No order is withdrawn that they could still claim.
+- They're shown each offer that they hold and that hasn't run out. Each that they were shown and no longer hold is withdrawn, unless they won it. None that this connection showed is withdrawn while they could still claim it.
 - A withdrawal's reason is true, and is `taken` if another courier has won. `no_longer_fits` and `disconnected` say only that the order is open and they haven't declined it.
 - Only an order's winner is told `won`, with their saved count and route. An `ok` means that the report or the decline was recorded.
 
