@@ -6,6 +6,7 @@ import tasks
 import server/scenarios {
   checkpoint, power_loss, send_sigterm, set_disk_fault, start, wait, write_bytes,
 }
+import ./protocol
 import ./samples
 
 with scenarios
@@ -22,11 +23,15 @@ const file_flags: [Str] = [
 ]
 
 fn run_broker(flags: [Str], scene: fn()) {
+  run_in(json.encode(samples.street_file()), flags, scene)
+}
+
+fn run_in(city: Str, flags: [Str], scene: fn()) {
   scenarios.run(
     main,
     settings: file_flags + flags,
     files: [
-      ("city.json", json.encode(samples.street_file())),
+      ("city.json", city),
       ("restaurants.txt", token_file(["luigi", "sakura"])),
       ("couriers.txt", token_file(["ann", "bo", "cy", "di", "ed", "flo", "gus"])),
     ],
@@ -35,6 +40,9 @@ fn run_broker(flags: [Str], scene: fn()) {
 }
 
 fn with_broker(scene: fn()) { run_broker(["--wave-size=2"], scene) }
+
+// The city in README.md.
+const town = `{"places":["square","quay","hill"],"seconds":[[0,120,400],[120,0,300],[240,180,0]]}`
 
 // Returns the lines that arrive on the named connection, with single quotes for double ones, and
 // then "closed" if the broker has closed it.
@@ -62,8 +70,15 @@ fn open_restaurant(name: Str) {
     == ["\{'type':'welcome','name':'{name}'}"]
 }
 
-fn publish(restaurant: Str, ticket: Str, deliver_by: Int, size: Int = 1) -> List<Text> {
-  delivery = "\{'from':'c','to':'d','size':{size},'deliver_by':{deliver_by}}"
+fn publish(
+  restaurant: Str,
+  ticket: Str,
+  deliver_by: Int,
+  size: Int = 1,
+  from: Str = "c",
+  to: Str = "d",
+) -> List<Text> {
+  delivery = "\{'from':'{from}','to':'{to}','size':{size},'deliver_by':{deliver_by}}"
   send(restaurant, "\{'type':'publish','id':'{ticket}','delivery':{delivery}}")
 }
 
@@ -386,6 +401,77 @@ test "a courier who was cut off is told what became of the offers that they saw"
         "withdrawn luigi/3 disconnected",
         "withdrawn luigi/4 unknown_order",
       ]
+  })
+}
+
+// ## Limits on a detour
+
+fn limited_claim(order: Str, max_detour: Str) -> Text {
+  "\{'type':'claim','order':'{order}','max_detour':{max_detour}}"
+}
+
+fn claim_within(connection: Str, order: Str, max_detour: Int) -> List<Text> {
+  send(connection, limited_claim(order, "{max_detour}"))
+}
+
+// Like `brief`, with each offer's detour, and each win's count and stops.
+fn terms(lines: [Text]) -> List<Text> {
+  lines.map(line => match json.try_decode<protocol.Message>(line.replace("'", "\"")) {
+    some(:offer(offer)) => "offer {offer.order} {offer.detour}"
+    some(:won(won)) =>
+      "won {won.order} {won.wins}: {won.route.stops.map(stop => stop.place).join(" ")}"
+    else => brief([line]).join("")
+  })
+}
+
+// Either order makes the other's detour longer for Ann.
+fn offer_two_orders_from_the_square() {
+  start_shift("ann", "square", space: 1)
+  start_shift("bo", "hill", space: 1)
+  open_restaurant("luigi")
+  _ = publish("luigi", "1", after(3600), from: "square", to: "hill")
+  _ = publish("luigi", "2", after(3600), from: "square", to: "quay")
+  expect terms(exchange("ann", "")) == ["offer luigi/1 400", "offer luigi/2 120"]
+  expect terms(exchange("bo", "")) == ["offer luigi/1 640", "offer luigi/2 360"]
+}
+
+fn claim_both_as_offered() {
+  replies = send("ann", "{limited_claim("luigi/1", "400")}\n{limited_claim("luigi/2", "120")}")
+  expect terms(replies)
+    == ["won luigi/1 1: square hill", "offer luigi/2 240", "refused detour_too_long"]
+  expect news("bo") == ["withdrawn luigi/1 taken"]
+  expect news("luigi") == ["assigned luigi/1"]
+  expect status("luigi", "2") == ["open luigi/2"]
+}
+
+test "a courier who claims two offers at once doesn't win the second on a longer detour" {
+  run_in(town, [], () => {
+    offer_two_orders_from_the_square()
+    claim_both_as_offered()
+
+    expect claim_within("ann", "luigi/2", 239) == [refusal("detour_too_long")]
+    won = claim_within("ann", "luigi/2", 240)
+    expect terms(won) == ["won luigi/2 2: square quay square hill"]
+    expect claim_within("ann", "luigi/2", 0) == won
+  })
+}
+
+test "a claim just after claim_by doesn't win on a longer detour" {
+  run_in(town, [], () => {
+    open_restaurant("luigi")
+    now = after(0)
+    start_shift("ann", "square", space: 1, stops: "\{'place':'hill','load':0,'by':{now + 425}}")
+    _ = publish("luigi", "3", now + 3600, from: "square", to: "quay")
+    expect exchange("ann", "") is [offer] and offer.contains("'detour':20,'claim_by':{now + 5}}")
+
+    // The claim gets there before the timer has renewed the offer, or after.
+    is_renewed = each(false, true)
+    wait(Duration.from_ms((now + 5) * 1000 + (if is_renewed { 500 } else { 1 }) - checkpoint().at))
+    renewal: List<Text> = ["offer luigi/3 180"]
+    refused: List<Text> = ["refused detour_too_long"]
+    expect terms(claim_within("ann", "luigi/3", 20) + exchange("ann", ""))
+      == if is_renewed { renewal + refused } else { refused + renewal }
+    expect terms(claim_within("ann", "luigi/3", 180)) == ["won luigi/3 1: square hill quay"]
   })
 }
 
