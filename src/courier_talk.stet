@@ -4,6 +4,7 @@ import server/listener
 import server/rules
 import ./clock { Time }
 import ./couriers { Courier }
+import ./insertion
 import ./orders { OrderId }
 import ./presence { Presence }
 import ./protocol { CourierRequest, Message, Welcome }
@@ -64,12 +65,21 @@ fn carry_out(edit state: State, courier: Courier, request: CourierRequest, now: 
       :report(report) => result is :ok
         and report.wins == (old state.records.row(courier.name)?.wins else 0)
         and state.shifts.row(courier.name)?.route == report.route
-      :claim(about) => result is :won(won)
-        and won.order == about.order
+      :claim(wanted) => result is :won(won)
+        and won.order == wanted.order
         and protocol.is_true_win(state, courier.name, won)
       :decline(about) =>
         result is :ok and state.declines.row((about.order, courier.name)) is not none
     }
+  }
+
+  // However it ends, a claim with a limit leaves the route alone, or adds no more than that to it.
+  claim if request is :claim(wanted)
+      and wanted.max_detour is some(limit)
+      and old state.shifts.row(courier.name)?.route is some(before) {
+    state.shifts.row(courier.name)?.route is some(after)
+      and (after == before
+        or (state.city_row() is some(city) and insertion.added_time(city, before, after) <= limit))
   }
 
   match request {
@@ -77,9 +87,9 @@ fn carry_out(edit state: State, courier: Courier, request: CourierRequest, now: 
       couriers.report(edit state, courier, report.wins, report.route, now)
       Message.ok
     }
-    :claim(about) => {
-      couriers.claim_order(edit state, courier, about.order, now)
-      protocol.won(about.order, state.record_of_winner(courier.name))
+    :claim(wanted) => {
+      couriers.claim_order(edit state, courier, wanted.order, now, wanted.max_detour)
+      protocol.won(wanted.order, state.record_of_winner(courier.name))
     }
     :decline(about) => {
       couriers.decline(edit state, courier, about.order)

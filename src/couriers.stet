@@ -89,20 +89,33 @@ pub fn report(edit state: State, courier: Courier, wins: Size, route: Route, now
 }
 
 // The winner can claim again, which changes nothing, so they can retry if they got no reply.
-pub fn claim_order(edit state: State, courier: Courier, id: OrderId, now: Time) {
+pub fn claim_order(
+  edit state: State,
+  courier: Courier,
+  id: OrderId,
+  now: Time,
+  max_detour: Int? = none,
+) {
   spec offer = old state.offers.row((courier.name, id))
   spec was_open = old state.orders.row(id)?.status is some(:open)
   spec had_won = old state.orders.row(id)?.status == :won(courier.name)
 
-  // A claim wins just when it's valid.
+  // A claim wins just when it's valid, and the smallest detour isn't over its limit.
   spec is_valid = was_open and offer is not none and old state.can_take(courier.name, id, now)
-  claim succeeds == (is_current(old state, courier) and (is_valid or had_won))
+  spec is_over_limit = max_detour is some(limit) and any detour: Int {
+    old state.needs_detour(courier.name, id, now, detour) and detour > limit
+  }
 
-  // An offer is honored: claimed in time, it wins, and with no more than the detour that it gave.
+  claim succeeds
+    == (is_current(old state, courier) and ((is_valid and not is_over_limit) or had_won))
+
+  // An offer is honored: claimed in time, with a limit that allows the detour that it gave, it
+  // wins, and with no more than that detour.
   claim if old state.offers_fit()
       and is_current(old state, courier)
       and offer is some(terms)
-      and now <= terms.claim_by {
+      and now <= terms.claim_by
+      and (max_detour is not some(limit) or terms.detour <= limit) {
     succeeds
       and state.city_row() is some(city)
       and old state.shifts.row(courier.name)?.route is some(before)

@@ -42,8 +42,11 @@ fn Trial.take_step(edit self, edit rng: random.Rng) {
     1..=4 => @report_route(edit rng, courier)
     5..=7 => @publish_order(edit rng)
     8..=11 => {
-      has_won = change(edit @state, now, draft => claim_order(edit draft, courier, id, now))
-      expect has_won == (is_online and @model.claim_order(name, id))
+      // Half of the claims have a limit, which is within a second of the detour that's on screen.
+      shown = @phones.get(name)?.offers.get(id)?.detour else 0
+      limit = if rng.below(2) == 0 { some(shown + rng.below(3) - 1) } else { none }
+      has_won = change(edit @state, now, draft => claim_order(edit draft, courier, id, now, limit))
+      expect has_won == (is_online and @model.claim_order(name, id, limit))
     }
     12..=13 => {
       _ = change(edit @state, now, draft => decline(edit draft, courier, id))

@@ -45,10 +45,11 @@ pub fn Model.decline(edit self, name: Str, id: Str) {
 }
 
 // Returns whether the courier is the order's winner.
-pub fn Model.claim_order(edit self, name: Str, id: Str) -> Bool {
+pub fn Model.claim_order(edit self, name: Str, id: Str, max_detour: Int?) -> Bool {
   best = @best(name, id)
   edit order = @orders.get(id) else return false
   if order.winner is none and order.holders.has(name) and best is some(found) {
+    if max_detour is some(limit) and found.detour > limit { return false }
     order.winner = name
     edit route = @routes.get(name) else panic("there's a plan, so there's a route")
     route = Route { ..route, stops: found.stops }

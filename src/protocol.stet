@@ -24,10 +24,15 @@ pub RestaurantRequest is Json { tag = :member("type") }
 pub data Publish { id: Ticket, delivery: Delivery }
 pub data Query { id: Ticket }
 
-pub type CourierRequest = report(Report) | claim(About) | decline(About)
+pub type CourierRequest = report(Report) | claim(Claim) | decline(About)
 pub CourierRequest is Json { tag = :member("type") }
 
 pub data Report { wins: Size = 0, route: Route }
+
+pub data Claim { order: OrderId, max_detour: Int? = none }
+
+// A null is refused, since an app that fails to work out its limit mustn't claim without one.
+pub Claim is Json { null_is_none = false }
 
 // ## From the broker
 
