@@ -25,7 +25,7 @@ To watch Ann win an order, run this in bash, in a second terminal:
     ask 4 '{"type":"restaurant","token":"'$(cut -d' ' -f3 run/restaurants.txt)'"}'
     ask 4 '{"type":"publish","id":"17","delivery":{"from":"quay","to":"hill","size":1,"deliver_by":'$(($(date +%s) + 1800))'}}'
     head -1 <&3  # the offer, with a detour of 420 seconds
-    ask 3 '{"type":"claim","order":"luigi/17"}'
+    ask 3 '{"type":"claim","order":"luigi/17","max_detour":420}'
     head -1 <&4  # who won
 
 ## The protocol
@@ -37,7 +37,7 @@ A **route** is `{"at", "space", "stops"}`: the courier's place, the free space i
 |-|-|-|
 | `courier`, first | `token`, and optionally `showing` | `welcome`, with `name`, `wins` and, if they've ever won, the `route` just after their latest win |
 | `report` | `route`, and `wins` if it isn't 0 | `ok`. Send one after signing in, and whenever the route or position changes |
-| `claim` | `order` | `won`, with `order`, the new count of `wins` and the new `route` |
+| `claim` | `order`, and optionally `max_detour` in whole seconds, which may be negative | `won`, with `order`, the new count of `wins` and the new `route` |
 | `decline` | `order` | `ok` |
 
 | A courier is pushed | With |
@@ -45,6 +45,7 @@ A **route** is `{"at", "space", "stops"}`: the courier's place, the free space i
 | `offer` | `order`, `delivery`, `detour` in seconds and `claim_by`, until which that detour is possible. A later offer for the same order replaces it |
 | `withdrawn` | `order`, and a `reason`: `taken`, `declined`, `expired`, `no_longer_fits`, `disconnected` or `unknown_order` |
 
+- **Send the `detour` that the courier saw as each claim's `max_detour`.** A detour can grow before the claim arrives, after another win or once `claim_by` has passed, and a win can't be undone. If the smallest detour is then over the limit, the claim is refused, and the courier keeps the offer, is sent its new terms and may claim again. A claim with no limit wins on whatever detour it needs, and a winner who claims again gets `won` whatever the limit.
 - A report replaces the whole route. Its `wins` has to be the count from the latest `welcome` or `won`, so that a report which crosses a win can't erase that order's stops.
 - Offers end with their connection. After reconnecting, list the orders that are still on screen in `showing`, and each gets a `withdrawn` or a `won`.
 
@@ -66,6 +67,7 @@ Any request may be answered by `refused`, which changes nothing:
 | `id_in_use`, `too_late`, `too_many_orders` | That id has another delivery, the deadline has passed, or the restaurant is at its quota |
 | `stale_route` | The report's `wins` is wrong |
 | `taken`, `expired`, `not_offered`, `no_longer_fits` | Why a claim lost |
+| `detour_too_long` | The claim would have won, but only with a detour of more than its `max_detour` |
 | `already_won` | The winner can't decline |
 
 An `error` closes the connection. Its `reason` is `bad_request` (with a `detail`), `too_long`, `full`, `shutting_down` or `down`. After `down` or a lost reply, the request may or may not have been saved. It's safe to send again.
@@ -86,7 +88,9 @@ A *safe* way to take an order adds its pickup and then its drop-off to the couri
 - An order's winner never changes. It doesn't expire, and isn't forgotten, until its deadline has passed. A decline is kept for as long as its order.
 
 **Of each request:**
-- A claim on the courier's newest connection wins just when they hold an offer that they can still safely take, or have already won that order. One that's made by `claim_by` wins, with no more than the offered detour, unless the offer has ended or been replaced. A report or another win can replace it before the courier has seen the new terms.
+- A claim with a `max_detour` never adds more than that to the courier's route.
+- A claim on the courier's newest connection wins just when they hold an offer that they can still safely take within any limit that it gives, or have already won that order. It gets `detour_too_long` just when the limit is all that stops it. A claim that loses changes nothing.
+- A claim that's made by `claim_by`, with no limit or one of at least the offered detour, wins with no more than that detour, unless the offer has ended or been replaced. A report or another win can replace it before the courier has seen the new terms.
 - A report with the wrong `wins` is refused. One with the right count, on the newest connection and inside the city, replaces the route.
 - Signing in or out clears a courier's route. Apart from that, only their own report or win changes it, and no wave, expiry or renewal does.
 - A courier can decline any order that the broker remembers and they haven't won.
@@ -113,7 +117,7 @@ A *safe* way to take an order adds its pickup and then its drop-off to the couri
 
 ## What's only tested
 - How ties are broken, against riding every possible route and against a plain model of the broker. The model also compares who holds each offer through random shifts, with the timer's steps in any order.
-- On a simulated machine: reading the files and flags, sign-in, the limit on guesses, that tokens aren't sent back, logged or saved, the reasons for refusals, writing and sending the messages, all that a restaurant is told, that the timer runs on time, that a courier whose connection has ended is signed out, claims made at once, and that confirmed wins and declines survive crashes and bad disks.
+- On a simulated machine: reading the files and flags, sign-in, the limit on guesses, that tokens aren't sent back, logged or saved, reading requests, the reasons for refusals that aren't named above, writing and sending the messages, all that a restaurant is told, that the timer runs on time, that a courier whose connection has ended is signed out, claims made at once, and that confirmed wins and declines survive crashes and bad disks.
 - On real sockets: the longest routes and the most open orders, by test/rush.py, a full broker, by test/crowd.py, and one that's short of memory, by test/memory.py.
 
 ## The code

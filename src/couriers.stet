@@ -109,6 +109,11 @@ pub fn claim_order(
   claim succeeds
     == (is_current(old state, courier) and ((is_valid and not is_over_limit) or had_won))
 
+  // The limit is only given as the reason when there's no other, and a lost claim changes nothing.
+  claim (fails Refusal.detour_too_long)
+    == (is_current(old state, courier) and is_valid and is_over_limit)
+  claim if fails { identical(state, old state) }
+
   // An offer is honored: claimed in time, with a limit that allows the detour that it gave, it
   // wins, and with no more than that detour.
   claim if old state.offers_fit()
@@ -165,6 +170,7 @@ pub fn claim_order(
   route = state.route_of(name)
   plan =
     insertion.plan(state.city(), route, id, order.delivery, now) else fail Refusal.no_longer_fits
+  if max_detour is some(limit) and plan.detour > limit { fail Refusal.detour_too_long }
 
   dispatch.close(edit state, id, :won(name))
   state.records.put(name, Record { wins: state.win_count(name) + 1, route: plan.route })

@@ -185,6 +185,7 @@ test "a claim is checked at its own time, even if the timer hasn't withdrawn the
 
   expect Screen("ann").is_behind(state, 40) and not Screen("ann").is_behind(state, 41)
   expect claim_order(edit state, ann, "luigi/1", 41) fails :no_longer_fits
+  expect claim_order(edit state, ann, "luigi/1", 41, max_detour: 0) fails :no_longer_fits
   expect claim_order(edit state, Courier { ..ann, session: "old" }, "luigi/1", 40) fails :replaced
   claim_order(edit state, ann, "luigi/1", 40)
 }

@@ -475,6 +475,78 @@ test "a claim just after claim_by doesn't win on a longer detour" {
   })
 }
 
+test "an order that was too far out of one courier's way is still open to the others" {
+  run_in(town, [], () => {
+    offer_two_orders_from_the_square()
+    claim_both_as_offered()
+
+    expect terms(claim_within("bo", "luigi/2", 360)) == ["won luigi/2 1: square quay"]
+    expect news("ann") == ["withdrawn luigi/2 taken"]
+    expect claim_within("ann", "luigi/2", 0) == [refusal("taken")]
+  })
+}
+
+test "a claim that's over its limit doesn't stop one that's made at the same time" {
+  with_broker(() => {
+    offer_to_rivals()
+    for name in rivals { expect terms(exchange(name, "")) == ["offer luigi/1 60"] }
+
+    claims = [("ann", 59), ("bo", 60)]
+    replies = simulate(only: [], () => {
+      tasks.map(claims, ((name, limit)) => brief(claim_within(name, "luigi/1", limit)))
+    })
+
+    expect replies[1] == ["won luigi/1"]
+    expect (replies[0] + news("ann")).sorted()
+      is ["refused detour_too_long" | "refused taken", "withdrawn luigi/1 taken"]
+  })
+}
+
+test "a claim with no limit wins on any detour, even after one that had a limit" {
+  run_in(town, [], () => {
+    offer_two_orders_from_the_square()
+    if each(false, true) {
+      expect claim_within("ann", "luigi/2", 0) == [refusal("detour_too_long")]
+    }
+
+    replies =
+      send("ann", "\{'type':'claim','order':'luigi/1'}\n\{'type':'claim','order':'luigi/2'}")
+    expect terms(replies) == [
+      "won luigi/1 1: square hill",
+      "offer luigi/2 240",
+      "won luigi/2 2: square quay square hill",
+    ]
+  })
+}
+
+test "a limit has to be a whole number, and only a claim has one" {
+  run_in(town, [], () => {
+    offer_two_orders_from_the_square()
+    request = each(
+      limited_claim("luigi/1", "1.5"),
+      limited_claim("luigi/1", "'120'"),
+      limited_claim("luigi/1", "null"),
+      limited_claim("luigi/1", "true"),
+      "\{'type':'decline','order':'luigi/1','max_detour':400}",
+    )
+
+    expect send("ann", request) is [reply, "closed"]
+      and reply.starts_with("\{'type':'error','reason':'bad_request',")
+    expect status("luigi", "1") == ["open luigi/1"]
+  })
+}
+
+test "a limit can be negative, for an order that makes a shortcut" {
+  run_in(`{"places":["a","b","c"],"seconds":[[0,100,500],[100,0,100],[100,100,0]]}`, [], () => {
+    start_shift("ann", "a", space: 1, stops: "\{'place':'c','load':0,'by':{after(3600)}}")
+    open_restaurant("luigi")
+    _ = publish("luigi", "1", after(3600), from: "a", to: "b")
+    expect terms(exchange("ann", "")) == ["offer luigi/1 -300"]
+    expect claim_within("ann", "luigi/1", -301) == [refusal("detour_too_long")]
+    expect terms(claim_within("ann", "luigi/1", -300)) == ["won luigi/1 1: a b c"]
+  })
+}
+
 // ## Declines
 
 test "a decline ends the offer, and a win can't be declined" {

@@ -16,5 +16,6 @@ pub type Refusal =
   | already_won      // The courier has won the order, so can't decline it.
   | not_offered      // The courier doesn't hold an offer for the order.
   | no_longer_fits   // They do, but it has just become too late for their route.
+  | detour_too_long  // It fits, but only with a longer detour than the claim allows.
 
 pub Refusal is Json
