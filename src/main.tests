@@ -156,6 +156,24 @@ fn status(restaurant: Str, ticket: Str) -> List<Text> {
   brief(send(restaurant, "\{'type':'status','id':'{ticket}'}"))
 }
 
+test "an order that's due more than a day from now is refused, and leaves its id free" {
+  run_in(town, [], () => {
+    start_shift("ann", "square", space: 1)
+    open_restaurant("luigi")
+    deadline = each(after(86_401), 253_402_300_799)
+    expect publish("luigi", "1", deadline, from: "square", to: "hill") == [refusal("too_far")]
+    expect news("ann") == []
+    expect status("luigi", "1") == ["refused unknown_order"]
+    expect publish("luigi", "1", after(86_401), from: "square", to: "moon")
+      == [refusal("unknown_place")]
+
+    for (ticket, seconds) in [("1", 3600), ("2", 86_400)] {
+      expect brief(publish("luigi", ticket, after(seconds), from: "square", to: "hill"))
+        == ["open luigi/{ticket}"]
+    }
+  })
+}
+
 test "a restaurant that reconnects can ask what it missed, and is told the rest" {
   with_broker(() => {
     start_shift("ann", "c")
