@@ -82,14 +82,14 @@ fn Trial.publish_order(edit self, edit rng: random.Rng) {
     from: places[rng.below(3)],
     to: places[rng.below(3)],
     size: 1 + rng.below(2),
-    deliver_by: now + rng.below(25),
+    deliver_by: now + if rng.below(8) == 0 { 86_399 + rng.below(4) } else { rng.below(25) },
   }
 
-  expect change(edit @state, now, draft => {
+  is_accepted = change(edit @state, now, draft => {
     _ = dispatch.publish(edit draft, @setup, "luigi", ticket, delivery, now)
   })
 
-  @model.publish("luigi/{ticket}", delivery)
+  expect is_accepted == @model.publish("luigi/{ticket}", delivery)
 }
 
 type TimedJob = renew(Name, OrderId) | advance(OrderId)

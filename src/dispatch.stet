@@ -26,11 +26,11 @@ pub fn publish(
 ) -> Status {
   spec named = orders.order_id(restaurant, ticket)
 
-  // A new order is accepted if it's in the city, isn't late, and is within the quotas.
+  // A new order is accepted if it's in the city, is due within a day, and is within the quotas.
   claim if old state.orders.row(named) is none
       and old state.knows(delivery.from)
       and old state.knows(delivery.to)
-      and now <= delivery.deliver_by
+      and now <= delivery.deliver_by <= now + 86_400
       and old state.orders.count_by(it => it.open_at, restaurant) < 1_000
       and old state.orders.count_by(it => it.restaurant, restaurant) < 100_000 {
     succeeds
@@ -40,6 +40,8 @@ pub fn publish(
     state.orders.row(named) is some(saved) and saved.delivery == delivery and saved.status == result
   }
 
+  // An order that's already saved gives its status, however far off its deadline is.
+  claim if old state.orders.row(named)?.delivery == delivery { succeeds }
   claim if old state.orders.row(named) is not none { identical(state, old state) }
 
   // A new order's first wave goes out at once.

@@ -35,8 +35,11 @@ pub fn Model.connect(edit self, name: Str) {
   @waiting_since[name] = @now
 }
 
-pub fn Model.publish(edit self, id: Str, delivery: Delivery) {
+// Returns whether the order is accepted.
+pub fn Model.publish(edit self, id: Str, delivery: Delivery) -> Bool {
+  if delivery.deliver_by - @now > 24 * 60 * 60 { return false }
   @orders[id] = ModelOrder { delivery, next_wave: @now }
+  true
 }
 
 pub fn Model.decline(edit self, name: Str, id: Str) {

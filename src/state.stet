@@ -86,6 +86,14 @@ pub State is saved_state.Stored {
       tx.keeps_rule("an order's delivery and outcome are final, and outlast its deadline", is_final)
     proved require kept_is_final
 
+    // Orders that were saved before this rule may be due much later.
+    is_due_soon = after.orders.all_changes(before.orders, (_, earlier, later) => {
+      earlier is not none or later is not some(order) or order.delivery.deliver_by <= now + 86_400
+    })
+
+    kept_is_due_soon = tx.keeps_rule("a new order is due within a day", is_due_soon)
+    proved require kept_is_due_soon
+
     has_run_out = after.orders.all_changes(before.orders, (_, _, later) => {
       later is not some(order) or order.status is not :expired or now > order.delivery.deliver_by
     })

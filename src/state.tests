@@ -3,8 +3,8 @@ import ./orders { Delivery, Status }
 
 const offer = Offer { detour: 0, claim_by: 50 }
 
-fn order_with(status: Status, size: orders.OrderSize = 1) -> Order {
-  delivery = Delivery { from: "a", to: "b", size, deliver_by: 100 }
+fn order_with(status: Status, size: orders.OrderSize = 1, by: Time = 100) -> Order {
+  delivery = Delivery { from: "a", to: "b", size, deliver_by: by }
   Order { restaurant: "luigi", delivery, status, next_wave: 0 }
 }
 
@@ -13,6 +13,7 @@ fn is_allowed(make_edit: fn(edit State), now: Time = 0) -> Bool {
   var before = State {}
   before.orders.put("open", order_with(:open))
   before.orders.put("won", order_with(:won("cy")))
+  before.orders.put("far", order_with(:open, by: 365 * 86_400))
   before.records.put("cy", record(2))
   before.offers.put(("ann", "open"), offer)
   before.declines.put(("open", "bo"), Decline {})
@@ -52,6 +53,14 @@ test "an order can't be changed, or forgotten while it could be published again"
   expect not is_allowed(state => state.orders.remove("open"), now: 101)
   expect not is_allowed(state => state.orders.remove("won"), now: 100)
   expect is_allowed(state => state.orders.remove("won"), now: 101)
+}
+
+test "a new order is due within a day, but one that's already saved may be due at any time" {
+  expect is_allowed(state => state.orders.put("new", order_with(:open, by: 86_405)), now: 5)
+  expect not is_allowed(state => state.orders.put("new", order_with(:open, by: 86_406)), now: 5)
+  expect is_allowed(state => {
+    state.orders.put("far", Order { ..state.order("far"), next_wave: 9 })
+  })
 }
 
 test "an order doesn't expire while it could still be delivered" {
