@@ -5,7 +5,6 @@
 - **Where is a courier between reports?** Still at the place that they last reported, and setting out now. A courier who rides on without reporting may be offered what would only fit from there.
 - **Can a win be undone?** No. The spec has no cancellation, so a restaurant can't take an order back, and a courier can't hand one back.
 - **Should a report be able to drop a stop that was won?** It can, since that's how a stop is marked done. So an app that signs in, takes `wins` from the `welcome` and reports an old route is offered orders that clash with its win. Couriers could have to confirm each such stop.
-- **How far off may a deadline be?** Any time up to the year 9999. An order that nobody wants then stays open for good, and goes on using its restaurant's quota and the memory for offers, which all restaurants share. A limit such as a day would end that.
 - **Should a restart, or a clock that's set back, bring the next wave forward?** Neither does. Offers end with the process, and an order reaches nobody until its next wave, which keeps its time even if `--wave-seconds` has been lowered. A clock that's set back ten minutes holds waves up for ten minutes.
 
 ## Rules that must always hold
@@ -17,6 +16,7 @@
 6. A wave never passes me over for a courier who needs a longer detour, and an order that nobody claims reaches more couriers as time passes.
 7. If I give a limit with my claim, that claim never wins me a longer detour.
 8. If I claim by `claim_by` with the detour of the offer that I still hold as my limit, I win.
+9. No new order is accepted with a deadline more than a day off.
 
 ## Other rules
 - An order is ready as soon as it's published, and its only deadline is the drop-off's. Arriving exactly at a deadline is on time, and the present time is rounded up to a whole second.
@@ -31,6 +31,7 @@
 - A claim is planned again when it arrives, so one that comes just after `claim_by` may need a longer detour. A winner who claims again gets the route from their latest win.
 - A `max_detour` of `null` is a `bad_request`, so that an app which fails to work out its limit doesn't claim without one.
 - A courier's report is believed. If it has the right `wins` and leaves out a stop, that stop is taken as done.
+- An order that was saved before deadlines had a limit keeps its deadline, however far off. A `deliver_by` past the year 9999, such as one in milliseconds, isn't a time, so it's a `bad_request` and not `too_far`.
 - An order that nobody wins expires just after its deadline. Every order is forgotten a week after its deadline, and its id can then be used for a new one.
 - Only a public address is told `try_later`, after 30 wrong tokens, and then it gets one more guess every 2 seconds. A token of 16 bytes or more is always checked.
 - Deadlines and waves follow the machine's clock, in whole seconds. So the first wave's head start may be up to a second short, which leaves almost none with `--wave-seconds 1`.

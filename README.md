@@ -64,7 +64,7 @@ Any request may be answered by `refused`, which changes nothing:
 | `bad_token`, `try_later` | The token is wrong, or this address has guessed too often. The connection closes |
 | `replaced` | The courier has signed in elsewhere. This is pushed too, and the connection closes |
 | `unknown_place`, `unknown_order` | There's no such place or order |
-| `id_in_use`, `too_late`, `too_many_orders` | That id has another delivery, the deadline has passed, or the restaurant is at its quota |
+| `id_in_use`, `too_late`, `too_far`, `too_many_orders` | That id has another delivery, the deadline has passed or is more than a day off, or the restaurant is at its quota |
 | `stale_route` | The report's `wins` is wrong |
 | `taken`, `expired`, `not_offered`, `no_longer_fits` | Why a claim lost |
 | `detour_too_long` | The claim would have won, but only with a detour of more than its `max_detour` |
@@ -72,7 +72,7 @@ Any request may be answered by `refused`, which changes nothing:
 
 An `error` closes the connection. Its `reason` is `bad_request` (with a `detail`), `too_long`, `full`, `shutting_down` or `down`. After `down` or a lost reply, the request may or may not have been saved. It's safe to send again.
 
-**Limits.** A line has up to 128 KiB, a route 64 stops, a place's name 64 bytes, and an id 64 letters, digits, `-` or `_`. Sizes go up to a million, and a travel time up to a week. A restaurant may have 1,000 open orders, and 100,000 that the broker still remembers.
+**Limits.** A line has up to 128 KiB, a route 64 stops, a place's name 64 bytes, and an id 64 letters, digits, `-` or `_`. Sizes go up to a million, and a travel time up to a week. A new order is due within 86,400 seconds, but a courier's own stops may be due later. A restaurant may have 1,000 open orders, and 100,000 that the broker still remembers.
 
 **Memory.** Allow 32 MB, 64 KB for each connection, and 4 KB for each offer that may be held at once, or 6 KB if names are very long. The limit is the machine's or the container's, unless `STET_MEMORY` is set. While there's no room for more offers, or the disk is full, waves wait and a new order gets `down`.
 
@@ -85,6 +85,7 @@ A *safe* way to take an order adds its pickup and then its drop-off to the couri
 - Each offer is for an open order that the courier hasn't declined. There's a safe way to take it if they set out by `claim_by`, and `detour` is the least time that such a way adds. That holds at startup too.
 - No courier gets a new offer while another, who could safely take that order and neither holds nor has declined it, needs a shorter detour.
 - An order is only won by a courier who held an offer. Their new route is a safe way to take it from the time of the claim. The win is recorded with that route and raises their `wins`, which never falls.
+- No new order is due more than a day after the present time, rounded up to a whole second.
 - An order's winner never changes. It doesn't expire, and isn't forgotten, until its deadline has passed. A decline is kept for as long as its order.
 
 **Of each request:**
@@ -94,7 +95,7 @@ A *safe* way to take an order adds its pickup and then its drop-off to the couri
 - A report with the wrong `wins` is refused. One with the right count, on the newest connection and inside the city, replaces the route.
 - Signing in or out clears a courier's route. Apart from that, only their own report or win changes it, and no wave, expiry or renewal does.
 - A courier can decline any order that the broker remembers and they haven't won.
-- A new order that's inside the city, not late and within the quotas is accepted, and its first wave is made at once.
+- A new order that's inside the city, not late, due within a day and within the quotas is accepted, and its first wave is made at once. Publishing a saved order again gives its status and changes nothing, however far off its deadline is.
 
 **Of waves and the timer's steps:**
 - The search finds the smallest detour whenever there's a safe way, and never panics.
@@ -113,11 +114,11 @@ A *safe* way to take an order adds its pickup and then its drop-off to the couri
 - Any request or wave also needs a disk that works, and memory to spare.
 - A courier's report and the machine's clock are believed.
 
-**Checked at run time too.** The store tests each change against the rules about winners, counts, expiry and declines, and saves nothing if one is broken. Each plan is checked against the bag and the deadlines. Startup checks that there are no offers yet.
+**Checked at run time too.** The store tests each change against the rules about winners, counts, new deadlines, expiry and declines, and saves nothing if one is broken. Each plan is checked against the bag and the deadlines. Startup checks that there are no offers yet.
 
 ## What's only tested
 - How ties are broken, against riding every possible route and against a plain model of the broker. The model also compares who holds each offer through random shifts, with the timer's steps in any order.
-- On a simulated machine: reading the files and flags, sign-in, the limit on guesses, that tokens aren't sent back, logged or saved, reading requests, the reasons for refusals that aren't named above, writing and sending the messages, all that a restaurant is told, that the timer runs on time, that a courier whose connection has ended is signed out, claims made at once, and that confirmed wins and declines survive crashes and bad disks.
+- On a simulated machine: reading the files and flags, sign-in, the limit on guesses, that tokens aren't sent back, logged or saved, reading requests, the reasons for refusals that aren't named above, writing and sending the messages, all that a restaurant is told, that the timer runs on time, that a courier whose connection has ended is signed out, claims made at once, that an earlier release's data opens, and that confirmed wins and declines survive crashes and bad disks.
 - On real sockets: the longest routes and the most open orders, by test/rush.py, a full broker, by test/crowd.py, and one that's short of memory, by test/memory.py.
 
 ## The code

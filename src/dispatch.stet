@@ -11,6 +11,9 @@ import ./waves { Candidate, WaveSeconds, WaveSize }
 const max_open_orders = 1_000
 const max_remembered_orders = 100_000
 
+// An order that nobody wants holds its share of that room until its deadline.
+const max_seconds_ahead = 86_400
+
 // What the operator chose at startup.
 pub data Setup { wave_size: WaveSize, wave_seconds: WaveSeconds }
 
@@ -68,6 +71,7 @@ pub fn publish(
   if not (city.has(delivery.from) and city.has(delivery.to)) { fail Refusal.unknown_place }
 
   if delivery.deliver_by < now { fail Refusal.too_late }
+  if delivery.deliver_by > now + max_seconds_ahead { fail Refusal.too_far }
   if state.orders.count_by(it => it.open_at, restaurant) >= max_open_orders
       or state.orders.count_by(it => it.restaurant, restaurant) >= max_remembered_orders {
     fail Refusal.too_many_orders

@@ -174,6 +174,29 @@ test "an order that's due more than a day from now is refused, and leaves its id
   })
 }
 
+// This is the data folder of a release that had no limit on deadlines, without its padding. It has
+// one open order, luigi/1, which is due ten months after a scene begins.
+const old_data = embed "old_data/"
+const old_deadline = 1_830_880_397
+
+test "an order that an earlier release saved keeps its deadline, however far off" {
+  run_in(town, [], () => {
+    send_sigterm()
+    for (name, bytes) in old_data { scenarios.write_file("data/{name}", bytes) }
+    start([])
+
+    open_restaurant("luigi")
+    expect publish("luigi", "2", old_deadline, from: "square", to: "hill") == [refusal("too_far")]
+    expect brief(publish("luigi", "1", old_deadline, from: "square", to: "hill"))
+      == ["open luigi/1"]
+    start_shift("ann", "square", space: 1)
+    wait(11s)
+    expect exchange("ann", "") is [offer] and offer.contains("'deliver_by':{old_deadline}}")
+    expect brief(claim_order("ann")) == ["won luigi/1"]
+    expect news("luigi") == ["assigned luigi/1"]
+  })
+}
+
 test "a restaurant that reconnects can ask what it missed, and is told the rest" {
   with_broker(() => {
     start_shift("ann", "c")

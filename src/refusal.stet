@@ -8,6 +8,7 @@ pub type Refusal =
   | unknown_place    // A place isn't in the city's table.
   | id_in_use        // The restaurant has a different order with that id.
   | too_late         // The order's deadline has already passed.
+  | too_far          // The order's deadline is more than a day off.
   | too_many_orders  // The restaurant has too many orders, either open or in all.
   | stale_route      // The report was written before the courier's latest win.
   | unknown_order    // There's no such order.

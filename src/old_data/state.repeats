@@ -1,0 +1,1 @@
+5Pq‚q’“õ‰ÇÀŠ©~Â¢ŒÅÖ;Øœù!™­ƒÌ<¬
