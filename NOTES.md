@@ -1,11 +1,7 @@
 # Notes
 
 ## Open questions
-- **Who supplies the travel times?** The operator does, as one table between named places, which is read at startup. They don't vary with the time of day.
-- **Where is a courier between reports?** Still at the place that they last reported, and setting out now. A courier who rides on without reporting may be offered what would only fit from there.
-- **Can a win be undone?** No. The spec has no cancellation, so a restaurant can't take an order back, and a courier can't hand one back.
-- **Should a report be able to drop a stop that was won?** It can, since that's how a stop is marked done. So an app that signs in, takes `wins` from the `welcome` and reports an old route is offered orders that clash with its win. Couriers could have to confirm each such stop.
-- **Should a restart, or a clock that's set back, bring the next wave forward?** Neither does. Offers end with the process, and an order reaches nobody until its next wave, which keeps its time even if `--wave-seconds` has been lowered. A clock that's set back ten minutes holds waves up for ten minutes.
+None.
 
 ## Rules that must always hold
 1. I'm never offered an order, and never win one, that would overfill my bag.
@@ -19,6 +15,9 @@
 9. No new order is accepted with a deadline more than a day off.
 
 ## Other rules
+- Travel times come from the operator's one fixed table, and don't vary with the time of day.
+- A courier is where they last reported, and is taken to set out now. One who rides on without reporting may be offered what would only fit from there.
+- A win can't be undone. A restaurant can't take an order back, and a courier can't hand one back.
 - An order is ready as soon as it's published, and its only deadline is the drop-off's. Arriving exactly at a deadline is on time, and the present time is rounded up to a whole second.
 - A detour is the travel time that an order adds to the whole route. The courier's own stops are never reordered. Of equal detours in one route, the earliest pickup is taken, and then the earliest drop-off.
 - Between couriers with equal detours, the one who has waited longest since signing in or winning goes first, and then the first by name.
@@ -30,8 +29,9 @@
 - A decline counts even if the courier holds no offer at the time. One who declines gets their withdrawal at once, and no second one when the order is won.
 - A claim is planned again when it arrives, so one that comes just after `claim_by` may need a longer detour. A winner who claims again gets the route from their latest win.
 - A `max_detour` of `null` is a `bad_request`, so that an app which fails to work out its limit doesn't claim without one.
-- A courier's report is believed. If it has the right `wins` and leaves out a stop, that stop is taken as done.
+- A report with the right `wins` is believed. A stop that it leaves out is taken as done, even one that was won. So an app that takes `wins` from the `welcome` and reports an old route is offered orders that clash with its win.
 - An order that was saved before deadlines had a limit keeps its deadline, however far off. A `deliver_by` past the year 9999, such as one in milliseconds, isn't a time, so it's a `bad_request` and not `too_far`.
 - An order that nobody wins expires just after its deadline. Every order is forgotten a week after its deadline, and its id can then be used for a new one.
 - Only a public address is told `try_later`, after 30 wrong tokens, and then it gets one more guess every 2 seconds. A token of 16 bytes or more is always checked.
+- Neither a restart nor a clock that's set back brings a wave forward. After a restart, an order reaches nobody until its next wave, which keeps its time even if `--wave-seconds` has been lowered. A clock that's set back ten minutes holds waves up for ten minutes.
 - Deadlines and waves follow the machine's clock, in whole seconds. So the first wave's head start may be up to a second short, which leaves almost none with `--wave-seconds 1`.
