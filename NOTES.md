@@ -28,7 +28,7 @@ None.
 - An offer that runs out is renewed if the order fits elsewhere in the route. The courier then just gets the new offer. Otherwise it's withdrawn. Either comes a moment after `claim_by`.
 - A decline counts even if the courier holds no offer at the time. One who declines gets their withdrawal at once, and no second one when the order is won.
 - A claim is planned again when it arrives, so one that comes just after `claim_by` may need a longer detour. A winner who claims again gets the route from their latest win.
-- A `max_detour` of `null` is a `bad_request`, so that an app which fails to work out its limit doesn't claim without one.
+- A `max_detour` of `null` is a `bad_request`, so that an app which fails to work out its limit doesn't claim without one. So is one that's written as `120.0` or `1e2`, or doesn't fit in 64 bits.
 - A report with the right `wins` is believed. A stop that it leaves out is taken as done, even one that was won. So an app that takes `wins` from the `welcome` and reports an old route is offered orders that clash with its win.
 - An order that was saved before deadlines had a limit keeps its deadline, however far off. A `deliver_by` past the year 9999, such as one in milliseconds, isn't a time, so it's a `bad_request` and not `too_far`.
 - An order that nobody wins expires just after its deadline. Every order is forgotten a week after its deadline, and its id can then be used for a new one.

@@ -89,7 +89,7 @@ A *safe* way to take an order adds its pickup and then its drop-off to the couri
 - An order's winner never changes. It doesn't expire, and isn't forgotten, until its deadline has passed. A decline is kept for as long as its order.
 
 **Of each request:**
-- A claim with a `max_detour` never adds more than that to the courier's route.
+- A claim with a `max_detour` either leaves the courier's route alone, or adds no more than that to it. Reading the limit from the line is only tested.
 - A claim on the courier's newest connection wins just when they hold an offer that they can still safely take within any limit that it gives, or have already won that order. It gets `detour_too_long` just when the limit is all that stops it. A claim that loses changes nothing.
 - A claim that's made by `claim_by`, with no limit or one of at least the offered detour, wins with no more than that detour, unless the offer has ended or been replaced. A report or another win can replace it before the courier has seen the new terms.
 - A report with the wrong `wins` is refused. One with the right count, on the newest connection and inside the city, replaces the route.
