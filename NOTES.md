@@ -5,24 +5,27 @@ None.
 
 ## Rules that must always hold
 1. I'm never offered an order, and never win one, that would overfill my bag.
-2. I'm never offered an order, and never win one, that would make me miss a deadline, whether it's that order's or one that I've already promised.
+2. I'm never offered an order, and never win one, that would make me miss a deadline once all my waiting is counted, whether it's that order's or one that I've already promised.
 3. An order has only one winner, who is the first to make a valid claim. A win that was confirmed stands, even after a crash.
 4. Once I've declined an order, I'm never asked about it again, even if I reconnect or the broker restarts.
 5. If I saw an offer and someone else wins it, I get a withdrawal.
 6. A wave never passes me over for a courier who needs a longer detour, and an order that nobody claims reaches more couriers as time passes.
-7. If I give a limit with my claim, that claim never wins me a longer detour.
-8. If I claim by `claim_by` with the detour of the offer that I still hold as my limit, I win.
+7. If I give a limit with my claim, that claim never wins me a longer detour: my added riding and my wait for that food together are never more than my limit.
+8. If I claim by `claim_by` with the detour of the offer that I still hold as my limit, I win, unless the clock was set back.
 9. No new order is accepted with a deadline more than a day off.
+10. No courier is offered an order before its first wave's time.
 
 ## Other rules
 - Travel times come from the operator's one fixed table, and don't vary with the time of day.
 - A courier is where they last reported, and is taken to set out now. One who rides on without reporting may be offered what would only fit from there.
 - A win can't be undone. A restaurant can't take an order back, and a courier can't hand one back.
-- An order is ready as soon as it's published, and its only deadline is the drop-off's. Arriving exactly at a deadline is on time, and the present time is rounded up to a whole second.
-- A detour is the travel time that an order adds to the whole route. The courier's own stops are never reordered. Of equal detours in one route, the earliest pickup is taken, and then the earliest drop-off.
+- An order with no `ready_at` is ready as soon as it's published. An order's only deadline is the drop-off's. A stop that's done exactly at its deadline is on time, and the present time is rounded up to a whole second.
+- A detour is the travel time that an order adds to the whole route, plus the wait at its own pickup for a courier who sets out now. Waits at other stops count towards deadlines, but aren't part of a detour. The courier's own stops are never reordered. Of equal detours in one route, the earliest pickup is taken, and then the earliest drop-off.
+- A wait that shrinks sends no new offer by itself. A report or a win plans the courier's offers again from the present time, so even a report of the same route may bring a smaller detour.
 - Between couriers with equal detours, the one who has waited longest since signing in or winning goes first, and then the first by name.
+- An order's first wave is `--lead-seconds` before its `ready_at`, or at once if that time has come. It's fixed on publishing, and until then the order is open and offered to nobody.
 - Wave n tops the audience up to n times the wave size. A courier keeps an offer for as long as it fits, even if better couriers arrive. An offer that runs out in the second of a wave, and can't be renewed, has no place in it. A place that's freed later, and a courier who has just arrived, wait for the next wave.
-- A courier whose route can't be kept even with the order in it gets no offer, and neither does one with more than 62 stops.
+- A courier whose route can't be kept even with the order in it gets no offer, such as one with a stop that's ready after its own deadline. Neither does one with more than 62 stops.
 - A courier leaves the waves when their connection ends. If the disk is failing then, they leave within a few seconds of its working again.
 - A courier whose offer stopped fitting, or who was disconnected, may be offered that order again.
 - An offer that runs out is renewed if the order fits elsewhere in the route. The courier then just gets the new offer. Otherwise it's withdrawn. Either comes a moment after `claim_by`.
@@ -33,5 +36,5 @@ None.
 - An order that was saved before deadlines had a limit keeps its deadline, however far off. A `deliver_by` past the year 9999, such as one in milliseconds, isn't a time, so it's a `bad_request` and not `too_far`.
 - An order that nobody wins expires just after its deadline. Every order is forgotten a week after its deadline, and its id can then be used for a new one.
 - Only a public address is told `try_later`, after 30 wrong tokens, and then it gets one more guess every 2 seconds. A token of 16 bytes or more is always checked.
-- Neither a restart nor a clock that's set back brings a wave forward. After a restart, an order reaches nobody until its next wave, which keeps its time even if `--wave-seconds` has been lowered. A clock that's set back ten minutes holds waves up for ten minutes.
-- Deadlines and waves follow the machine's clock, in whole seconds. So the first wave's head start may be up to a second short, which leaves almost none with `--wave-seconds 1`.
+- Neither a restart nor a clock that's set back brings a wave forward. After a restart, an order reaches nobody until its next wave, which keeps its time even if `--wave-seconds` has been lowered. A clock that's set back ten minutes holds waves up for ten minutes. It also lengthens waits, so a claim may then be over its limit.
+- Deadlines and waves follow the machine's clock, in whole seconds. So the first wave's head start may be up to a second short, which leaves almost none with `--wave-seconds 1`. A first wave that was held back may come up to a second before the clock shows its time, since the present time is rounded up.
