@@ -588,6 +588,40 @@ test "a limit can be negative, for an order that makes a shortcut" {
   })
 }
 
+// ## Ready times
+
+// This is the data folder of a release that had no ready times, without its padding. Ann has won
+// luigi/1, and luigi/2 is open. Both are due an hour after it was saved.
+const old_win = embed "old_win/"
+const old_win_saved_at = 1_799_349_548
+
+test "an earlier release's win is as it was, and its open order is ready at once" {
+  run_in(town, [], () => {
+    send_sigterm()
+    for (name, bytes) in old_win { scenarios.write_file("data/{name}", bytes) }
+    scenarios.move_clock(Duration.from_seconds(old_win_saved_at - after(0)))
+    start([])
+
+    deadline = old_win_saved_at + 3600
+    label = "'by':{deadline},'order':'luigi/1'"
+    own_stop = "\{'place':'quay','load':0,'by':{old_win_saved_at + 3000}}"
+    stops = "\{'place':'quay','load':1,{label}},{own_stop},\{'place':'hill','load':-1,{label}}"
+    route = "\{'at':'square','space':1,'stops':[{stops}]}"
+    expect sign_in("ann", "ann") == ["\{'type':'welcome','name':'ann','wins':1,'route':{route}}"]
+
+    open_restaurant("luigi")
+    expect brief(publish("luigi", "2", deadline, from: "square", to: "quay")) == ["open luigi/2"]
+
+    start_shift("bo", "square", space: 1)
+    wait(11s)
+    delivery = "\{'from':'square','to':'quay','size':1,'deliver_by':{deadline}}"
+    offered = "'detour':120,'claim_by':{deadline - 120}"
+    expect exchange("bo", "")
+      == ["\{'type':'offer','order':'luigi/2','delivery':{delivery},{offered}}"]
+    expect terms(claim_within("bo", "luigi/2", 120)) == ["won luigi/2 1: square quay"]
+  })
+}
+
 // ## Declines
 
 test "a decline ends the offer, and a win can't be declined" {

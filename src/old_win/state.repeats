@@ -1,0 +1,1 @@
+åQÏ6„­ðžÅ<DglÿM$Ê²[ `‹™£FŠ)”^×U
