@@ -15,7 +15,13 @@ const places: List<Place> = ["a", "b", "c"]
 // A courier's app, which only knows what it has been sent.
 data Phone { screen: Screen, offers: Map<OrderId, OfferDetails> = Map() }
 
-data Trial { setup: Setup, model: Model, state: State, phones: Map<Text, Phone> = Map() }
+data Trial {
+  setup: Setup,
+  has_waits: Bool,
+  model: Model,
+  state: State,
+  phones: Map<Text, Phone> = Map(),
+}
 
 // Makes a change as the store does. Returns whether it was accepted.
 fn change(edit state: State, now: Time, apply: fn(edit State) fails Refusal) -> Bool {
@@ -66,7 +72,9 @@ fn Trial.report_route(edit self, edit rng: random.Rng, courier: Courier) {
   }
 
   stops = List.filled_by(rng.below(3), _ => {
-    stop(places[rng.below(3)], rng.below(4) - 2, now + rng.below(30))
+    by = Time(now + rng.below(30))
+    ready_at = if @has_waits { samples.draw_ready_at(edit rng, now, by) } else { none }
+    stop(places[rng.below(3)], rng.below(4) - 2, by, ready_at)
   })
 
   route = Route { at: places[rng.below(3)], space: rng.below(4), stops }
@@ -151,6 +159,7 @@ test "couriers see just what the model says that they should" (seed: u32) {
 
   var trial = Trial {
     setup: Setup { wave_size: model.wave_size, wave_seconds: model.wave_seconds },
+    has_waits: each(false, true),
     state: samples.state_in(City(file)),
     model: Model { file },
   }

@@ -4,7 +4,7 @@ part proofs/insertion
 import ./city { City, Place }
 import ./clock { Time }
 import ./orders { Delivery, OrderId }
-import ./routes { Route, Stop, keeps_deadlines, leg_to, max_stops, never_overfills, ride }
+import ./routes { Route, Stop, done_at, keeps_deadlines, leg_to, max_stops, never_overfills, ride }
 
 // The pickup and the drop-off each come after this many of the route's own stops. The detour is the
 // travel time that they add, which is negative if they make a shortcut.
@@ -146,10 +146,12 @@ pub spec fn is_smallest_detour(
 // The courier's position, or one of their stops, as the route is now.
 data Point {
   place: Size,  // its position in the city's table
-  arrival: Int,
-  by: Int,
-  space: Int,  // what's free in the bag on leaving
-  spare: Int,  // the longest delay that this point and all the later ones can take
+  ridden: Int,  // the travel time to here, without any waits
+  ready_at: Time,
+  done_at: Int,
+  by: Time,
+  space: Int,      // what's free in the bag on leaving
+  arrive_by: Int,  // the last second for getting here and keeping this deadline and the later ones
 }
 
 // Returns none if the route leaves the city or already overfills the bag.
@@ -160,10 +162,12 @@ fn points_of(city: City, route: Route, now: Time) -> List<Point>? {
 
   var last = Point {
     place: try city.position(route.at),
-    arrival: now,
+    ridden: 0,
+    ready_at: 0,
+    done_at: now,
     by: now,
     space: route.space,
-    spare: 0,
+    arrive_by: now,
   }
 
   var points = List<Point>()
@@ -171,37 +175,35 @@ fn points_of(city: City, route: Route, now: Time) -> List<Point>? {
   points.push(last)
   for done, stop in route.stops {
     invariant points.size == done + 1 and trip.is_point(last, done)
-    invariant every index in 0..points.size {
-      trip.is_point(points[index], index)
-        and points[index].spare == points[index].by - points[index].arrival
-    }
+    invariant every index in 0..points.size { trip.is_point(points[index], index) }
 
     prove stop.place == trip.place(done + 1)
     prove trip.space(done + 1) == trip.space(done) - stop.load
     place = try city.position(stop.place)
-    arrival = last.arrival + city.between(last.place, place)
+    leg = city.between(last.place, place)
+    ready_at = stop.ready_at else 0
     last = Point {
       place,
-      arrival,
+      ridden: last.ridden + leg,
+      ready_at,
+      done_at: max(last.done_at + leg, ready_at),
       by: stop.by,
       space: last.space - stop.load,
-      spare: stop.by - arrival,
+      arrive_by: stop.by,
     }
 
     if last.space < 0 { return none }
     points.push(last)
   }
 
+  var leave_by = Int.max_value()
   for index in reverse 1..points.size {
     invariant points.size == trip.last() + 1
     invariant every each in 0..points.size { trip.is_point(points[each], each) }
-    invariant every each in 0..index - 1 {
-      points[each].spare == points[each].by - points[each].arrival
-    }
 
-    invariant every each in index - 1..points.size { trip.is_spare(points[each].spare, each) }
-
-    points[index - 1].spare = min(points[index - 1].spare, points[index].spare)
+    arrive_by = routes.arrive_by(points[index].ready_at, min(points[index].by, leave_by))
+    points[index].arrive_by = arrive_by
+    leave_by = arrive_by - (points[index].ridden - points[index - 1].ridden)
   }
 
   points
@@ -227,11 +229,12 @@ fn cheapest(city: City, route: Route, delivery: Delivery, now: Time) -> Insertio
       every other in 0..points.size { search.covers(best, tried, other) }
     }
 
-    if start.arrival > start.by { break }  // Only an earlier pickup could change that.
+    if start.done_at > start.by { break }  // Only an earlier pickup could change that.
     if start.space < delivery.size { continue }
 
     // Ride on with the order in the bag, and try dropping it off after each point.
-    var place = from, time = start.arrival + city.between(start.place, from)
+    approach = city.between(start.place, from)
+    var place = from, time = start.done_at + approach, ridden = start.ridden + approach
     if time > delivery.deliver_by { continue }
     for drop_off in pickup..points.size {
       spec reached = max(drop_off - 1, pickup)
@@ -251,18 +254,22 @@ fn cheapest(city: City, route: Route, delivery: Delivery, now: Time) -> Insertio
 
       if drop_off > pickup {
         point = points[drop_off]
-        time += city.between(place, point.place)
+        leg = city.between(place, point.place)
+        time = max(time + leg, point.ready_at)
+        ridden += leg
         place = point.place
         if time > point.by or point.space < delivery.size { break }
       }
 
-      delivered = time + city.between(place, to)
+      last_leg = city.between(place, to)
+      delivered = time + last_leg
       if delivered > delivery.deliver_by { continue }
 
-      var detour = delivered - points[drop_off].arrival
+      var detour = ridden + last_leg - points[drop_off].ridden
       if points.get(drop_off + 1) is some(next) {
-        detour = delivered + city.between(to, next.place) - next.arrival
-        if detour > next.spare { continue }
+        onward = city.between(to, next.place)
+        if delivered + onward > next.arrive_by { continue }
+        detour = ridden + last_leg + onward - next.ridden
       }
 
       if best is some(other) and other.detour <= detour { continue }

@@ -40,6 +40,17 @@ test "a courier who is already late or overloaded is given nothing more" {
   expect planned(2, [stop("h", 3, 9000)], c_to_e()) == "none"
 }
 
+test "a wait at another stop counts towards deadlines, but isn't part of the detour" {
+  expect planned(2, [stop("d", 0, 9000, ready_at: 1000)], c_to_e()) == "cde +60 by 8760"
+  expect planned(2, [stop("d", 0, 9000, ready_at: 1000)], c_to_e(1060)) == "cde +60 by 820"
+  expect planned(2, [stop("d", 0, 9000, ready_at: 1000)], c_to_e(1059)) == "ced +120 by 819"
+}
+
+test "a courier with a stop that's ready after its own deadline is given nothing" {
+  expect planned(2, [stop("h", 0, 5000, ready_at: 5000)], c_to_e()) == "ceh +0 by 4580"
+  expect planned(2, [stop("h", 0, 5000, ready_at: 5001)], c_to_e()) == "none"
+}
+
 test "a plan never has more stops than a courier may report" {
   expect planned(2, List.filled(62, stop("a", 0, 9000)), c_to_e()) != "none"
   expect planned(2, List.filled(63, stop("a", 0, 9000)), c_to_e()) == "none"
@@ -56,9 +67,12 @@ test "the search agrees with riding every possible route" (seed: u32) {
 
   town = City(file)
 
+  has_waits = each(false, true)
   for _ in 0..30 {
     stops = List.filled_by(rng.below(6), index => {
-      stop(places[rng.below(4)], rng.below(5) - 2, 4 * index + rng.below(20))
+      by = Time(4 * index + rng.below(20))
+      ready_at = if has_waits { samples.draw_ready_at(edit rng, 0, by) } else { none }
+      stop(places[rng.below(4)], rng.below(5) - 2, by, ready_at)
     })
 
     route = Route { at: places[rng.below(4)], space: rng.below(6), stops }
@@ -75,5 +89,9 @@ test "the search agrees with riding every possible route" (seed: u32) {
     expected = plain.best(file, route, "luigi/1", delivery, now)
     expect found?.detour == expected?.detour
     expect found?.route.stops == expected?.stops
+    if found is some(chosen) {
+      expect plain.finish(file, route, chosen.route.stops, chosen.start_by) is not none
+      expect plain.finish(file, route, chosen.route.stops, chosen.start_by + 1) is none
+    }
   }
 }

@@ -590,6 +590,71 @@ test "a limit can be negative, for an order that makes a shortcut" {
 
 // ## Ready times
 
+// Waits until the present time, rounded up, has just become `time`. Each request takes a part of a
+// second, so only the next few are made at that time.
+fn wait_until(time: Int) {
+  wait(Duration.from_ms((time - 1) * 1000 + 1 - checkpoint().at))
+}
+
+// Signs Luigi in. Returns a time that leaves a few seconds for couriers to start their shifts.
+fn open_for_the_evening() -> Int {
+  open_restaurant("luigi")
+  after(4)
+}
+
+// Like `terms`, with each offer's wait and claim_by, and each stop's ready_at. Times count from
+// `t`.
+fn timed_terms(lines: [Text], t: Int) -> List<Text> {
+  lines.map(line => match json.try_decode<protocol.Message>(line.replace("'", "\"")) {
+    some(:offer(offer)) => "offer {offer.order} {offer.detour} by {offer.claim_by - t}"
+    some(:won(won)) => {
+      stops = won.route.stops.map(stop => {
+        if stop.ready_at is some(ready_at) { "{stop.place}@{ready_at - t}" } else { stop.place }
+      })
+
+      "won {won.order}: {stops.join(" ")}"
+    }
+    else => brief([line]).join("")
+  })
+}
+
+// Ann has to wait at the quay until t + 600, and it's 300 seconds from there to the hill.
+fn publish_during_anns_wait(t: Int, hill_by: Int) {
+  quay = "\{'place':'quay','load':1,'ready_at':{t + 600},'by':{t + 3600}}"
+  hill = "\{'place':'hill','load':-1,'ready_at':null,'by':{t + hill_by}}"
+  start_shift("ann", "square", space: 2, stops: "{quay},{hill}")
+  wait_until(t)
+  expect brief(publish("luigi", "1", t + 1000, from: "quay", to: "square")) == ["open luigi/1"]
+}
+
+test "an order can fill a courier's wait at another stop, which keeps its ready time" {
+  run_in(town, [], () => {
+    t = open_for_the_evening()
+    publish_during_anns_wait(t, hill_by: 900)
+    expect timed_terms(exchange("ann", ""), t) == ["offer luigi/1 240 by 240"]
+    expect timed_terms(claim_order("ann"), t) == ["won luigi/1: quay square quay@600 hill"]
+  })
+}
+
+test "a courier whose wait will make them late is offered nothing" {
+  run_in(town, [], () => {
+    publish_during_anns_wait(open_for_the_evening(), hill_by: 899)
+    wait(25s)
+    expect news("ann") == []
+  })
+}
+
+test "a stop that's ready after its own deadline is believed, and ends the courier's offers" {
+  with_broker(() => {
+    start_shift("ann", "c")
+    publish_first_order()
+    expect news("ann") == ["offer luigi/1"]
+    by = after(600)
+    expect brief(report("ann", "c", stops: "\{'place':'d','load':0,'by':{by},'ready_at':{by + 1}}"))
+      == ["ok", "withdrawn luigi/1 no_longer_fits"]
+  })
+}
+
 // This is the data folder of a release that had no ready times, without its padding. Ann has won
 // luigi/1, and luigi/2 is open. Both are due an hour after it was saved.
 const old_win = embed "old_win/"

@@ -5,21 +5,28 @@ import ./routes { Route, Stop }
 
 // Rides the stops. Returns when they end, or none if the bag overflows or a deadline is missed.
 pub fn finish(file: CityFile, route: Route, stops: [Stop], now: Int) -> Int? {
-  var space: Int = route.space
-  for index, stop in stops {
+  var space: Int = route.space, time = now, here = copy route.at
+  for stop in stops {
+    time += leg(file, here, stop.place)
+    if stop.ready_at is some(ready_at) and time < ready_at { time = ready_at }
     space -= stop.load
-    if space < 0 or now + travel(file, route, stops[..index + 1]) > stop.by { return none }
+    if space < 0 or time > stop.by { return none }
+    here = stop.place
   }
 
-  now + travel(file, route, stops)
+  time
+}
+
+fn leg(file: CityFile, from: Str, to: Str) -> Int {
+  row = file.places.find(from) else panic("an unknown place")
+  column = file.places.find(to) else panic("an unknown place")
+  file.seconds[row][column]
 }
 
 fn travel(file: CityFile, route: Route, stops: [Stop]) -> Int {
   var total = 0, here = copy route.at
   for stop in stops {
-    from = file.places.find(here) else panic("an unknown place")
-    to = file.places.find(stop.place) else panic("an unknown place")
-    total += file.seconds[from][to]
+    total += leg(file, here, stop.place)
     here = stop.place
   }
 
@@ -38,8 +45,9 @@ pub fn best(file: CityFile, route: Route, id: Str, delivery: Delivery, now: Int)
       var stops = copy route.stops
       stops.insert(first, pickup)
       stops.insert(last, drop_off)
-      end = finish(file, route, stops, now) else continue
-      possible.push(Best { stops, detour: end - now - travel(file, route, route.stops) })
+      if finish(file, route, stops, now) is none { continue }
+      added = travel(file, route, stops) - travel(file, route, route.stops)
+      possible.push(Best { stops, detour: added })
     }
   }
 

@@ -11,8 +11,14 @@ pub type Space = Int where 0 <= it <= max_bag_size
 // What goes into the bag at a stop. It's negative for a drop-off.
 pub type Load = Int where -max_bag_size <= it <= max_bag_size
 
-// `order` is only a label, which is set on the stops that the broker adds.
-pub data Stop is Json { place: Place, load: Load, by: Time, order: Text? = none }
+// A stop has to be done by `by`.
+pub data Stop is Json {
+  place: Place,
+  load: Load,
+  by: Time,
+  order: Text? = none,     // only a label, which is set on the stops that the broker adds
+  ready_at: Time? = none,  // A courier who arrives sooner waits until then.
+}
 
 // The courier is `at` a place, with this much free `space` in their bag.
 pub data Route is Json { at: Place, space: Space, stops: List<Stop> }
@@ -27,13 +33,22 @@ pub spec fn leg_to(city: City, route: Route, stop: Int) -> Int? {
   city.travel(from, route.stops[stop].place)
 }
 
-// The time that the first `count` stops take.
+// The travel time to the first `count` stops, without any waits.
 pub spec fn ride(city: City, route: Route, count: Int) -> Int {
   if count <= 0 {
     0
   } else {
     ride(city, route, count - 1) + (leg_to(city, route, count - 1) else 0)
   }
+}
+
+// When a courier who sets out at `start` has done the first `count` stops, waits included.
+pub spec fn done_at(city: City, route: Route, start: Int, count: Int) -> Int {
+  claim result >= start
+
+  if not (0 < count <= route.stops.size) { return start }
+  arrival = done_at(city, route, start, count - 1) + (leg_to(city, route, count - 1) else 0)
+  max(arrival, route.stops[count - 1].ready_at else 0)
 }
 
 pub spec fn never_overfills(route: Route) -> Bool {
@@ -45,7 +60,7 @@ pub spec fn never_overfills(route: Route) -> Bool {
 pub spec fn keeps_deadlines(city: City, route: Route, start: Int) -> Bool {
   every stop in 0..route.stops.size {
     leg_to(city, route, stop) is not none
-      and start + ride(city, route, stop + 1) <= route.stops[stop].by
+      and done_at(city, route, start, stop + 1) <= route.stops[stop].by
   }
 }
 
@@ -68,24 +83,24 @@ pub fn Route.fits_in_bag(self) -> Bool {
 }
 
 // Returns the last second at which the courier can set out and still keep every deadline, or none
-// if the route leaves the city.
+// if the route leaves the city. It's negative if no start is early enough.
 pub fn Route.latest_start(self, city: City) -> Int? {
   claim every start: Time {
     keeps_deadlines(city, self, start) == (result is some(latest) and start <= latest)
   }
 
-  var latest = Int.max_value(), elapsed = 0
-  for index, stop in @stops {
-    invariant elapsed == ride(city, self, index)
-    invariant every done in 0..index {
-      leg_to(city, self, done) is not none
-        and latest + ride(city, self, done + 1) <= @stops[done].by
-    }
-
+  var latest = Int.max_value()
+  for index, stop in reverse @stops {
     from = if index == 0 { @at } else { @stops[index - 1].place }
-    elapsed += try city.travel(from, stop.place)
-    latest = min(latest, stop.by - elapsed)
+    leg = try city.travel(from, stop.place)
+    latest = arrive_by(stop.ready_at else 0, min(stop.by, latest)) - leg
   }
 
   latest
+}
+
+// Returns the last second for arriving at a stop that has to be done by `done_by`. If it isn't
+// ready by then, that's before any Time.
+pub fn arrive_by(ready_at: Time, done_by: Int) -> Int {
+  if ready_at <= done_by { done_by } else { -1 }
 }

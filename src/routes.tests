@@ -13,6 +13,15 @@ test "the tightest deadline sets the latest start, wherever it is in the route" 
   expect Route { at: "a", space: 0, stops: [stop("h", 0, 0)] }.latest_start(street()) == -420
 }
 
+test "a wait can use up the time for a later stop, however early the courier sets out" {
+  for (ready_at, is_kept) in [(840, true), (841, false)] {
+    stops: List<Stop> = [stop("b", 0, 9000, ready_at), stop("c", 0, 900)]
+    latest =
+      Route { at: "a", space: 0, stops }.latest_start(street()) else panic("it's in the city")
+    if is_kept { expect latest == 780 } else { expect latest < 0 }
+  }
+}
+
 test "a route that leaves the city is never on time" {
   route = Route { at: "a", space: 0, stops: [stop("moon", 0, 9000)] }
   expect not route.is_in(street())

@@ -1,4 +1,5 @@
 // Values that the tests of several modules use.
+import random
 import ./city { City, CityFile, Leg, Place }
 import ./clock { Time }
 import ./routes { Load, Stop }
@@ -22,4 +23,11 @@ pub fn state_in(city: City) -> State {
   state
 }
 
-pub fn stop(place: Place, load: Load, by: Time) -> Stop { Stop { place, load, by } }
+pub fn stop(place: Place, load: Load, by: Time, ready_at: Time? = none) -> Stop {
+  Stop { place, load, by, ready_at }
+}
+
+// Half of these are none. The others are from `earliest` to just after the deadline.
+pub fn draw_ready_at(edit rng: random.Rng, earliest: Time, deadline: Time) -> Time? {
+  if rng.below(2) == 0 { none } else { Time(earliest + rng.below(deadline - earliest + 2)) }
+}

@@ -325,20 +325,12 @@ proof fn best_is_smallest(search: Search, best: Insertion?) {
 
 spec fn Trip.is_point(self, point: Point, index: Int) -> Bool {
   @city.position(@place(index)) == point.place
-    and point.arrival == @arrival(index)
+    and point.done_at == done_at(@city, @route, @now, index)
     and point.by == @deadline(index)
     and point.space == @space(index)
     and point.space >= 0
 }
 
-// `spare` is the longest delay that the points from `first` on can all take.
-spec fn Trip.is_spare(self, spare: Int, first: Int) -> Bool {
-  (every point in first..@last() + 1 { @arrival(point) + spare <= @deadline(point) })
-    and any point in first..@last() + 1 { @arrival(point) + spare == @deadline(point) }
-}
-
 spec fn Trip.has_points(self, points: [Point]) -> Bool {
-  points.size == @last() + 1
-    and (every index in 0..points.size { @is_point(points[index], index) })
-    and every index in 0..points.size { @is_spare(points[index].spare, index) }
+  points.size == @last() + 1 and every index in 0..points.size { @is_point(points[index], index) }
 }
