@@ -82,6 +82,17 @@ fn carry_out(edit state: State, courier: Courier, request: CourierRequest, now: 
         or (state.city_row() is some(city) and insertion.added_time(city, before, after) <= limit))
   }
 
+  // That's so even with the wait for the food added to the riding.
+  claim if request is :claim(wanted)
+      and wanted.max_detour is some(limit)
+      and old state.shifts.row(courier.name)?.route is some(before) {
+    state.shifts.row(courier.name)?.route is some(after)
+      and (after == before
+        or (state.city_row() is some(city)
+          and state.orders.row(wanted.order) is some(order)
+          and insertion.is_within(city, before, after, order.delivery, now, limit)))
+  }
+
   match request {
     :report(report) => {
       couriers.report(edit state, courier, report.wins, report.route, now)

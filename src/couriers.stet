@@ -115,18 +115,24 @@ pub fn claim_order(
   claim if fails { identical(state, old state) }
 
   // An offer is honored: claimed in time, with a limit that allows the detour that it gave, it
-  // wins, and with no more than that detour.
+  // wins, and with no more than that detour. A clock that's set back can lengthen a wait for food.
   claim if old state.offers_fit()
       and is_current(old state, courier)
       and offer is some(terms)
+      and old state.orders.row(id) is some(wanted)
       and now <= terms.claim_by
+      and (terms.made_at <= now or wanted.delivery.ready_at is none)
       and (max_detour is not some(limit) or terms.detour <= limit) {
     succeeds
       and state.city_row() is some(city)
       and old state.shifts.row(courier.name)?.route is some(before)
       and state.shifts.row(courier.name)?.route is some(after)
       and insertion.added_time(city, before, after) <= terms.detour
+      and insertion.is_within(city, before, after, wanted.delivery, now, limit: terms.detour)
   }
+
+  // Even then it still fits, so only a limit can stop a claim that's in time.
+  claim if old state.offers_fit() and offer is some(terms) and now <= terms.claim_by { is_valid }
 
   // A new win counts once, and a repeat changes nothing.
   claim if succeeds and was_open {

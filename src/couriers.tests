@@ -80,17 +80,23 @@ fn Trial.report_route(edit self, edit rng: random.Rng, courier: Courier) {
   route = Route { at: places[rng.below(3)], space: rng.below(4), stops }
   wins = @model.wins.get(courier.name) else 0
   expect change(edit @state, now, draft => report(edit draft, courier, wins, route, now))
-  @model.routes[courier.name] = route
+  @model.set_route(courier.name, route)
 }
 
 fn Trial.publish_order(edit self, edit rng: random.Rng) {
   now = Time(@model.now)
   ticket = "{@model.orders.size + 1}"
+  deliver_by = Time(now + if rng.below(8) == 0 { 86_399 + rng.below(4) } else { rng.below(25) })
   delivery = Delivery {
     from: places[rng.below(3)],
     to: places[rng.below(3)],
     size: 1 + rng.below(2),
-    deliver_by: now + if rng.below(8) == 0 { 86_399 + rng.below(4) } else { rng.below(25) },
+    deliver_by,
+    ready_at: if @has_waits {
+      samples.draw_ready_at(edit rng, max(now - 3, 0), min(deliver_by, now + 25))
+    } else {
+      none
+    },
   }
 
   is_accepted = change(edit @state, now, draft => {
@@ -142,11 +148,21 @@ fn Phone.compare(edit self, name: Str, expected: Model) {
 
     offer = @offers.get(id) else continue
     best = expected.best(name, id) else panic("the offer doesn't fit")
-    expect offer.delivery == order.delivery and offer.detour == best.detour
+    offered = order.offered.get(name) else panic("a holder was sent a plan")
+    expect offer.delivery == order.delivery and offer.detour == offered.detour
 
-    // The same detour is there at `claim_by`.
+    // `claim_by` is the last second for that plan, and the detour is no longer then.
     later = Model { ..expected, now: offer.claim_by }
-    expect offer.claim_by >= expected.now and later.best(name, id)?.detour == offer.detour
+    last = later.best(name, id) else panic("the offer doesn't last")
+    expect offer.claim_by >= expected.now and expected.can_follow(name, offered, offer.claim_by)
+    expect not expected.can_follow(name, offered, offer.claim_by + 1)
+    if order.delivery.ready_at is none {
+      expect offer.wait is none and best.detour == offer.detour and last.detour == offer.detour
+    } else {
+      expect offer.wait == offered.wait
+        and best.detour <= offer.detour
+        and last.detour <= offer.detour
+    }
   }
 }
 

@@ -240,6 +240,7 @@ spec fn has_lapsed(state: State, key: (Name, OrderId), now: Int) -> Bool {
 spec fn is_planned_afresh(state: State, name: Name, id: OrderId, now: Int) -> Bool {
   offer = state.offers.row((name, id)) else return not state.is_waiting(name, id, now)
   state.offer_fits(name, id)
+    and offer.made_at == now
     and now <= offer.claim_by
     and state.needs_detour(name, id, now, offer.detour)
 }
@@ -327,7 +328,12 @@ fn offer_if_it_fits(edit state: State, name: Name, id: OrderId, now: Time) {
   if state.may_ask(name, id)
       and insertion.plan(state.city(), state.route_of(name), id, state.order(id).delivery, now)
         is some(plan) {
-    state.put_offer(name, id, Offer { detour: plan.detour, claim_by: plan.start_by })
+    state.put_offer(name, id, Offer {
+      detour: plan.detour,
+      wait: plan.wait,
+      claim_by: plan.start_by,
+      made_at: now,
+    })
   } else {
     state.offers.remove((name, id))
   }

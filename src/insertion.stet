@@ -4,14 +4,17 @@ part proofs/insertion
 import ./city { City, Place }
 import ./clock { Time }
 import ./orders { Delivery, OrderId }
-import ./routes { Route, Stop, done_at, keeps_deadlines, leg_to, max_stops, never_overfills, ride }
+import ./routes {
+  Route, Stop, done_at, keeps_deadlines, leg_to, max_stops, never_overfills, ride, wait_at,
+}
 
 // The pickup and the drop-off each come after this many of the route's own stops. The detour is the
-// travel time that they add, which is negative if they make a shortcut.
-data Insertion { pickup: Size, drop_off: Size, detour: Int }
+// travel time that they add, which is negative if they make a shortcut, plus the wait at the
+// pickup.
+data Insertion { pickup: Size, drop_off: Size, detour: Int, wait: Int }
 
 // A route with a delivery in it. It works if the courier sets out by `start_by`.
-pub data Plan { route: Route, detour: Int, start_by: Time }
+pub data Plan { route: Route, detour: Int, wait: Int, start_by: Time }
 
 // Returns the plan with the smallest detour, or none if the delivery doesn't fit.
 pub fn plan(city: City, route: Route, id: OrderId, delivery: Delivery, now: Time) -> Plan? {
@@ -20,13 +23,9 @@ pub fn plan(city: City, route: Route, id: OrderId, delivery: Delivery, now: Time
   // There's a plan whenever there could be one, and none has a smaller detour.
   claim (result is not none) == can_take(city, route, delivery, now)
   claim if result is some(found) {
-    found.detour == added_time(city, route, found.route)
-      and is_smallest_detour(city, route, delivery, now, found.detour)
-  }
-
-  // That's still the smallest detour at `start_by`.
-  claim if result is some(found) {
-    is_smallest_detour(city, route, delivery, found.start_by, found.detour)
+    found.detour == added_time(city, route, found.route) + found.wait
+      and is_within(city, route, found.route, delivery, now, limit: found.detour)
+      and is_best_offer(city, route, delivery, now, found.detour, found.wait, found.start_by)
   }
 
   // The bag is never overfilled, and every deadline is kept if they set out by `start_by`.
@@ -57,6 +56,7 @@ pub fn plan(city: City, route: Route, id: OrderId, delivery: Delivery, now: Time
     load: delivery.size,
     by: delivery.deliver_by,
     order: id,
+    ready_at: delivery.ready_at,
   })
 
   planned = Route { at: route.at, space: route.space, stops }
@@ -64,7 +64,7 @@ pub fn plan(city: City, route: Route, id: OrderId, delivery: Delivery, now: Time
   start_by = planned.latest_start(city) else panic("the search left the city")
   if start_by < now { panic("the search missed a deadline") }
   if not planned.fits_in_bag() { panic("the search overfilled the bag") }
-  Plan { route: planned, detour: insertion.detour, start_by }
+  Plan { route: planned, detour: insertion.detour, wait: insertion.wait, start_by }
 }
 
 // Returns the detour that `plan` would, without building its route.
@@ -93,9 +93,11 @@ spec fn adds_at(before: Route, after: Route, delivery: Delivery, first: Int, las
     and after.space == before.space
     and pickup.place == delivery.from
     and pickup.load == delivery.size
+    and pickup.ready_at == delivery.ready_at
     and drop_off.place == delivery.to
     and drop_off.load == -delivery.size
     and drop_off.by == delivery.deliver_by
+    and drop_off.ready_at is none
     and after.stops[..first] + after.stops[first + 1..last] + after.stops[last + 1..]
       == before.stops
 }
@@ -117,12 +119,42 @@ pub spec fn can_take(city: City, route: Route, delivery: Delivery, start: Int) -
   any planned: Route { is_safe_plan(city, route, planned, delivery, start) }
 }
 
-// How much longer `after` takes than `before`.
+// How much more riding `after` has than `before`.
 pub spec fn added_time(city: City, before: Route, after: Route) -> Int {
   ride(city, after, after.stops.size) - ride(city, before, before.stops.size)
 }
 
-// Some safe way to take the delivery adds this much time, and none adds less.
+// A new route, and which of its stops are the delivery's. The courier's own may look the same.
+spec data Way { route: Route, first: Int, last: Int }
+
+spec fn Way.is_safe(self, city: City, before: Route, delivery: Delivery, start: Int) -> Bool {
+  adds_at(before, @route, delivery, @first, @last)
+    and never_overfills(@route)
+    and keeps_deadlines(city, @route, start)
+}
+
+spec fn Way.detour(self, city: City, before: Route, start: Int) -> Int {
+  added_time(city, before, @route) + wait_at(city, @route, start, @first)
+}
+
+// `after` adds the delivery, and the added riding and the wait at its pickup are within the limit.
+pub spec fn is_within(
+  city: City,
+  before: Route,
+  after: Route,
+  delivery: Delivery,
+  start: Int,
+  limit: Int,
+) -> Bool {
+  any last in 0..after.stops.size {
+    any first in 0..last {
+      adds_at(before, after, delivery, first, last)
+        and added_time(city, before, after) + wait_at(city, after, start, first) <= limit
+    }
+  }
+}
+
+// Some safe way to take the delivery has this detour, and none has a smaller one.
 pub spec fn is_smallest_detour(
   city: City,
   route: Route,
@@ -130,15 +162,32 @@ pub spec fn is_smallest_detour(
   start: Int,
   detour: Int,
 ) -> Bool {
-  (any planned: Route {
-    is_safe_plan(city, route, planned, delivery, start)
-      and added_time(city, route, planned) == detour
+  (any way: Way {
+    way.is_safe(city, route, delivery, start) and way.detour(city, route, start) == detour
   })
-    and every other: Route {
-      if is_safe_plan(city, route, other, delivery, start) {
-        detour <= added_time(city, route, other)
-      }
+    and every other: Way {
+      if other.is_safe(city, route, delivery, start) { detour <= other.detour(city, route, start) }
     }
+}
+
+// This is the smallest detour at `start`. A way that has it, with this wait, is still safe at
+// `start_by`. With no food to wait for, it's still the smallest then.
+pub spec fn is_best_offer(
+  city: City,
+  route: Route,
+  delivery: Delivery,
+  start: Time,
+  detour: Int,
+  wait: Int,
+  start_by: Time,
+) -> Bool {
+  is_smallest_detour(city, route, delivery, start, detour)
+    and (any way: Way {
+      way.is_safe(city, route, delivery, start_by)
+        and way.detour(city, route, start) == detour
+        and wait_at(city, way.route, start, way.first) == wait
+    })
+    and if delivery.ready_at is none { is_smallest_detour(city, route, delivery, start_by, detour) }
 }
 
 // ## The search
@@ -219,6 +268,7 @@ fn cheapest(city: City, route: Route, delivery: Delivery, now: Time) -> Insertio
   if route.stops.size + 2 > max_stops { return none }
   from = try city.position(delivery.from)
   to = try city.position(delivery.to)
+  ready_at = delivery.ready_at else 0
   points = try points_of(city, route, now)
 
   var best: Insertion? = none
@@ -234,10 +284,12 @@ fn cheapest(city: City, route: Route, delivery: Delivery, now: Time) -> Insertio
 
     // Ride on with the order in the bag, and try dropping it off after each point.
     approach = city.between(start.place, from)
-    var place = from, time = start.done_at + approach, ridden = start.ridden + approach
+    reached = start.done_at + approach
+    wait = max(ready_at - reached, 0)
+    var place = from, time = reached + wait, ridden = start.ridden + approach
     if time > delivery.deliver_by { continue }
     for drop_off in pickup..points.size {
-      spec reached = max(drop_off - 1, pickup)
+      spec passed = max(drop_off - 1, pickup)
 
       invariant search.is_real(best)
       invariant every tried in 0..pickup {
@@ -245,8 +297,8 @@ fn cheapest(city: City, route: Route, delivery: Delivery, now: Time) -> Insertio
       }
 
       invariant every other in 0..drop_off { search.covers(best, pickup, other) }
-      invariant time == search.carried(pickup, reached)
-      invariant place == if reached == pickup { from } else { points[reached].place }
+      invariant time == search.carried(pickup, passed)
+      invariant place == if passed == pickup { from } else { points[passed].place }
       invariant every point in pickup + 1..drop_off {
         search.carried(pickup, point) <= search.trip.deadline(point)
           and search.trip.space(point) >= delivery.size
@@ -265,15 +317,16 @@ fn cheapest(city: City, route: Route, delivery: Delivery, now: Time) -> Insertio
       delivered = time + last_leg
       if delivered > delivery.deliver_by { continue }
 
-      var detour = ridden + last_leg - points[drop_off].ridden
+      var added = ridden + last_leg - points[drop_off].ridden
       if points.get(drop_off + 1) is some(next) {
         onward = city.between(to, next.place)
         if delivered + onward > next.arrive_by { continue }
-        detour = ridden + last_leg + onward - next.ridden
+        added = ridden + last_leg + onward - next.ridden
       }
 
+      detour = added + wait
       if best is some(other) and other.detour <= detour { continue }
-      best = Insertion { pickup, drop_off, detour }
+      best = Insertion { pickup, drop_off, detour, wait }
     }
   }
 

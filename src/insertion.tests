@@ -3,8 +3,8 @@ import ./city { CityFile, Leg, Place }
 import ./plain
 import ./samples { stop, street }
 
-fn c_to_e(deliver_by: Time = 9000) -> Delivery {
-  Delivery { from: "c", to: "e", size: 2, deliver_by }
+fn c_to_e(deliver_by: Time = 9000, ready_at: Time? = none) -> Delivery {
+  Delivery { from: "c", to: "e", size: 2, deliver_by, ready_at }
 }
 
 // Describes the plan for a courier who is at "a" at time 0.
@@ -46,6 +46,16 @@ test "a wait at another stop counts towards deadlines, but isn't part of the det
   expect planned(2, [stop("d", 0, 9000, ready_at: 1000)], c_to_e(1059)) == "ced +120 by 819"
 }
 
+test "the wait at the order's own pickup is part of the detour, and can move it later in the route" {
+  stops: List<Stop> = [stop("d", 0, 9000)]
+  expect planned(2, stops, c_to_e(ready_at: 120)) == "cde +60 by 8760"
+  expect planned(2, stops, c_to_e(ready_at: 200)) == "cde +140 by 8760"
+  expect planned(2, stops, c_to_e(ready_at: 241)) == "cde +181 by 8760"
+  expect planned(2, [stop("d", 0, 9000, ready_at: 181)], c_to_e(ready_at: 241))
+    == "dce +180 by 8640"
+  expect planned(2, stops, c_to_e(ready_at: 8881)) == "none"
+}
+
 test "a courier with a stop that's ready after its own deadline is given nothing" {
   expect planned(2, [stop("h", 0, 5000, ready_at: 5000)], c_to_e()) == "ceh +0 by 4580"
   expect planned(2, [stop("h", 0, 5000, ready_at: 5001)], c_to_e()) == "none"
@@ -76,18 +86,20 @@ test "the search agrees with riding every possible route" (seed: u32) {
     })
 
     route = Route { at: places[rng.below(4)], space: rng.below(6), stops }
+    deliver_by = Time(rng.below(30))
     delivery = Delivery {
       from: places[rng.below(4)],
       to: places[rng.below(4)],
       size: 1 + rng.below(3),
-      deliver_by: rng.below(30),
+      deliver_by,
+      ready_at: if has_waits { samples.draw_ready_at(edit rng, 0, deliver_by) } else { none },
     }
 
     now = rng.below(4)
 
     found = plan(town, route, "luigi/1", delivery, now)
     expected = plain.best(file, route, "luigi/1", delivery, now)
-    expect found?.detour == expected?.detour
+    expect found?.detour == expected?.detour and found?.wait == expected?.wait
     expect found?.route.stops == expected?.stops
     if found is some(chosen) {
       expect plain.finish(file, route, chosen.route.stops, chosen.start_by) is not none

@@ -77,8 +77,10 @@ fn publish(
   size: Int = 1,
   from: Str = "c",
   to: Str = "d",
+  ready_at: Str? = none,
 ) -> List<Text> {
-  delivery = "\{'from':'{from}','to':'{to}','size':{size},'deliver_by':{deliver_by}}"
+  ready: Text = if ready_at is some(time) { ",'ready_at':{time}" } else { "" }
+  delivery = "\{'from':'{from}','to':'{to}','size':{size},'deliver_by':{deliver_by}{ready}}"
   send(restaurant, "\{'type':'publish','id':'{ticket}','delivery':{delivery}}")
 }
 
@@ -606,7 +608,10 @@ fn open_for_the_evening() -> Int {
 // `t`.
 fn timed_terms(lines: [Text], t: Int) -> List<Text> {
   lines.map(line => match json.try_decode<protocol.Message>(line.replace("'", "\"")) {
-    some(:offer(offer)) => "offer {offer.order} {offer.detour} by {offer.claim_by - t}"
+    some(:offer(offer)) => {
+      waiting: Text = if offer.wait is some(seconds) { " wait {seconds}" } else { "" }
+      "offer {offer.order} {offer.detour}{waiting} by {offer.claim_by - t}"
+    }
     some(:won(won)) => {
       stops = won.route.stops.map(stop => {
         if stop.ready_at is some(ready_at) { "{stop.place}@{ready_at - t}" } else { stop.place }
@@ -615,6 +620,151 @@ fn timed_terms(lines: [Text], t: Int) -> List<Text> {
       "won {won.order}: {stops.join(" ")}"
     }
     else => brief([line]).join("")
+  })
+}
+
+// Publishes luigi/1, which is due at t + 3600.
+fn publish_ready(t: Int, ready_in: Int, from: Str = "square", to: Str = "quay") -> List<Text> {
+  brief(publish("luigi", "1", t + 3600, from: from, to: to, ready_at: "{t + ready_in}"))
+}
+
+// Ann is at the square, and would get to the quay 380 seconds before the food is ready.
+fn offer_ann_a_wait() -> Int {
+  t = open_for_the_evening()
+  start_shift("ann", "square", space: 1)
+  wait_until(t)
+  expect publish_ready(t, 500, from: "quay", to: "hill") == ["open luigi/1"]
+  delivery = "\{'from':'quay','to':'hill','size':1,'deliver_by':{t + 3600},'ready_at':{t + 500}}"
+  offered = "'detour':800,'wait':380,'claim_by':{t + 3180}"
+  expect exchange("ann", "")
+    == ["\{'type':'offer','order':'luigi/1','delivery':{delivery},{offered}}"]
+  t
+}
+
+test "the wait for the food is part of the detour, and shrinks without a new offer" {
+  run_in(town, [], () => {
+    t = offer_ann_a_wait()
+    wait_until(t + 5)
+    expect news("ann") == []
+    expect claim_within("ann", "luigi/1", 794) == [refusal("detour_too_long")]
+
+    label = "'by':{t + 3600},'order':'luigi/1'"
+    pickup = "\{'place':'quay','load':1,{label},'ready_at':{t + 500}}"
+    route = "\{'at':'square','space':1,'stops':[{pickup},\{'place':'hill','load':-1,{label}}]}"
+    expect claim_within("ann", "luigi/1", 795)
+      == ["\{'type':'won','order':'luigi/1','wins':1,'route':{route}}"]
+
+    power_loss()
+    start([])
+    expect sign_in("again", "ann") == ["\{'type':'welcome','name':'ann','wins':1,'route':{route}}"]
+  })
+}
+
+test "a report works from the present time, and brings an offer only if its terms have changed" {
+  run_in(town, [], () => {
+    t = offer_ann_a_wait()
+    wait_until(t + 25)
+    expect timed_terms(report("ann", "square", space: 1), t)
+      == ["ok", "offer luigi/1 775 wait 355 by 3180"]
+    wait_until(t + 400)
+    expect timed_terms(report("ann", "square", space: 1), t)
+      == ["ok", "offer luigi/1 420 wait 0 by 3180"]
+    wait_until(t + 405)
+    expect report("ann", "square", space: 1) == [ok]
+  })
+}
+
+test "a clock that's set back lengthens a wait, but not past a claim's limit" {
+  run_in(town, [], () => {
+    t = offer_ann_a_wait()
+    wait_until(t + 1)
+    scenarios.move_clock(-61s)
+    expect claim_within("ann", "luigi/1", 800) == [refusal("detour_too_long")]
+    expect claim_within("ann", "luigi/1", 859) == [refusal("detour_too_long")]
+    expect timed_terms(claim_within("ann", "luigi/1", 860), t) == ["won luigi/1: quay@500 hill"]
+  })
+}
+
+// She has 180 seconds to spare if she goes by way of the quay.
+fn send_ann_up_the_hill() -> Int {
+  t = open_for_the_evening()
+  start_shift("ann", "square", space: 1, stops: "\{'place':'hill','load':0,'by':{t + 600}}")
+  wait_until(t)
+  t
+}
+
+test "an offer has no wait unless its delivery has a ready time" {
+  run_in(town, [], () => {
+    t = send_ann_up_the_hill()
+    _ = publish("luigi", "1", t + 3600, from: "square", to: "quay")
+    expect timed_terms(exchange("ann", ""), t) == ["offer luigi/1 20 by 180"]
+  })
+}
+
+test "a wait may use all of a courier's spare time, and the offered detour wins up to claim_by" {
+  run_in(town, [], () => {
+    t = send_ann_up_the_hill()
+    _ = publish_ready(t, 180)
+    expect timed_terms(exchange("ann", ""), t) == ["offer luigi/1 200 wait 180 by 180"]
+    if each(false, true) { wait_until(t + 180) }
+    expect timed_terms(claim_within("ann", "luigi/1", 200), t)
+      == ["won luigi/1: square@180 quay hill"]
+  })
+}
+
+test "a wait that would break a promise moves the pickup later in the route" {
+  run_in(town, [], () => {
+    t = send_ann_up_the_hill()
+    _ = publish_ready(t, 181)
+    expect timed_terms(exchange("ann", ""), t) == ["offer luigi/1 360 wait 0 by 200"]
+    expect timed_terms(claim_order("ann"), t) == ["won luigi/1: hill square@181 quay"]
+  })
+}
+
+test "a courier who would arrive as the food does goes before one who would stand waiting" {
+  run_in(town, ["--wave-size=1"], () => {
+    t = open_for_the_evening()
+    start_shift("ann", "square", space: 1)
+    start_shift("bo", "hill", space: 1, stops: "\{'place':'square','load':0,'by':{t + 3600}}")
+    wait_until(t)
+    _ = publish_ready(t, 300)
+    expect timed_terms(exchange("bo", ""), t) == ["offer luigi/1 180 wait 60 by 3240"]
+    wait_until(t + 9)
+    expect news("ann") == []
+    wait_until(t + 11)
+    expect timed_terms(exchange("ann", ""), t) == ["offer luigi/1 410 wait 290 by 3480"]
+    expect news("bo") == []
+  })
+}
+
+// Ann wins an order that leaves her no time to spare, and Luigi publishes another like it.
+fn publish_a_second_from_the_quay(ready_in: Int) -> Int {
+  t = open_for_the_evening()
+  start_shift("ann", "square", space: 2)
+  wait_until(t)
+  _ = publish("luigi", "1", t + 800, from: "quay", to: "hill", ready_at: "{t + 500}")
+  expect brief(claim_order("ann")) == ["offer luigi/1", "won luigi/1"]
+  expect brief(publish("luigi", "2", t + 900, from: "quay", to: "hill", ready_at: "{t + ready_in}"))
+    == ["assigned luigi/1", "open luigi/2"]
+  t
+}
+
+test "two orders can share one wait" {
+  run_in(town, [], () => {
+    t = publish_a_second_from_the_quay(ready_in: 500)
+    expect timed_terms(exchange("ann", ""), t) == ["offer luigi/2 0 wait 0 by 380"]
+    [reply] = claim_order("ann", "luigi/2") else panic("there should be one reply")
+    expect json.decode<protocol.Message>(reply.replace("'", "\"")) is :won(won)
+      and won.route.stops.map(stop => "{stop.order else "?"} {stop.load}")
+        == ["luigi/1 1", "luigi/2 1", "luigi/2 -1", "luigi/1 -1"]
+  })
+}
+
+test "an order isn't offered if waiting for it would make an earlier win late" {
+  run_in(town, [], () => {
+    _ = publish_a_second_from_the_quay(ready_in: 501)
+    wait(25s)
+    expect news("ann") == []
   })
 }
 
@@ -675,7 +825,10 @@ test "an earlier release's win is as it was, and its open order is ready at once
     expect sign_in("ann", "ann") == ["\{'type':'welcome','name':'ann','wins':1,'route':{route}}"]
 
     open_restaurant("luigi")
-    expect brief(publish("luigi", "2", deadline, from: "square", to: "quay")) == ["open luigi/2"]
+    for ready_at in [none, some("null")] {
+      expect brief(publish("luigi", "2", deadline, from: "square", to: "quay", ready_at: ready_at))
+        == ["open luigi/2"]
+    }
 
     start_shift("bo", "square", space: 1)
     wait(11s)

@@ -14,6 +14,7 @@ pub data ModelOrder {
   waves: Int = 0,
   winner: Text? = none,
   holders: Set<Text> = Set(),
+  offered: Map<Text, plain.Best> = Map(),  // the plan that each holder was sent
   decliners: Set<Text> = Set(),
 }
 
@@ -35,6 +36,17 @@ pub fn Model.connect(edit self, name: Str) {
   @waiting_since[name] = @now
 }
 
+// A new route, even one that's the same, has the courier's offers planned again.
+pub fn Model.set_route(edit self, name: Str, route: Route) {
+  @routes[name] = route
+  for _, edit order in @orders { order.offered.swap_remove(name) }
+}
+
+// Whether a courier who sets out at `start` can keep to this plan.
+pub fn Model.can_follow(self, name: Str, plan: plain.Best, start: Int) -> Bool {
+  @routes.get(name) is some(route) and plain.finish(@file, route, plan.stops, start) is not none
+}
+
 // Returns whether the order is accepted.
 pub fn Model.publish(edit self, id: Str, delivery: Delivery) -> Bool {
   if delivery.deliver_by - @now > 24 * 60 * 60 { return false }
@@ -54,13 +66,13 @@ pub fn Model.claim_order(edit self, name: Str, id: Str, max_detour: Int?) -> Boo
   if order.winner is none and order.holders.has(name) and best is some(found) {
     if max_detour is some(limit) and found.detour > limit { return false }
     order.winner = name
-    edit route = @routes.get(name) else panic("there's a plan, so there's a route")
-    route = Route { ..route, stops: found.stops }
+    route = @routes.get(name) else panic("there's a plan, so there's a route")
+    @set_route(name, Route { ..route, stops: found.stops })
     @wins.increment(name)
     @waiting_since[name] = @now
   }
 
-  order.winner == name
+  @orders.get(id)?.winner == name
 }
 
 pub fn Model.settle(edit self) {
@@ -78,6 +90,14 @@ pub fn Model.settle(edit self) {
       order.next_wave = @now + wave_seconds
       for name in ranked {
         if order.holders.size < order.waves * wave_size { order.holders.add(name) }
+      }
+    }
+
+    // Time alone only changes an offer once it's too late for its plan.
+    order.offered.retain((name, plan) => order.holders.has(name) and @can_follow(name, plan, @now))
+    for name in order.holders {
+      if not order.offered.has(name) and @best(name, id) is some(plan) {
+        order.offered[name] = plan
       }
     }
 

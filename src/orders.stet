@@ -25,7 +25,13 @@ pub fn order_id(restaurant: Str, ticket: Ticket) -> OrderId { "{restaurant}/{tic
 // How much room an order takes in a bag.
 pub type OrderSize = Int where 1 <= it <= max_bag_size
 
-pub data Delivery is Json { from: Place, to: Place, size: OrderSize, deliver_by: Time }
+pub data Delivery is Json {
+  from: Place,
+  to: Place,
+  size: OrderSize,
+  deliver_by: Time,
+  ready_at: Time? = none,
+}
 
 pub type Status = open | won(Name) | expired
 

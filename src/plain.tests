@@ -33,12 +33,18 @@ fn travel(file: CityFile, route: Route, stops: [Stop]) -> Int {
   total
 }
 
-pub data Best { stops: List<Stop>, detour: Int }
+pub data Best { stops: List<Stop>, detour: Int, wait: Int }
 
 // Builds and rides every route that has the pickup before the drop-off.
 pub fn best(file: CityFile, route: Route, id: Str, delivery: Delivery, now: Int) -> Best? {
-  pickup = Stop { place: delivery.from, load: delivery.size, by: delivery.deliver_by, order: id }
-  drop_off = Stop { ..pickup, place: delivery.to, load: -delivery.size }
+  drop_off = Stop { place: delivery.to, load: -delivery.size, by: delivery.deliver_by, order: id }
+  pickup = Stop {
+    ..drop_off,
+    place: delivery.from,
+    load: delivery.size,
+    ready_at: delivery.ready_at,
+  }
+
   var possible = List<Best>()
   for first in 0..=route.stops.size {
     for last in first + 1..=route.stops.size + 1 {
@@ -47,7 +53,10 @@ pub fn best(file: CityFile, route: Route, id: Str, delivery: Delivery, now: Int)
       stops.insert(last, drop_off)
       if finish(file, route, stops, now) is none { continue }
       added = travel(file, route, stops) - travel(file, route, route.stops)
-      possible.push(Best { stops, detour: added })
+      arrival = finish(file, route, stops[..first] + [Stop { ..pickup, ready_at: none }], now)
+      collected = finish(file, route, stops[..first + 1], now)
+      wait = (try collected) - (try arrival)
+      possible.push(Best { stops, detour: added + wait, wait })
     }
   }
 

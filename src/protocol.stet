@@ -55,9 +55,16 @@ pub data About { order: OrderId }
 pub data Assigned { order: OrderId, courier: Name }
 pub data Won { order: OrderId, wins: Size, route: Route }
 pub data Refused { reason: Refusal }
-pub data OfferDetails { order: OrderId, delivery: Delivery, detour: Int, claim_by: Time }
 pub data Withdrawn { order: OrderId, reason: Withdrawal }
 pub type Withdrawal = taken | expired | declined | no_longer_fits | disconnected | unknown_order
+
+pub data OfferDetails {
+  order: OrderId,
+  delivery: Delivery,
+  detour: Int,
+  wait: Int? = none,  // only for a delivery that has a ready time
+  claim_by: Time,
+}
 
 // The connection closes after this.
 pub data Problem { reason: ProblemKind, detail: Text? = none }

@@ -51,6 +51,12 @@ pub spec fn done_at(city: City, route: Route, start: Int, count: Int) -> Int {
   max(arrival, route.stops[count - 1].ready_at else 0)
 }
 
+// How long a courier who sets out at `start` stands at this stop.
+pub spec fn wait_at(city: City, route: Route, start: Int, stop: Int) -> Int {
+  arrival = done_at(city, route, start, stop) + (leg_to(city, route, stop) else 0)
+  done_at(city, route, start, stop + 1) - arrival
+}
+
 pub spec fn never_overfills(route: Route) -> Bool {
   every stop in 0..route.stops.size {
     route.stops[..stop + 1].sum(each => each.load) <= route.space

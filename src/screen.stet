@@ -6,21 +6,28 @@ import ./orders { Name, OrderId }
 import ./protocol { Message, OfferDetails, Withdrawal, Withdrawn }
 import ./state { Offer, State }
 
-pub type Screen { courier: Name, shown: Map<OrderId, Offer> = Map() }
+// What a courier sees of an offer. One that's made again on the same terms isn't sent again.
+data Terms { detour: Int, wait: Int, claim_by: Time }
+
+fn terms_of(offer: Offer) -> Terms {
+  Terms { detour: offer.detour, wait: offer.wait, claim_by: offer.claim_by }
+}
+
+pub type Screen { courier: Name, shown: Map<OrderId, Terms> = Map() }
 
 pub fn Screen.new(courier: Name) -> Screen { Screen { courier } }
 
 // The terms that the courier should have on screen. An offer that has run out is about to be
 // renewed or ended by the timer, so until then it's neither sent nor withdrawn.
-spec fn Screen.due_offer(self, state: State, id: OrderId, now: Int) -> Offer? {
+spec fn Screen.due_offer(self, state: State, id: OrderId, now: Int) -> Terms? {
   offer = try state.offers.row((@courier, id))
-  if now <= offer.claim_by { offer } else { @shown.get(id) }
+  if now <= offer.claim_by { terms_of(offer) } else { @shown.get(id) }
 }
 
-fn Screen.due_offers(self, state: State, now: Time) -> Map<OrderId, Offer> {
+fn Screen.due_offers(self, state: State, now: Time) -> Map<OrderId, Terms> {
   claim every id: OrderId { result.get(id) == @due_offer(state, id, now) }
 
-  var due = Map<OrderId, Offer>()
+  var due = Map<OrderId, Terms>()
   for row in state.offers.all().under(@courier) {
     invariant every id: OrderId {
       due.get(id)
@@ -30,7 +37,7 @@ fn Screen.due_offers(self, state: State, now: Time) -> Map<OrderId, Offer> {
     id = row.key().1
     offer = row.value()
     if now <= offer.claim_by {
-      due[id] = offer
+      due[id] = terms_of(offer)
     } else if @shown.get(id) is some(shown) {
       due[id] = shown
     }
@@ -103,10 +110,12 @@ pub fn Screen.catch_up(edit self, state: State, now: Time) -> List<Message> {
 
   for id, offer in due {
     if @shown.get(id) == offer { continue }
+    delivery = state.order(id).delivery
     messages.push(:offer(OfferDetails {
       order: id,
-      delivery: state.order(id).delivery,
+      delivery,
       detour: offer.detour,
+      wait: if delivery.ready_at is none { none } else { offer.wait },
       claim_by: offer.claim_by,
     }))
   }
@@ -120,20 +129,28 @@ spec fn is_stored(state: State, courier: Name, details: OfferDetails, now: Int) 
   state.offers.row((courier, details.order)) is some(offer)
     and now <= offer.claim_by
     and details.detour == offer.detour
+    and details.wait == (if details.delivery.ready_at is none { none } else { some(offer.wait) })
     and details.claim_by == offer.claim_by
     and state.orders.row(details.order)?.delivery == details.delivery
 }
 
 // The order is open, they haven't declined it, and the delivery in the message fits their route
-// with the detour that it gives, up to the time that it gives.
+// up to the time that it gives, with the detour and the wait that it had when the offer was made.
 spec fn is_fair_to_ask(state: State, courier: Name, details: OfferDetails, now: Int) -> Bool {
   state.orders.row(details.order)?.status is some(:open)
     and state.declines.row((details.order, courier)) is none
     and state.city_row() is some(city)
     and state.shifts.row(courier)?.route is some(route)
+    and state.offers.row((courier, details.order)) is some(offer)
     and now <= details.claim_by
-    and insertion.is_smallest_detour(
-      city, route, details.delivery, details.claim_by, details.detour,
+    and insertion.is_best_offer(
+      city,
+      route,
+      details.delivery,
+      offer.made_at,
+      details.detour,
+      details.wait else offer.wait,
+      details.claim_by,
     )
 }
 

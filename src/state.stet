@@ -13,8 +13,9 @@ pub type Session = Text
 // A courier who is connected. They get no offers until they've reported a route.
 pub data Shift { session: Session, waiting_since: Time, route: Route? = none }
 
-// The order fits the courier's route with this detour, until the end of `claim_by`.
-pub data Offer { detour: Int, claim_by: Time }
+// The order fits the courier's route until the end of `claim_by`. The detour, and the part of it
+// that's a wait for the food, are as they were at `made_at`. They can only shrink after that.
+pub data Offer { detour: Int, wait: Int, claim_by: Time, made_at: Time }
 
 // How many orders a courier has won, and their route just after the latest.
 pub data Record { wins: Size, route: Route }
@@ -148,6 +149,13 @@ pub State is saved_state.Stored {
       tx.keeps_rule("an offer is for an open order that the courier hasn't declined", may_be_asked)
     proved require kept_may_be_asked
 
+    is_dated = after.offers.all_changes(before.offers, (_, earlier, later) => {
+      later is not some(offer) or later == earlier or offer.made_at == now
+    })
+
+    kept_is_dated = tx.keeps_rule("an offer's terms are worked out from the present time", is_dated)
+    proved require kept_is_dated
+
     // These are only proved, since they can't be tested quickly.
     if not tx.skips_proof {
       proved require if before.offers_fit() { after.offers_fit() }
@@ -208,9 +216,14 @@ pub spec fn State.holder_count(self, id: OrderId) -> Int { @offers_for(id).size(
 // present route can take it on the offer's terms.
 pub spec fn State.offer_fits(self, name: Name, id: OrderId) -> Bool {
   offer = @offers.row((name, id)) else return true
-  @orders.row(id)?.status is some(:open)
+  city = @city_row() else return false
+  route = @shifts.row(name)?.route else return false
+  order = @orders.row(id) else return false
+  order.status is :open
     and @declines.row((id, name)) is none
-    and @needs_detour(name, id, offer.claim_by, offer.detour)
+    and insertion.is_best_offer(
+      city, route, order.delivery, offer.made_at, offer.detour, offer.wait, offer.claim_by,
+    )
 }
 
 pub spec fn State.offers_fit(self) -> Bool {

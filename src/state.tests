@@ -1,7 +1,7 @@
 // These tests break each rule in `State.rules` on purpose, which the broker never does.
 import ./orders { Delivery, Status }
 
-const offer = Offer { detour: 0, claim_by: 50 }
+const offer = Offer { detour: 0, wait: 0, claim_by: 50, made_at: 0 }
 
 fn order_with(status: Status, size: orders.OrderSize = 1, by: Time = 100) -> Order {
   delivery = Delivery { from: "a", to: "b", size, deliver_by: by }
@@ -66,6 +66,13 @@ test "a new order is due within a day, but one that's already saved may be due a
 test "an order doesn't expire while it could still be delivered" {
   expect not is_allowed(state => state.orders.put("open", order_with(:expired)), now: 100)
   expect is_allowed(state => state.orders.put("open", order_with(:expired)), now: 101)
+}
+
+test "an offer's terms are from the time that it's made or changed" {
+  key: (Name, OrderId) = (each("ann", "di"), "open")
+  expect is_allowed(state => state.offers.put(key, Offer { ..offer, made_at: 5 }), now: 5)
+  expect not is_allowed(state => state.offers.put(key, Offer { ..offer, made_at: 6 }), now: 5)
+  expect not is_allowed(state => state.offers.put(key, Offer { ..offer, detour: 1 }), now: 5)
 }
 
 test "a decline and an offer never go together" {
