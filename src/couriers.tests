@@ -231,3 +231,19 @@ test "an offer that has run out isn't withdrawn while the order fits elsewhere i
   dispatch.renew_offer(edit state, "ann", "luigi/1", 21)
   expect screen.catch_up(state, 21) is [:offer(second)] and second.claim_by == 40
 }
+
+test "an offer that was renewed before the timer got to it isn't sent again as its wait shrinks" {
+  setup = Setup { wave_size: 1, wave_seconds: 10 }
+  ann = Courier { name: "ann", session: "" }
+  var state = samples.state_in(samples.street()), screen = Screen("ann")
+  sign_in(edit state, ann, 0)
+  report(edit state, ann, 0, Route { at: "c", space: 1, stops: [stop("b", 0, 80)] }, 0)
+  delivery = Delivery { from: "c", to: "d", size: 1, deliver_by: 900, ready_at: 300 }
+  _ = dispatch.publish(edit state, setup, "luigi", "1", delivery, 0)
+  expect state.lapsed_offers(21) == [("ann", "luigi/1")]
+
+  report(edit state, ann, 0, Route { at: "c", space: 1, stops: [] }, 21)
+  expect screen.catch_up(state, 21) is [:offer(renewed)] and renewed.wait == 279
+  dispatch.renew_offer(edit state, "ann", "luigi/1", 22)
+  expect screen.catch_up(state, 22) == []
+}

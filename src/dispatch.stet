@@ -360,10 +360,16 @@ pub fn review_offers(edit state: State, name: Name, now: Time) {
 
 // Once an offer has run out, the order may still fit at another point in the route.
 pub fn renew_offer(edit state: State, name: Name, id: OrderId, now: Time) {
-  claim if old state.offers.row((name, id)) is not none { is_planned_afresh(state, name, id, now) }
+  // A report or a wave may have renewed it first, and a wait that has shrunk since isn't news.
+  claim if has_lapsed(old state, (name, id), now) {
+    is_planned_afresh(state, name, id, now)
+  } else {
+    identical(state, old state)
+  }
+
   claim identical(state.shifts, old state.shifts)
   claim if old state.offers_fit() { state.offers_fit() }
 
-  if not state.offers.has((name, id)) { return }
-  offer_if_it_fits(edit state, name, id, now)
+  offer = state.offers.get((name, id)) else return
+  if offer.claim_by < now { offer_if_it_fits(edit state, name, id, now) }
 }
