@@ -29,14 +29,22 @@ pub fn publish(
 ) -> Status {
   spec named = orders.order_id(restaurant, ticket)
 
-  // A new order is accepted if it's in the city, is due within a day, and is within the quotas.
+  // A new order is accepted if it's in the city, is due within a day, is ready by then, and is
+  // within the quotas.
   claim if old state.orders.row(named) is none
       and old state.knows(delivery.from)
       and old state.knows(delivery.to)
       and now <= delivery.deliver_by <= now + 86_400
+      and (delivery.ready_at is not some(ready_at) or ready_at <= delivery.deliver_by)
       and old state.orders.count_by(it => it.open_at, restaurant) < 1_000
       and old state.orders.count_by(it => it.restaurant, restaurant) < 100_000 {
     succeeds
+  }
+
+  claim if old state.orders.row(named) is none
+      and delivery.ready_at is some(ready_at)
+      and ready_at > delivery.deliver_by {
+    fails
   }
 
   claim if succeeds {
@@ -72,6 +80,10 @@ pub fn publish(
 
   if delivery.deliver_by < now { fail Refusal.too_late }
   if delivery.deliver_by > now + max_seconds_ahead { fail Refusal.too_far }
+  if delivery.ready_at is some(ready_at) and ready_at > delivery.deliver_by {
+    fail Refusal.ready_too_late
+  }
+
   if state.orders.count_by(it => it.open_at, restaurant) >= max_open_orders
       or state.orders.count_by(it => it.restaurant, restaurant) >= max_remembered_orders {
     fail Refusal.too_many_orders

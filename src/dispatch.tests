@@ -4,9 +4,22 @@ import ./samples
 
 const delivery = Delivery { from: "a", to: "b", size: 1, deliver_by: 100 }
 
-fn try_publish(edit state: State, restaurant: Str, ticket: Ticket, by: Time = 100) -> Status {
+fn try_publish(
+  edit state: State,
+  restaurant: Str,
+  ticket: Ticket,
+  by: Time = 100,
+  ready_at: Time? = none,
+) -> Status {
   setup = Setup { wave_size: 1, wave_seconds: 10 }
-  publish(edit state, setup, restaurant, ticket, Delivery { ..delivery, deliver_by: by }, 0)
+  publish(
+    edit state,
+    setup,
+    restaurant,
+    ticket,
+    Delivery { ..delivery, deliver_by: by, ready_at },
+    0,
+  )
 }
 
 fn state_with(count: Int, status: Status) -> State {
@@ -28,6 +41,9 @@ test "a restaurant's quotas stop its new orders, but not its retries or anyone e
   expect try_publish(edit state, "luigi", "last") is :open
   expect try_publish(edit state, "luigi", "extra") fails :too_many_orders
   expect try_publish(edit state, "luigi", "extra", by: 86_401) fails :too_far
+  expect try_publish(edit state, "luigi", "extra", by: 86_401, ready_at: 86_402) fails :too_far
+  expect try_publish(edit state, "luigi", "extra", ready_at: 101) fails :ready_too_late
+  expect try_publish(edit state, "luigi", "last", ready_at: 101) fails :id_in_use
   expect try_publish(edit state, "luigi", "last", by: 86_401) fails :id_in_use
   expect try_publish(edit state, "luigi", "last") is :open
   expect try_publish(edit state, "sakura", "first") is :open

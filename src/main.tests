@@ -628,6 +628,48 @@ fn publish_ready(t: Int, ready_in: Int, from: Str = "square", to: Str = "quay") 
   brief(publish("luigi", "1", t + 3600, from: from, to: to, ready_at: "{t + ready_in}"))
 }
 
+test "an order has to be ready by its deadline, and its ready time can't be changed" {
+  run_in(town, [], () => {
+    t = open_for_the_evening()
+    expect publish_ready(t, 3601) == ["refused ready_too_late"]
+    expect status("luigi", "1") == ["refused unknown_order"]
+    for _ in 0..2 { expect publish_ready(t, 3600) == ["open luigi/1"] }
+    expect publish_ready(t, 3599) == ["refused id_in_use"]
+    expect publish("luigi", "1", t + 3600, from: "square", to: "quay") == [refusal("id_in_use")]
+
+    expect brief(publish("luigi", "2", t + 3600, from: "square", to: "quay")) == ["open luigi/2"]
+    expect publish("luigi", "2", t + 3600, from: "square", to: "quay", ready_at: "0")
+      == [refusal("id_in_use")]
+    expect publish("luigi", "3", after(-1), from: "square", to: "quay", ready_at: "{after(5)}")
+      == [refusal("too_late")]
+  })
+}
+
+test "a ready time has the form and range of a deadline, on a delivery or a stop" {
+  with_broker(() => {
+    ready_at = each("1.5", "'soon'", "-1", "253402300800")
+    open_restaurant("luigi")
+    start_shift("ann", "c")
+    for lines in [
+      publish("luigi", "1", after(3600), ready_at: ready_at),
+      report("ann", "c", stops: "\{'place':'d','load':0,'by':0,'ready_at':{ready_at}}"),
+    ] {
+      expect lines is [reply, "closed"]
+        and reply.starts_with("\{'type':'error','reason':'bad_request',")
+    }
+  })
+}
+
+test "an order that's ready already is offered at once, with a wait of 0" {
+  run_in(town, [], () => {
+    t = open_for_the_evening()
+    start_shift("ann", "square", space: 1)
+    wait_until(t)
+    expect publish_ready(t, -60) == ["open luigi/1"]
+    expect timed_terms(exchange("ann", ""), t) == ["offer luigi/1 120 wait 0 by 3480"]
+  })
+}
+
 // Ann is at the square, and would get to the quay 380 seconds before the food is ready.
 fn offer_ann_a_wait() -> Int {
   t = open_for_the_evening()

@@ -50,6 +50,7 @@ pub fn Model.can_follow(self, name: Str, plan: plain.Best, start: Int) -> Bool {
 // Returns whether the order is accepted.
 pub fn Model.publish(edit self, id: Str, delivery: Delivery) -> Bool {
   if delivery.deliver_by - @now > 24 * 60 * 60 { return false }
+  if delivery.ready_at is some(ready_at) and ready_at > delivery.deliver_by { return false }
   @orders[id] = ModelOrder { delivery, next_wave: @now }
   true
 }

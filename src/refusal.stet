@@ -9,6 +9,7 @@ pub type Refusal =
   | id_in_use        // The restaurant has a different order with that id.
   | too_late         // The order's deadline has already passed.
   | too_far          // The order's deadline is more than a day off.
+  | ready_too_late   // The order wouldn't be ready until after its deadline.
   | too_many_orders  // The restaurant has too many orders, either open or in all.
   | stale_route      // The report was written before the courier's latest win.
   | unknown_order    // There's no such order.
