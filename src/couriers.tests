@@ -173,11 +173,12 @@ test "couriers see just what the model says that they should" (seed: u32) {
     seconds: List.filled_by(3, _ => List.filled_by(3, _ => Leg(rng.below(6)))),
   }
 
+  lead_seconds = rng.below(16)
   var trial = Trial {
-    setup: Setup { wave_size: model.wave_size, wave_seconds: model.wave_seconds },
+    setup: Setup { wave_size: model.wave_size, wave_seconds: model.wave_seconds, lead_seconds },
     has_waits: each(false, true),
     state: samples.state_in(City(file)),
-    model: Model { file },
+    model: Model { file, lead_seconds },
   }
 
   for _ in 0..80 {
@@ -200,7 +201,7 @@ test "couriers see just what the model says that they should" (seed: u32) {
 }
 
 test "a claim is checked at its own time, even if the timer hasn't withdrawn the offer yet" {
-  setup = Setup { wave_size: 1, wave_seconds: 10 }
+  setup = Setup { wave_size: 1, wave_seconds: 10, lead_seconds: 600 }
   ann = Courier { name: "ann", session: "" }
   var state = samples.state_in(samples.street())
   sign_in(edit state, ann, 0)
@@ -216,7 +217,7 @@ test "a claim is checked at its own time, even if the timer hasn't withdrawn the
 }
 
 test "an offer that has run out isn't withdrawn while the order fits elsewhere in the route" {
-  setup = Setup { wave_size: 1, wave_seconds: 10 }
+  setup = Setup { wave_size: 1, wave_seconds: 10, lead_seconds: 600 }
   ann = Courier { name: "ann", session: "" }
   var state = samples.state_in(samples.street()), screen = Screen("ann")
   sign_in(edit state, ann, 0)
@@ -233,7 +234,7 @@ test "an offer that has run out isn't withdrawn while the order fits elsewhere i
 }
 
 test "an offer that was renewed before the timer got to it isn't sent again as its wait shrinks" {
-  setup = Setup { wave_size: 1, wave_seconds: 10 }
+  setup = Setup { wave_size: 1, wave_seconds: 10, lead_seconds: 600 }
   ann = Courier { name: "ann", session: "" }
   var state = samples.state_in(samples.street()), screen = Screen("ann")
   sign_in(edit state, ann, 0)

@@ -5,7 +5,7 @@ import ./insertion
 import ./orders { Delivery, Name, Order, OrderId, Status, Ticket }
 import ./refusal { Refusal }
 import ./state { Offer, State, Tally }
-import ./waves { Candidate, WaveSeconds, WaveSize }
+import ./waves { Candidate, LeadSeconds, WaveSeconds, WaveSize }
 
 // These are for each restaurant, so that one can't use up the room that they all share.
 const max_open_orders = 1_000
@@ -15,7 +15,7 @@ const max_remembered_orders = 100_000
 const max_seconds_ahead = 86_400
 
 // What the operator chose at startup.
-pub data Setup { wave_size: WaveSize, wave_seconds: WaveSeconds }
+pub data Setup { wave_size: WaveSize, wave_seconds: WaveSeconds, lead_seconds: LeadSeconds }
 
 // Publishing the same delivery again changes nothing, so a restaurant that got no reply can retry.
 // Returns the order's status.
@@ -55,9 +55,17 @@ pub fn publish(
   claim if old state.orders.row(named)?.delivery == delivery { succeeds }
   claim if old state.orders.row(named) is not none { identical(state, old state) }
 
-  // A new order's first wave goes out at once.
+  // A new order's first wave goes out at once, unless its food is more than the lead time off.
   claim if succeeds and old state.orders.row(named) is none {
-    is_widened(state, setup, named, now, from: 0)
+    if delivery.ready_at is some(ready_at) and ready_at > now + setup.lead_seconds {
+      identical(state.offers, old state.offers)
+        and state.orders.row(named) is some(held)
+        and held.status is :open
+        and held.audience == 0
+        and held.next_wave + setup.lead_seconds == ready_at
+    } else {
+      is_widened(state, setup, named, now, from: 0)
+    }
   }
 
   claim if succeeds {
@@ -89,8 +97,9 @@ pub fn publish(
     fail Refusal.too_many_orders
   }
 
-  state.orders.insert(id, Order { restaurant, delivery, next_wave: now })
-  send_wave(edit state, setup, id, now)
+  first_wave = (delivery.ready_at else now) - setup.lead_seconds
+  state.orders.insert(id, Order { restaurant, delivery, next_wave: first_wave })
+  if first_wave <= now { send_wave(edit state, setup, id, now) }
   :open
 }
 

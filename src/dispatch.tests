@@ -11,7 +11,7 @@ fn try_publish(
   by: Time = 100,
   ready_at: Time? = none,
 ) -> Status {
-  setup = Setup { wave_size: 1, wave_seconds: 10 }
+  setup = Setup { wave_size: 1, wave_seconds: 10, lead_seconds: 600 }
   publish(
     edit state,
     setup,
@@ -49,8 +49,14 @@ test "a restaurant's quotas stop its new orders, but not its retries or anyone e
   expect try_publish(edit state, "sakura", "first") is :open
 }
 
+test "an order that's held back counts towards the quota" {
+  var state = state_with(999, :open)
+  expect try_publish(edit state, "luigi", "last", by: 9000, ready_at: 8000) is :open
+  expect try_publish(edit state, "luigi", "extra") fails :too_many_orders
+}
+
 test "a wave fills the place of an offer that has run out, even if it gets there before the timer" {
-  setup = Setup { wave_size: 1, wave_seconds: 10 }
+  setup = Setup { wave_size: 1, wave_seconds: 10, lead_seconds: 600 }
   var state = samples.state_in(samples.street())
 
   // Ann is on the way, but has to set out within 9 seconds. The others have 40.

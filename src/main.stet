@@ -1,5 +1,5 @@
 // broker --listen HOST:PORT --city FILE --restaurants FILE --couriers FILE [--data DIR]
-//   [--wave-size N] [--wave-seconds N]
+//   [--wave-size N] [--wave-seconds N] [--lead-seconds N]
 //
 // Offers each delivery to couriers in widening waves. README.md describes the protocol.
 import cli
@@ -17,16 +17,17 @@ import ./presence { Connected, Sessions }
 import ./state { State, database }
 import ./talk
 import ./timer
-import ./waves { WaveSeconds, WaveSize }
+import ./waves { LeadSeconds, WaveSeconds, WaveSize }
 
 data Options is cli.Cli {
-  listen: net.Address,             // where clients connect
-  city: cli.File,                  // the places, and the travel times between them
-  restaurants: cli.File,           // the restaurants' names and tokens
-  couriers: cli.File,              // the couriers' names and tokens
-  data: cli.File?,                 // the folder that holds the orders (data by default)
-  wave_size: WaveSize = 3,         // how many couriers each wave adds
-  wave_seconds: WaveSeconds = 10,  // the time between waves
+  listen: net.Address,              // where clients connect
+  city: cli.File,                   // the places, and the travel times between them
+  restaurants: cli.File,            // the restaurants' names and tokens
+  couriers: cli.File,               // the couriers' names and tokens
+  data: cli.File?,                  // the folder that holds the orders (data by default)
+  wave_size: WaveSize = 3,          // how many couriers each wave adds
+  wave_seconds: WaveSeconds = 10,   // the time between waves
+  lead_seconds: LeadSeconds = 600,  // how long before an order is ready its first wave is
 }
 
 fn run_listener(address: net.Address, setup: Setup, members: talk.Members) {
@@ -52,7 +53,12 @@ fn main() {
   system.private_file_modes()  // so that this machine's other users can't read what it saves
   options = cli.read<Options>("broker")
   city = Frozen.of(City(settings.json_file<CityFile>(options.city.path())))
-  setup = Setup { wave_size: options.wave_size, wave_seconds: options.wave_seconds }
+  setup = Setup {
+    wave_size: options.wave_size,
+    wave_seconds: options.wave_seconds,
+    lead_seconds: options.lead_seconds,
+  }
+
   members = talk.Members {
     restaurants: config.tokens_from_file(options.restaurants.path()),
     couriers: config.tokens_from_file(options.couriers.path()),

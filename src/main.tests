@@ -847,6 +847,67 @@ test "a stop that's ready after its own deadline is believed, and ends the couri
   })
 }
 
+test "an order is held back until ten minutes before it's ready, even across a restart" {
+  run_in(town, ["--wave-size=1"], () => {
+    names: List<Text> = ["ann", "bo", "cy"]
+    t = open_for_the_evening()
+    for name in names { start_shift(name, "square", space: 1) }
+    wait_until(t)
+    expect publish_ready(t, 630) == ["open luigi/1"]
+    expect claim_order("bo") == [refusal("not_offered")]
+    expect decline("ann") == ["ok"]
+    expect status("luigi", "1") == ["open luigi/1"]
+
+    if each(false, true) {
+      wait_until(t + 10)
+      start((file_flags + ["--wave-size=1", "--lead-seconds=3600"]).map(flag => copy flag))
+      for name in names {
+        scenarios.close(name)
+        start_shift(name, "square", space: 1)
+      }
+    }
+
+    wait_until(t + 29)
+    for name in names { expect news(name) == [] }
+    wait_until(t + 31)
+    expect timed_terms(exchange("bo", ""), t) == ["offer luigi/1 720 wait 600 by 3480"]
+    wait_until(t + 39)
+    for name in names { expect news(name) == [] }
+    wait_until(t + 41)
+    expect timed_terms(exchange("cy", ""), t) == ["offer luigi/1 710 wait 590 by 3480"]
+    wait(60s)
+    for name in names { expect news(name) == [] }
+  })
+}
+
+test "the operator sets how long before it's ready an order is first offered" {
+  lead = each(0, 45, 86_400)
+  run_in(town, ["--lead-seconds={lead}"], () => {
+    t = open_for_the_evening()
+    start_shift("ann", "square", space: 1)
+    wait_until(t)
+    ready_in = min(lead, 3000)
+    _ = publish_ready(t, ready_in)
+    expect timed_terms(exchange("ann", ""), t)
+      == ["offer luigi/1 {ready_in + 120} wait {ready_in} by 3480"]
+    if lead == 86_400 { return }
+
+    _ = publish("luigi", "2", t + 3600, from: "square", to: "quay", ready_at: "{t + lead + 2}")
+    wait_until(t + 1)
+    expect news("ann") == []
+    wait_until(t + 3)
+    expect timed_terms(exchange("ann", ""), t) == ["offer luigi/2 {lead + 120} wait {lead} by 3480"]
+  })
+}
+
+test "the broker won't start with a lead that's negative or over a day" {
+  with_broker(() => {
+    send_sigterm()
+    outcome = scenarios.run_command("{file_flags.join(" ")} --lead-seconds={each(-1, 86_401)}")
+    expect outcome.exit_code == 2 and outcome.stderr.contains("--lead-seconds")
+  })
+}
+
 // This is the data folder of a release that had no ready times, without its padding. Ann has won
 // luigi/1, and luigi/2 is open. Both are due an hour after it was saved.
 const old_win = embed "old_win/"

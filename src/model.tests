@@ -20,6 +20,7 @@ pub data ModelOrder {
 
 pub data Model {
   file: CityFile,
+  lead_seconds: Int,
   now: Int = 0,
   routes: Map<Text, Route> = Map(),
   waiting_since: Map<Text, Int> = Map(),
@@ -51,7 +52,8 @@ pub fn Model.can_follow(self, name: Str, plan: plain.Best, start: Int) -> Bool {
 pub fn Model.publish(edit self, id: Str, delivery: Delivery) -> Bool {
   if delivery.deliver_by - @now > 24 * 60 * 60 { return false }
   if delivery.ready_at is some(ready_at) and ready_at > delivery.deliver_by { return false }
-  @orders[id] = ModelOrder { delivery, next_wave: @now }
+  first_wave = if delivery.ready_at is some(ready_at) { ready_at - @lead_seconds } else { @now }
+  @orders[id] = ModelOrder { delivery, next_wave: first_wave }
   true
 }
 

@@ -44,6 +44,8 @@ pub data Order {
   outcome_number: Size? = none,  // It was the restaurant's nth order to end, counting from 1.
 }
 
+pub fn Order.has_had_a_wave(self) -> Bool { @audience > 0 }
+
 // When the timer next has something to do for this order.
 pub fn Order.due(self) -> Int {
   if @status is :open { min(@next_wave, @delivery.deliver_by + 1) } else { @forget_at() }

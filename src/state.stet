@@ -149,6 +149,27 @@ pub State is saved_state.Stored {
       tx.keeps_rule("an offer is for an open order that the courier hasn't declined", may_be_asked)
     proved require kept_may_be_asked
 
+    // These two are why nobody is offered an order before its first wave's time.
+    is_held_back = after.orders.all_changes(before.orders, (_, earlier, later) => {
+      match (earlier, later) {
+        (some(was), some(order)) => was.has_had_a_wave()
+          or now >= was.next_wave
+          or (not order.has_had_a_wave() and order.next_wave == was.next_wave)
+        else => true
+      }
+    })
+
+    kept_is_held_back = tx.keeps_rule("a first wave keeps its time", is_held_back)
+    proved require kept_is_held_back
+
+    follows_a_wave = after.offers.all_changes(before.offers, (key, earlier, _) => {
+      earlier is not none or after.orders.get(key.1)?.has_had_a_wave() == true
+    })
+
+    kept_follows_a_wave =
+      tx.keeps_rule("no offer comes before its order's first wave", follows_a_wave)
+    proved require kept_follows_a_wave
+
     is_dated = after.offers.all_changes(before.offers, (_, earlier, later) => {
       later is not some(offer) or later == earlier or offer.made_at == now
     })

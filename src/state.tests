@@ -5,8 +5,10 @@ const offer = Offer { detour: 0, wait: 0, claim_by: 50, made_at: 0 }
 
 fn order_with(status: Status, size: orders.OrderSize = 1, by: Time = 100) -> Order {
   delivery = Delivery { from: "a", to: "b", size, deliver_by: by }
-  Order { restaurant: "luigi", delivery, status, next_wave: 0 }
+  Order { restaurant: "luigi", delivery, status, audience: 1, next_wave: 0 }
 }
+
+const held = Order { ..order_with(:open), audience: 0, next_wave: 30 }
 
 // Ann holds an offer for "open", which Bo has declined. Cy has won "won", and one before it.
 fn is_allowed(make_edit: fn(edit State), now: Time = 0) -> Bool {
@@ -14,6 +16,7 @@ fn is_allowed(make_edit: fn(edit State), now: Time = 0) -> Bool {
   before.orders.put("open", order_with(:open))
   before.orders.put("won", order_with(:won("cy")))
   before.orders.put("far", order_with(:open, by: 365 * 86_400))
+  before.orders.put("held", held)
   before.records.put("cy", record(2))
   before.offers.put(("ann", "open"), offer)
   before.declines.put(("open", "bo"), Decline {})
@@ -73,6 +76,19 @@ test "an offer's terms are from the time that it's made or changed" {
   expect is_allowed(state => state.offers.put(key, Offer { ..offer, made_at: 5 }), now: 5)
   expect not is_allowed(state => state.offers.put(key, Offer { ..offer, made_at: 6 }), now: 5)
   expect not is_allowed(state => state.offers.put(key, Offer { ..offer, detour: 1 }), now: 5)
+}
+
+fn offer_held_order(edit state: State, audience: Size, now: Time) {
+  state.orders.put("held", Order { ..held, audience })
+  state.offers.put(("ann", "held"), Offer { ..offer, made_at: now })
+}
+
+test "an order isn't offered before its first wave, whose time is fixed" {
+  expect is_allowed(state => offer_held_order(edit state, 1, 30), now: 30)
+  expect not is_allowed(state => offer_held_order(edit state, 1, 29), now: 29)
+  expect not is_allowed(state => offer_held_order(edit state, 0, 29), now: 29)
+  expect not is_allowed(state => state.orders.put("held", Order { ..held, next_wave: 29 }))
+  expect is_allowed(state => state.declines.put(("held", "ann"), Decline {}))
 }
 
 test "a decline and an offer never go together" {

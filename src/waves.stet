@@ -4,6 +4,7 @@ import ./orders { Name }
 
 pub type WaveSize = Int where 1 <= it <= 1_000_000
 pub type WaveSeconds = Int where 1 <= it <= 86_400
+pub type LeadSeconds = Int where 0 <= it <= 86_400
 
 // A courier whom the order fits.
 pub data Candidate { name: Name, detour: Int, waiting_since: Time }
