@@ -6,7 +6,7 @@ import ./insertion
 import ./orders { Name, OrderId }
 import ./refusal { Refusal }
 import ./routes { Route }
-import ./state { Decline, Record, Session, Shift, State }
+import ./state { Decline, Record, Session, Shift, State, offer_lasts }
 
 // A courier on one connection.
 pub data Courier { name: Name, session: Session }
@@ -132,7 +132,12 @@ pub fn claim_order(
   }
 
   // Even then it still fits, so only a limit can stop a claim that's in time.
-  claim if old state.offers_fit() and offer is some(terms) and now <= terms.claim_by { is_valid }
+  claim if old state.offers_fit()
+      and is_current(old state, courier)
+      and offer is some(terms)
+      and now <= terms.claim_by {
+    succeeds or (max_detour is not none and fails Refusal.detour_too_long)
+  }
 
   // A new win counts once, and a repeat changes nothing.
   claim if succeeds and was_open {
@@ -164,6 +169,7 @@ pub fn claim_order(
   claim if succeeds and old state.offers_fit() { state.offers_fit() }
 
   name = courier.name
+  proof offer_lasts(state, name, id, now)
   shift = shift_of(state, courier)
   order = state.orders.get(id) else fail Refusal.unknown_order
   match order.status {

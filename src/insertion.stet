@@ -5,7 +5,8 @@ import ./city { City, Place }
 import ./clock { Time }
 import ./orders { Delivery, OrderId }
 import ./routes {
-  Route, Stop, done_at, keeps_deadlines, leg_to, max_stops, never_overfills, ride, wait_at,
+  Route, Stop, done_at, keeps_deadlines, latest_arrival, leg_to, max_stops, never_overfills, ride,
+  wait_at,
 }
 
 // The pickup and the drop-off each come after this many of the route's own stops. The detour is the
@@ -64,6 +65,8 @@ pub fn plan(city: City, route: Route, id: OrderId, delivery: Delivery, now: Time
   start_by = planned.latest_start(city) else panic("the search left the city")
   if start_by < now { panic("the search missed a deadline") }
   if not planned.fits_in_bag() { panic("the search overfilled the bag") }
+  spec way = Way { route: planned, first: insertion.pickup, last: insertion.drop_off + 1 }
+  proof best_way_is_best_offer(city, route, delivery, way, now, start_by)
   Plan { route: planned, detour: insertion.detour, wait: insertion.wait, start_by }
 }
 
@@ -249,6 +252,8 @@ fn points_of(city: City, route: Route, now: Time) -> List<Point>? {
   for index in reverse 1..points.size {
     invariant points.size == trip.last() + 1
     invariant every each in 0..points.size { trip.is_point(points[each], each) }
+    invariant every each in index..points.size { points[each].arrive_by == trip.arrive_by(each) }
+    invariant leave_by == trip.arrive_by(index) - (leg_to(city, route, index - 1) else 0)
 
     arrive_by = routes.arrive_by(points[index].ready_at, min(points[index].by, leave_by))
     points[index].arrive_by = arrive_by
@@ -274,7 +279,7 @@ fn cheapest(city: City, route: Route, delivery: Delivery, now: Time) -> Insertio
   var best: Insertion? = none
   for pickup, start in points {
     invariant search.is_real(best)
-    invariant every point in 0..pickup { search.trip.arrival(point) <= search.trip.deadline(point) }
+    invariant every point in 0..pickup { search.trip.done(point) <= search.trip.deadline(point) }
     invariant every tried in 0..pickup {
       every other in 0..points.size { search.covers(best, tried, other) }
     }
@@ -298,6 +303,7 @@ fn cheapest(city: City, route: Route, delivery: Delivery, now: Time) -> Insertio
 
       invariant every other in 0..drop_off { search.covers(best, pickup, other) }
       invariant time == search.carried(pickup, passed)
+      invariant ridden == search.ridden(pickup, passed)
       invariant place == if passed == pickup { from } else { points[passed].place }
       invariant every point in pickup + 1..drop_off {
         search.carried(pickup, point) <= search.trip.deadline(point)

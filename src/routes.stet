@@ -1,4 +1,6 @@
 // A courier's route, and what it means for one to be possible.
+part proofs/routes
+
 import json { Json }
 import ./city { City, Place }
 import ./clock { Time }
@@ -35,6 +37,8 @@ pub spec fn leg_to(city: City, route: Route, stop: Int) -> Int? {
 
 // The travel time to the first `count` stops, without any waits.
 pub spec fn ride(city: City, route: Route, count: Int) -> Int {
+  claim 0 <= result <= 604_800 * max(count, 0)
+
   if count <= 0 {
     0
   } else {
@@ -44,7 +48,7 @@ pub spec fn ride(city: City, route: Route, count: Int) -> Int {
 
 // When a courier who sets out at `start` has done the first `count` stops, waits included.
 pub spec fn done_at(city: City, route: Route, start: Int, count: Int) -> Int {
-  claim result >= start
+  claim start <= result <= max(start, 253_402_300_799) + 604_800 * max(count, 0)
 
   if not (0 < count <= route.stops.size) { return start }
   arrival = done_at(city, route, start, count - 1) + (leg_to(city, route, count - 1) else 0)
@@ -97,9 +101,16 @@ pub fn Route.latest_start(self, city: City) -> Int? {
 
   var latest = Int.max_value()
   for index, stop in reverse @stops {
+    invariant latest == latest_arrival(city, self, index) - (leg_to(city, self, index) else 0)
+    invariant every later in index..@stops.size { leg_to(city, self, later) is not none }
+
     from = if index == 0 { @at } else { @stops[index - 1].place }
     leg = try city.travel(from, stop.place)
     latest = arrive_by(stop.ready_at else 0, min(stop.by, latest)) - leg
+  }
+
+  prove every start: Time { keeps_deadlines(city, self, start) == (start <= latest) } by {
+    if @stops.size > 0 { latest_arrival_decides(city, self, start, 0) }
   }
 
   latest

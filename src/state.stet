@@ -247,6 +247,31 @@ pub spec fn State.offer_fits(self, name: Name, id: OrderId) -> Bool {
     )
 }
 
+// Such an offer can be taken until `claim_by`, and unless the clock goes back, for its detour.
+pub proof fn offer_lasts(state: State, name: Name, id: OrderId, now: Time) {
+  claim if state.offer_fits(name, id)
+      and state.offers.row((name, id)) is some(offer)
+      and now <= offer.claim_by {
+    state.can_take(name, id, now)
+      and if offer.made_at <= now or state.orders.row(id)?.delivery.ready_at is none {
+        every detour: Int {
+          if state.needs_detour(name, id, now, detour) { detour <= offer.detour }
+        }
+      }
+  }
+
+  if state.offer_fits(name, id)
+      and state.offers.row((name, id)) is some(offer)
+      and now <= offer.claim_by
+      and state.city_row() is some(city)
+      and state.shifts.row(name)?.route is some(route)
+      and state.orders.row(id) is some(order) {
+    insertion.offer_lasts(
+      city, route, order.delivery, offer.made_at, offer.detour, offer.wait, offer.claim_by, now,
+    )
+  }
+}
+
 pub spec fn State.offers_fit(self) -> Bool {
   every name: Name {
     every id: OrderId { @offer_fits(name, id) }
