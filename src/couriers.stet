@@ -151,7 +151,8 @@ pub fn claim_order(
     state.orders.row(id)?.status is some(:won(winner)) and winner == courier.name
   }
 
-  // A new win adds the order to the winner's route, which still works if they set out now.
+  // A new win adds the order to the winner's route, which still works if they set out now, and is
+  // within any limit.
   claim if succeeds and old state.is_open(id) {
     old state.shifts.row(courier.name)?.route is some(before)
       and state.shifts.row(courier.name)?.route is some(after)
@@ -159,6 +160,9 @@ pub fn claim_order(
       and state.orders.row(id) is some(won)
       and state.city_row() is some(city)
       and insertion.is_safe_plan(city, before, after, won.delivery, now)
+      and if max_detour is some(limit) {
+        insertion.is_within(city, before, after, won.delivery, now, limit)
+      }
   }
 
   // Nobody is left holding an offer for it.

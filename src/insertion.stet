@@ -229,7 +229,6 @@ fn points_of(city: City, route: Route, now: Time) -> List<Point>? {
     invariant points.size == done + 1 and trip.is_point(last, done)
     invariant every index in 0..points.size { trip.is_point(points[index], index) }
 
-    prove stop.place == trip.place(done + 1)
     prove trip.space(done + 1) == trip.space(done) - stop.load
     place = try city.position(stop.place)
     leg = city.between(last.place, place)

@@ -224,7 +224,6 @@ proof fn planned_detour(search: Search, planned: Route, pickup: Int, drop_off: I
 
   planned_ride(search, planned, pickup, drop_off, search.trip.last() + 2)
   planned_done(search, planned, pickup, drop_off, pickup)
-  planned_done(search, planned, pickup, drop_off, pickup + 1)
 }
 
 proof fn room_is_enough(search: Search, planned: Route, pickup: Int, drop_off: Int) {
@@ -280,14 +279,8 @@ proof fn time_is_needed(search: Search, planned: Route, pickup: Int, drop_off: I
     done_at(search.trip.city, planned, search.trip.now, count) <= planned.stops[count - 1].by
   }
 
-  prove every point in 0..pickup + 1 { search.trip.done(point) <= search.trip.deadline(point) } by {
-    planned_done(search, planned, pickup, drop_off, point)
-  }
-
   prove every point in pickup + 1..drop_off + 1 {
     search.carried(pickup, point) <= search.trip.deadline(point)
-  } by {
-    planned_done(search, planned, pickup, drop_off, point + 1)
   }
 
   planned_done(search, planned, pickup, drop_off, drop_off + 2)
@@ -374,22 +367,6 @@ proof fn best_beats_a_safe_way(search: Search, best: Insertion?, way: Way) {
   safe_positions_work(search, way.route, way.first, way.last)
 }
 
-proof fn best_is_found(search: Search, best: Insertion?, planned: Route) {
-  require search.is_best(best)
-  require is_safe_plan(
-    search.trip.city, search.trip.route, planned, search.delivery, search.trip.now,
-  )
-  claim best is not none
-
-  prove every last in 0..planned.stops.size {
-    every first in 0..last {
-      if adds_at(search.trip.route, planned, search.delivery, first, last) { best is not none }
-    }
-  } by {
-    best_beats_a_safe_way(search, best, Way { route: planned, first, last })
-  }
-}
-
 proof fn best_is_smallest(search: Search, best: Insertion?) {
   require search.is_real(best), search.is_best(best)
   claim (best is not none)
@@ -398,16 +375,6 @@ proof fn best_is_smallest(search: Search, best: Insertion?) {
     is_smallest_detour(
       search.trip.city, search.trip.route, search.delivery, search.trip.now, found.detour,
     )
-  }
-
-  prove every planned: Route {
-    if is_safe_plan(
-      search.trip.city, search.trip.route, planned, search.delivery, search.trip.now,
-    ) {
-      best is not none
-    }
-  } by {
-    best_is_found(search, best, planned)
   }
 
   prove every way: Way {
@@ -421,8 +388,6 @@ proof fn best_is_smallest(search: Search, best: Insertion?) {
   if best is some(found) {
     witness = search.route_with(found.pickup, found.drop_off)
     working_positions_are_safe(search, witness, found.pickup, found.drop_off)
-    way = Way { route: witness, first: found.pickup, last: found.drop_off + 1 }
-    prove search.allows(way) and search.detour_of(way) == found.detour
   }
 }
 
@@ -470,7 +435,6 @@ proof fn best_way_is_best_offer(
     start_by,
   )
 
-  way_lasts(city, route, delivery, way, now, start_by)
   prove every other: Way {
     if delivery.ready_at is none and other.is_safe(city, route, delivery, start_by) {
       way.detour(city, route, now) <= other.detour(city, route, start_by)
@@ -509,6 +473,7 @@ pub proof fn offer_lasts(
         }
     }
   } by {
+    // The offered way is still safe, and its wait is no longer than it was.
     way_lasts(city, route, delivery, way, now, start_by)
     way_lasts(city, route, delivery, way, min(made_at, now), max(made_at, now))
   }

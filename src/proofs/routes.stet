@@ -47,7 +47,5 @@ pub proof fn sooner_start_is_on_time(city: City, route: Route, sooner: Time, lat
 
   prove every stop in 0..route.stops.size {
     done_at(city, route, sooner, stop + 1) <= done_at(city, route, later, stop + 1)
-  } by {
-    sooner_start_ends_no_later(city, route, sooner, later, stop + 1)
   }
 }
