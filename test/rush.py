@@ -2,7 +2,8 @@
 """Runs the built broker through a dinner rush, on real sockets.
 
 Every courier has the longest route that can take an order. A restaurant publishes as many orders
-as it may have open, and then everyone claims all that they were offered, at once.
+as it may have open, and then everyone claims all that they were offered, at once. Half of the
+orders and half of the stops have a ready time.
 
 Usage: rush.py [COURIERS [STOPS [SECONDS_BEFORE_CLAIMS]]], with PROGRAM and PORT set.
 """
@@ -34,7 +35,7 @@ def write_files():
 def check_route(route, start):
     place, space, now = route["at"], route["space"], start
     for stop in route["stops"]:
-        now += seconds[place][stop["place"]]
+        now = max(now + seconds[place][stop["place"]], stop.get("ready_at", 0))
         place = stop["place"]
         space -= stop["load"]
         assert space >= 0 and now <= stop["by"], route
@@ -73,6 +74,8 @@ async def start_shift(name, deadline):
     client = Client(name)
     await client.sign_in("courier")
     stops = [{"place": rng.choice(places), "load": 0, "by": deadline} for _ in range(STOPS)]
+    for stop in stops[::2]:
+        stop["ready_at"] = int(time.time()) + rng.randrange(20000)
     route = {"at": rng.choice(places), "space": 4, "stops": stops}
     assert await client.ask(type="report", route=route) == {"type": "ok"}
     return client
@@ -104,6 +107,8 @@ async def rush():
     for n in range(ORDERS + 1):
         ends = {"from": rng.choice(places), "to": rng.choice(places)}
         delivery = {**ends, "size": 1, "deliver_by": deadline}
+        if n % 2:
+            delivery["ready_at"] = int(time.time()) + rng.randrange(605)  # A few are held back.
         reply = await luigi.ask(type="publish", id=str(n), delivery=delivery)
         if n < ORDERS:
             assert reply == {"type": "open", "order": f"luigi/{n}"}, reply
