@@ -23,18 +23,18 @@ None.
 - A detour is the travel time that an order adds to the whole route, plus the wait at its own pickup for a courier who sets out now. Waits at other stops count towards deadlines, but aren't part of a detour. The courier's own stops are never reordered. Of equal detours in one route, the earliest pickup is taken, and then the earliest drop-off.
 - A wait that shrinks sends no new offer by itself. A report or a win plans the courier's offers again from the present time, so even a report of the same route may bring a smaller detour.
 - Between couriers with equal detours, the one who has waited longest since signing in or winning goes first, and then the first by name.
-- An order's first wave is `--lead-seconds` before its `ready_at`, or at once if that time has come. It's fixed on publishing, and until then the order is open and offered to nobody.
+- A first wave's time is fixed on publishing, and a restart keeps it. One that falls due while the broker is down is made as it starts, and reaches only those who have reported by then.
 - Wave n tops the audience up to n times the wave size. A courier keeps an offer for as long as it fits, even if better couriers arrive. An offer that runs out in the second of a wave, and can't be renewed, has no place in it. A place that's freed later, and a courier who has just arrived, wait for the next wave.
 - A courier whose route can't be kept even with the order in it gets no offer, such as one with a stop that's ready after its own deadline. Neither does one with more than 62 stops.
 - A courier leaves the waves when their connection ends. If the disk is failing then, they leave within a few seconds of its working again.
 - A courier whose offer stopped fitting, or who was disconnected, may be offered that order again.
 - An offer that runs out is renewed if the order fits elsewhere in the route. The courier then just gets the new offer. Otherwise it's withdrawn. Either comes a moment after `claim_by`.
 - A decline counts even if the courier holds no offer at the time. One who declines gets their withdrawal at once, and no second one when the order is won.
-- A claim is planned again when it arrives, so one that comes just after `claim_by` may need a longer detour. A winner who claims again gets the route from their latest win.
+- A claim is planned again when it arrives, so one that comes just after `claim_by` may need a longer detour. One that's in time may win another place in the route than the one offered, if a shorter wait has made that cheaper. A limit covers the wait as it is at that claim, which a later win may change. A winner who claims again gets the route from their latest win.
 - A `max_detour` of `null` is a `bad_request`, so that an app which fails to work out its limit doesn't claim without one. So is one that's written as `120.0` or `1e2`, or doesn't fit in 64 bits.
 - A report with the right `wins` is believed. A stop that it leaves out is taken as done, even one that was won. So an app that takes `wins` from the `welcome` and reports an old route is offered orders that clash with its win.
 - An order that was saved before deadlines had a limit keeps its deadline, however far off. A `deliver_by` past the year 9999, such as one in milliseconds, isn't a time, so it's a `bad_request` and not `too_far`.
 - An order that nobody wins expires just after its deadline. Every order is forgotten a week after its deadline, and its id can then be used for a new one.
 - Only a public address is told `try_later`, after 30 wrong tokens, and then it gets one more guess every 2 seconds. A token of 16 bytes or more is always checked.
-- Neither a restart nor a clock that's set back brings a wave forward. After a restart, an order reaches nobody until its next wave, which keeps its time even if `--wave-seconds` has been lowered. A clock that's set back ten minutes holds waves up for ten minutes. It also lengthens waits, so a claim may then be over its limit.
+- Neither a restart nor a clock that's set back brings a wave forward. After a restart, an order reaches nobody until its next wave, which keeps its time even if `--wave-seconds` has been lowered. A clock that's set back ten minutes holds waves up for ten minutes. It also lengthens waits, so a claim may then be over its limit. The offer on screen keeps its old terms until the courier reports or wins, or it runs out.
 - Deadlines and waves follow the machine's clock, in whole seconds. So the first wave's head start may be up to a second short, which leaves almost none with `--wave-seconds 1`. A first wave that was held back may come up to a second before the clock shows its time, since the present time is rounded up.

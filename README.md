@@ -1,5 +1,5 @@
 # Widening Courier Offers
-A broker that offers each delivery to couriers in widening waves, starting with those whose routes need the smallest detour. Nobody is offered an order that would overfill their bag or make them miss a deadline. The first valid claim wins, and everyone else who holds the offer gets a withdrawal.
+A broker that offers each delivery to couriers in widening waves, starting with those whose routes need the smallest detour. Nobody is offered an order that would overfill their bag or make them miss a deadline, with all their waiting counted. The first valid claim wins, and everyone else who holds the offer gets a withdrawal.
 
 ## Running it
     stet build
@@ -13,6 +13,7 @@ A broker that offers each delivery to couriers in widening waves, starting with 
 - In the city, `seconds[i][j]` is the travel time from place i to place j. Include any time that's spent at a stop.
 - Each line of a token file is a name, a 0 and that member's token. These files and the city are read at startup.
 - The first wave reaches 3 couriers, and every 10 seconds the audience grows by 3. Change those with `--wave-size` and `--wave-seconds`.
+- An order's first wave is 600 seconds before its food is ready, or at once if that time has come. Change that with `--lead-seconds`, which takes 0 to 86,400. Orders that are already published keep their times.
 - Orders, wins and declines are saved in the `--data` folder before they're confirmed.
 - There's no TLS, so put a TLS proxy in front before tokens cross a network. Guesses that come through a local proxy aren't limited, so make each token from 16 random bytes, as above.
 
@@ -33,6 +34,10 @@ Each message is one line of JSON over TCP, whose `type` says what it is. Times a
 
 A **route** is `{"at", "space", "stops"}`: the courier's place, the free space in their bag now, and their remaining stops in order. A **stop** is `{"place", "load", "by"}`, where `load` is what goes into the bag (negative for a drop-off) and `by` is its deadline. The stops that the broker adds also have an `order`. A **delivery** is `{"from", "to", "size", "deliver_by"}`.
 
+A delivery or a stop may also have **`ready_at`**, a time that may be in the past. `null` is the same as leaving it out. A courier who reaches a stop sooner waits until then, and the stop still has to be done by its `by`. The pickup that the broker adds has the delivery's `ready_at`.
+
+A **detour** is the travel time that an order adds, plus the wait at that order's own pickup, for a courier who sets out now. Waits at other stops count towards deadlines, but aren't part of a detour.
+
 | A courier sends | With | The reply |
 |-|-|-|
 | `courier`, first | `token`, and optionally `showing` | `welcome`, with `name`, `wins` and, if they've ever won, the `route` just after their latest win |
@@ -42,10 +47,12 @@ A **route** is `{"at", "space", "stops"}`: the courier's place, the free space i
 
 | A courier is pushed | With |
 |-|-|
-| `offer` | `order`, `delivery`, `detour` in seconds and `claim_by`, until which that detour is possible. A later offer for the same order replaces it |
+| `offer` | `order`, `delivery`, `detour` in seconds and `claim_by`, the last second for setting out on the offered plan. If the delivery has a `ready_at`, `wait` is how much of the detour is the wait for it. A later offer for the same order replaces it |
 | `withdrawn` | `order`, and a `reason`: `taken`, `declined`, `expired`, `no_longer_fits`, `disconnected` or `unknown_order` |
 
 - **Send the `detour` that the courier saw as each claim's `max_detour`.** A detour can grow before the claim arrives, after another win or once `claim_by` has passed, and a win can't be undone. If the smallest detour is then over the limit, the claim is refused, and the courier keeps the offer, is sent its new terms and may claim again. A claim with no limit wins on whatever detour it needs, and a winner who claims again gets `won` whatever the limit.
+- A wait shrinks as time passes, and that alone sends no new offer. So an offer's `detour` is the most that it will cost up to `claim_by`, unless the broker's clock is set back. A report then brings the new terms.
+- **Keep `ready_at` on the stops that you report,** or the broker won't count those waits, and may offer what would make the courier late.
 - A report replaces the whole route. Its `wins` has to be the count from the latest `welcome` or `won`, so that a report which crosses a win can't erase that order's stops.
 - Offers end with their connection. After reconnecting, list the orders that are still on screen in `showing`, and each gets a `withdrawn` or a `won`.
 
@@ -55,7 +62,7 @@ A **route** is `{"at", "space", "stops"}`: the courier's place, the free space i
 | `publish` | `id` and `delivery` | the order's status |
 | `status` | `id` | the order's status |
 
-A status is `open`, `assigned` (with `courier`) or `expired`. Each has the `order`, which is the restaurant's name and the id, as in `luigi/17`. A restaurant may have several connections, and each is also pushed the status of every order that ends while that connection is open.
+A status is `open`, `assigned` (with `courier`) or `expired`. Each has the `order`, which is the restaurant's name and the id, as in `luigi/17`. An order that's held back for its first wave is `open` and counts towards the quotas. It can be declined, but not yet claimed. A restaurant may have several connections, and each is also pushed the status of every order that ends while that connection is open.
 
 Any request may be answered by `refused`, which changes nothing:
 
@@ -64,7 +71,7 @@ Any request may be answered by `refused`, which changes nothing:
 | `bad_token`, `try_later` | The token is wrong, or this address has guessed too often. The connection closes |
 | `replaced` | The courier has signed in elsewhere. This is pushed too, and the connection closes |
 | `unknown_place`, `unknown_order` | There's no such place or order |
-| `id_in_use`, `too_late`, `too_far`, `too_many_orders` | That id has another delivery, the deadline has passed or is more than a day off, or the restaurant is at its quota |
+| `id_in_use`, `too_late`, `too_far`, `ready_too_late`, `too_many_orders` | That id has another delivery (even if only `ready_at` differs), the deadline has passed or is more than a day off, `ready_at` is after the deadline, or the restaurant is at its quota |
 | `stale_route` | The report's `wins` is wrong |
 | `taken`, `expired`, `not_offered`, `no_longer_fits` | Why a claim lost |
 | `detour_too_long` | The claim would have won, but only with a detour of more than its `max_detour` |
@@ -79,27 +86,29 @@ An `error` closes the connection. Its `reason` is `bad_request` (with a `detail`
 **Speed.** A wave looks at every courier. Publishing 1,000 orders took 2 seconds with 2,000 couriers who had 6 stops each, and 2 minutes with 5,000 who had 62. If the broker falls behind, waves come late.
 
 ## What's proved
-A *safe* way to take an order adds its pickup and then its drop-off to the courier's route, keeps their own stops in order and the total within 64, never overfills the bag, and meets every deadline. The travel times are those in the operator's table.
+A *safe* way to take an order adds its pickup and then its drop-off to the courier's route, keeps their own stops in order and the total within 64, never overfills the bag, and meets every deadline once the waits at all of its stops are counted. Its pickup has the delivery's `ready_at`, and its drop-off has none. The travel times are those in the operator's table.
 
 **Of every change,** including any that's added later:
-- Each offer is for an open order that the courier hasn't declined. There's a safe way to take it if they set out by `claim_by`, and `detour` is the least time that such a way adds. That holds at startup too.
+- Each offer is for an open order that the courier hasn't declined. There's a safe way to take it if they set out by `claim_by`. Its `detour` and `wait` are that way's at the time when the offer was made or last changed, and no safe way had a smaller detour then. With no `ready_at`, none has at `claim_by` either. That holds at startup too.
+- Nobody is given an offer for an order that hasn't had its first wave. Once an order is saved, that wave's time doesn't move, and the wave isn't made before it, counting in whole seconds.
 - No courier gets a new offer while another, who could safely take that order and neither holds nor has declined it, needs a shorter detour.
 - An order is only won by a courier who held an offer. Their new route is a safe way to take it from the time of the claim. The win is recorded with that route and raises their `wins`, which never falls.
 - No new order is due more than a day after the present time, rounded up to a whole second.
 - An order's winner never changes. It doesn't expire, and isn't forgotten, until its deadline has passed. A decline is kept for as long as its order.
 
 **Of each request:**
-- A claim with a `max_detour` either leaves the courier's route alone, or adds no more than that to it. Reading the limit from the line is only tested.
+- A claim with a `max_detour` either leaves the courier's route alone, or adds no more than that to it, in riding and the wait for that food together. Reading the limit from the line is only tested.
 - A claim on the courier's newest connection wins just when they hold an offer that they can still safely take within any limit that it gives, or have already won that order. It gets `detour_too_long` just when the limit is all that stops it. A claim that loses changes nothing.
-- A claim that's made by `claim_by`, with no limit or one of at least the offered detour, wins with no more than that detour, unless the offer has ended or been replaced. A report or another win can replace it before the courier has seen the new terms.
+- A claim that's made by `claim_by`, with no limit or one of at least the offered detour, wins with no more than that detour, unless the offer has ended or been replaced. A report or another win can replace it before the courier has seen the new terms. If the order has a `ready_at` and the clock has gone back to before the offer was made, the claim may need a longer detour, but only its limit can stop it.
 - A report with the wrong `wins` is refused. One with the right count, on the newest connection and inside the city, replaces the route.
 - Signing in or out clears a courier's route. Apart from that, only their own report or win changes it, and no wave, expiry or renewal does.
 - A courier can decline any order that the broker remembers and they haven't won.
-- A new order that's inside the city, not late, due within a day and within the quotas is accepted, and its first wave is made at once. Publishing a saved order again gives its status and changes nothing, however far off its deadline is.
+- A new order that's inside the city, not late, due within a day, ready by its deadline and within the quotas is accepted, and one that's ready after its deadline is refused. Its first wave is set for the lead time before its `ready_at`, or made at once if that time has come or it has none. Publishing a saved order again gives its status and changes nothing, however far off its deadline is.
 
 **Of waves and the timer's steps:**
 - The search finds the smallest detour whenever there's a safe way, and never panics.
 - A wave adds the wave size to the audience, and fills each place with an offer that hasn't run out, unless nobody is left to ask. Those who hold such an offer keep it.
+- The timer's step for renewing an offer changes nothing unless that offer has run out.
 - The timer's lists have every wave, expiry and offer that's due. A step makes the wave or expires the order if that's due, and not before, counting in whole seconds.
 
 **Of the messages that are worked out for a courier:**
@@ -114,11 +123,11 @@ A *safe* way to take an order adds its pickup and then its drop-off to the couri
 - Any request or wave also needs a disk that works, and memory to spare.
 - A courier's report and the machine's clock are believed.
 
-**Checked at run time too.** The store tests each change against the rules about winners, counts, new deadlines, expiry and declines, and saves nothing if one is broken. Each plan is checked against the bag and the deadlines. Startup checks that there are no offers yet.
+**Checked at run time too.** The store tests each change against the rules about winners, counts, new deadlines, expiry, declines, first waves and the time that an offer is worked out from, and saves nothing if one is broken. Each plan is checked against the bag and the deadlines. Startup checks that there are no offers yet.
 
 ## What's only tested
 - How ties are broken, against riding every possible route and against a plain model of the broker. The model also compares who holds each offer through random shifts, with the timer's steps in any order.
-- On a simulated machine: reading the files and flags, sign-in, the limit on guesses, that tokens aren't sent back, logged or saved, reading requests, the reasons for refusals that aren't named above, writing and sending the messages, all that a restaurant is told, that the timer runs on time, that a courier whose connection has ended is signed out, claims made at once, that an earlier release's data opens, and that confirmed wins and declines survive crashes and bad disks.
+- On a simulated machine: reading the files and flags, sign-in, the limit on guesses, that tokens aren't sent back, logged or saved, reading requests, the reasons for refusals that aren't named above, writing and sending the messages, all that a restaurant is told, that the timer runs on time, that a courier whose connection has ended is signed out, claims made at once, that an earlier release's data opens, that a restart keeps a first wave's time, and that confirmed wins and declines survive crashes and bad disks.
 - On real sockets: the longest routes and the most open orders, by test/rush.py, a full broker, by test/crowd.py, and one that's short of memory, by test/memory.py.
 
 ## The code
@@ -126,7 +135,7 @@ A *safe* way to take an order adds its pickup and then its drop-off to the couri
 |-|-|
 | city, clock, orders, routes | the values, and what makes a route possible |
 | insertion, waves | where an order fits in a route, and who is best placed |
-| proofs/insertion | why the search is right |
+| proofs/routes, proofs/insertion | how waits bear on deadlines, and why the search is right |
 | state | the tables, and the rules for every change |
 | dispatch, couriers, refusal | the changes, none of which waits |
 | memory | when there's no room for more offers |
