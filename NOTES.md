@@ -1,19 +1,21 @@
 # Notes
 
 ## Open questions
-None.
+- Should a new ready time undo a decline? The ticket gives a rescheduled order "a clean slate", "whoever was asked before", but SPEC.md says that a courier who declined is never asked about that order again. The broker keeps to SPEC.md (rule 4), so one who declined because of the old time isn't asked about the new one.
 
 ## Rules that must always hold
 1. I'm never offered an order, and never win one, that would overfill my bag.
 2. I'm never offered an order, and never win one, that would make me miss a deadline once all my waiting is counted, whether it's that order's or one that I've already promised.
 3. An order has only one winner, who is the first to make a valid claim. A win that was confirmed stands, even after a crash.
-4. Once I've declined an order, I'm never asked about it again, even if I reconnect or the broker restarts.
+4. Once I've declined an order, I'm never asked about it again, even if I reconnect, it's rescheduled or the broker restarts.
 5. If I saw an offer and someone else wins it, I get a withdrawal.
-6. A wave never passes me over for a courier who needs a longer detour, and an order that nobody claims reaches more couriers as time passes.
+6. A wave never passes me over for a courier who needs a longer detour, and an order that nobody claims reaches more couriers as time passes, starting over if it's rescheduled.
 7. If I give a limit with my claim, that claim never wins me a longer detour: my added riding and my wait for that food together are never more than my limit.
 8. If I claim by `claim_by` with the detour of the offer that I still hold as my limit, I win, unless the clock was set back.
 9. No new order is accepted with a deadline more than a day off.
-10. No courier is offered an order before its first wave's time.
+10. No courier is offered an order before its first wave's time, which a new ready time sets afresh.
+11. Once my new ready time is confirmed, nobody wins that order on the old one, even after a crash.
+12. An order's ready time never changes once I've won it.
 
 ## Other rules
 - Travel times come from the operator's one fixed table, and don't vary with the time of day.
@@ -23,7 +25,11 @@ None.
 - A detour is the travel time that an order adds to the whole route, plus the wait at its own pickup for a courier who sets out now. Waits at other stops count towards deadlines, but aren't part of a detour. The courier's own stops are never reordered. Of equal detours in one route, the earliest pickup is taken, and then the earliest drop-off.
 - A wait that shrinks sends no new offer by itself. A report or a win plans the courier's offers again from the present time, so even a report of the same route may bring a smaller detour.
 - Between couriers with equal detours, the one who has waited longest since signing in or winning goes first, and then the first by name.
-- A first wave's time is fixed on publishing, and a restart keeps it. One that falls due while the broker is down is made as it starts, and reaches only those who have reported by then.
+- A first wave's time is set on publishing or rescheduling, by the `--lead-seconds` of that moment, and a restart keeps it. One that falls due while the broker is down is made as it starts, and reaches only those who have reported by then.
+- An order may be rescheduled any number of times. One that gets a new time more often than `--wave-seconds` never gets past its first wave.
+- Rescheduling isn't held to the quotas or to the limit of a day. If there's no memory for more offers, the new time is still saved and the old offers end, but the new first wave waits.
+- A claim that crosses a reschedule is judged on the new time. If the courier was chosen again it can win, within any limit that it gives, and otherwise it gets `not_offered`.
+- A withdrawal only says `rescheduled` while the order is open and the courier hasn't declined it. An offer in `showing` ended with its connection, so it gets `disconnected` even if the order has a new time.
 - Wave n tops the audience up to n times the wave size. A courier keeps an offer for as long as it fits, even if better couriers arrive. An offer that runs out in the second of a wave, and can't be renewed, has no place in it. A place that's freed later, and a courier who has just arrived, wait for the next wave.
 - A courier whose route can't be kept even with the order in it gets no offer, such as one with a stop that's ready after its own deadline. Neither does one with more than 62 stops.
 - A courier leaves the waves when their connection ends. If the disk is failing then, they leave within a few seconds of its working again.
