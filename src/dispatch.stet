@@ -103,6 +103,37 @@ pub fn publish(
   :open
 }
 
+// Gives an order a new ready time, and starts its waves over. Those who declined it still aren't
+// asked. Sending the same time again changes nothing. Returns the order's status.
+pub fn reschedule(
+  edit state: State,
+  setup: Setup,
+  id: OrderId,
+  ready_at: Time,
+  now: Time,
+) -> Status {
+  order = state.orders.get(id) else fail Refusal.unknown_order
+  if order.delivery.ready_at == ready_at { return order.status }
+  if order.status is :won(_) { fail Refusal.taken }
+
+  // The timer may not have expired it yet.
+  if order.status is :expired or now > order.delivery.deliver_by { fail Refusal.expired }
+  if ready_at > order.delivery.deliver_by { fail Refusal.ready_too_late }
+
+  first_wave = ready_at - setup.lead_seconds
+  state.orders.put(id, Order {
+    ..order,
+    delivery: Delivery { ..order.delivery, ready_at },
+    audience: 0,
+    next_wave: first_wave,
+    revision: order.revision + 1,
+  })
+
+  end_offers(edit state, id)
+  if first_wave <= now { send_wave(edit state, setup, id, now) }
+  :open
+}
+
 // Does what's due for an order, if anything still is.
 pub fn advance(edit state: State, setup: Setup, id: OrderId, now: Time) {
   // An open order stays open through its deadline, and expires after it.
@@ -157,7 +188,7 @@ pub fn close(edit state: State, id: OrderId, status: Status) {
   outcomes = state.outcome_count(order.restaurant) + 1
   state.tallies.put(order.restaurant, Tally { outcomes })
   state.orders.put(id, Order { ..order, status, outcome_number: outcomes })
-  state.remove_offers(state.offers.all_with_key(it => it.order, id).keys())
+  end_offers(edit state, id)
 }
 
 fn forget(edit state: State, id: OrderId) {
@@ -166,6 +197,10 @@ fn forget(edit state: State, id: OrderId) {
 }
 
 // ## Offers
+
+fn end_offers(edit state: State, id: OrderId) {
+  state.remove_offers(state.offers.all_with_key(it => it.order, id).keys())
+}
 
 // Widens the audience, and fills it. Those who hold the offer keep it, and the places of those who
 // no longer do are filled too.
@@ -347,13 +382,15 @@ fn offer_if_it_fits(edit state: State, name: Name, id: OrderId, now: Time) {
   claim state.offers.differs_only_at(old state.offers, (name, id))
 
   if state.may_ask(name, id)
-      and insertion.plan(state.city(), state.route_of(name), id, state.order(id).delivery, now)
+      and state.orders.get(id) is some(order)
+      and insertion.plan(state.city(), state.route_of(name), id, order.delivery, now)
         is some(plan) {
     state.put_offer(name, id, Offer {
       detour: plan.detour,
       wait: plan.wait,
       claim_by: plan.start_by,
       made_at: now,
+      revision: order.revision,
     })
   } else {
     state.offers.remove((name, id))

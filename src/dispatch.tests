@@ -55,6 +55,19 @@ test "an order that's held back counts towards the quota" {
   expect try_publish(edit state, "luigi", "extra") fails :too_many_orders
 }
 
+test "an order can be rescheduled through its deadline, whatever the timer or the quota says" {
+  setup = Setup { wave_size: 1, wave_seconds: 10, lead_seconds: 600 }
+  var state = state_with(1000, :open)
+  expect reschedule(edit state, setup, "luigi/1", 50, 101) fails :expired
+  expect reschedule(edit state, setup, "luigi/1", 101, 101) fails :expired
+  expect reschedule(edit state, setup, "luigi/1", 50, 100) is :open
+
+  // Once it has expired, a clock that's set back doesn't reopen it.
+  advance(edit state, setup, "luigi/1", 101)
+  expect reschedule(edit state, setup, "luigi/1", 60, 99) fails :expired
+  expect reschedule(edit state, setup, "luigi/1", 50, 101) is :expired
+}
+
 test "a wave fills the place of an offer that has run out, even if it gets there before the timer" {
   setup = Setup { wave_size: 1, wave_seconds: 10, lead_seconds: 600 }
   var state = samples.state_in(samples.street())

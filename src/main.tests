@@ -628,7 +628,7 @@ fn publish_ready(t: Int, ready_in: Int, from: Str = "square", to: Str = "quay") 
   brief(publish("luigi", "1", t + 3600, from: from, to: to, ready_at: "{t + ready_in}"))
 }
 
-test "an order has to be ready by its deadline, and its ready time can't be changed" {
+test "an order has to be ready by its deadline, and publishing can't change its ready time" {
   run_in(town, [], () => {
     t = open_for_the_evening()
     expect publish_ready(t, 3601) == ["refused ready_too_late"]
@@ -940,6 +940,111 @@ test "an earlier release's win is as it was, and its open order is ready at once
     expect exchange("bo", "")
       == ["\{'type':'offer','order':'luigi/2','delivery':{delivery},{offered}}"]
     expect terms(claim_within("bo", "luigi/2", 120)) == ["won luigi/2 1: square quay"]
+  })
+}
+
+// ## Rescheduling
+
+fn reschedule_request(ready_at: Str, ticket: Str = "1") -> Text {
+  "\{'type':'reschedule','id':'{ticket}','ready_at':{ready_at}}"
+}
+
+fn reschedule(ready_at: Int, connection: Str = "luigi") -> List<Text> {
+  brief(send(connection, reschedule_request("{ready_at}")))
+}
+
+// Ann is at the square, with nothing to do.
+fn open_with_ann() -> Int {
+  t = open_for_the_evening()
+  start_shift("ann", "square", space: 1)
+  wait_until(t)
+  t
+}
+
+fn offer_up_the_hill(t: Int, ready_in: Int, detour: Int, waiting: Int) -> Text {
+  times = "'deliver_by':{t + 3600},'ready_at':{t + ready_in}"
+  delivery = "\{'from':'quay','to':'hill','size':1,{times}}"
+  offered = "'detour':{detour},'wait':{waiting},'claim_by':{t + 3180}"
+  "\{'type':'offer','order':'luigi/1','delivery':{delivery},{offered}}"
+}
+
+test "a holder who is chosen again wins on the new time, which then can't be changed" {
+  run_in(town, [], () => {
+    t = offer_ann_a_wait()
+    expect reschedule(t + 560) == ["open luigi/1"]
+    expect claim_within("ann", "luigi/1", 800)
+      == [offer_up_the_hill(t, 560, detour: 860, waiting: 440), refusal("detour_too_long")]
+    won = claim_within("ann", "luigi/1", 860)
+    expect timed_terms(won, t) == ["won luigi/1: quay@560 hill"]
+
+    expect news("luigi") == ["assigned luigi/1"]
+    for ready_in in [600, 500, 3601] { expect reschedule(t + ready_in) == ["refused taken"] }
+    expect send("luigi", reschedule_request("{t + 560}"))
+      == ["\{'type':'assigned','order':'luigi/1','courier':'ann'}"]
+    expect news("ann") == []
+    expect sign_in("again", "ann")
+      == [won[0].replace("'won','order':'luigi/1'", "'welcome','name':'ann'")]
+
+    scenarios.move_clock(2h)
+    expect reschedule(t + 600) == ["refused taken"]
+  })
+}
+
+test "a holder gets the new offer even if only its ready time differs" {
+  run_in(town, [], () => {
+    t = open_with_ann()
+    _ = publish_ready(t, 50, from: "quay", to: "hill")
+    expect exchange("ann", "") == [offer_up_the_hill(t, 50, detour: 420, waiting: 0)]
+    expect reschedule(t + 100) == ["open luigi/1"]
+    expect exchange("ann", "") == [offer_up_the_hill(t, 100, detour: 420, waiting: 0)]
+  })
+}
+
+test "an earlier time brings a held order forward, and publishing compares against it" {
+  run_in(town, [], () => {
+    t = open_with_ann()
+    _ = publish_ready(t, 2000)
+    expect news("ann") == []
+    expect reschedule(t + 200) == ["open luigi/1"]
+    expect timed_terms(exchange("ann", ""), t) == ["offer luigi/1 320 wait 200 by 3480"]
+    expect publish_ready(t, 200) == ["open luigi/1"]
+    expect publish_ready(t, 2000) == ["refused id_in_use"]
+  })
+}
+
+test "an order can't be rescheduled once its deadline has passed" {
+  run_in(town, [], () => {
+    t = open_for_the_evening()
+    wait_until(t)
+    _ = publish("luigi", "1", t + 2, from: "square", to: "quay")
+    wait_until(t + 5)
+    expect reschedule(t + 10) == ["expired luigi/1", "refused expired"]
+  })
+}
+
+test "a courier who declined isn't asked about the new time, and takes no place in its wave" {
+  run_in(town, ["--wave-size=1"], () => {
+    t = open_with_ann()
+    start_shift("bo", "hill", space: 1)
+    _ = publish_ready(t, 100)
+    expect decline("ann") == ["offer luigi/1", "ok", "withdrawn luigi/1 declined"]
+    expect reschedule(t + 50) == ["open luigi/1"]
+    expect news("bo") == ["offer luigi/1"]
+    wait(25s)
+    expect claim_order("ann") == [refusal("not_offered")]
+  })
+}
+
+test "an order that an earlier release saved can be given a ready time, however far off it's due" {
+  run_in(town, [], () => {
+    send_sigterm()
+    for (name, bytes) in old_data { scenarios.write_file("data/{name}", bytes) }
+    start([])
+
+    t = open_with_ann()
+    expect reschedule(t + 100) == ["open luigi/1"]
+    expect terms(exchange("ann", "")) == ["offer luigi/1 500"]
+    expect timed_terms(claim_order("ann"), t) == ["won luigi/1: square@100 hill"]
   })
 }
 

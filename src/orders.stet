@@ -42,6 +42,7 @@ pub data Order {
   audience: Size = 0,  // how many couriers the latest wave was to bring the offer to, in all
   next_wave: Int,
   outcome_number: Size? = none,  // It was the restaurant's nth order to end, counting from 1.
+  revision: Size = 0,            // how many times its ready time has been changed
 }
 
 pub fn Order.has_had_a_wave(self) -> Bool { @audience > 0 }

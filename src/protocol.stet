@@ -18,10 +18,11 @@ pub data RestaurantSignIn { token: Text }
 // `showing` lists the offers that an earlier connection left on the courier's screen.
 pub data CourierSignIn { token: Text, showing: List<OrderId> = [] }
 
-pub type RestaurantRequest = publish(Publish) | status(Query)
+pub type RestaurantRequest = publish(Publish) | reschedule(Reschedule) | status(Query)
 pub RestaurantRequest is Json { tag = :member("type") }
 
 pub data Publish { id: Ticket, delivery: Delivery }
+pub data Reschedule { id: Ticket, ready_at: Time }
 pub data Query { id: Ticket }
 
 pub type CourierRequest = report(Report) | claim(Claim) | decline(About)

@@ -13,7 +13,7 @@ pub type Refusal =
   | too_many_orders  // The restaurant has too many orders, either open or in all.
   | stale_route      // The report was written before the courier's latest win.
   | unknown_order    // There's no such order.
-  | taken            // Another courier has won the order.
+  | taken            // The order has been won, and not by whoever is asking.
   | expired          // Nobody won the order before its deadline.
   | already_won      // The courier has won the order, so can't decline it.
   | not_offered      // The courier doesn't hold an offer for the order.

@@ -51,6 +51,14 @@ fn respond(setup: Setup, name: Str, request: RestaurantRequest) -> Message {
 
       protocol.status_of(id, status)
     }
+    :reschedule(wanted) => {
+      id = orders.order_id(name, wanted.id)
+      status = database.change(rules.no_caller(), (state, tx) => {
+        dispatch.reschedule(edit state, setup, id, wanted.ready_at, clock.time_of(tx.now))
+      })
+
+      protocol.status_of(id, status)
+    }
     :status(query) => {
       id = orders.order_id(name, query.id)
       order = database.state().orders.get(id) else fail Refusal.unknown_order

@@ -6,11 +6,17 @@ import ./orders { Name, OrderId }
 import ./protocol { Message, OfferDetails, Withdrawal, Withdrawn }
 import ./state { Offer, State }
 
-// What a courier sees of an offer. One that's made again on the same terms isn't sent again.
-data Terms { detour: Int, wait: Int, claim_by: Time }
+// What a courier sees of an offer. One that's made again on the same terms isn't sent again. The
+// revision stands for the delivery's ready time.
+data Terms { detour: Int, wait: Int, claim_by: Time, revision: Size }
 
 fn terms_of(offer: Offer) -> Terms {
-  Terms { detour: offer.detour, wait: offer.wait, claim_by: offer.claim_by }
+  Terms {
+    detour: offer.detour,
+    wait: offer.wait,
+    claim_by: offer.claim_by,
+    revision: offer.revision,
+  }
 }
 
 pub type Screen { courier: Name, shown: Map<OrderId, Terms> = Map() }

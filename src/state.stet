@@ -4,7 +4,7 @@ import server/store
 import ./city { City, Place }
 import ./clock { Time }
 import ./insertion
-import ./orders { Name, Order, OrderId }
+import ./orders { Delivery, Name, Order, OrderId }
 import ./routes { Route }
 
 // Tells one of a courier's connections from another.
@@ -15,7 +15,13 @@ pub data Shift { session: Session, waiting_since: Time, route: Route? = none }
 
 // The order fits the courier's route until the end of `claim_by`. The detour, and the part of it
 // that's a wait for the food, are as they were at `made_at`. They can only shrink after that.
-pub data Offer { detour: Int, wait: Int, claim_by: Time, made_at: Time }
+pub data Offer {
+  detour: Int,
+  wait: Int,
+  claim_by: Time,
+  made_at: Time,
+  revision: Size,  // the order's, when the offer was made
+}
 
 // How many orders a courier has won, and their route just after the latest.
 pub data Record { wins: Size, route: Route }
@@ -79,13 +85,30 @@ pub State is saved_state.Stored {
       match (earlier, later) {
         (none, _) => true
         (some(was), none) => was.status is not :open and now > was.delivery.deliver_by
-        (some(was), some(order)) => was.status is :open and order.delivery == was.delivery
+        (some(was), some(order)) => was.status is :open
+          and order.delivery == Delivery { ..was.delivery, ready_at: order.delivery.ready_at }
       }
     })
 
     kept_is_final =
-      tx.keeps_rule("an order's delivery and outcome are final, and outlast its deadline", is_final)
+      tx.keeps_rule("an order's trip and outcome are final, and outlast its deadline", is_final)
     proved require kept_is_final
+
+    // The revision is what tells the offers on the new time from those on the old one.
+    is_revised = after.orders.all_changes(before.orders, (_, earlier, later) => {
+      match (earlier, later) {
+        (some(was), some(order)) => if order.delivery.ready_at == was.delivery.ready_at {
+          order.revision == was.revision
+        } else {
+          was.status is :open and order.status is :open and order.revision > was.revision
+        }
+        else => true
+      }
+    })
+
+    kept_is_revised =
+      tx.keeps_rule("a ready time only changes on an open order, as a new revision", is_revised)
+    proved require kept_is_revised
 
     // Orders that were saved before this rule may be due much later.
     is_due_soon = after.orders.all_changes(before.orders, (_, earlier, later) => {
@@ -153,17 +176,20 @@ pub State is saved_state.Stored {
     is_held_back = after.orders.all_changes(before.orders, (_, earlier, later) => {
       match (earlier, later) {
         (some(was), some(order)) => was.has_had_a_wave()
+          or order.revision != was.revision
           or now >= was.next_wave
           or (not order.has_had_a_wave() and order.next_wave == was.next_wave)
         else => true
       }
     })
 
-    kept_is_held_back = tx.keeps_rule("a first wave keeps its time", is_held_back)
+    kept_is_held_back = tx.keeps_rule("only a new ready time moves a first wave", is_held_back)
     proved require kept_is_held_back
 
-    follows_a_wave = after.offers.all_changes(before.offers, (key, earlier, _) => {
-      earlier is not none or after.orders.get(key.1)?.has_had_a_wave() == true
+    follows_a_wave = after.offers.all_changes(before.offers, (key, earlier, later) => {
+      later is none
+        or later?.revision == earlier?.revision
+        or after.orders.get(key.1)?.has_had_a_wave() == true
     })
 
     kept_follows_a_wave =

@@ -1,7 +1,7 @@
 // These tests break each rule in `State.rules` on purpose, which the broker never does.
 import ./orders { Delivery, Status }
 
-const offer = Offer { detour: 0, wait: 0, claim_by: 50, made_at: 0 }
+const offer = Offer { detour: 0, wait: 0, claim_by: 50, made_at: 0, revision: 0 }
 
 fn order_with(status: Status, size: orders.OrderSize = 1, by: Time = 100) -> Order {
   delivery = Delivery { from: "a", to: "b", size, deliver_by: by }
@@ -89,6 +89,30 @@ test "an order isn't offered before its first wave, whose time is fixed" {
   expect not is_allowed(state => offer_held_order(edit state, 0, 29), now: 29)
   expect not is_allowed(state => state.orders.put("held", Order { ..held, next_wave: 29 }))
   expect is_allowed(state => state.declines.put(("held", "ann"), Decline {}))
+}
+
+fn retime(edit state: State, id: OrderId, revision: Size = 1) {
+  order = state.order(id)
+  delivery = Delivery { ..order.delivery, ready_at: 60 }
+  state.orders.put(id, Order { ..order, delivery, audience: 0, next_wave: 20, revision })
+}
+
+test "a ready time changes only on an open order, and just when its revision does" {
+  for id in ["open", "held"] { expect is_allowed(state => retime(edit state, id)) }
+  expect not is_allowed(state => retime(edit state, "won"))
+  expect not is_allowed(state => retime(edit state, "open", revision: 0))
+  expect not is_allowed(state => state.orders.put("held", Order { ..held, revision: 1 }))
+  expect not is_allowed(state => {
+    give(edit state, "open", "ann")
+    retime(edit state, "open")
+  })
+}
+
+test "even a holder isn't offered a new ready time before its first wave" {
+  expect not is_allowed(state => {
+    retime(edit state, "open")
+    state.offers.put(("ann", "open"), Offer { ..offer, revision: 1 })
+  })
 }
 
 test "a decline and an offer never go together" {
