@@ -248,3 +248,22 @@ test "an offer that was renewed before the timer got to it isn't sent again as i
   dispatch.renew_offer(edit state, "ann", "luigi/1", 22)
   expect screen.catch_up(state, 22) == []
 }
+
+test "a slow phone is told of a reschedule, even if the time has been changed back since" {
+  setup = Setup { wave_size: 1, wave_seconds: 10, lead_seconds: 600 }
+  var state = samples.state_in(samples.street()), screen = Screen("bo")
+  for name in ["ann", "bo"] {
+    courier = Courier { name, session: "" }
+    sign_in(edit state, courier, 0)
+    report(edit state, courier, 0, Route { at: "a", space: 1, stops: [] }, 0)
+  }
+
+  delivery = Delivery { from: "a", to: "b", size: 1, deliver_by: 900, ready_at: 300 }
+  _ = dispatch.publish(edit state, setup, "luigi", "1", delivery, 0)
+  dispatch.advance(edit state, setup, "luigi/1", 10)
+  expect screen.catch_up(state, 10) is [:offer(_)]
+
+  _ = dispatch.reschedule(edit state, setup, "luigi/1", 400, 10)
+  _ = dispatch.reschedule(edit state, setup, "luigi/1", 300, 10)
+  expect screen.catch_up(state, 10) is [:withdrawn(notice)] and notice.reason is :rescheduled
+}

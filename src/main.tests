@@ -1000,6 +1000,95 @@ test "a holder gets the new offer even if only its ready time differs" {
   })
 }
 
+test "a new time goes to whoever is best placed for it, and sending it again changes nothing" {
+  run_in(town, ["--wave-size=1"], () => {
+    t = open_for_the_evening()
+    start_shift("ann", "square", space: 1)
+    start_shift("bo", "hill", space: 1, stops: "\{'place':'quay','load':0,'by':{t + 3600}}")
+    wait_until(t)
+    _ = publish("luigi", "1", t + 3600, from: "square", to: "quay")
+    expect terms(exchange("ann", "")) == ["offer luigi/1 120"]
+    expect news("bo") == []
+
+    wait_until(t + 4)
+    expect reschedule(t + 300) == ["open luigi/1"]
+    expect brief(claim_order("ann")) == ["withdrawn luigi/1 rescheduled", "refused not_offered"]
+    expect timed_terms(exchange("bo", ""), t) == ["offer luigi/1 236 wait 56 by 3240"]
+
+    wait_until(t + 8)
+    expect reschedule(t + 300) == ["open luigi/1"]
+    wait_until(t + 13)
+    for name in rivals { expect news(name) == [] }
+    wait_until(t + 15)
+    expect timed_terms(exchange("ann", ""), t) == ["offer luigi/1 406 wait 286 by 3480"]
+    expect news("bo") == []
+  })
+}
+
+test "a later time holds an order back again, and its audience starts over, even after a crash" {
+  run_in(town, ["--wave-size=1"], () => {
+    t = open_for_the_evening()
+    for name in rivals { start_shift(name, "square", space: 1) }
+    wait_until(t)
+    _ = publish_ready(t, 300)
+    wait_until(t + 10)
+    for name in rivals { expect news(name) == ["offer luigi/1"] }
+    expect reschedule(t + 640) == ["open luigi/1"]
+    for name in rivals { expect news(name) == ["withdrawn luigi/1 rescheduled"] }
+
+    if each(false, true) {
+      wait_until(t + 20)
+      power_loss()
+      start([])
+      for name in rivals {
+        scenarios.close(name)
+        start_shift(name, "square", space: 1)
+      }
+    }
+
+    wait_until(t + 39)
+    for name in rivals { expect news(name) == [] }
+    wait_until(t + 41)
+    expect timed_terms(exchange("ann", ""), t) == ["offer luigi/1 720 wait 600 by 3480"]
+    wait_until(t + 49)
+    expect news("bo") == []
+    wait_until(t + 51)
+    expect timed_terms(exchange("bo", ""), t) == ["offer luigi/1 710 wait 590 by 3480"]
+  })
+}
+
+test "a reschedule that's refused leaves the offers alone, and one that fits nobody ends them" {
+  run_in(town, [], () => {
+    t = open_with_ann()
+    _ = publish_ready(t, 100)
+    expect terms(exchange("ann", "")) == ["offer luigi/1 220"]
+    expect reschedule(t + 3601) == ["refused ready_too_late"]
+    open_restaurant("sakura")
+    expect reschedule(t + 100, "sakura") == ["refused unknown_order"]
+
+    var malformed =
+      ["null", "1.5", "'soon'", "-1", "253402300800"].map(time => reschedule_request(time))
+    malformed.push("\{'type':'reschedule','id':'1'}")
+    for request in malformed {
+      expect brief(send("luigi", request)) is [reply, "closed"] and reply.contains("bad_request")
+      scenarios.close("luigi")
+      open_restaurant("luigi")
+    }
+
+    expect news("ann") == []
+    expect reschedule(t + 3600) == ["open luigi/1"]
+    expect exchange("ann", "") == ["\{'type':'withdrawn','order':'luigi/1','reason':'rescheduled'}"]
+  })
+}
+
+test "an offer on the new time that stops fitting isn't blamed on the kitchen" {
+  run_in(town, [], () => {
+    _ = reschedule(offer_ann_a_wait() + 560)
+    expect brief(report("ann", "square", space: 0))
+      == ["offer luigi/1", "ok", "withdrawn luigi/1 no_longer_fits"]
+  })
+}
+
 test "an earlier time brings a held order forward, and publishing compares against it" {
   run_in(town, [], () => {
     t = open_with_ann()

@@ -57,7 +57,15 @@ pub data Assigned { order: OrderId, courier: Name }
 pub data Won { order: OrderId, wins: Size, route: Route }
 pub data Refused { reason: Refusal }
 pub data Withdrawn { order: OrderId, reason: Withdrawal }
-pub type Withdrawal = taken | expired | declined | no_longer_fits | disconnected | unknown_order
+
+pub type Withdrawal =
+  | taken
+  | expired
+  | declined
+  | no_longer_fits
+  | rescheduled
+  | disconnected
+  | unknown_order
 
 pub data OfferDetails {
   order: OrderId,

@@ -64,8 +64,12 @@ pub fn Screen.catch_up(edit self, state: State, now: Time) -> List<Message> {
   claim every message in result {
     match message {
       :offer(details) => is_stored(state, @courier, details, now)
-      :withdrawn(notice) => (old @shown).has(notice.order)
-        and is_reason(state, @courier, notice, if_open: :no_longer_fits)
+      :withdrawn(notice) => (old @shown).get(notice.order) is some(shown)
+        and if state.orders.row(notice.order)?.revision == shown.revision {
+          is_reason(state, @courier, notice, if_open: :no_longer_fits)
+        } else {
+          is_reason(state, @courier, notice, if_open: :rescheduled)
+        }
       else => false
     }
   }
@@ -108,9 +112,11 @@ pub fn Screen.catch_up(edit self, state: State, now: Time) -> List<Message> {
 
   due = @due_offers(state, now)
   var messages = List<Message>()
-  for id, _ in @shown {
+  for id, shown in @shown {
     if due.has(id) { continue }
-    reason = withdrawal(state, @courier, id, if_open: :no_longer_fits) else continue
+    has_new_time = state.orders.get(id)?.revision != shown.revision
+    if_open: Withdrawal = if has_new_time { :rescheduled } else { :no_longer_fits }
+    reason = withdrawal(state, @courier, id, if_open) else continue
     messages.push(:withdrawn(Withdrawn { order: id, reason }))
   }
 
@@ -168,7 +174,7 @@ spec fn is_reason(state: State, courier: Name, notice: Withdrawn, if_open: Withd
     :expired => status is some(:expired)
     :declined => status is some(:open) and has_declined
     :unknown_order => status is none
-    :no_longer_fits | :disconnected =>
+    :no_longer_fits | :rescheduled | :disconnected =>
       status is some(:open) and not has_declined and notice.reason == if_open
   }
 }
