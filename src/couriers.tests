@@ -39,7 +39,7 @@ fn Trial.take_step(edit self, edit rng: random.Rng) {
   now = Time(@model.now)
   id = "luigi/{@model.orders.size - rng.below(3)}"
   is_online = @phones.has(name)
-  match rng.below(20) {
+  match rng.below(if @has_waits { 23 } else { 20 }) {
     0 => {
       expect change(edit @state, now, draft => sign_out(edit draft, courier))
       @model.routes.swap_remove(name)
@@ -58,7 +58,8 @@ fn Trial.take_step(edit self, edit rng: random.Rng) {
       _ = change(edit @state, now, draft => decline(edit draft, courier, id))
       if is_online { @model.decline(name, id) }
     }
-    else => @model.now += rng.below(3)
+    14..=19 => @model.now += rng.below(3)
+    else => @reschedule_order(edit rng, id)
   }
 }
 
@@ -106,6 +107,17 @@ fn Trial.publish_order(edit self, edit rng: random.Rng) {
   expect is_accepted == @model.publish("luigi/{ticket}", delivery)
 }
 
+fn Trial.reschedule_order(edit self, edit rng: random.Rng, id: OrderId) {
+  now = Time(@model.now)
+  repeated = if rng.below(4) == 0 { @model.orders.get(id)?.delivery.ready_at } else { none }
+  ready_at = repeated else Time(max(now - 3, 0) + rng.below(20))
+  is_accepted = change(edit @state, now, draft => {
+    _ = dispatch.reschedule(edit draft, @setup, id, ready_at, now)
+  })
+
+  expect is_accepted == @model.reschedule(id, ready_at)
+}
+
 type TimedJob = renew(Name, OrderId) | advance(OrderId)
 
 // The timer's two loops run side by side, so their jobs may come in any order.
@@ -130,7 +142,9 @@ fn Phone.receive(edit self, name: Str, state: State, expected: Model) {
     match message {
       :offer(offer) => @offers[offer.order] = offer
       :withdrawn(notice) => {
-        expect @offers.swap_remove(notice.order) is not none
+        shown = @offers.swap_remove(notice.order) else panic("that offer wasn't on screen")
+        has_new_time = expected.orders.get(notice.order)?.delivery != shown.delivery
+        expect (notice.reason is :rescheduled) == has_new_time
         if notice.reason is :no_longer_fits { expect expected.best(name, notice.order) is none }
       }
       else => panic("only offers and withdrawals are pushed")

@@ -1,6 +1,7 @@
 // A slow and obvious broker, written from the spec and README.md. It calls none of the real one's
 // code, and works out who holds each offer from scratch after every step.
 import ./city { CityFile }
+import ./clock { Time }
 import ./orders { Delivery }
 import ./plain
 import ./routes { Route }
@@ -54,6 +55,20 @@ pub fn Model.publish(edit self, id: Str, delivery: Delivery) -> Bool {
   if delivery.ready_at is some(ready_at) and ready_at > delivery.deliver_by { return false }
   first_wave = if delivery.ready_at is some(ready_at) { ready_at - @lead_seconds } else { @now }
   @orders[id] = ModelOrder { delivery, next_wave: first_wave }
+  true
+}
+
+// Returns whether the request is accepted. The order is published afresh, apart from its declines.
+pub fn Model.reschedule(edit self, id: Str, ready_at: Time) -> Bool {
+  order = copy (@orders.get(id) else return false)
+  if order.delivery.ready_at == ready_at { return true }
+  if order.winner is not none or max(@now, ready_at) > order.delivery.deliver_by { return false }
+  @orders[id] = ModelOrder {
+    delivery: Delivery { ..order.delivery, ready_at },
+    next_wave: ready_at - @lead_seconds,
+    decliners: order.decliners,
+  }
+
   true
 }
 
