@@ -104,13 +104,15 @@ pub fn publish(
 }
 
 // Gives an order a new ready time, and starts its waves over. Those who declined it still aren't
-// asked. Sending the same time again changes nothing. Returns the order's status.
+// asked. Sending the same time again changes nothing. If there's no room for more offers, the first
+// wave is left to the timer. Returns the order's status.
 pub fn reschedule(
   edit state: State,
   setup: Setup,
   id: OrderId,
   ready_at: Time,
   now: Time,
+  has_room: Bool = true,
 ) -> Status {
   order = state.orders.get(id) else fail Refusal.unknown_order
   if order.delivery.ready_at == ready_at { return order.status }
@@ -130,7 +132,7 @@ pub fn reschedule(
   })
 
   end_offers(edit state, id)
-  if first_wave <= now { send_wave(edit state, setup, id, now) }
+  if first_wave <= now and has_room { send_wave(edit state, setup, id, now) }
   :open
 }
 

@@ -68,6 +68,20 @@ test "an order can be rescheduled through its deadline, whatever the timer or th
   expect reschedule(edit state, setup, "luigi/1", 50, 101) is :expired
 }
 
+test "with no room for offers, a new time still ends the old ones, and its wave stays due" {
+  setup = Setup { wave_size: 1, wave_seconds: 10, lead_seconds: 600 }
+  ann = Courier { name: "ann", session: "" }
+  var state = samples.state_in(samples.street())
+  couriers.sign_in(edit state, ann, 0)
+  couriers.report(edit state, ann, 0, Route { at: "a", space: 1, stops: [] }, 0)
+  _ = publish(edit state, setup, "luigi", "1", delivery, 0)
+
+  expect reschedule(edit state, setup, "luigi/1", 30, 1, has_room: false) is :open
+  expect state.offers.size() == 0 and state.due_orders(1) == ["luigi/1"]
+  advance(edit state, setup, "luigi/1", 2)
+  expect state.offers.get(("ann", "luigi/1"))?.wait == 28
+}
+
 test "a wave fills the place of an offer that has run out, even if it gets there before the timer" {
   setup = Setup { wave_size: 1, wave_seconds: 10, lead_seconds: 600 }
   var state = samples.state_in(samples.street())

@@ -53,8 +53,9 @@ fn respond(setup: Setup, name: Str, request: RestaurantRequest) -> Message {
     }
     :reschedule(wanted) => {
       id = orders.order_id(name, wanted.id)
+      has_room = memory.has_room_for_offers()
       status = database.change(rules.no_caller(), (state, tx) => {
-        dispatch.reschedule(edit state, setup, id, wanted.ready_at, clock.time_of(tx.now))
+        dispatch.reschedule(edit state, setup, id, wanted.ready_at, clock.time_of(tx.now), has_room)
       })
 
       protocol.status_of(id, status)

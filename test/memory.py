@@ -8,10 +8,11 @@ import asyncio, json, os, subprocess, time
 
 PORT = int(os.environ["PORT"])
 COURIERS = [f"courier-{n}" for n in range(200)]
-SECONDS_OPEN = 15
+SECONDS_OPEN = {"early": 15, "late": 15, "rescheduled": 10}
 
-# The offers pile up in first waves, in later ones, or all at once for couriers who come late.
-FLOODS = [(200, "early"), (20, "early"), (200, "late")]
+# The offers pile up in first waves, in later ones, all at once for couriers who come late, or as
+# orders that were held back are brought forward.
+FLOODS = [(200, "early"), (20, "early"), (200, "late"), (200, "rescheduled")]
 
 
 def token(name):
@@ -55,19 +56,28 @@ async def start_shifts():
     return [await start_shift(name) for name in COURIERS]
 
 
-def order(id, deadline):
+def order(id, deadline, ready_at=None):
     delivery = {"from": "square", "to": "square", "size": 1, "deliver_by": deadline}
-    return {"type": "publish", "id": id, "delivery": delivery}
+    return {"type": "publish", "id": id, "delivery": {**delivery, "ready_at": ready_at}}
+
+
+# A new time is always taken, even if its wave has to wait.
+async def bring_forward(till, orders, until):
+    for name in orders:
+        if time.time() < until:
+            reply = await till.ask(type="reschedule", id=name.split("/")[1], ready_at=0)
+            assert reply == {"type": "open", "order": name}, reply
 
 
 async def flood(arrival):
-    shifts = await start_shifts() if arrival == "early" else []
+    shifts = await start_shifts() if arrival != "late" else []
     kitchen = await Client().sign_in("restaurant", "luigi")
     till = await Client().sign_in("restaurant", "luigi")
 
-    deadline, taken = int(time.time()) + SECONDS_OPEN, set()
+    deadline, taken = int(time.time()) + SECONDS_OPEN[arrival], set()
+    ready_at = deadline if arrival == "rescheduled" else None
     while len(taken) < 1000 and time.time() < deadline - 5:
-        reply = await till.ask(**order(f"{len(taken):064}", deadline))
+        reply = await till.ask(**order(f"{len(taken):064}", deadline, ready_at))
         if reply == {"type": "error", "reason": "down"}:
             break
         assert reply["type"] == "open", reply
@@ -77,6 +87,8 @@ async def flood(arrival):
     assert taken
     if arrival == "late":
         shifts = await start_shifts()
+    if arrival == "rescheduled":
+        await bring_forward(till, taken, until=deadline - 3)
     while taken:
         outcome = await kitchen.receive()
         assert outcome["type"] == "expired", outcome
@@ -92,6 +104,7 @@ async def flood(arrival):
 def run_broker(wave_size, arrival):
     flags = ["--city", "city.json", "--couriers", "couriers.txt", "--restaurants", "restaurants.txt"]
     flags += ["--data", f"data-{wave_size}-{arrival}", "--wave-size", str(wave_size)]
+    flags += ["--lead-seconds", "0"]
     broker = subprocess.Popen(
         [os.environ["PROGRAM"], "--listen", f"127.0.0.1:{PORT}", *flags, "--wave-seconds", "1"],
         stdout=subprocess.PIPE,
