@@ -1457,6 +1457,56 @@ test "whatever fails, a confirmed decline is kept, and the waves go on" {
   })
 }
 
+// Returns what Ann and Luigi are told.
+fn claim_while_rescheduling(ready_at: Int) -> (List<Text>, List<Text>) {
+  tasks.all(() => brief(claim_order("ann")), () => reschedule(ready_at))
+}
+
+// She's chosen again at once for the first of these times, and the order is held for the second.
+test "whatever fails, a claim that races a confirmed reschedule doesn't win on the old time" {
+  run_in(town, [], () => {
+    t = offer_ann_a_wait()
+    ready_at = t + each(560, 2000)
+    (to_ann, to_luigi) = simulate(() => claim_while_rescheduling(ready_at))
+    wait(10s)  // A slow disk may still be saving them.
+    was_confirmed = (to_luigi + news("luigi")).has("open luigi/1")
+    was_won = (to_ann + news("ann")).has("won luigi/1")
+
+    power_loss()
+    start([])
+    [welcome] = sign_in("again", "ann") else panic("there was no welcome")
+    scenarios.close("luigi")
+    open_restaurant("luigi")
+    has_new_time = publish_ready(t, ready_at - t, from: "quay", to: "hill") != ["refused id_in_use"]
+    if was_confirmed { expect has_new_time }
+    if was_won or welcome.contains("'wins':1,") {
+      expect welcome.contains("'ready_at':{if has_new_time { ready_at } else { t + 500 }}")
+    }
+  })
+}
+
+test "a reschedule that's sent again isn't confirmed while the first is still being saved" {
+  run_in(town, [], () => {
+    t = offer_ann_a_wait()
+    _ = send("kitchen", "\{'type':'restaurant','token':'{token_of("luigi")}'}")
+    set_disk_fault(:slow(700ms))
+    for connection in ["luigi", "kitchen"] { expect reschedule(t + 560, connection) == [] }
+    set_disk_fault(:ok)
+    wait(5s)
+    for connection in ["luigi", "kitchen"] { expect news(connection) == ["open luigi/1"] }
+    expect news("ann") == ["offer luigi/1"]
+  })
+}
+
+test "a new time that can't be saved isn't confirmed, and ends no offer" {
+  run_in(town, [], () => {
+    t = offer_ann_a_wait()
+    set_disk_fault(:full)
+    expect reschedule(t + 2000) == ["error down", "closed"]
+    expect news("ann") == []
+  })
+}
+
 test "waves wait for a full disk, and then go on" {
   with_broker(() => {
     publish_first_order()
