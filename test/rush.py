@@ -3,7 +3,7 @@
 
 Every courier has the longest route that can take an order. A restaurant publishes as many orders
 as it may have open, and then everyone claims all that they were offered, at once. Half of the
-orders and half of the stops have a ready time.
+orders and half of the stops have a ready time, and those orders are rescheduled before the claims.
 
 Usage: rush.py [COURIERS [STOPS [SECONDS_BEFORE_CLAIMS]]], with PROGRAM and PORT set.
 """
@@ -81,12 +81,14 @@ async def start_shift(name, deadline):
     return client
 
 
-async def claim_all(client, winners):
+async def claim_all(client, winners, ready_times):
     for order in list(client.offers):
         sent = time.time()
         reply = await client.ask(type="claim", order=order)
         if reply["type"] == "won":
             check_route(reply["route"], sent)
+            pickup = next(stop for stop in reply["route"]["stops"] if stop.get("order") == order)
+            assert pickup.get("ready_at") == ready_times.get(order), reply
             winners[order].append(client.name)
         else:
             assert reply["reason"] in ("taken", "not_offered"), reply
@@ -116,11 +118,18 @@ async def rush():
             assert reply == {"type": "refused", "reason": "too_many_orders"}, reply
     print(f"published {ORDERS} orders to {COURIERS} couriers in {time.time() - began:.1f} s")
 
+    ready_times, began = {}, time.time()
+    for n in range(1, ORDERS, 2):
+        ready_at = ready_times[f"luigi/{n}"] = int(time.time()) + rng.randrange(605)
+        reply = await luigi.ask(type="reschedule", id=str(n), ready_at=ready_at)
+        assert reply == {"type": "open", "order": f"luigi/{n}"}, reply
+    print(f"rescheduled {len(ready_times)} in {time.time() - began:.1f} s")
+
     await asyncio.sleep(PAUSE)
     await until(lambda: len(set().union(*(client.offers for client in clients))) == ORDERS)
     offers, began = sum(len(client.offers) for client in clients), time.time()
     winners = collections.defaultdict(list)
-    await asyncio.gather(*(claim_all(client, winners) for client in clients))
+    await asyncio.gather(*(claim_all(client, winners, ready_times) for client in clients))
     print(f"claimed {offers} offers and won {len(winners)} in {time.time() - began:.1f} s")
 
     # The restaurant hears of each winner, and no offer for their order is left standing.
