@@ -114,6 +114,55 @@ pub fn reschedule(
   now: Time,
   has_room: Bool = true,
 ) -> Status {
+  // The first of these that applies decides it.
+  claim if old state.orders.row(id) is some(was) {
+    if was.delivery.ready_at == ready_at {
+      succeeds and identical(state, old state)
+    } else if was.status is :won(_) {
+      fails Refusal.taken
+    } else if was.status is :expired or now > was.delivery.deliver_by {
+      fails Refusal.expired
+    } else if ready_at > was.delivery.deliver_by {
+      fails Refusal.ready_too_late
+    } else {
+      succeeds and result is :open
+    }
+  } else {
+    fails Refusal.unknown_order
+  }
+
+  claim if fails { identical(state, old state) }
+  claim if succeeds {
+    state.orders.row(id) is some(saved)
+      and saved.delivery.ready_at == ready_at
+      and saved.status == result
+  }
+
+  // The order starts over. Nobody holds it until its new first wave, which may be at once.
+  claim if succeeds and old state.orders.row(id)?.delivery.ready_at != ready_at {
+    if has_room and ready_at <= now + setup.lead_seconds {
+      is_widened(state, setup, id, now, from: 0)
+    } else {
+      (every name: Name { state.offers.row((name, id)) is none })
+        and state.orders.row(id) is some(held)
+        and held.audience == 0
+        and held.next_wave + setup.lead_seconds == ready_at
+    }
+  }
+
+  // No other order or offer is touched, and nor is any decline or route.
+  claim state.orders.differs_only_at(old state.orders, id)
+  claim every key: (Name, OrderId) {
+    key.1 == id or state.offers.row(key) == old state.offers.row(key)
+  }
+
+  claim identical(state.declines, old state.declines) and identical(state.shifts, old state.shifts)
+  claim every name: Name {
+    every other: OrderId { state.passes_nobody_over(old state, name, other, now) }
+  }
+
+  claim if old state.offers_fit() { state.offers_fit() }
+
   order = state.orders.get(id) else fail Refusal.unknown_order
   if order.delivery.ready_at == ready_at { return order.status }
   if order.status is :won(_) { fail Refusal.taken }

@@ -99,6 +99,19 @@ pub fn Screen.catch_up(edit self, state: State, now: Time) -> List<Message> {
       or any message in result { message is :withdrawn(notice) and notice.order == id }
   }
 
+  // An offer on an old ready time is replaced or withdrawn, unless they've won the order, or the
+  // timer is about to renew or end the new offer.
+  claim every id, shown in old @shown {
+    if state.offers_fit()
+        and state.orders.row(id) is some(order)
+        and order.revision != shown.revision
+        and order.status != :won(@courier)
+        and (state.offers.row((@courier, id)) is not some(offer) or now <= offer.claim_by) {
+      (any message in result { message is :offer(details) and details.order == id })
+        or any message in result { message is :withdrawn(notice) and notice.order == id }
+    }
+  }
+
   // Each offer that they were shown, and that another courier has won, is withdrawn as taken.
   claim every id, _ in old @shown {
     if (state.offers_fit() or state.offers.row((@courier, id)) is none)

@@ -187,9 +187,9 @@ pub State is saved_state.Stored {
     proved require kept_is_held_back
 
     follows_a_wave = after.offers.all_changes(before.offers, (key, earlier, later) => {
-      later is none
-        or later?.revision == earlier?.revision
-        or after.orders.get(key.1)?.has_had_a_wave() == true
+      order = after.orders.get(key.1)
+      is_new = earlier is none or order?.revision != before.orders.get(key.1)?.revision
+      later is none or not is_new or order?.has_had_a_wave() == true
     })
 
     kept_follows_a_wave =
@@ -259,8 +259,8 @@ spec fn State.offers_for(self, id: OrderId) -> SpecMap<(Name, OrderId), Offer> {
 
 pub spec fn State.holder_count(self, id: OrderId) -> Int { @offers_for(id).size() }
 
-// If the courier holds an offer for this order, it's open, they haven't declined it, and their
-// present route can take it on the offer's terms.
+// If the courier holds an offer for this order, it's open, they haven't declined it, it has had no
+// new ready time since, and their present route can take it on the offer's terms.
 pub spec fn State.offer_fits(self, name: Name, id: OrderId) -> Bool {
   offer = @offers.row((name, id)) else return true
   city = @city_row() else return false
@@ -268,6 +268,7 @@ pub spec fn State.offer_fits(self, name: Name, id: OrderId) -> Bool {
   order = @orders.row(id) else return false
   order.status is :open
     and @declines.row((id, name)) is none
+    and offer.revision == order.revision
     and insertion.is_best_offer(
       city, route, order.delivery, offer.made_at, offer.detour, offer.wait, offer.claim_by,
     )
@@ -305,7 +306,7 @@ pub spec fn State.offers_fit(self) -> Bool {
 }
 
 // If the courier has been offered this order since `before`, nobody who is still waiting for it
-// needs a shorter detour.
+// needs a shorter detour. Having held an offer on another ready time counts for nothing.
 pub spec fn State.passes_nobody_over(
   self,
   before: State,
@@ -314,7 +315,9 @@ pub spec fn State.passes_nobody_over(
   now: Int,
 ) -> Bool {
   offer = @offers.row((name, id)) else return true
-  before.offers.row((name, id)) is not none or every other: Name {
+  has_new_time = before.orders.row(id) is some(was)
+    and @orders.row(id)?.delivery.ready_at != was.delivery.ready_at
+  (before.offers.row((name, id)) is not none and not has_new_time) or every other: Name {
     every detour: Int {
       if @is_waiting(other, id, now) and @needs_detour(other, id, now, detour) {
         offer.detour <= detour
