@@ -13,8 +13,8 @@ A broker that offers each delivery to couriers in widening waves, starting with 
 - In the city, `seconds[i][j]` is the travel time from place i to place j. Include any time that's spent at a stop.
 - Each line of a token file is a name, a 0 and that member's token. These files and the city are read at startup.
 - The first wave reaches 3 couriers, and every 10 seconds the audience grows by 3. Change those with `--wave-size` and `--wave-seconds`.
-- An order's first wave is 600 seconds before its food is ready, or at once if that time has come. Change that with `--lead-seconds`, which takes 0 to 86,400. Orders that are already published keep their times.
-- Orders, wins and declines are saved in the `--data` folder before they're confirmed.
+- An order's first wave is 600 seconds before its food is ready, or at once if that time has come. Change that with `--lead-seconds`, which takes 0 to 86,400. Orders that are already published keep their times until they're rescheduled.
+- Orders, new ready times, wins and declines are saved in the `--data` folder before they're confirmed.
 - There's no TLS, so put a TLS proxy in front before tokens cross a network. Guesses that come through a local proxy aren't limited, so make each token from 16 random bytes, as above.
 
 To watch Ann win an order, run this in bash, in a second terminal:
@@ -48,10 +48,10 @@ A **detour** is the travel time that an order adds, plus the wait at that order'
 | A courier is pushed | With |
 |-|-|
 | `offer` | `order`, `delivery`, `detour` in seconds and `claim_by`, the last second for setting out on the offered plan. If the delivery has a `ready_at`, `wait` is how much of the detour is the wait for it. A later offer for the same order replaces it |
-| `withdrawn` | `order`, and a `reason`: `taken`, `declined`, `expired`, `no_longer_fits`, `disconnected` or `unknown_order` |
+| `withdrawn` | `order`, and a `reason`: `taken`, `declined`, `expired`, `no_longer_fits`, `rescheduled`, `disconnected` or `unknown_order` |
 
-- **Send the `detour` that the courier saw as each claim's `max_detour`.** A detour can grow before the claim arrives, after another win or once `claim_by` has passed, and a win can't be undone. If the smallest detour is then over the limit, the claim is refused, and the courier keeps the offer, is sent its new terms and may claim again. A claim with no limit wins on whatever detour it needs, and a winner who claims again gets `won` whatever the limit.
-- A wait shrinks as time passes, and that alone sends no new offer. So an offer's `detour` is the most that it will cost up to `claim_by`, unless the broker's clock is set back. A report then brings the new terms.
+- **Send the `detour` that the courier saw as each claim's `max_detour`.** A detour can grow before the claim arrives, after another win or a reschedule, or once `claim_by` has passed, and a win can't be undone. If the smallest detour is then over the limit, the claim is refused, and the courier keeps the offer, is sent its new terms and may claim again. A claim with no limit wins on whatever detour it needs, and a winner who claims again gets `won` whatever the limit.
+- A wait shrinks as time passes, and that alone sends no new offer. So an offer's `detour` is the most that it will cost up to `claim_by`, unless the offer is replaced or the broker's clock is set back. In that last case, a report brings the new terms.
 - **Keep `ready_at` on the stops that you report,** or the broker won't count those waits, and may offer what would make the courier late.
 - A report replaces the whole route. Its `wins` has to be the count from the latest `welcome` or `won`, so that a report which crosses a win can't erase that order's stops.
 - Offers end with their connection. After reconnecting, list the orders that are still on screen in `showing`, and each gets a `withdrawn` or a `won`.
@@ -60,9 +60,19 @@ A **detour** is the travel time that an order adds, plus the wait at that order'
 |-|-|-|
 | `restaurant`, first | `token` | `welcome`, with `name` |
 | `publish` | `id` and `delivery` | the order's status |
+| `reschedule` | `id` and `ready_at`, which can't be `null` | the order's status |
 | `status` | `id` | the order's status |
 
 A status is `open`, `assigned` (with `courier`) or `expired`. Each has the `order`, which is the restaurant's name and the id, as in `luigi/17`. An order that's held back for its first wave is `open` and counts towards the quotas. It can be declined, but not yet claimed. A restaurant may have several connections, and each is also pushed the status of every order that ends while that connection is open.
+
+**`reschedule`** gives an order an earlier or a later ready time, or its first, as in `{"type":"reschedule","id":"17","ready_at":1799350000}`. The first of these that applies decides it:
+1. The restaurant has no such order: `unknown_order`.
+2. The order already has that `ready_at`: nothing changes, and the reply is its status, so it's safe to send again.
+3. It has been won: `taken`. Its deadline has passed: `expired`.
+4. The time is after its `deliver_by`: `ready_too_late`.
+5. Otherwise the new time is saved. The rest of the delivery stays, and `publish` now compares against the new time.
+
+The order then starts over. Its new first wave is `--lead-seconds` before the new time, or at once, and goes to the best placed couriers, whoever was asked before. Those who declined it still aren't asked. Every offer on the old time ends: a holder who is chosen again at once just gets the new `offer`, and the others get `withdrawn` with `rescheduled`.
 
 Any request may be answered by `refused`, which changes nothing:
 
@@ -73,7 +83,7 @@ Any request may be answered by `refused`, which changes nothing:
 | `unknown_place`, `unknown_order` | There's no such place or order |
 | `id_in_use`, `too_late`, `too_far`, `ready_too_late`, `too_many_orders` | That id has another delivery (even if only `ready_at` differs), the deadline has passed or is more than a day off, `ready_at` is after the deadline, or the restaurant is at its quota |
 | `stale_route` | The report's `wins` is wrong |
-| `taken`, `expired`, `not_offered`, `no_longer_fits` | Why a claim lost |
+| `taken`, `expired`, `not_offered`, `no_longer_fits` | Why a claim lost. The first two also refuse a `reschedule` |
 | `detour_too_long` | The claim would have won, but only with a detour of more than its `max_detour` |
 | `already_won` | The winner can't decline |
 
@@ -81,29 +91,31 @@ An `error` closes the connection. Its `reason` is `bad_request` (with a `detail`
 
 **Limits.** A line has up to 128 KiB, a route 64 stops, a place's name 64 bytes, and an id 64 letters, digits, `-` or `_`. Sizes go up to a million, and a travel time up to a week. A new order is due within 86,400 seconds, but a courier's own stops may be due later. A restaurant may have 1,000 open orders, and 100,000 that the broker still remembers.
 
-**Memory.** Allow 32 MB, 64 KB for each connection, and 4 KB for each offer that may be held at once, or 6 KB if names are very long. The limit is the machine's or the container's, unless `STET_MEMORY` is set. While there's no room for more offers, or the disk is full, waves wait and a new order gets `down`.
+**Memory.** Allow 32 MB, 64 KB for each connection, and 4 KB for each offer that may be held at once, or 6 KB if names are very long. The limit is the machine's or the container's, unless `STET_MEMORY` is set. While there's no room for more offers, or the disk is full, waves wait and a new order gets `down`. A new ready time needs the disk, but is saved even with no room for offers, and then its wave waits.
 
-**Speed.** A wave looks at every courier. Publishing 1,000 orders took 2 seconds with 2,000 couriers who had 6 stops each, and 2 minutes with 5,000 who had 62. If the broker falls behind, waves come late.
+**Speed.** A wave looks at every courier. Publishing 1,000 orders took 2 seconds with 2,000 couriers who had 6 stops each, and 2 minutes with 5,000 who had 62. Rescheduling an order costs about as much as publishing it. If the broker falls behind, waves come late.
 
 ## What's proved
 A *safe* way to take an order adds its pickup and then its drop-off to the courier's route, keeps their own stops in order and the total within 64, never overfills the bag, and meets every deadline once the waits at all of its stops are counted. Its pickup has the delivery's `ready_at`, and its drop-off has none. The travel times are those in the operator's table.
 
 **Of every change,** including any that's added later:
-- Each offer is for an open order that the courier hasn't declined. There's a safe way to take it if they set out by `claim_by`. Its `detour` and `wait` are that way's at the time when the offer was made or last changed, and no safe way had a smaller detour then. With no `ready_at`, none has at `claim_by` either. That holds at startup too.
-- Nobody is given an offer for an order that hasn't had its first wave. Once an order is saved, that wave's time doesn't move, and the wave isn't made before it, counting in whole seconds.
-- No courier gets a new offer while another, who could safely take that order and neither holds nor has declined it, needs a shorter detour.
-- An order is only won by a courier who held an offer. Their new route is a safe way to take it from the time of the claim. The win is recorded with that route and raises their `wins`, which never falls.
+- Each offer is for an open order that the courier hasn't declined, and was made on that order's present ready time. There's a safe way to take it if they set out by `claim_by`. Its `detour` and `wait` are that way's at the time when the offer was made or last changed, and no safe way had a smaller detour then. With no `ready_at`, none has at `claim_by` either. That holds at startup too.
+- Nobody is given an offer for an order that hasn't had its first wave. Once an order is saved, only a new ready time moves that wave's time, and the wave isn't made before it, counting in whole seconds.
+- No courier gets a new offer while another, who could safely take that order and neither holds nor has declined it, needs a shorter detour. An offer on a new ready time counts as new, even for a courier who held the old one.
+- An order is only won by a courier who held an offer. Their new route is a safe way to take it from the time of the claim, on the ready time that the order has then. The win is recorded with that route and raises their `wins`, which never falls.
 - No new order is due more than a day after the present time, rounded up to a whole second.
+- An order's ready time only changes while it's open, so never in or after a win. The rest of its delivery never changes.
 - An order's winner never changes. It doesn't expire, and isn't forgotten, until its deadline has passed. A decline is kept for as long as its order.
 
 **Of each request:**
 - A claim with a `max_detour` either leaves the courier's route alone, or adds no more than that to it, in riding and the wait for that food together. Reading the limit from the line is only tested.
 - A claim on the courier's newest connection wins just when they hold an offer that they can still safely take within any limit that it gives, or have already won that order. It gets `detour_too_long` just when the limit is all that stops it. A claim that loses changes nothing.
-- A claim that's made by `claim_by`, with no limit or one of at least the offered detour, wins with no more than that detour, unless the offer has ended or been replaced. A report or another win can replace it before the courier has seen the new terms. If the order has a `ready_at` and the clock has gone back to before the offer was made, the claim may need a longer detour, but only its limit can stop it.
+- A claim that's made by `claim_by`, with no limit or one of at least the offered detour, wins with no more than that detour, unless the offer has ended or been replaced. A report, a reschedule or another win can replace it before the courier has seen the new terms. If the order has a `ready_at` and the clock has gone back to before the offer was made, the claim may need a longer detour, but only its limit can stop it.
 - A report with the wrong `wins` is refused. One with the right count, on the newest connection and inside the city, replaces the route.
-- Signing in or out clears a courier's route. Apart from that, only their own report or win changes it, and no wave, expiry or renewal does.
+- Signing in or out clears a courier's route. Apart from that, only their own report or win changes it, and no wave, reschedule, expiry or renewal does.
 - A courier can decline any order that the broker remembers and they haven't won.
 - A new order that's inside the city, not late, due within a day, ready by its deadline and within the quotas is accepted, and one that's ready after its deadline is refused. Its first wave is set for the lead time before its `ready_at`, or made at once if that time has come or it has none. Publishing a saved order again gives its status and changes nothing, however far off its deadline is.
+- A reschedule is decided by the five steps above, and one that's refused or repeated changes nothing. After a new time, the audience starts from nothing. The first wave is made at once if its time has come and there's room for offers. Otherwise it's set for the lead time before the new time, and nobody holds an offer. Other orders, their offers and all declines are left alone. Reading the request, and that its id names the restaurant's own order, are only tested.
 
 **Of waves and the timer's steps:**
 - The search finds the smallest detour whenever there's a safe way, and never panics.
@@ -114,7 +126,8 @@ A *safe* way to take an order adds its pickup and then its drop-off to the couri
 **Of the messages that are worked out for a courier:**
 - An `offer` has the terms of an offer that they hold, and that order's delivery. So it fits, and they haven't declined it.
 - They're shown each offer that they hold and that hasn't run out. Each that they were shown and no longer hold is withdrawn, unless they won it. None that this connection showed is withdrawn while they could still claim it.
-- A withdrawal's reason is true, and is `taken` if another courier has won. `no_longer_fits` and `disconnected` say only that the order is open and they haven't declined it.
+- An offer that they were shown before a reschedule is replaced or withdrawn, unless they've won the order. If the new offer has already run out, that waits for the timer.
+- A withdrawal's reason is true, and is `taken` if another courier has won. `no_longer_fits`, `rescheduled` and `disconnected` say that the order is open and they haven't declined it. Of the first two, it's `rescheduled` just when the order has had a new ready time since the offer that they were shown.
 - Only an order's winner is told `won`, with their saved count and route. An `ok` means that the report or the decline was recorded.
 
 **Where the proofs stop.**
@@ -123,11 +136,11 @@ A *safe* way to take an order adds its pickup and then its drop-off to the couri
 - Any request or wave also needs a disk that works, and memory to spare.
 - A courier's report and the machine's clock are believed.
 
-**Checked at run time too.** The store tests each change against the rules about winners, counts, new deadlines, expiry, declines, first waves and the time that an offer is worked out from, and saves nothing if one is broken. Each plan is checked against the bag and the deadlines. Startup checks that there are no offers yet.
+**Checked at run time too.** The store tests each change against the rules about winners, counts, new deadlines, ready times, expiry, declines, first waves and the time that an offer is worked out from, and saves nothing if one is broken. Each plan is checked against the bag and the deadlines. Startup checks that there are no offers yet.
 
 ## What's only tested
 - How ties are broken, against riding every possible route and against a plain model of the broker. The model also compares who holds each offer through random shifts, with the timer's steps in any order.
-- On a simulated machine: reading the files and flags, sign-in, the limit on guesses, that tokens aren't sent back, logged or saved, reading requests, the reasons for refusals that aren't named above, writing and sending the messages, all that a restaurant is told, that the timer runs on time, that a courier whose connection has ended is signed out, claims made at once, that an earlier release's data opens, that a restart keeps a first wave's time, and that confirmed wins and declines survive crashes and bad disks.
+- On a simulated machine: reading the files and flags, sign-in, the limit on guesses, that tokens aren't sent back, logged or saved, reading requests, the reasons for refusals that aren't named above, writing and sending the messages, all that a restaurant is told, that the timer runs on time, that a courier whose connection has ended is signed out, claims made at once or during a reschedule, that an earlier release's data opens, that a restart keeps a first wave's time, and that confirmed wins, declines and ready times survive crashes and bad disks.
 - On real sockets: the longest routes and the most open orders, by test/rush.py, a full broker, by test/crowd.py, and one that's short of memory, by test/memory.py.
 
 ## The code
