@@ -93,7 +93,7 @@ An `error` closes the connection. Its `reason` is `bad_request` (with a `detail`
 
 **Memory.** Allow 32 MB, 64 KB for each connection, and 4 KB for each offer that may be held at once, or 6 KB if names are very long. The limit is the machine's or the container's, unless `STET_MEMORY` is set. While there's no room for more offers, or the disk is full, waves wait and a new order gets `down`. A new ready time needs the disk, but is saved even with no room for offers, and then its wave waits.
 
-**Speed.** A wave looks at every courier. Publishing 1,000 orders took 2 seconds with 2,000 couriers who had 6 stops each, and 2 minutes with 5,000 who had 62. Rescheduling an order costs about as much as publishing it. If the broker falls behind, waves come late.
+**Speed.** A wave looks at every courier. Publishing 1,000 orders took 2 seconds with 2,000 couriers who had 6 stops each, and 2 minutes with 5,000 who had 62. Rescheduling 1,000 took 38 seconds with 1,200 who had 62. If the broker falls behind, waves come late.
 
 ## What's proved
 A *safe* way to take an order adds its pickup and then its drop-off to the courier's route, keeps their own stops in order and the total within 64, never overfills the bag, and meets every deadline once the waits at all of its stops are counted. Its pickup has the delivery's `ready_at`, and its drop-off has none. The travel times are those in the operator's table.
