@@ -96,42 +96,49 @@ An `error` closes the connection. Its `reason` is `bad_request` (with a `detail`
 **Speed.** A wave looks at every courier. Publishing 1,000 orders took 2 seconds with 2,000 couriers who had 6 stops each, and 2 minutes with 5,000 who had 62. Rescheduling 1,000 took 38 seconds with 1,200 who had 62. If the broker falls behind, waves come late.
 
 ## What's proved
-A *safe* way to take an order adds its pickup and then its drop-off to the courier's route, keeps their own stops in order and the total within 64, never overfills the bag, and meets every deadline once the waits at all of its stops are counted. Its pickup has the delivery's `ready_at`, and its drop-off has none. The travel times are those in the operator's table.
+A *safe* way to take an order adds its pickup and then its drop-off to the courier's route, keeps their own stops in order and the total within 64, never overfills the bag, and meets every deadline once the waits at all of its stops are counted. Its pickup has the delivery's `ready_at`, and its drop-off has none. It starts from where the courier last reported, and the travel times are those in the operator's table.
+
+The present time is rounded up to a whole second. So a claim made part of the way through the second `claim_by` is late, and a wave may be up to a second early.
 
 **Of every change,** including any that's added later:
-- Each offer is for an open order that the courier hasn't declined, and was made on that order's present ready time. There's a safe way to take it if they set out by `claim_by`. Its `detour` and `wait` are that way's at the time when the offer was made or last changed, and no safe way had a smaller detour then. With no `ready_at`, none has at `claim_by` either. That holds at startup too.
-- Nobody is given an offer for an order that hasn't had its first wave. Once an order is saved, only a new ready time moves that wave's time, and the wave isn't made before it, counting in whole seconds.
-- No courier gets a new offer while another, who could safely take that order and neither holds nor has declined it, needs a shorter detour. An offer on a new ready time counts as new, even for a courier who held the old one.
+- Each offer is for an open order that the courier hasn't declined, and was made on that order's present ready time. There's a safe way to take it if they set out by `claim_by`.
+- An offer's `detour` and `wait` are that way's, as of when the offer was made or last changed. No safe way had a smaller detour then. If the order has no `ready_at`, it's still the smallest at `claim_by`.
+- Nobody is given an offer for an order that hasn't had its first wave. Once an order is saved, only a new ready time moves that wave's time, and the wave isn't made before it.
+- Nobody joins an order's audience ahead of a courier who could safely take it with a shorter detour and hasn't declined it. After a new ready time, everyone joins afresh. Otherwise a holder isn't compared again, and may be sent a longer detour while someone better placed is still waiting.
 - An order is only won by a courier who held an offer. Their new route is a safe way to take it from the time of the claim, on the ready time that the order has then. The win is recorded with that route and raises their `wins`, which never falls.
-- No new order is due more than a day after the present time, rounded up to a whole second.
+- No new order is due more than a day after the present time.
 - An order's ready time only changes while it's open, so never in or after a win. The rest of its delivery never changes.
-- An order's winner never changes. It doesn't expire, and isn't forgotten, until its deadline has passed. A decline is kept for as long as its order.
+- An order's winner never changes. An order doesn't expire, and isn't forgotten, until its deadline has passed. A decline is kept for as long as its order.
 
 **Of each request:**
-- A claim with a `max_detour` either leaves the courier's route alone, or adds no more than that to it, in riding and the wait for that food together. Reading the limit from the line is only tested.
+- A claim with a `max_detour` either leaves the courier's route alone, or adds no more than that to it, in riding and the wait for that food together.
 - A claim on the courier's newest connection wins just when they hold an offer that they can still safely take within any limit that it gives, or have already won that order. It gets `detour_too_long` just when the limit is all that stops it. A claim that loses changes nothing.
 - A claim that's made by `claim_by`, with no limit or one of at least the offered detour, wins with no more than that detour, unless the offer has ended or been replaced. A report, a reschedule or another win can replace it before the courier has seen the new terms. If the order has a `ready_at` and the clock has gone back to before the offer was made, the claim may need a longer detour, but only its limit can stop it.
 - A report with the wrong `wins` is refused. One with the right count, on the newest connection and inside the city, replaces the route.
 - Signing in or out clears a courier's route. Apart from that, only their own report or win changes it, and no wave, reschedule, expiry or renewal does.
 - A courier can decline any order that the broker remembers and they haven't won.
 - A new order that's inside the city, not late, due within a day, ready by its deadline and within the quotas is accepted, and one that's ready after its deadline is refused. Its first wave is set for the lead time before its `ready_at`, or made at once if that time has come or it has none. Publishing a saved order again gives its status and changes nothing, however far off its deadline is.
-- A reschedule is decided by the five steps above, and one that's refused or repeated changes nothing. After a new time, the audience starts from nothing. The first wave is made at once if its time has come and there's room for offers. Otherwise it's set for the lead time before the new time, and nobody holds an offer. Other orders, their offers and all declines are left alone. Reading the request, and that its id names the restaurant's own order, are only tested.
+- A reschedule is decided by the five steps above, and one that's refused or repeated changes nothing. After a new time, the audience starts from nothing. The first wave is made at once if its time has come and there's room for offers. Otherwise it's set for the lead time before the new time, and nobody holds an offer. Other orders, their offers and all declines are left alone.
 
 **Of waves and the timer's steps:**
 - The search finds the smallest detour whenever there's a safe way, and never panics.
 - A wave adds the wave size to the audience, and fills each place with an offer that hasn't run out, unless nobody is left to ask. Those who hold such an offer keep it.
 - The timer's step for renewing an offer changes nothing unless that offer has run out.
-- The timer's lists have every wave, expiry and offer that's due. A step makes the wave or expires the order if that's due, and not before, counting in whole seconds.
+- The timer's lists have every wave, expiry and offer that's due. A step makes the wave or expires the order if that's due, and not before.
 
 **Of the messages that are worked out for a courier:**
 - An `offer` has the terms of an offer that they hold, and that order's delivery. So it fits, and they haven't declined it.
-- They're shown each offer that they hold and that hasn't run out. Each that they were shown and no longer hold is withdrawn, unless they won it. None that this connection showed is withdrawn while they could still claim it.
+- They're shown each offer that they hold and that hasn't run out. An offer that this connection showed is withdrawn just when they no longer hold it, unless they won it.
 - An offer that they were shown before a reschedule is replaced or withdrawn, unless they've won the order. If the new offer has already run out, that waits for the timer.
-- A withdrawal's reason is true, and is `taken` if another courier has won. `no_longer_fits`, `rescheduled` and `disconnected` say that the order is open and they haven't declined it. Of the first two, it's `rescheduled` just when the order has had a new ready time since the offer that they were shown.
+- A withdrawal says `taken` just when another courier has won, and `expired`, `declined` or `unknown_order` only when that's true.
+- Any other reason means that the order is open and they haven't declined it. It's `disconnected` for an offer in `showing`, `rescheduled` if the order has had a new ready time since they were shown it, and otherwise `no_longer_fits`.
 - Only an order's winner is told `won`, with their saved count and route. An `ok` means that the report or the decline was recorded.
 
 **Where the proofs stop.**
-- They take the store library's word for its tables, for running the rules on each change, and for showing readers only whole changes.
+- It's only tested that a report, a win or a decline ends no more offers than it has to. So it isn't proved that an order withdrawn as `no_longer_fits` really doesn't fit.
+- Reading a request and handing it to the proved code are only tested. That includes a claim's limit, a new ready time, and that an id names the restaurant's own order.
+- So are surviving a crash and sending a message once it's due.
+- The proofs take the store library's word for its tables, for running the rules on each change, and for showing readers only whole changes.
 - They're about calls that return. Outside the search, a panic isn't ruled out. It would undo its change, and end that connection or that step of the timer.
 - Any request or wave also needs a disk that works, and memory to spare.
 - A courier's report and the machine's clock are believed.
