@@ -1137,6 +1137,114 @@ test "an order that an earlier release saved can be given a ready time, however 
   })
 }
 
+// ## Numbered ready times
+
+fn numbered_request(ready_at: Int, sequence: Str, ticket: Str = "1") -> Text {
+  "\{'type':'reschedule','id':'{ticket}','ready_at':{ready_at},'sequence':{sequence}}"
+}
+
+fn numbered(ready_at: Int, sequence: Int, ticket: Str = "1", on: Str = "luigi") -> List<Text> {
+  brief(send(on, numbered_request(ready_at, "{sequence}", ticket)))
+}
+
+// Publishes an order from the square to the quay, which is ready at t + 100.
+fn publish_from_the_square(t: Int, ticket: Str, size: Int = 1) {
+  expect brief(publish("luigi", ticket, t + 3600, size, "square", "quay", "{t + 100}"))
+    == ["open luigi/{ticket}"]
+}
+
+test "requests that a closed connection left behind don't undo a newer time" {
+  run_in(town, [], () => {
+    t = open_with_ann()
+    var requests = ""
+    for ticket in 1..=50 {
+      publish_from_the_square(t, "{ticket}", size: if ticket < 50 { 2 } else { 1 })
+      requests.add("{numbered_request(t + 200, "1", "{ticket}")}\n")
+    }
+
+    set_disk_fault(:slow(20ms))
+    _ = write_bytes("luigi", requests.replace("'", "\""), 1ms)
+    scenarios.close("luigi")
+    open_restaurant("luigi")
+    expect numbered(t + 200, 1, "50") == ["open luigi/50"]
+    expect numbered(t + 500, 2, "50") == ["open luigi/50"]
+    wait(1s)
+    _ = news("ann")
+    expect timed_terms(claim_order("ann", "luigi/50"), t) == ["won luigi/50: square@500 quay"]
+  })
+}
+
+test "an order keeps its highest number, through a crash and a request that has none" {
+  run_in(town, [], () => {
+    t = open_with_ann()
+    publish_from_the_square(t, "1")
+    expect numbered(t + 500, 2) == ["open luigi/1"]
+    expect news("ann") == ["offer luigi/1", "offer luigi/1"]
+
+    _ = send("kitchen", "\{'type':'restaurant','token':'{token_of("luigi")}'}")
+    for (ready_in, sequence) in [(200, 1), (300, 2), (3601, 1)] {
+      expect numbered(t + ready_in, sequence, on: "kitchen") == ["refused superseded"]
+    }
+
+    expect numbered(t + 500, 1, on: "kitchen") == ["open luigi/1"]
+    expect numbered(t + 3601, 9, on: "kitchen") == ["refused ready_too_late"]
+    expect news("ann") == []
+
+    power_loss()
+    start([])
+    scenarios.close("luigi")
+    open_restaurant("luigi")
+    expect numbered(t + 200, 2) == ["refused superseded"]
+    expect reschedule(t + 300) == ["open luigi/1"]
+    expect numbered(t + 200, 2) == ["refused superseded"]
+    expect numbered(t + 400, 3) == ["open luigi/1"]
+  })
+}
+
+test "a number counts even if the time stays, and a win comes before it as a reason" {
+  run_in(town, [], () => {
+    t = open_with_ann()
+    publish_from_the_square(t, "1")
+    expect news("ann") == ["offer luigi/1"]
+    expect numbered(t + 100, 2) == ["open luigi/1"]
+    expect numbered(t + 200, 1) == ["refused superseded"]
+    expect timed_terms(claim_order("ann"), t) == ["won luigi/1: square@100 quay"]
+
+    expect news("luigi") == ["assigned luigi/1"]
+    expect numbered(t + 200, 1) == ["refused taken"]
+    for sequence in [1, 3] { expect numbered(t + 100, sequence) == ["assigned luigi/1"] }
+  })
+}
+
+test "a sequence is a whole number from 0 to 2^53" {
+  run_in(town, [], () => {
+    t = open_for_the_evening()
+    publish_from_the_square(t, "1")
+    expect numbered(t + 200, 0) == ["open luigi/1"]
+    expect numbered(t + 300, 0) == ["refused superseded"]
+    for sequence in ["null", "-1", "1.5", "9007199254740993", "'1'", "true"] {
+      expect brief(send("luigi", numbered_request(t + 300, sequence))) is [reply, "closed"]
+        and reply.contains("bad_request")
+      scenarios.close("luigi")
+      open_restaurant("luigi")
+    }
+
+    expect numbered(t + 300, 9_007_199_254_740_992) == ["open luigi/1"]
+  })
+}
+
+test "an order that an earlier release saved has no number" {
+  run_in(town, [], () => {
+    send_sigterm()
+    for (name, bytes) in old_data { scenarios.write_file("data/{name}", bytes) }
+    start([])
+
+    t = open_for_the_evening()
+    expect numbered(t + 200, 0) == ["open luigi/1"]
+    expect numbered(t + 300, 0) == ["refused superseded"]
+  })
+}
+
 // ## Declines
 
 test "a decline ends the offer, and a win can't be declined" {
