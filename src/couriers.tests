@@ -111,11 +111,12 @@ fn Trial.reschedule_order(edit self, edit rng: random.Rng, id: OrderId) {
   now = Time(@model.now)
   repeated = if rng.below(4) == 0 { @model.orders.get(id)?.delivery.ready_at } else { none }
   ready_at = repeated else Time(max(now - 3, 0) + rng.below(20))
+  sequence = orders.Sequence.of(rng.below(6) - 2)  // A third of them have none.
   is_accepted = change(edit @state, now, draft => {
-    _ = dispatch.reschedule(edit draft, @setup, id, ready_at, now)
+    _ = dispatch.reschedule(edit draft, @setup, id, ready_at, now, sequence)
   })
 
-  expect is_accepted == @model.reschedule(id, ready_at)
+  expect is_accepted == @model.reschedule(id, ready_at, sequence)
 }
 
 type TimedJob = renew(Name, OrderId) | advance(OrderId)

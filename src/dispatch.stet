@@ -2,7 +2,7 @@
 // function fails. None of them waits or reads the clock.
 import ./clock { Time }
 import ./insertion
-import ./orders { Delivery, Name, Order, OrderId, Status, Ticket }
+import ./orders { Delivery, Name, Order, OrderId, Sequence, Status, Ticket }
 import ./refusal { Refusal }
 import ./state { Offer, State, Tally }
 import ./waves { Candidate, LeadSeconds, WaveSeconds, WaveSize }
@@ -112,16 +112,29 @@ pub fn reschedule(
   id: OrderId,
   ready_at: Time,
   now: Time,
+  sequence: Sequence? = none,
   has_room: Bool = true,
 ) -> Status {
+  spec is_stale = sequence is some(number)
+    and old state.orders.row(id)?.sequence is some(highest)
+    and number <= highest
+
   // The first of these that applies decides it.
   claim if old state.orders.row(id) is some(was) {
     if was.delivery.ready_at == ready_at {
-      succeeds and identical(state, old state)
+      succeeds
+        and if was.status is :open and sequence is not none and not is_stale {
+          state.orders.row(id) == Order { ..was, sequence }
+            and identical(state, State { ..old state, orders: state.orders })
+        } else {
+          identical(state, old state)
+        }
     } else if was.status is :won(_) {
       fails Refusal.taken
     } else if was.status is :expired or now > was.delivery.deliver_by {
       fails Refusal.expired
+    } else if is_stale {
+      fails Refusal.superseded
     } else if ready_at > was.delivery.deliver_by {
       fails Refusal.ready_too_late
     } else {
@@ -137,6 +150,21 @@ pub fn reschedule(
       and saved.delivery.ready_at == ready_at
       and saved.status == result
   }
+
+  // A number that's answered with `open` is covered by the order's, and no request that's covered
+  // changes anything. The store's rules see that an order's number never falls.
+  claim if succeeds and result is :open and sequence is some(number) {
+    state.orders.row(id)?.sequence is some(kept) and kept >= number
+  }
+
+  claim if is_stale { identical(state, old state) }
+
+  // Nothing else moves the number, so it never shuts out a request that really is newer.
+  claim state.orders.row(id)?.sequence == old state.orders.row(id)?.sequence
+    or (succeeds
+      and result is :open
+      and sequence is not none
+      and state.orders.row(id)?.sequence == sequence)
 
   // The order starts over. Nobody holds it until its new first wave, which may be at once.
   claim if succeeds and old state.orders.row(id)?.delivery.ready_at != ready_at {

@@ -1606,6 +1606,33 @@ test "a reschedule that's sent again isn't confirmed while the first is still be
   })
 }
 
+// The newer request either changes the time, or only confirms the one that the order has.
+test "whatever fails, a confirmed numbered time outlasts an older request that races it" {
+  run_in(town, [], () => {
+    t = offer_ann_a_wait()
+    _ = send("kitchen", "\{'type':'restaurant','token':'{token_of("luigi")}'}")
+    ready_in = each(500, 560)
+    (reply, _) = simulate(() => {
+      tasks.all(() => numbered(t + ready_in, 2), () => numbered(t + 200, 1, on: "kitchen"))
+    })
+
+    wait(10s)  // A slow disk may still be saving them.
+    was_confirmed = (reply + news("luigi")).has("open luigi/1")
+
+    power_loss()
+    start([])
+    scenarios.close("luigi")
+    open_restaurant("luigi")
+    if was_confirmed {
+      for sequence in [1, 2] { expect numbered(t + 200, sequence) == ["refused superseded"] }
+      expect publish_ready(t, ready_in, from: "quay", to: "hill") == ["open luigi/1"]
+    }
+
+    // Whether or not it was saved, it's safe to send again.
+    expect numbered(t + ready_in, 2) == ["open luigi/1"]
+  })
+}
+
 test "a new time that can't be saved isn't confirmed, and ends no offer" {
   run_in(town, [], () => {
     t = offer_ann_a_wait()

@@ -27,6 +27,7 @@ pub data Model {
   waiting_since: Map<Text, Int> = Map(),
   wins: Map<Text, Int> = Map(),
   orders: Map<Text, ModelOrder> = Map(),
+  confirmed: List<(Text, Int)> = [],  // each order and sequence that was answered with `open`
 }
 
 pub fn Model.best(self, name: Str, id: Str) -> plain.Best? {
@@ -59,16 +60,23 @@ pub fn Model.publish(edit self, id: Str, delivery: Delivery) -> Bool {
 }
 
 // Returns whether the request is accepted. The order is published afresh, apart from its declines.
-pub fn Model.reschedule(edit self, id: Str, ready_at: Time) -> Bool {
+pub fn Model.reschedule(edit self, id: Str, ready_at: Time, sequence: Int?) -> Bool {
   order = copy (@orders.get(id) else return false)
-  if order.delivery.ready_at == ready_at { return true }
-  if order.winner is not none or max(@now, ready_at) > order.delivery.deliver_by { return false }
-  @orders[id] = ModelOrder {
-    delivery: Delivery { ..order.delivery, ready_at },
-    next_wave: ready_at - @lead_seconds,
-    decliners: order.decliners,
+  is_open = order.winner is none and @now <= order.delivery.deliver_by
+  if order.delivery.ready_at != ready_at {
+    if not is_open or ready_at > order.delivery.deliver_by { return false }
+    if sequence is some(number) and @confirmed.any(each => each.0 == id and each.1 >= number) {
+      return false
+    }
+
+    @orders[id] = ModelOrder {
+      delivery: Delivery { ..order.delivery, ready_at },
+      next_wave: ready_at - @lead_seconds,
+      decliners: order.decliners,
+    }
   }
 
+  if is_open and sequence is some(number) { @confirmed.push((id, number)) }
   true
 }
 

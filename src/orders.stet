@@ -33,6 +33,9 @@ pub data Delivery is Json {
   ready_at: Time? = none,
 }
 
+// A restaurant raises this with each new ready time, since requests may arrive in any order.
+pub type Sequence = Int where 0 <= it <= 1 << 53
+
 pub type Status = open | won(Name) | expired
 
 pub data Order {
@@ -43,6 +46,7 @@ pub data Order {
   next_wave: Int,
   outcome_number: Size? = none,  // It was the restaurant's nth order to end, counting from 1.
   revision: Size = 0,            // how many times its ready time has been changed
+  sequence: Sequence? = none,    // the highest that was answered with `open`
 }
 
 pub fn Order.has_had_a_wave(self) -> Bool { @audience > 0 }

@@ -1,7 +1,7 @@
 // The messages. Each is one line of JSON, whose "type" says which it is. README.md describes them.
 import json { Json }
 import ./clock { Time }
-import ./orders { Delivery, Name, OrderId, Status, Ticket }
+import ./orders { Delivery, Name, OrderId, Sequence, Status, Ticket }
 import ./refusal { Refusal }
 import ./routes { Route }
 import ./state { Record, State }
@@ -22,8 +22,12 @@ pub type RestaurantRequest = publish(Publish) | reschedule(Reschedule) | status(
 pub RestaurantRequest is Json { tag = :member("type") }
 
 pub data Publish { id: Ticket, delivery: Delivery }
-pub data Reschedule { id: Ticket, ready_at: Time }
 pub data Query { id: Ticket }
+
+pub data Reschedule { id: Ticket, ready_at: Time, sequence: Sequence? = none }
+
+// A null is refused, since a request that has lost its number could undo a newer time.
+pub Reschedule is Json { null_is_none = false }
 
 pub type CourierRequest = report(Report) | claim(Claim) | decline(About)
 pub CourierRequest is Json { tag = :member("type") }

@@ -10,6 +10,7 @@ pub type Refusal =
   | too_late         // The order's deadline has already passed.
   | too_far          // The order's deadline is more than a day off.
   | ready_too_late   // The order wouldn't be ready until after its deadline.
+  | superseded       // The order has had a ready time with the same sequence, or a higher one.
   | too_many_orders  // The restaurant has too many orders, either open or in all.
   | stale_route      // The report was written before the courier's latest win.
   | unknown_order    // There's no such order.

@@ -55,7 +55,8 @@ fn respond(setup: Setup, name: Str, request: RestaurantRequest) -> Message {
       id = orders.order_id(name, wanted.id)
       has_room = memory.has_room_for_offers()
       status = database.change(rules.no_caller(), (state, tx) => {
-        dispatch.reschedule(edit state, setup, id, wanted.ready_at, clock.time_of(tx.now), has_room)
+        now = clock.time_of(tx.now)
+        dispatch.reschedule(edit state, setup, id, wanted.ready_at, now, wanted.sequence, has_room)
       })
 
       protocol.status_of(id, status)

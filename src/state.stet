@@ -110,6 +110,17 @@ pub State is saved_state.Stored {
       tx.keeps_rule("a ready time only changes on an open order, as a new revision", is_revised)
     proved require kept_is_revised
 
+    // This is why a request that has been superseded stays so.
+    sequence_rises = after.orders.all_changes(before.orders, (_, earlier, later) => {
+      match (earlier?.sequence, later) {
+        (some(was), some(order)) => order.sequence is some(sequence) and sequence >= was
+        else => true
+      }
+    })
+
+    kept_sequence_rises = tx.keeps_rule("an order's sequence never falls", sequence_rises)
+    proved require kept_sequence_rises
+
     // Orders that were saved before this rule may be due much later.
     is_due_soon = after.orders.all_changes(before.orders, (_, earlier, later) => {
       earlier is not none or later is not some(order) or order.delivery.deliver_by <= now + 86_400

@@ -17,6 +17,7 @@ fn is_allowed(make_edit: fn(edit State), now: Time = 0) -> Bool {
   before.orders.put("won", order_with(:won("cy")))
   before.orders.put("far", order_with(:open, by: 365 * 86_400))
   before.orders.put("held", held)
+  before.orders.put("numbered", Order { ..held, sequence: 5 })
   before.records.put("cy", record(2))
   before.offers.put(("ann", "open"), offer)
   before.declines.put(("open", "bo"), Decline {})
@@ -106,6 +107,13 @@ test "a ready time changes only on an open order, and just when its revision doe
     give(edit state, "open", "ann")
     retime(edit state, "open")
   })
+}
+
+test "an order's sequence never falls, and isn't dropped" {
+  expect is_allowed(state => state.orders.put("held", Order { ..held, sequence: 0 }))
+  expect is_allowed(state => state.orders.put("numbered", Order { ..held, sequence: 6 }))
+  expect not is_allowed(state => state.orders.put("numbered", Order { ..held, sequence: 4 }))
+  expect not is_allowed(state => state.orders.put("numbered", held))
 }
 
 test "even a holder isn't offered a new ready time before its first wave" {
