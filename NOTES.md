@@ -14,8 +14,9 @@
 8. If I claim by `claim_by` with the detour of the offer that I still hold as my limit, I win, unless the clock was set back.
 9. No new order is accepted with a deadline more than a day off.
 10. No courier is offered an order before its first wave's time, which a new ready time sets afresh.
-11. Once my new ready time is confirmed, nobody wins that order on the old one, even after a crash.
+11. Once my new ready time is confirmed, nobody wins that order on the old one, even after a crash, unless another request of mine puts it back. Rule 13 says which can't.
 12. An order's ready time never changes once I've won it.
+13. Once my numbered ready time is confirmed as `open`, no request with that number or a lower one changes it, even after a crash.
 
 ## Other rules
 - Travel times come from the operator's one fixed table, and don't vary with the time of day.
@@ -27,6 +28,7 @@
 - Between couriers with equal detours, the one who has waited longest since signing in or winning goes first, and then the first by name.
 - A first wave's time is set on publishing or rescheduling, by the `--lead-seconds` of that moment, and a restart keeps it. One that falls due while the broker is down is made as it starts, and reaches only those who have reported by then.
 - An order may be rescheduled any number of times. One that gets a new time more often than `--wave-seconds` never gets past its first wave.
+- A `sequence` that's written as `2.0` or `1e2` is a `bad_request`. An order's number is forgotten with the order.
 - Rescheduling isn't held to the quotas or to the limit of a day. If there's no memory for more offers, the new time is still saved and the old offers end, but the new first wave waits.
 - A claim that crosses a reschedule is judged on the new time. If the courier was chosen again it can win, within any limit that it gives, and otherwise it gets `not_offered`.
 - A withdrawal only says `rescheduled` while the order is open and the courier hasn't declined it. An offer in `showing` ended with its connection, so it gets `disconnected` even if the order has a new time.

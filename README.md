@@ -14,7 +14,7 @@ A broker that offers each delivery to couriers in widening waves, starting with 
 - Each line of a token file is a name, a 0 and that member's token. These files and the city are read at startup.
 - The first wave reaches 3 couriers, and every 10 seconds the audience grows by 3. Change those with `--wave-size` and `--wave-seconds`.
 - An order's first wave is 600 seconds before its food is ready, or at once if that time has come. Change that with `--lead-seconds`, which takes 0 to 86,400. Orders that are already published keep their times until they're rescheduled.
-- Orders, new ready times, wins and declines are saved in the `--data` folder before they're confirmed.
+- Orders, new ready times and their `sequence`, wins and declines are saved in the `--data` folder before they're confirmed.
 - There's no TLS, so put a TLS proxy in front before tokens cross a network. Guesses that come through a local proxy aren't limited, so make each token from 16 random bytes, as above.
 
 To watch Ann win an order, run this in bash, in a second terminal:
@@ -60,19 +60,22 @@ A **detour** is the travel time that an order adds, plus the wait at that order'
 |-|-|-|
 | `restaurant`, first | `token` | `welcome`, with `name` |
 | `publish` | `id` and `delivery` | the order's status |
-| `reschedule` | `id` and `ready_at`, which can't be `null` | the order's status |
+| `reschedule` | `id`, `ready_at` and optionally `sequence`, none of which can be `null` | the order's status |
 | `status` | `id` | the order's status |
 
 A status is `open`, `assigned` (with `courier`) or `expired`. Each has the `order`, which is the restaurant's name and the id, as in `luigi/17`. An order that's held back for its first wave is `open` and counts towards the quotas. It can be declined, but not yet claimed. A restaurant may have several connections, and each is also pushed the status of every order that ends while that connection is open.
 
-**`reschedule`** gives an order an earlier or a later ready time, or its first, as in `{"type":"reschedule","id":"17","ready_at":1799350000}`. The first of these that applies decides it:
+**`reschedule`** gives an order an earlier or a later ready time, or its first, as in `{"type":"reschedule","id":"17","ready_at":1799350000,"sequence":2}`. The first of these that applies decides it:
 1. The restaurant has no such order: `unknown_order`.
-2. The order already has that `ready_at`: nothing changes, and the reply is its status, so it's safe to send again.
+2. The order already has that `ready_at`: the reply is its status, and its waves and offers are left alone.
 3. It has been won: `taken`. Its deadline has passed: `expired`.
-4. The time is after its `deliver_by`: `ready_too_late`.
-5. Otherwise the new time is saved. The rest of the delivery stays, and `publish` now compares against the new time.
+4. The request has a `sequence` that's no higher than the order's: `superseded`.
+5. The time is after its `deliver_by`: `ready_too_late`.
+6. Otherwise the new time is saved. The rest of the delivery stays, and `publish` now compares against the new time.
 
 The order then starts over. Its new first wave is `--lead-seconds` before the new time, or at once, and goes to the best placed couriers, whoever was asked before. Those who declined it still aren't asked. Every offer on the old time ends: a holder who is chosen again at once just gets the new `offer`, and the others get `withdrawn` with `rescheduled`.
+
+**Send a `sequence` with every `reschedule`, and raise it with each new time.** It's a whole number from 0 to 2^53. An order starts with none, and keeps the highest that was answered with `open`, even in step 2. A request without one leaves that number alone, and **can undo a newer time**: one that was sent on a connection that has since closed may be handled after those on the next.
 
 Any request may be answered by `refused`, which changes nothing:
 
@@ -82,12 +85,13 @@ Any request may be answered by `refused`, which changes nothing:
 | `replaced` | The courier has signed in elsewhere. This is pushed too, and the connection closes |
 | `unknown_place`, `unknown_order` | There's no such place or order |
 | `id_in_use`, `too_late`, `too_far`, `ready_too_late`, `too_many_orders` | That id has another delivery (even if only `ready_at` differs), the deadline has passed or is more than a day off, `ready_at` is after the deadline, or the restaurant is at its quota |
+| `superseded` | The order has had a `reschedule` with the same `sequence` or a higher one |
 | `stale_route` | The report's `wins` is wrong |
 | `taken`, `expired`, `not_offered`, `no_longer_fits` | Why a claim lost. The first two also refuse a `reschedule` |
 | `detour_too_long` | The claim would have won, but only with a detour of more than its `max_detour` |
 | `already_won` | The winner can't decline |
 
-An `error` closes the connection. Its `reason` is `bad_request` (with a `detail`), `too_long`, `full`, `shutting_down` or `down`. After `down` or a lost reply, the request may or may not have been saved. It's safe to send again.
+An `error` closes the connection. Its `reason` is `bad_request` (with a `detail`), `too_long`, `full`, `shutting_down` or `down`. After `down` or a lost reply, the request may or may not have been saved. It's safe to send again, though a `reschedule` needs its `sequence` for that.
 
 **Limits.** A line has up to 128 KiB, a route 64 stops, a place's name 64 bytes, and an id 64 letters, digits, `-` or `_`. Sizes go up to a million, and a travel time up to a week. A new order is due within 86,400 seconds, but a courier's own stops may be due later. A restaurant may have 1,000 open orders, and 100,000 that the broker still remembers.
 
@@ -107,7 +111,7 @@ The present time is rounded up to a whole second. So a claim made part of the wa
 - Nobody joins an order's audience ahead of a courier who could safely take it with a shorter detour and hasn't declined it. After a new ready time, everyone joins afresh. Otherwise a holder isn't compared again, and may be sent a longer detour while someone better placed is still waiting.
 - An order is only won by a courier who held an offer. Their new route is a safe way to take it from the time of the claim, on the ready time that the order has then. The win is recorded with that route and raises their `wins`, which never falls.
 - No new order is due more than a day after the present time.
-- An order's ready time only changes while it's open, so never in or after a win. The rest of its delivery never changes.
+- An order's ready time only changes while it's open, so never in or after a win. The rest of its delivery never changes, and its `sequence` never falls.
 - An order's winner never changes. An order doesn't expire, and isn't forgotten, until its deadline has passed. A decline is kept for as long as its order.
 
 **Of each request:**
@@ -118,7 +122,8 @@ The present time is rounded up to a whole second. So a claim made part of the wa
 - Signing in or out clears a courier's route. Apart from that, only their own report or win changes it, and no wave, reschedule, expiry or renewal does.
 - A courier can decline any order that the broker remembers and they haven't won.
 - A new order that's inside the city, not late, due within a day, ready by its deadline and within the quotas is accepted, and one that's ready after its deadline is refused. Its first wave is set for the lead time before its `ready_at`, or made at once if that time has come or it has none. Publishing a saved order again gives its status and changes nothing, however far off its deadline is.
-- A reschedule is decided by the five steps above, and one that's refused or repeated changes nothing. After a new time, the audience starts from nothing. The first wave is made at once if its time has come and there's room for offers. Otherwise it's set for the lead time before the new time, and nobody holds an offer. Other orders, their offers and all declines are left alone.
+- A reschedule is decided by the six steps above. One that's refused changes nothing, and one that repeats the order's time can only raise its `sequence`. After a new time, the audience starts from nothing. The first wave is made at once if its time has come and there's room for offers. Otherwise it's set for the lead time before the new time, and nobody holds an offer. Other orders, their offers and all declines are left alone.
+- Once a `sequence` is answered with `open`, the order's is at least that high, and a reschedule with that number or a lower one changes nothing. No other reschedule moves the order's number.
 
 **Of waves and the timer's steps:**
 - The search finds the smallest detour whenever there's a safe way, and never panics.
@@ -136,18 +141,18 @@ The present time is rounded up to a whole second. So a claim made part of the wa
 
 **Where the proofs stop.**
 - It's only tested that a report, a win or a decline ends no more offers than it has to. So it isn't proved that an order withdrawn as `no_longer_fits` really doesn't fit.
-- Reading a request and handing it to the proved code are only tested. That includes a claim's limit, a new ready time, and that an id names the restaurant's own order.
+- Reading a request and handing it to the proved code are only tested. That includes a claim's limit, a new ready time and its `sequence`, and that an id names the restaurant's own order.
 - So are surviving a crash and sending a message once it's due.
 - The proofs take the store library's word for its tables, for running the rules on each change, and for showing readers only whole changes.
 - They're about calls that return. Outside the search, a panic isn't ruled out. It would undo its change, and end that connection or that step of the timer.
 - Any request or wave also needs a disk that works, and memory to spare.
 - A courier's report and the machine's clock are believed.
 
-**Checked at run time too.** The store tests each change against the rules about winners, counts, new deadlines, ready times, expiry, declines, first waves and the time that an offer is worked out from, and saves nothing if one is broken. Each plan is checked against the bag and the deadlines. Startup checks that there are no offers yet.
+**Checked at run time too.** The store tests each change against the rules about winners, counts, new deadlines, ready times, sequences, expiry, declines, first waves and the time that an offer is worked out from, and saves nothing if one is broken. Each plan is checked against the bag and the deadlines. Startup checks that there are no offers yet.
 
 ## What's only tested
 - How ties are broken, against riding every possible route and against a plain model of the broker. The model also compares who holds each offer through random shifts, with the timer's steps in any order.
-- On a simulated machine: reading the files and flags, sign-in, the limit on guesses, that tokens aren't sent back, logged or saved, reading requests, the reasons for refusals that aren't named above, writing and sending the messages, all that a restaurant is told, that the timer runs on time, that a courier whose connection has ended is signed out, claims made at once or during a reschedule, that an earlier release's data opens, that a restart keeps a first wave's time, and that confirmed wins, declines and ready times survive crashes and bad disks.
+- On a simulated machine: reading the files and flags, sign-in, the limit on guesses, that tokens aren't sent back, logged or saved, reading requests, the reasons for refusals that aren't named above, writing and sending the messages, all that a restaurant is told, that the timer runs on time, that a courier whose connection has ended is signed out, claims made at once or during a reschedule, that an earlier release's data opens, that a restart keeps a first wave's time, and that confirmed wins, declines, ready times and sequences survive crashes and bad disks.
 - On real sockets: the longest routes and the most open orders, by test/rush.py, a full broker, by test/crowd.py, and one that's short of memory, by test/memory.py.
 
 ## The code

@@ -104,8 +104,8 @@ pub fn publish(
 }
 
 // Gives an order a new ready time, and starts its waves over. Those who declined it still aren't
-// asked. Sending the same time again changes nothing. If there's no room for more offers, the first
-// wave is left to the timer. Returns the order's status.
+// asked. Sending the same time again can only raise the order's sequence. If there's no room for
+// more offers, the first wave is left to the timer. Returns the order's status.
 pub fn reschedule(
   edit state: State,
   setup: Setup,
@@ -192,11 +192,17 @@ pub fn reschedule(
   claim if old state.offers_fit() { state.offers_fit() }
 
   order = state.orders.get(id) else fail Refusal.unknown_order
-  if order.delivery.ready_at == ready_at { return order.status }
+  is_newest = sequence is some(number) and (order.sequence is not some(highest) or number > highest)
+  if order.delivery.ready_at == ready_at {
+    if order.status is :open and is_newest { state.orders.put(id, Order { ..order, sequence }) }
+    return order.status
+  }
+
   if order.status is :won(_) { fail Refusal.taken }
 
   // The timer may not have expired it yet.
   if order.status is :expired or now > order.delivery.deliver_by { fail Refusal.expired }
+  if sequence is not none and not is_newest { fail Refusal.superseded }
   if ready_at > order.delivery.deliver_by { fail Refusal.ready_too_late }
 
   first_wave = ready_at - setup.lead_seconds
@@ -206,6 +212,7 @@ pub fn reschedule(
     audience: 0,
     next_wave: first_wave,
     revision: order.revision + 1,
+    sequence: sequence else order.sequence,
   })
 
   end_offers(edit state, id)

@@ -1222,7 +1222,7 @@ test "a sequence is a whole number from 0 to 2^53" {
     publish_from_the_square(t, "1")
     expect numbered(t + 200, 0) == ["open luigi/1"]
     expect numbered(t + 300, 0) == ["refused superseded"]
-    for sequence in ["null", "-1", "1.5", "9007199254740993", "'1'", "true"] {
+    for sequence in ["null", "-1", "1.5", "2.0", "1e2", "9007199254740993", "'1'", "true"] {
       expect brief(send("luigi", numbered_request(t + 300, sequence))) is [reply, "closed"]
         and reply.contains("bad_request")
       scenarios.close("luigi")
