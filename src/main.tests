@@ -306,6 +306,20 @@ test "a courier's newest connection takes over from the old one" {
   })
 }
 
+test "a sign-in on an earlier connection is refused, and leaves the later one alone" {
+  run_in(town, [], () => {
+    expect exchange("earlier", "") == []
+    t = open_with_ann()
+    publish_from_the_square(t, "1")
+    expect news("ann") == ["offer luigi/1"]
+
+    expect sign_in("earlier", "ann") == [refusal("replaced"), "closed"]
+    expect brief(claim_order("ann")) == ["won luigi/1"]
+    expect brief(sign_in("later", "ann")) == ["welcome"]
+    expect exchange("ann", "") == [refusal("replaced"), "closed"]
+  })
+}
+
 // ## Offers
 
 test "an order goes to the couriers with the smallest detours, among those whom it fits" {
