@@ -10,10 +10,15 @@ import ./presence { Presence }
 import ./protocol { CourierRequest, Message, Welcome }
 import ./refusal { Refusal }
 import ./screen { Screen }
-import ./state { database, State }
+import ./state { database, Session, State }
 
-pub fn serve(edit connection: listener.Connection, name: Str, showing: [OrderId]) {
-  here = Presence(name)
+pub fn serve(
+  edit connection: listener.Connection,
+  name: Str,
+  session: Session,
+  showing: [OrderId],
+) {
+  here = Presence(Courier { name, session })
   courier = here.courier
   record = database.change(rules.no_caller(), (state, tx) => {
     couriers.sign_in(edit state, courier, clock.time_of(tx.now))

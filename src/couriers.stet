@@ -13,8 +13,18 @@ pub data Courier { name: Name, session: Session }
 
 // A phone can lose a connection without closing it, so the newest one takes over.
 pub fn sign_in(edit state: State, courier: Courier, now: Time) {
+  // A sign-in is refused just when a later connection is signed in, and then it changes nothing.
+  claim if old state.shifts.row(courier.name) is some(shift) and shift.session > courier.session {
+    fails and identical(state, old state)
+  } else {
+    succeeds
+  }
+
   // Nothing is planned on a route from an earlier connection.
-  claim is_current(state, courier) and state.shifts.row(courier.name)?.route is none
+  claim if succeeds {
+    is_current(state, courier) and state.shifts.row(courier.name)?.route is none
+  }
+
   claim state.shifts.differs_only_at(old state.shifts, courier.name)
   claim if old state.offers_fit() { state.offers_fit() }
 

@@ -34,7 +34,7 @@ fn change(edit state: State, now: Time, apply: fn(edit State) fails Refusal) -> 
 }
 
 fn Trial.take_step(edit self, edit rng: random.Rng) {
-  courier = Courier { name: names[rng.below(names.size)], session: "" }
+  courier = Courier { name: names[rng.below(names.size)], session: 1 }
   name = courier.name
   now = Time(@model.now)
   id = "luigi/{@model.orders.size - rng.below(3)}"
@@ -217,7 +217,7 @@ test "couriers see just what the model says that they should" (seed: u32) {
 
 test "a claim is checked at its own time, even if the timer hasn't withdrawn the offer yet" {
   setup = Setup { wave_size: 1, wave_seconds: 10, lead_seconds: 600 }
-  ann = Courier { name: "ann", session: "" }
+  ann = Courier { name: "ann", session: 1 }
   var state = samples.state_in(samples.street())
   sign_in(edit state, ann, 0)
   report(edit state, ann, 0, Route { at: "a", space: 1, stops: [] }, 0)
@@ -227,13 +227,13 @@ test "a claim is checked at its own time, even if the timer hasn't withdrawn the
   expect Screen("ann").is_behind(state, 40) and not Screen("ann").is_behind(state, 41)
   expect claim_order(edit state, ann, "luigi/1", 41) fails :no_longer_fits
   expect claim_order(edit state, ann, "luigi/1", 41, max_detour: 0) fails :no_longer_fits
-  expect claim_order(edit state, Courier { ..ann, session: "old" }, "luigi/1", 40) fails :replaced
+  expect claim_order(edit state, Courier { ..ann, session: 0 }, "luigi/1", 40) fails :replaced
   claim_order(edit state, ann, "luigi/1", 40)
 }
 
 test "an offer that has run out isn't withdrawn while the order fits elsewhere in the route" {
   setup = Setup { wave_size: 1, wave_seconds: 10, lead_seconds: 600 }
-  ann = Courier { name: "ann", session: "" }
+  ann = Courier { name: "ann", session: 1 }
   var state = samples.state_in(samples.street()), screen = Screen("ann")
   sign_in(edit state, ann, 0)
 
@@ -250,7 +250,7 @@ test "an offer that has run out isn't withdrawn while the order fits elsewhere i
 
 test "an offer that was renewed before the timer got to it isn't sent again as its wait shrinks" {
   setup = Setup { wave_size: 1, wave_seconds: 10, lead_seconds: 600 }
-  ann = Courier { name: "ann", session: "" }
+  ann = Courier { name: "ann", session: 1 }
   var state = samples.state_in(samples.street()), screen = Screen("ann")
   sign_in(edit state, ann, 0)
   report(edit state, ann, 0, Route { at: "c", space: 1, stops: [stop("b", 0, 80)] }, 0)
@@ -268,7 +268,7 @@ test "a slow phone is told of a reschedule, even if the time has been changed ba
   setup = Setup { wave_size: 1, wave_seconds: 10, lead_seconds: 600 }
   var state = samples.state_in(samples.street()), screen = Screen("bo")
   for name in ["ann", "bo"] {
-    courier = Courier { name, session: "" }
+    courier = Courier { name, session: 1 }
     sign_in(edit state, courier, 0)
     report(edit state, courier, 0, Route { at: "a", space: 1, stops: [] }, 0)
   }

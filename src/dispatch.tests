@@ -70,7 +70,7 @@ test "an order can be rescheduled through its deadline, whatever the timer or th
 
 test "with no room for offers, a new time still ends the old ones, and its wave stays due" {
   setup = Setup { wave_size: 1, wave_seconds: 10, lead_seconds: 600 }
-  ann = Courier { name: "ann", session: "" }
+  ann = Courier { name: "ann", session: 1 }
   var state = samples.state_in(samples.street())
   couriers.sign_in(edit state, ann, 0)
   couriers.report(edit state, ann, 0, Route { at: "a", space: 1, stops: [] }, 0)
@@ -88,7 +88,7 @@ test "a wave fills the place of an offer that has run out, even if it gets there
 
   // Ann is on the way, but has to set out within 9 seconds. The others have 40.
   for (name, stops) in [("ann", [samples.stop("b", 0, 69)][..]), ("bo", []), ("cy", [])] {
-    courier = Courier { name, session: "" }
+    courier = Courier { name, session: 1 }
     couriers.sign_in(edit state, courier, 0)
     couriers.report(edit state, courier, 0, Route { at: "a", space: 1, stops }, 0)
   }

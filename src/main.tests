@@ -320,6 +320,47 @@ test "a sign-in on an earlier connection is refused, and leaves the later one al
   })
 }
 
+test "in whatever order they sign in and leave, a courier is on the later connection" (seed: u32) {
+  with_broker(() => {
+    var rng = random.new(seed), silent = List<Int>(), current: Int? = none
+    for step in 0..16 {
+      if silent.is_empty() or rng.below(2) == 0 {
+        expect exchange("{step}", "") == []
+        silent.push(step)
+      } else if current is some(leaving) and rng.below(4) == 0 {
+        scenarios.close("{leaving}")
+        current = none
+      } else {
+        next = silent.swap_remove(rng.below(silent.size))
+        reply = brief(sign_in("{next}", "ann"))
+        if current is some(later) and later > next {
+          expect reply == ["refused replaced", "closed"]
+          expect report("{later}", "a") == [ok]
+        } else {
+          expect reply == ["welcome"]
+          if current is some(earlier) { expect news("{earlier}") == ["refused replaced", "closed"] }
+          current = next
+        }
+      }
+    }
+  })
+}
+
+test "of a courier's connections that sign in at once, the latest stays" {
+  with_broker(() => {
+    phones = ["first", "second", "third"]
+    for phone in phones { expect exchange(phone, "") == [] }
+    replies = simulate(only: [], () => tasks.map(phones, phone => brief(sign_in(phone, "ann"))))
+    for index in 0..2 {
+      expect replies[index] + news(phones[index]) is ["refused replaced", "closed"]
+        | ["welcome", "refused replaced", "closed"]
+    }
+
+    expect replies[2] == ["welcome"]
+    expect report("third", "a") == [ok]
+  })
+}
+
 // ## Offers
 
 test "an order goes to the couriers with the smallest detours, among those whom it fits" {

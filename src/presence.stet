@@ -1,26 +1,30 @@
 // Ties each shift to its connection. Ending a shift is a change to the store, which may fail, so
 // the connections that are open are listed here too, and the timer ends any shift that has none.
-import uuid
 import server/rules
 import ./couriers { Courier }
 import ./state { database, Session, State }
 
-pub shared port Connected = Sessions { add, remove, has }
+pub shared port Connected = Sessions { next_session, add, remove, has }
 
-pub type Sessions { open: Set<Session> = Set() }
+pub type Sessions { latest: Session = 0, open: Set<Session> = Set() }
 
 pub fn Sessions.new() -> Sessions { Sessions {} }
 
-fn Sessions.add(edit self, session: Str) { @open.add(session) }
-fn Sessions.remove(edit self, session: Str) { @open.swap_remove(session) }
-fn Sessions.has(self, session: Str) -> Bool { @open.has(session) }
+fn Sessions.next_session(edit self) -> Session {
+  @latest += 1
+  @latest
+}
+
+fn Sessions.add(edit self, session: Session) { @open.add(session) }
+fn Sessions.remove(edit self, session: Session) { @open.swap_remove(session) }
+fn Sessions.has(self, session: Session) -> Bool { @open.has(session) }
 
 // However the connection ends, even in a panic, this is dropped and the shift ends.
 pub unique type Presence { pub readonly courier: Courier } cleanup leave(courier)
 
-pub fn Presence.new(name: Str) -> Presence {
-  presence = Presence { courier: Courier { name, session: "{uuid.v4(Random.bytes(16))}" } }
-  Connected.add(presence.courier.session)
+pub fn Presence.new(courier: Courier) -> Presence {
+  presence = Presence { courier }
+  Connected.add(courier.session)
   presence
 }
 

@@ -7,8 +7,8 @@ import ./insertion
 import ./orders { Delivery, Name, Order, OrderId }
 import ./routes { Route }
 
-// Tells one of a courier's connections from another.
-pub type Session = Text
+// A connection's number. One that reached the broker later has a higher one.
+pub type Session = Size
 
 // A courier who is connected. They get no offers until they've reported a route.
 pub data Shift { session: Session, waiting_since: Time, route: Route? = none }
@@ -213,6 +213,13 @@ pub State is saved_state.Stored {
 
     kept_is_dated = tx.keeps_rule("an offer's terms are worked out from the present time", is_dated)
     proved require kept_is_dated
+
+    stays_later = after.shifts.all_changes(before.shifts, (_, earlier, later) => {
+      earlier is not some(was) or later is not some(shift) or shift.session >= was.session
+    })
+
+    kept_stays_later = tx.keeps_rule("a shift never passes to an earlier connection", stays_later)
+    proved require kept_stays_later
 
     // These are only proved, since they can't be tested quickly.
     if not tx.skips_proof {

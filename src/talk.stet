@@ -8,6 +8,7 @@ import server/listener
 import ./courier_talk
 import ./dispatch { Setup }
 import ./orders { Name }
+import ./presence { Connected }
 import ./protocol { SignIn }
 import ./refusal { Refusal }
 import ./restaurant_talk
@@ -39,6 +40,8 @@ pub fn handle_connection(edit connection: listener.Connection, setup: Setup, mem
 }
 
 fn sign_in_and_serve(edit connection: listener.Connection, setup: Setup, members: Members) {
+  // This comes before any wait, since sign-ins may be read in any order.
+  session = Connected.next_session()
   connection.mark_idle()
   match json.decode_strict<SignIn>(connection.read_line(protocol.max_line_size)) {
     :restaurant(hello) => {
@@ -47,7 +50,7 @@ fn sign_in_and_serve(edit connection: listener.Connection, setup: Setup, members
     }
     :courier(hello) => {
       name = admit(edit connection, hello.token, members.couriers)
-      courier_talk.serve(edit connection, name, hello.showing)
+      courier_talk.serve(edit connection, name, session, hello.showing)
     }
   }
 }
