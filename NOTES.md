@@ -17,6 +17,7 @@
 11. Once my new ready time is confirmed, nobody wins that order on the old one, even after a crash, unless another request of mine puts it back. Rule 13 says which can't.
 12. An order's ready time never changes once I've won it.
 13. Once my numbered ready time is confirmed as `open`, no request with that number or a lower one changes it, even after a crash.
+14. An earlier connection of mine never throws me off a later one.
 
 ## Other rules
 - Travel times come from the operator's one fixed table, and don't vary with the time of day.
@@ -35,6 +36,7 @@
 - Wave n tops the audience up to n times the wave size. A courier keeps an offer for as long as it fits, even if better couriers arrive. An offer that runs out in the second of a wave, and can't be renewed, has no place in it. A place that's freed later, and a courier who has just arrived, wait for the next wave.
 - A courier whose route can't be kept even with the order in it gets no offer, such as one with a stop that's ready after its own deadline. Neither does one with more than 62 stops.
 - A courier leaves the waves when their connection ends. If the disk is failing then, they leave within a few seconds of its working again.
+- A later connection only shuts out an earlier one while it's signed in. Before that, or once the courier has left the waves, they can sign in on the earlier one.
 - A courier whose offer stopped fitting, or who was disconnected, may be offered that order again.
 - An offer that runs out is renewed if the order fits elsewhere in the route. The courier then just gets the new offer. Otherwise it's withdrawn. Either comes a moment after `claim_by`.
 - A decline counts even if the courier holds no offer at the time. One who declines gets their withdrawal at once, and no second one when the order is won.

@@ -54,6 +54,7 @@ A **detour** is the travel time that an order adds, plus the wait at that order'
 - A wait shrinks as time passes, and that alone sends no new offer. So an offer's `detour` is the most that it will cost up to `claim_by`, unless the offer is replaced or the broker's clock is set back. In that last case, a report brings the new terms.
 - **Keep `ready_at` on the stops that you report,** or the broker won't count those waits, and may offer what would make the courier late.
 - A report replaces the whole route. Its `wins` has to be the count from the latest `welcome` or `won`, so that a report which crosses a win can't erase that order's stops.
+- Of a courier's connections, the one that reached the broker later counts, whichever sign-in is read first. Signing in on it ends an earlier one with `replaced`. While it's signed in, a sign-in on an earlier one gets `replaced`, and changes nothing.
 - Offers end with their connection. After reconnecting, list the orders that are still on screen in `showing`, and each gets a `withdrawn` or a `won`.
 
 | A restaurant sends | With | The reply |
@@ -82,7 +83,7 @@ Any request may be answered by `refused`, which changes nothing:
 | `reason` | Meaning |
 |-|-|
 | `bad_token`, `try_later` | The token is wrong, or this address has guessed too often. The connection closes |
-| `replaced` | The courier has signed in elsewhere. This is pushed too, and the connection closes |
+| `replaced` | The courier has signed in on a later connection. This is pushed too, and the connection closes |
 | `unknown_place`, `unknown_order` | There's no such place or order |
 | `id_in_use`, `too_late`, `too_far`, `ready_too_late`, `too_many_orders` | That id has another delivery (even if only `ready_at` differs), the deadline has passed or is more than a day off, `ready_at` is after the deadline, or the restaurant is at its quota |
 | `superseded` | The order has had a `reschedule` with the same `sequence` or a higher one |
@@ -110,6 +111,7 @@ The present time is rounded up to a whole second. So a claim made part of the wa
 - Nobody is given an offer for an order that hasn't had its first wave. Once an order is saved, only a new ready time moves that wave's time, and the wave isn't made before it.
 - Nobody joins an order's audience ahead of a courier who could safely take it with a shorter detour and hasn't declined it. After a new ready time, everyone joins afresh. Otherwise a holder isn't compared again, and may be sent a longer detour while someone better placed is still waiting.
 - An order is only won by a courier who held an offer. Their new route is a safe way to take it from the time of the claim, on the ready time that the order has then. The win is recorded with that route and raises their `wins`, which never falls.
+- A courier's shift never passes from a later connection to an earlier one.
 - No new order is due more than a day after the present time.
 - An order's ready time only changes while it's open, so never in or after a win. The rest of its delivery never changes, and its `sequence` never falls.
 - An order's winner never changes. An order doesn't expire, and isn't forgotten, until its deadline has passed. A decline is kept for as long as its order.
@@ -119,6 +121,7 @@ The present time is rounded up to a whole second. So a claim made part of the wa
 - A claim on the courier's newest connection wins just when they hold an offer that they can still safely take within any limit that it gives, or have already won that order. It gets `detour_too_long` just when the limit is all that stops it. A claim that loses changes nothing.
 - A claim that's made by `claim_by`, with no limit or one of at least the offered detour, wins with no more than that detour, unless the offer has ended or been replaced. A report, a reschedule or another win can replace it before the courier has seen the new terms. If the order has a `ready_at` and the clock has gone back to before the offer was made, the claim may need a longer detour, but only its limit can stop it.
 - A report with the wrong `wins` is refused. One with the right count, on the newest connection and inside the city, replaces the route.
+- A courier's sign-in gets `replaced` just when a later connection of theirs is signed in, and then it changes nothing. Nor does the end of any connection but the one that's signed in.
 - Signing in or out clears a courier's route. Apart from that, only their own report or win changes it, and no wave, reschedule, expiry or renewal does.
 - A courier can decline any order that the broker remembers and they haven't won.
 - A new order that's inside the city, not late, due within a day, ready by its deadline and within the quotas is accepted, and one that's ready after its deadline is refused. Its first wave is set for the lead time before its `ready_at`, or made at once if that time has come or it has none. Publishing a saved order again gives its status and changes nothing, however far off its deadline is.
@@ -142,7 +145,7 @@ The present time is rounded up to a whole second. So a claim made part of the wa
 **Where the proofs stop.**
 - It's only tested that a report, a win or a decline ends no more offers than it has to. So it isn't proved that an order withdrawn as `no_longer_fits` really doesn't fit.
 - Reading a request and handing it to the proved code are only tested. That includes a claim's limit, a new ready time and its `sequence`, and that an id names the restaurant's own order.
-- So are surviving a crash and sending a message once it's due.
+- So are numbering connections in the order that they arrive, surviving a crash and sending a message once it's due.
 - The proofs take the store library's word for its tables, for running the rules on each change, and for showing readers only whole changes.
 - They're about calls that return. Outside the search, a panic isn't ruled out. It would undo its change, and end that connection or that step of the timer.
 - Any request or wave also needs a disk that works, and memory to spare.
@@ -153,7 +156,7 @@ The present time is rounded up to a whole second. So a claim made part of the wa
 ## What's only tested
 - How ties are broken, against riding every possible route and against a plain model of the broker. The model also compares who holds each offer through random shifts, with the timer's steps in any order.
 - On a simulated machine: reading the files and flags, sign-in, the limit on guesses, that tokens aren't sent back, logged or saved, reading requests, the reasons for refusals that aren't named above, writing and sending the messages, all that a restaurant is told, that the timer runs on time, that a courier whose connection has ended is signed out, claims made at once or during a reschedule, that an earlier release's data opens, that a restart keeps a first wave's time, and that confirmed wins, declines, ready times and sequences survive crashes and bad disks.
-- On real sockets: the longest routes and the most open orders, by test/rush.py, a full broker, by test/crowd.py, and one that's short of memory, by test/memory.py.
+- On real sockets: the longest routes and the most open orders, by test/rush.py, a full broker, by test/crowd.py, a stalled one, by test/stall.py, and one that's short of memory, by test/memory.py.
 
 ## The code
 | In src/ | Job |
@@ -164,6 +167,7 @@ The present time is rounded up to a whole second. So a claim made part of the wa
 | state | the tables, and the rules for every change |
 | dispatch, couriers, refusal | the changes, none of which waits |
 | memory | when there's no room for more offers |
+| arrivals | which connection reached the broker later |
 | presence | ending a shift when its connection ends |
 | screen | which offers and withdrawals a connection is due |
 | protocol, talk, courier_talk, restaurant_talk, timer, main | messages, connections and time |

@@ -11,11 +11,12 @@ import ./state { Decline, Record, Session, Shift, State, offer_lasts }
 // A courier on one connection.
 pub data Courier { name: Name, session: Session }
 
-// A phone can lose a connection without closing it, so the newest one takes over.
+// A phone can lose a connection without closing it, so the later one takes over. The earlier one's
+// sign-in may still be read last, as it is after a stall.
 pub fn sign_in(edit state: State, courier: Courier, now: Time) {
   // A sign-in is refused just when a later connection is signed in, and then it changes nothing.
   claim if old state.shifts.row(courier.name) is some(shift) and shift.session > courier.session {
-    fails and identical(state, old state)
+    fails Refusal.replaced and identical(state, old state)
   } else {
     succeeds
   }
@@ -27,6 +28,10 @@ pub fn sign_in(edit state: State, courier: Courier, now: Time) {
 
   claim state.shifts.differs_only_at(old state.shifts, courier.name)
   claim if old state.offers_fit() { state.offers_fit() }
+
+  if state.shifts.read(courier.name, shift => shift.session > courier.session) == true {
+    fail Refusal.replaced
+  }
 
   drop_offers(edit state, courier.name)
   state.shifts.put(courier.name, Shift { session: courier.session, waiting_since: now })

@@ -4,13 +4,14 @@
 // Offers each delivery to couriers in widening waves. README.md describes the protocol.
 import cli
 import net
+import serving
 import settings
 import system
-import tasks
 import server/config
 import server/listener
 import server/rules
 import server/saved_state
+import ./arrivals { Arrivals, Lobby }
 import ./city { City, CityFile }
 import ./dispatch { Setup }
 import ./presence { Connected, Sessions }
@@ -31,16 +32,22 @@ data Options is cli.Cli {
 }
 
 fn run_listener(address: net.Address, setup: Setup, members: talk.Members) {
-  has_listened = listener.serve(
-    address.host,
-    address.port,
+  _serving = serving.begin()
+  socket = net.listen(address.host, address.port)
+  port = LocalPort.of_conn(socket) else address.port.number()
+  Console.line("listening on {address.line_with_port(port)}")
+  listener.serve_on(
+    socket,
     talk.options,
-    port => Console.line("listening on {address.line_with_port(port)}"),
+    () => {
+      accepted = Net.accept(socket)
+      if accepted is :ok(client) { Arrivals.enter(client.id()) }
+      accepted
+    },
     connection => talk.handle_connection(edit connection, setup, members),
     talk.send_goodbye,
     background: () => timer.run(setup),
   )
-  if not has_listened { tasks.quit(1) }
 }
 
 fn main() {
@@ -65,7 +72,7 @@ fn main() {
   }
 
   data: Path = options.data?.path() else "data"
-  with saved_state.Store = database.open_in(data), Connected = Sessions() {
+  with saved_state.Store = database.open_in(data), Arrivals = Lobby(), Connected = Sessions() {
     database.change(rules.no_caller(), (state, tx) => {
       tx.allow_when_full()
       state.set_city(city)

@@ -4,16 +4,11 @@ import server/rules
 import ./couriers { Courier }
 import ./state { database, Session, State }
 
-pub shared port Connected = Sessions { next_session, add, remove, has }
+pub shared port Connected = Sessions { add, remove, has }
 
-pub type Sessions { latest: Session = 0, open: Set<Session> = Set() }
+pub type Sessions { open: Set<Session> = Set() }
 
 pub fn Sessions.new() -> Sessions { Sessions {} }
-
-fn Sessions.next_session(edit self) -> Session {
-  @latest += 1
-  @latest
-}
 
 fn Sessions.add(edit self, session: Session) { @open.add(session) }
 fn Sessions.remove(edit self, session: Session) { @open.swap_remove(session) }

@@ -4,7 +4,7 @@ import json { Json }
 pub type Refusal =
   | bad_token        // Nobody has that token.
   | try_later        // This address has tried too many wrong tokens.
-  | replaced         // The courier has signed in on another connection.
+  | replaced         // The courier has signed in on a later connection.
   | unknown_place    // A place isn't in the city's table.
   | id_in_use        // The restaurant has a different order with that id.
   | too_late         // The order's deadline has already passed.

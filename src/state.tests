@@ -18,6 +18,7 @@ fn is_allowed(make_edit: fn(edit State), now: Time = 0) -> Bool {
   before.orders.put("far", order_with(:open, by: 365 * 86_400))
   before.orders.put("held", held)
   before.orders.put("numbered", Order { ..held, sequence: 5 })
+  before.shifts.put("ann", Shift { session: 5, waiting_since: 0 })
   before.records.put("cy", record(2))
   before.offers.put(("ann", "open"), offer)
   before.declines.put(("open", "bo"), Decline {})
@@ -129,4 +130,9 @@ test "a decline and an offer never go together" {
   expect not is_allowed(state => state.offers.put(("di", "won"), offer))
   expect not is_allowed(state => state.declines.put(("open", "ann"), Decline {}))
   expect not is_allowed(state => state.declines.remove(("open", "bo")))
+}
+
+test "a shift only passes to a later connection" {
+  expect is_allowed(state => state.shifts.put("ann", Shift { session: 6, waiting_since: 0 }))
+  expect not is_allowed(state => state.shifts.put("ann", Shift { session: 4, waiting_since: 0 }))
 }

@@ -5,10 +5,10 @@ import net
 import server/auth_throttle
 import server/config
 import server/listener
+import ./arrivals
 import ./courier_talk
 import ./dispatch { Setup }
 import ./orders { Name }
-import ./presence { Connected }
 import ./protocol { SignIn }
 import ./refusal { Refusal }
 import ./restaurant_talk
@@ -40,8 +40,7 @@ pub fn handle_connection(edit connection: listener.Connection, setup: Setup, mem
 }
 
 fn sign_in_and_serve(edit connection: listener.Connection, setup: Setup, members: Members) {
-  // This comes before any wait, since sign-ins may be read in any order.
-  session = Connected.next_session()
+  session = arrivals.session_of(connection.socket)
   connection.mark_idle()
   match json.decode_strict<SignIn>(connection.read_line(protocol.max_line_size)) {
     :restaurant(hello) => {
