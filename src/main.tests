@@ -225,6 +225,28 @@ test "a restaurant with two connections is told on both how an order ends" {
   })
 }
 
+test "a status that's pushed can't be taken for the reply to a reschedule" {
+  run_in(town, [], () => {
+    t = open_with_ann()
+    publish_from_the_square(t, "1")
+    _ = claim_order("ann")
+    assigned = "'type':'assigned','order':'luigi/1','courier':'ann'"
+    expect send("luigi", reschedule_request("{t + 200}"))
+      == ["\{{assigned},'pushed':true}", refusal("taken")]
+    for request in ["\{'type':'status','id':'1'}", reschedule_request("{t + 100}")] {
+      expect send("luigi", request) == ["\{{assigned}}"]
+    }
+
+    expect publish("luigi", "2", t + 2, from: "square", to: "quay")
+      == ["\{'type':'open','order':'luigi/2'}"]
+    wait_until(t + 4)
+    expect send("luigi", "\{'type':'status','id':'2'}") == [
+      "\{'type':'expired','order':'luigi/2','pushed':true}",
+      "\{'type':'expired','order':'luigi/2'}",
+    ]
+  })
+}
+
 // Each connection's name, and the restaurant that signs in on it.
 const terminals: List<(Text, Text)> = [("till", "luigi"), ("kitchen", "luigi"), ("bar", "sakura")]
 
