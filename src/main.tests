@@ -259,12 +259,15 @@ fn Outcomes.record(edit self, restaurant: Str, outcome: Str) {
   }
 }
 
-fn Outcomes.listen(edit self, connection: Str, lines: [Text]) {
-  @told.get_or_insert(connection, []).extend(lines.filter(line => not line.starts_with("open ")))
+// Notes the lines that say that they were pushed, and returns the others.
+fn Outcomes.listen(edit self, connection: Str, lines: [Text]) -> List<Text> {
+  pushes = lines.filter(line => line.contains("'pushed':true"))
+  @told.get_or_insert(connection, []).extend(brief(pushes))
+  brief(lines.filter(line => not line.contains("'pushed'")))
 }
 
 fn Outcomes.check(edit self, connection: Str) {
-  @listen(connection, news(connection))
+  expect @listen(connection, exchange(connection, "")) == []
   expect @told.swap_remove(connection) == @due.swap_remove(connection)
 }
 
@@ -287,12 +290,14 @@ test "each connection is told once of each of its restaurant's orders that ends"
           scenarios.close(connection)
         }
         1 => {
-          outcomes.listen(connection, brief(publish(connection, "{step}", after(0))))
+          lines = publish(connection, "{step}", after(0))
+          expect outcomes.listen(connection, lines) == ["open {order}"]
           wait(2s)
           outcomes.record(restaurant, "expired {order}")
         }
         2..=3 => {
-          outcomes.listen(connection, brief(publish(connection, "{step}", after(3600))))
+          lines = publish(connection, "{step}", after(3600))
+          expect outcomes.listen(connection, lines) == ["open {order}"]
           open.push((restaurant, order))
         }
         else => {
@@ -450,9 +455,9 @@ test "the first claim wins, and the others who saw the offer get a withdrawal" {
     expect news("ann") == ["withdrawn luigi/1 taken"]
     expect claim_order("ann") == [refusal("taken")]
     expect news("cy") == []
-    assigned = "\{'type':'assigned','order':'luigi/1','courier':'bo'}"
-    expect exchange("luigi", "") == [assigned]
-    expect publish("luigi", "1", deadline) == [assigned]
+    assigned = "'type':'assigned','order':'luigi/1','courier':'bo'"
+    expect exchange("luigi", "") == ["\{{assigned},'pushed':true}"]
+    expect publish("luigi", "1", deadline) == ["\{{assigned}}"]
   })
 }
 

@@ -33,6 +33,7 @@ pub type CourierRequest = report(Report) | claim(Claim) | decline(About)
 pub CourierRequest is Json { tag = :member("type") }
 
 pub data Report { wins: Size = 0, route: Route }
+pub data About { order: OrderId }
 
 pub data Claim { order: OrderId, max_detour: Int? = none }
 
@@ -44,9 +45,9 @@ pub Claim is Json { null_is_none = false }
 pub type Message =
   | welcome(Welcome)
   | ok
-  | open(About)
+  | open(Unassigned)
   | assigned(Assigned)
-  | expired(About)
+  | expired(Unassigned)
   | won(Won)
   | offer(OfferDetails)
   | withdrawn(Withdrawn)
@@ -56,11 +57,13 @@ pub type Message =
 pub Message is Json { tag = :member("type") }
 
 pub data Welcome { name: Name, wins: Size? = none, route: Route? = none }
-pub data About { order: OrderId }
-pub data Assigned { order: OrderId, courier: Name }
 pub data Won { order: OrderId, wins: Size, route: Route }
 pub data Refused { reason: Refusal }
 pub data Withdrawn { order: OrderId, reason: Withdrawal }
+
+// A status may be a push or a reply. `pushed` is true in a push, and is left out of a reply.
+pub data Unassigned { order: OrderId, pushed: Bool? = none }
+pub data Assigned { order: OrderId, courier: Name, pushed: Bool? = none }
 
 pub type Withdrawal =
   | taken
@@ -87,9 +90,17 @@ pub fn Message.line(self) -> Text { "{json.encode(self)}\n" }
 
 pub fn status_of(order: OrderId, status: Status) -> Message {
   match status {
-    :open => :open(About { order })
+    :open => :open(Unassigned { order })
     :won(courier) => :assigned(Assigned { order, courier })
-    :expired => :expired(About { order })
+    :expired => :expired(Unassigned { order })
+  }
+}
+
+pub spec fn Message.pushed(self) -> Bool? {
+  match self {
+    :open(status) | :expired(status) => status.pushed
+    :assigned(status) => status.pushed
+    else => none
   }
 }
 

@@ -31,6 +31,8 @@ pub fn serve(edit connection: listener.Connection, setup: Setup, name: Str) {
 
 // Returns the outcomes that come after the first `told`, and counts them as told.
 fn catch_up(name: Str, edit told: Size) -> List<Message> {
+  claim every message in result { message.pushed() == true }
+
   state = database.state()
   ended = state.outcomes_after(name, told)
   told = state.outcome_count(name)
@@ -38,6 +40,8 @@ fn catch_up(name: Str, edit told: Size) -> List<Message> {
 }
 
 fn respond(setup: Setup, name: Str, request: RestaurantRequest) -> Message {
+  claim if succeeds { result.pushed() is none }
+
   match request {
     :publish(order) => {
       id = orders.order_id(name, order.id)
