@@ -64,7 +64,7 @@ A **detour** is the travel time that an order adds, plus the wait at that order'
 | `reschedule` | `id`, `ready_at` and optionally `sequence`, none of which can be `null` | the order's status |
 | `status` | `id` | the order's status |
 
-A status is `open`, `assigned` (with `courier`) or `expired`. Each has the `order`, which is the restaurant's name and the id, as in `luigi/17`. An order that's held back for its first wave is `open` and counts towards the quotas. It can be declined, but not yet claimed. A restaurant may have several connections, and each is also pushed the status of every order that ends while that connection is open.
+A status is `open`, `assigned` (with `courier`) or `expired`. Each has the `order`, which is the restaurant's name and the id, as in `luigi/17`. An order that's held back for its first wave is `open` and counts towards the quotas. It can be declined, but not yet claimed. A restaurant may have several connections, and each is also pushed the status of every order that ends while that connection is open. A pushed status has `"pushed":true`, and a reply never has that field. A push may come just before a reply, so check for it.
 
 **`reschedule`** gives an order an earlier or a later ready time, or its first, as in `{"type":"reschedule","id":"17","ready_at":1799350000,"sequence":2}`. The first of these that applies decides it:
 1. The restaurant has no such order: `unknown_order`.
@@ -142,6 +142,8 @@ The present time is rounded up to a whole second. So a claim made part of the wa
 - Any other reason means that the order is open and they haven't declined it. It's `disconnected` for an offer in `showing`, `rescheduled` if the order has had a new ready time since they were shown it, and otherwise `no_longer_fits`.
 - Only an order's winner is told `won`, with their saved count and route. An `ok` means that the report or the decline was recorded.
 
+**Of the messages that are worked out for a restaurant:** each status that's pushed has `pushed` set to true, and no status that's a reply has it set.
+
 **Where the proofs stop.**
 - It's only tested that a report, a win or a decline ends no more offers than it has to. So it isn't proved that an order withdrawn as `no_longer_fits` really doesn't fit.
 - Reading a request and handing it to the proved code are only tested. That includes a claim's limit, a new ready time and its `sequence`, and that an id names the restaurant's own order.
@@ -155,7 +157,7 @@ The present time is rounded up to a whole second. So a claim made part of the wa
 
 ## What's only tested
 - How ties are broken, against riding every possible route and against a plain model of the broker. The model also compares who holds each offer through random shifts, with the timer's steps in any order.
-- On a simulated machine: reading the files and flags, sign-in, the limit on guesses, that tokens aren't sent back, logged or saved, reading requests, the reasons for refusals that aren't named above, writing and sending the messages, all that a restaurant is told, that the timer runs on time, that a courier whose connection has ended is signed out, claims made at once or during a reschedule, that an earlier release's data opens, that a restart keeps a first wave's time, and that confirmed wins, declines, ready times and sequences survive crashes and bad disks.
+- On a simulated machine: reading the files and flags, sign-in, the limit on guesses, that tokens aren't sent back, logged or saved, reading requests, the reasons for refusals that aren't named above, writing and sending the messages, the rest of what a restaurant is told, that the timer runs on time, that a courier whose connection has ended is signed out, claims made at once or during a reschedule, that an earlier release's data opens, that a restart keeps a first wave's time, and that confirmed wins, declines, ready times and sequences survive crashes and bad disks.
 - On real sockets: the longest routes and the most open orders, by test/rush.py, a full broker, by test/crowd.py, a stalled one, by test/stall.py, and one that's short of memory, by test/memory.py.
 
 ## The code

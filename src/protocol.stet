@@ -88,11 +88,11 @@ pub type ProblemKind = bad_request | too_long | down | full | shutting_down
 
 pub fn Message.line(self) -> Text { "{json.encode(self)}\n" }
 
-pub fn status_of(order: OrderId, status: Status) -> Message {
+pub fn status_of(order: OrderId, status: Status, pushed: Bool? = none) -> Message {
   match status {
-    :open => :open(Unassigned { order })
-    :won(courier) => :assigned(Assigned { order, courier })
-    :expired => :expired(Unassigned { order })
+    :open => :open(Unassigned { order, pushed })
+    :won(courier) => :assigned(Assigned { order, courier, pushed })
+    :expired => :expired(Unassigned { order, pushed })
   }
 }
 

@@ -36,7 +36,7 @@ fn catch_up(name: Str, edit told: Size) -> List<Message> {
   state = database.state()
   ended = state.outcomes_after(name, told)
   told = state.outcome_count(name)
-  ended.map(((id, order)) => protocol.status_of(id, order.status))
+  ended.map(((id, order)) => protocol.status_of(id, order.status, pushed: true))
 }
 
 fn respond(setup: Setup, name: Str, request: RestaurantRequest) -> Message {
