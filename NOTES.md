@@ -18,6 +18,7 @@
 12. An order's ready time never changes once I've won it.
 13. Once my numbered ready time is confirmed as `open`, no request with that number or a lower one changes it, even after a crash.
 14. An earlier connection of mine never throws me off a later one.
+15. If I claim after the data folder was swapped and get `won`, nobody else wins that order.
 
 ## Other rules
 - Travel times come from the operator's one fixed table, and don't vary with the time of day.
@@ -45,6 +46,7 @@
 - A report with the right `wins` is believed. A stop that it leaves out is taken as done, even one that was won. So an app that takes `wins` from the `welcome` and reports an old route is offered orders that clash with its win.
 - An order that was saved before deadlines had a limit keeps its deadline, however far off. A `deliver_by` past the year 9999, such as one in milliseconds, isn't a time, so it's a `bad_request` and not `too_far`.
 - An order that nobody wins expires just after its deadline. Every order is forgotten a week after its deadline, and its id can then be used for a new one.
+- Once the data has been moved or swapped, even a request that repeats an earlier one gets `down`. Sign-ins, reports and `status` still work, from what the broker has in memory. Moving a folder above the data counts as moving it.
 - Only a public address is told `try_later`, after 30 wrong tokens, and then it gets one more guess every 2 seconds. A token of 16 bytes or more is always checked.
 - Neither a restart nor a clock that's set back brings a wave forward. After a restart, an order reaches nobody until its next wave, which keeps its time even if `--wave-seconds` has been lowered. A clock that's set back ten minutes holds waves up for ten minutes. It also lengthens waits, so a claim may then be over its limit. The offer on screen keeps its old terms until the courier reports or wins, or it runs out.
 - Deadlines and waves follow the machine's clock, in whole seconds. So the first wave's head start may be up to a second short, which leaves almost none with `--wave-seconds 1`. A first wave that was held back may come up to a second before the clock shows its time, since the present time is rounded up.

@@ -15,6 +15,7 @@ A broker that offers each delivery to couriers in widening waves, starting with 
 - The first wave reaches 3 couriers, and every 10 seconds the audience grows by 3. Change those with `--wave-size` and `--wave-seconds`.
 - An order's first wave is 600 seconds before its food is ready, or at once if that time has come. Change that with `--lead-seconds`, which takes 0 to 86,400. Orders that are already published keep their times until they're rescheduled.
 - Orders, new ready times and their `sequence`, wins and declines are saved in the `--data` folder before they're confirmed.
+- **Stop the broker before moving its data.** If the folder is moved or swapped while it runs, each `publish`, `reschedule`, `claim` and `decline` gets `down` until it's put back or the broker restarts. An older copy can lose confirmed wins, and so can a journal that's cut short after a crash. Those orders can then be won again.
 - There's no TLS, so put a TLS proxy in front before tokens cross a network. Guesses that come through a local proxy aren't limited, so make each token from 16 random bytes, as above.
 
 To watch Ann win an order, run this in bash, in a second terminal:
@@ -127,6 +128,7 @@ The present time is rounded up to a whole second. So a claim made part of the wa
 - A new order that's inside the city, not late, due within a day, ready by its deadline and within the quotas is accepted, and one that's ready after its deadline is refused. Its first wave is set for the lead time before its `ready_at`, or made at once if that time has come or it has none. Publishing a saved order again gives its status and changes nothing, however far off its deadline is.
 - A reschedule is decided by the six steps above. One that's refused changes nothing, and one that repeats the order's time can only raise its `sequence`. After a new time, the audience starts from nothing. The first wave is made at once if its time has come and there's room for offers. Otherwise it's set for the lead time before the new time, and nobody holds an offer. Other orders, their offers and all declines are left alone.
 - Once a `sequence` is answered with `open`, the order's is at least that high, and a reschedule with that number or a lower one changes nothing. No other reschedule moves the order's number.
+- A publish, a reschedule, a claim or a decline only reaches the store after its own check of the data folder has passed. That the check notices a swap is only tested.
 
 **Of waves and the timer's steps:**
 - The search finds the smallest detour whenever there's a safe way, and never panics.
@@ -158,7 +160,7 @@ The present time is rounded up to a whole second. So a claim made part of the wa
 ## What's only tested
 - How ties are broken, against riding every possible route and against a plain model of the broker. The model also compares who holds each offer through random shifts, with the timer's steps in any order.
 - On a simulated machine: reading the files and flags, sign-in, the limit on guesses, that tokens aren't sent back, logged or saved, reading requests, the reasons for refusals that aren't named above, writing and sending the messages, the rest of what a restaurant is told, that the timer runs on time, that a courier whose connection has ended is signed out, claims made at once or during a reschedule, that an earlier release's data opens, that a restart keeps a first wave's time, and that confirmed wins, declines, ready times and sequences survive crashes and bad disks.
-- On real sockets: the longest routes and the most open orders, by test/rush.py, a full broker, by test/crowd.py, a stalled one, by test/stall.py, and one that's short of memory, by test/memory.py.
+- On real sockets: the longest routes and the most open orders, by test/rush.py, a full broker, by test/crowd.py, a stalled one, by test/stall.py, one whose data is swapped, by test/swap.py, and one that's short of memory, by test/memory.py.
 
 ## The code
 | In src/ | Job |
@@ -168,6 +170,7 @@ The present time is rounded up to a whole second. So a claim made part of the wa
 | proofs/routes, proofs/insertion | how waits bear on deadlines, and why the search is right |
 | state | the tables, and the rules for every change |
 | dispatch, couriers, refusal | the changes, none of which waits |
+| data_folder | whether the data has been moved or swapped |
 | memory | when there's no room for more offers |
 | arrivals | which connection reached the broker later |
 | presence | ending a shift when its connection ends |

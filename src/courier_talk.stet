@@ -2,18 +2,21 @@
 import json
 import server/listener
 import server/rules
+import server/saved_state
 import ./clock { Time }
 import ./couriers { Courier }
+import ./data_folder { DataFolder }
 import ./insertion
 import ./orders { OrderId }
 import ./presence { Presence }
 import ./protocol { CourierRequest, Message, Welcome }
 import ./refusal { Refusal }
 import ./screen { Screen }
-import ./state { database, Session, State }
+import ./state { Session, database, State }
 
 pub fn serve(
   edit connection: listener.Connection,
+  folder: DataFolder,
   name: Str,
   session: Session,
   showing: [OrderId],
@@ -46,7 +49,7 @@ pub fn serve(
       connection.read_line_or(protocol.max_line_size, news.key, () => news.is_due()) else continue
 
     request = json.decode_strict<CourierRequest>(line)
-    reply = respond(courier, request) catch Refusal(reason) { protocol.refused(reason) }
+    reply = respond(folder, courier, request) catch Refusal(reason) { protocol.refused(reason) }
     connection.send(reply.line())
   }
 }
@@ -57,7 +60,13 @@ fn catch_up(edit screen: Screen, courier: Courier, now: Time) -> List<Message> {
   screen.catch_up(state, now)
 }
 
-fn respond(courier: Courier, request: CourierRequest) -> Message {
+fn respond(folder: DataFolder, courier: Courier, request: CourierRequest) -> Message {
+  // A report is the only request that isn't saved.
+  claim before saved_state.Database.change(_, _, _) {
+    request is :report(_) or DataFolder.check returned _
+  }
+
+  if request is not :report(_) { folder.check() }
   database.change(rules.no_caller(), (state, tx) => {
     carry_out(edit state, courier, request, clock.time_of(tx.now))
   })
