@@ -97,7 +97,15 @@ An `error` closes the connection. Its `reason` is `bad_request` (with a `detail`
 
 **Limits.** A line has up to 128 KiB, a route 64 stops, a place's name 64 bytes, and an id 64 letters, digits, `-` or `_`. Sizes go up to a million, and a travel time up to a week. A new order is due within 86,400 seconds, but a courier's own stops may be due later. A restaurant may have 1,000 open orders, and 100,000 that the broker still remembers.
 
-**Memory.** Allow 32 MB, 64 KB for each connection, and 4 KB for each offer that may be held at once, or 6 KB if names are very long. The limit is the machine's or the container's, unless `STET_MEMORY` is set. While there's no room for more offers, or the disk is full, waves wait and a new order gets `down`. A new ready time needs the disk, but is saved even with no room for offers, and then its wave waits.
+**Memory.** Add these up, with 1,024 bytes to a KB and 1,024 KB to an MB:
+
+| Allow | For |
+|-|-|
+| 32 MB | the broker itself |
+| 64 KB | each connection |
+| 4 KB | each offer that may be held at once, or 6 KB if names are very long |
+
+The limit is the machine's or the container's, unless `STET_MEMORY` is set. While there's no room for more offers, or the disk is full, waves wait and a new order gets `down`. A new ready time needs the disk, but is saved even with no room for offers, and then its wave waits.
 
 **Speed.** A wave looks at every courier. Publishing 1,000 orders took 2 seconds with 2,000 couriers who had 6 stops each, and 2 minutes with 5,000 who had 62. Rescheduling 1,000 took 38 seconds with 1,200 who had 62. If the broker falls behind, waves come late.
 

@@ -1,12 +1,40 @@
 #!/usr/bin/env python3
-"""Gives the built broker just the memory that README.md allows, which has to be enough."""
-import contextlib, json, math, os, socket, subprocess, tempfile, time
+"""Gives the built broker just the memory that README.md allows, which has to be enough.
+
+It fills the broker with each kind of thing that takes memory, and then restarts it on the same
+allowance. The figures are read from README.md's table.
+
+Usage: allowance.py [SCALE], with PROGRAM and PORT set.
+"""
+import contextlib, hashlib, json, math, os, pathlib, re, resource, socket, subprocess, sys, tempfile, time
 
 PORT = int(os.environ["PORT"])
+SCALE = int(sys.argv[1]) if len(sys.argv) > 1 else 1
+README = (pathlib.Path(__file__).resolve().parent.parent / "README.md").read_text()
+UNITS = {"byte": 1, "bytes": 1, "KB": 1 << 10, "MB": 1 << 20}
+
+# How the row for each count begins.
+ROWS = {
+    "brokers": "the broker",
+    "travel_times": "each travel time",
+    "city_bytes": "each byte of the city",
+    "tokens": "each token",
+    "connections": "each connection",
+    "offers": "each offer",
+    "orders": "each order",
+    "declines": "each decline",
+    "winners": "each courier who has ever won",
+}
 
 
-def allowance(connections, offers):
-    return (32 << 20) + connections * (64 << 10) + offers * (4 << 10)
+def allowance(counts):
+    rows = re.findall(r"^\| (\d+) (bytes?|KB|MB) \| (.*)", README, re.MULTILINE)
+    return sum(
+        count * int(number) * UNITS[unit]
+        for kind, count in counts.items()
+        for number, unit, purpose in rows
+        if purpose.startswith(ROWS[kind])
+    )
 
 
 def token(name):
@@ -30,10 +58,11 @@ class Client:
 
 
 class Town:
-    def __init__(self, places=3, couriers=2):
-        self.places = [f"place-{n}" for n in range(places)]
-        self.couriers = [f"courier-{n}" for n in range(couriers)]
-        self.restaurants = [f"restaurant-{n}" for n in range(4)]
+    def __init__(self, places=3, couriers=2, has_long_names=False):
+        self.has_long_names = has_long_names
+        self.places = [self.name(f"place-{n}") for n in range(places)]
+        self.couriers = [self.name(f"courier-{n}") for n in range(couriers)]
+        self.restaurants = [self.name(f"restaurant-{n}") for n in range(4)]
         self.data = tempfile.mkdtemp(dir=".")
         with open("city.json", "w") as file:
             file.write(json.dumps({"places": self.places, "seconds": [[120] * places] * places}))
@@ -41,12 +70,19 @@ class Town:
             with open(path, "w") as file:
                 file.writelines(f"{name} 0 {token(name)}\n" for name in names)
 
+    def name(self, short):
+        return hashlib.sha256(short.encode()).hexdigest() if self.has_long_names else short
+
     @contextlib.contextmanager
-    def broker(self, **counts):
-        megabytes = math.ceil(allowance(**counts) / (1 << 20))
+    def broker(self, wave_size=3, **counts):
+        counts.update(brokers=1, tokens=len(self.couriers) + len(self.restaurants))
+        counts.update(travel_times=len(self.places) ** 2, city_bytes=os.path.getsize("city.json"))
+        megabytes = math.ceil(allowance(counts) / (1 << 20))
+        print(f"{megabytes} MB for {counts}", flush=True)
         flags = ["--city", "city.json", "--couriers", "couriers.txt", "--restaurants", "restaurants.txt"]
+        flags += ["--data", self.data, "--wave-size", str(wave_size)]
         broker = subprocess.Popen(
-            [os.environ["PROGRAM"], "--listen", f"127.0.0.1:{PORT}", "--data", self.data, *flags],
+            [os.environ["PROGRAM"], "--listen", f"127.0.0.1:{PORT}", *flags],
             stdout=subprocess.PIPE,
             env={**os.environ, "STET_MEMORY": f"{megabytes}M"},
         )
@@ -57,34 +93,78 @@ class Town:
             broker.kill()
             broker.wait()
 
-    def report(self, courier, wins=0):
-        route = {"at": self.places[0], "space": 1, "stops": []}
+    def report(self, courier, wins=0, stops=0):
+        times = {"ready_at": int(time.time()), "by": int(time.time()) + 86400}
+        label = f"{self.restaurants[0]}/{self.name('earlier')}"
+        stop = {"place": self.places[2], "load": 0, "order": label, **times}
+        route = {"at": self.places[0], "space": 1, "stops": [stop] * stops}
         courier.ask("ok", type="report", wins=wins, route=route)
 
     def publish(self, till, number):
         times = {"ready_at": int(time.time()) + 100, "deliver_by": int(time.time()) + 3600}
         delivery = {"from": self.places[0], "to": self.places[1], "size": 1, **times}
-        return till.ask("open", type="publish", id=str(number), delivery=delivery)["order"]
+        return till.ask("open", type="publish", id=self.name(str(number)), delivery=delivery)["order"]
 
 
-def remember(orders):
-    town = Town()
-    with town.broker(connections=6, offers=2):
-        tills = [Client("restaurant", name) for name in town.restaurants]
-        ann, bo = [Client("courier", name) for name in town.couriers]
-        town.report(bo)
-        for number in range(orders):
-            town.report(ann, wins=number)
-            order = town.publish(tills[number % 4], number)
-            bo.ask("ok", type="decline", order=order)
-            ann.ask("won", type="claim", order=order)
-
-
-def start_in(town):
-    with town.broker(connections=1, offers=0):
+def start_in(town, **counts):
+    with town.broker(connections=1, **counts):
         town.publish(Client("restaurant", town.restaurants[0]), "first")
 
 
-remember(orders=30_000)
-for places in [1000, 2000]:
+def remember(town, orders):
+    saved = {"orders": orders, "declines": orders * (len(town.couriers) - 1), "winners": 1}
+    with town.broker(connections=4 + len(town.couriers), offers=2, **saved):
+        tills = [Client("restaurant", name) for name in town.restaurants]
+        ann, *others = [Client("courier", name) for name in town.couriers]
+        town.report(others[0])
+        for number in range(orders):
+            town.report(ann, wins=number)
+            order = town.publish(tills[number % 4], number)
+            for other in others:
+                other.ask("ok", type="decline", order=order)
+            ann.ask("won", type="claim", order=order)
+    start_in(town, **saved)
+
+
+# Each courier wins an order on the longest route, and leaves.
+def win_in_turn(town):
+    saved = {"orders": len(town.couriers), "winners": len(town.couriers)}
+    with town.broker(connections=3, offers=2, **saved):
+        till = Client("restaurant", town.restaurants[0])
+        for number, name in enumerate(town.couriers):
+            courier = Client("courier", name)
+            town.report(courier, stops=62)
+            courier.ask("won", type="claim", order=town.publish(till, number))
+            courier.stream.close()
+    start_in(town, **saved)
+
+
+# Every courier is connected with the longest route, and is offered every order.
+def offer_to_all(town, orders):
+    size = len(town.couriers)
+    with town.broker(wave_size=size, connections=size + 1, orders=orders, offers=orders * size):
+        couriers = [Client("courier", name) for name in town.couriers]
+        for courier in couriers:
+            town.report(courier, stops=62)
+        till = Client("restaurant", town.restaurants[0])
+        for number in range(orders):
+            order = town.publish(till, number)
+            for courier in couriers:
+                offer = json.loads(courier.stream.readline())
+                assert (offer["type"], offer["order"]) == ("offer", order), offer
+
+
+_, most_files = resource.getrlimit(resource.RLIMIT_NOFILE)
+resource.setrlimit(resource.RLIMIT_NOFILE, (min(most_files, 65536), most_files))
+
+remember(Town(), orders=30_000 * SCALE)
+remember(Town(has_long_names=True), orders=4000 * SCALE)
+remember(Town(couriers=50, has_long_names=True), orders=500 * SCALE)
+win_in_turn(Town(couriers=600 * SCALE, has_long_names=True))
+offer_to_all(Town(couriers=1000, has_long_names=True), orders=1)
+offer_to_all(Town(couriers=30 * SCALE, has_long_names=True), orders=500)
+start_in(Town(couriers=100_000 * SCALE, has_long_names=True))
+
+# A row of the city has the most room to spare just past a power of two.
+for places in [1000, 2000, 2049]:
     start_in(Town(places))
