@@ -102,8 +102,18 @@ An `error` closes the connection. Its `reason` is `bad_request` (with a `detail`
 | Allow | For |
 |-|-|
 | 32 MB | the broker itself |
-| 64 KB | each connection |
-| 4 KB | each offer that may be held at once, or 6 KB if names are very long |
+| 32 bytes | each travel time in the city, which has the number of places squared |
+| 1 byte | each byte of the city's file |
+| 1 KB | each token in the two files |
+| 128 KB | each connection that may be open at once |
+| 6 KB | each offer that may be held at once |
+| 2 KB | each order that's remembered, open or not, which it is until a week after its deadline |
+| 512 bytes | each decline of those orders |
+| 40 KB | each courier who has ever won, whose route is kept |
+
+So with the city above, six members who are all connected, and 30,000 orders that each have a decline, allow 107 MB. A city of 1,000 places adds about 36 MB, and one of 2,000 about 142 MB.
+
+These cover the longest routes, ids and places, and members' names of up to 64 bytes. The most that was measured was 25 bytes for a travel time, 0.3 KB for a token, 3.6 KB for an offer, 1 KB for an order, 370 bytes for a decline and 31 KB for a winner. The broker takes one connection for each 128 KB. If apps label their stops with something longer than an order's name, allow 256 KB for each connection and each winner.
 
 The limit is the machine's or the container's, unless `STET_MEMORY` is set. While there's no room for more offers, or the disk is full, waves wait and a new order gets `down`. A new ready time needs the disk, but is saved even with no room for offers, and then its wave waits.
 
@@ -168,7 +178,7 @@ The present time is rounded up to a whole second. So a claim made part of the wa
 ## What's only tested
 - How ties are broken, against riding every possible route and against a plain model of the broker. The model also compares who holds each offer through random shifts, with the timer's steps in any order.
 - On a simulated machine: reading the files and flags, sign-in, the limit on guesses, that tokens aren't sent back, logged or saved, reading requests, the reasons for refusals that aren't named above, writing and sending the messages, the rest of what a restaurant is told, that the timer runs on time, that a courier whose connection has ended is signed out, claims made at once or during a reschedule, that an earlier release's data opens, that a restart keeps a first wave's time, and that confirmed wins, declines, ready times and sequences survive crashes and bad disks.
-- On real sockets: the longest routes and the most open orders, by test/rush.py, a full broker, by test/crowd.py, a stalled one, by test/stall.py, one whose data is swapped, by test/swap.py, and one that's short of memory, by test/memory.py.
+- On real sockets: the longest routes and the most open orders, by test/rush.py, a full broker, by test/crowd.py, a stalled one, by test/stall.py, one whose data is swapped, by test/swap.py, and one that's short of memory, by test/memory.py. test/allowance.py runs it on just the memory that this page allows.
 
 ## The code
 | In src/ | Job |

@@ -1,8 +1,8 @@
 #!/usr/bin/env python3
 """Gives the built broker just the memory that README.md allows, which has to be enough.
 
-It fills the broker with each kind of thing that takes memory, and then restarts it on the same
-allowance. The figures are read from README.md's table.
+It fills the broker with each kind of thing that takes memory, and restarts it on those that are
+saved. The figures are read from README.md's table.
 
 Usage: allowance.py [SCALE], with PROGRAM and PORT set.
 """
