@@ -1,12 +1,12 @@
 # Notes
 
 ## Open questions
-- Should a new ready time undo a decline? The ticket gives a rescheduled order "a clean slate", "whoever was asked before", but SPEC.md says that a courier who declined is never asked about that order again. The broker keeps to SPEC.md (rule 4), so one who declined because of the old time isn't asked about the new one.
+None.
 
 ## Rules that must always hold
 1. I'm never offered an order, and never win one, that would overfill my bag.
 2. I'm never offered an order, and never win one, that would make me miss a deadline once all my waiting is counted, whether it's that order's or one that I've already promised.
-3. An order has only one winner, who is the first to make a valid claim. A win that was confirmed stands, even after a crash.
+3. An order has only one winner, who is the first to make a valid claim. A win that was confirmed stands, even after a crash, unless the data is replaced by an older copy or its journal is cut short.
 4. Once I've declined an order, I'm never asked about it again, even if I reconnect, it's rescheduled or the broker restarts.
 5. If I saw an offer and someone else wins it, I get a withdrawal.
 6. A wave never passes me over for a courier who needs a longer detour, and an order that nobody claims reaches more couriers as time passes, starting over if it's rescheduled.

@@ -96,6 +96,9 @@ Any request may be answered by `refused`, which changes nothing:
 An `error` closes the connection. Its `reason` is `bad_request` (with a `detail`), `too_long`, `full`, `shutting_down` or `down`. After `down` or a lost reply, the request may or may not have been saved. It's safe to send again, though a `reschedule` needs its `sequence` for that.
 
 **Limits.** A line has up to 128 KiB, a route 64 stops, a place's name 64 bytes, and an id 64 letters, digits, `-` or `_`. Sizes go up to a million, and a travel time up to a week. A new order is due within 86,400 seconds, but a courier's own stops may be due later. A restaurant may have 1,000 open orders, and 100,000 that the broker still remembers.
+- A tight order can miss a courier who is further from the pickup than `--lead-seconds`, since it's held back until they can no longer make it.
+- A win is judged when the claim is handled, so a slow disk may confirm it after `claim_by`.
+- An order that a fast clock expires stays expired, even once the clock is right.
 
 **Memory.** Add these up, with 1,024 bytes to a KB and 1,024 KB to an MB:
 
@@ -141,7 +144,7 @@ The present time is rounded up to a whole second. So a claim made part of the wa
 - A claim that's made by `claim_by`, with no limit or one of at least the offered detour, wins with no more than that detour, unless the offer has ended or been replaced. A report, a reschedule or another win can replace it before the courier has seen the new terms. If the order has a `ready_at` and the clock has gone back to before the offer was made, the claim may need a longer detour, but only its limit can stop it.
 - A report with the wrong `wins` is refused. One with the right count, on the newest connection and inside the city, replaces the route.
 - A courier's sign-in gets `replaced` just when a later connection of theirs is signed in, and then it changes nothing. Nor does the end of any connection but the one that's signed in.
-- Signing in or out clears a courier's route. Apart from that, only their own report or win changes it, and no wave, reschedule, expiry or renewal does.
+- Any other sign-in or sign-out clears the courier's route. Apart from that, only their own report or win changes it, and no wave, reschedule, expiry or renewal does.
 - A courier can decline any order that the broker remembers and they haven't won.
 - A new order that's inside the city, not late, due within a day, ready by its deadline and within the quotas is accepted, and one that's ready after its deadline is refused. Its first wave is set for the lead time before its `ready_at`, or made at once if that time has come or it has none. Publishing a saved order again gives its status and changes nothing, however far off its deadline is.
 - A reschedule is decided by the six steps above. One that's refused changes nothing, and one that repeats the order's time can only raise its `sequence`. After a new time, the audience starts from nothing. The first wave is made at once if its time has come and there's room for offers. Otherwise it's set for the lead time before the new time, and nobody holds an offer. Other orders, their offers and all declines are left alone.
@@ -173,11 +176,11 @@ The present time is rounded up to a whole second. So a claim made part of the wa
 - Any request or wave also needs a disk that works, and memory to spare.
 - A courier's report and the machine's clock are believed.
 
-**Checked at run time too.** The store tests each change against the rules about winners, counts, new deadlines, ready times, sequences, expiry, declines, first waves and the time that an offer is worked out from, and saves nothing if one is broken. Each plan is checked against the bag and the deadlines. Startup checks that there are no offers yet.
+**Checked at run time too.** The store tests each change against the rules about winners, counts, new deadlines, ready times, sequences, expiry, declines, first waves, later connections and the time that an offer is worked out from, and saves nothing if one is broken. Each plan is checked against the bag and the deadlines. Startup checks that there are no offers yet.
 
 ## What's only tested
 - How ties are broken, against riding every possible route and against a plain model of the broker. The model also compares who holds each offer through random shifts, with the timer's steps in any order.
-- On a simulated machine: reading the files and flags, sign-in, the limit on guesses, that tokens aren't sent back, logged or saved, reading requests, the reasons for refusals that aren't named above, writing and sending the messages, the rest of what a restaurant is told, that the timer runs on time, that a courier whose connection has ended is signed out, claims made at once or during a reschedule, that an earlier release's data opens, that a restart keeps a first wave's time, and that confirmed wins, declines, ready times and sequences survive crashes and bad disks.
+- On a simulated machine: reading the files and flags, sign-in, sign-ins in any order or at once, swapped data, the limit on guesses, that tokens aren't sent back, logged or saved, reading requests, the reasons for refusals that aren't named above, writing and sending the messages, the rest of what a restaurant is told, that the timer runs on time, that a courier whose connection has ended is signed out, claims made at once or during a reschedule, that an earlier release's data opens, that a restart keeps a first wave's time, and that confirmed wins, declines, ready times and sequences survive crashes and bad disks.
 - On real sockets: the longest routes and the most open orders, by test/rush.py, a full broker, by test/crowd.py, a stalled one, by test/stall.py, one whose data is swapped, by test/swap.py, and one that's short of memory, by test/memory.py. test/allowance.py runs it on just the memory that this page allows.
 
 ## The code

@@ -1,4 +1,5 @@
 # Reviews
+The four bugs in the first two reviews have been fixed, and the owner has settled their questions.
 
 ## 2027-01-07, at ec538ac
 Two bugs, both to do with running the broker. None was found in how orders are planned, offered, rescheduled or claimed. The cases use README.md's city and couriers with space 1. T is the present time.
