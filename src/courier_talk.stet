@@ -5,7 +5,7 @@ import server/rules
 import server/saved_state
 import ./clock { Time }
 import ./couriers { Courier }
-import ./data_folder { DataFolder }
+import ./data_folder { Data }
 import ./insertion
 import ./orders { OrderId }
 import ./presence { Presence }
@@ -16,7 +16,6 @@ import ./state { Session, database, State }
 
 pub fn serve(
   edit connection: listener.Connection,
-  folder: DataFolder,
   name: Str,
   session: Session,
   showing: [OrderId],
@@ -49,7 +48,7 @@ pub fn serve(
       connection.read_line_or(protocol.max_line_size, news.key, () => news.is_due()) else continue
 
     request = json.decode_strict<CourierRequest>(line)
-    reply = respond(folder, courier, request) catch Refusal(reason) { protocol.refused(reason) }
+    reply = respond(courier, request) catch Refusal(reason) { protocol.refused(reason) }
     connection.send(reply.line())
   }
 }
@@ -60,13 +59,13 @@ fn catch_up(edit screen: Screen, courier: Courier, now: Time) -> List<Message> {
   screen.catch_up(state, now)
 }
 
-fn respond(folder: DataFolder, courier: Courier, request: CourierRequest) -> Message {
+fn respond(courier: Courier, request: CourierRequest) -> Message {
   // A report is the only request that isn't saved.
   claim before saved_state.Database.change(_, _, _) {
-    request is :report(_) or DataFolder.check returned _
+    request is :report(_) or Data.check returned _
   }
 
-  if request is not :report(_) { folder.check() }
+  if request is not :report(_) { Data.check() }
   database.change(rules.no_caller(), (state, tx) => {
     carry_out(edit state, courier, request, clock.time_of(tx.now))
   })

@@ -4,19 +4,30 @@
 import error
 import io
 
-// Where the store's journal was when it was opened.
-pub type DataFolder { path: Path, opened: Journal }
+pub shared port Data = DataFolder { check }
+
+pub type DataFolder {
+  path: Path,
+  opened: Journal,  // where the store's journal was when it was opened
+
+  // Looking takes a file descriptor, and a crowd of new connections can hold all the others.
+  spare: io.Folder?,
+}
 
 // The files are a device and an inode each. A relative path still leads to the same ones after the
 // working folder has been swapped, and then only `real_path` differs.
 data Journal { real_path: Text, files: List<(Int, Int)?> }
 
 // Call this as soon as the store has been opened there.
-pub fn DataFolder.new(path: Path) -> DataFolder { DataFolder { path, opened: journal_in(path) } }
+pub fn DataFolder.new(path: Path) -> DataFolder {
+  DataFolder { path, opened: journal_in(path), spare: io.Folder.open_to_read(path) }
+}
 
 // Fails unless a restart would read what the store saves now.
-pub fn DataFolder.check(self) {
+fn DataFolder.check(edit self) fails error.Error {
+  @spare = none
   found = journal_in(@path) catch e { fail e.error() }
+  @spare = io.Folder.open_to_read(@path) catch e { fail e.error() }
   if found != @opened {
     fail error.new(503, "the data folder has been moved or replaced")
   }

@@ -13,7 +13,7 @@ import server/rules
 import server/saved_state
 import ./arrivals { Arrivals, Lobby }
 import ./city { City, CityFile }
-import ./data_folder { DataFolder }
+import ./data_folder { Data, DataFolder }
 import ./dispatch { Setup }
 import ./presence { Connected, Sessions }
 import ./state { State, database }
@@ -32,7 +32,7 @@ data Options is cli.Cli {
   lead_seconds: LeadSeconds = 600,  // how long before an order is ready its first wave is
 }
 
-fn run_listener(address: net.Address, setup: Setup, members: talk.Members, folder: DataFolder) {
+fn run_listener(address: net.Address, setup: Setup, members: talk.Members) {
   _serving = serving.begin()
   socket = net.listen(address.host, address.port)
   port = LocalPort.of_conn(socket) else address.port.number()
@@ -45,7 +45,7 @@ fn run_listener(address: net.Address, setup: Setup, members: talk.Members, folde
       if accepted is :ok(client) { Arrivals.enter(client.id()) }
       accepted
     },
-    connection => talk.handle_connection(edit connection, setup, members, folder),
+    connection => talk.handle_connection(edit connection, setup, members),
     talk.send_goodbye,
     background: () => timer.run(setup),
   )
@@ -53,7 +53,7 @@ fn run_listener(address: net.Address, setup: Setup, members: talk.Members, folde
 
 fn main() {
   // Nothing is served until the State has the city that was read.
-  claim before run_listener(_, _, _, _) { State.set_city returned _ }
+  claim before run_listener(_, _, _) { State.set_city returned _ }
   claim before State.set_city(_, stored) {
     any City.new(_) returned read { identical(stored, Frozen.of(read)) }
   }
@@ -73,13 +73,15 @@ fn main() {
   }
 
   data: Path = options.data?.path() else "data"
-  with saved_state.Store = database.open_in(data), Arrivals = Lobby(), Connected = Sessions() {
-    folder = DataFolder(data)
+  with saved_state.Store = database.open_in(data),
+      Data = DataFolder(data),
+      Arrivals = Lobby(),
+      Connected = Sessions() {
     database.change(rules.no_caller(), (state, tx) => {
       tx.allow_when_full()
       state.set_city(city)
     })
 
-    database.upkeep().run(() => run_listener(options.listen, setup, members, folder))
+    database.upkeep().run(() => run_listener(options.listen, setup, members))
   }
 }

@@ -5,7 +5,7 @@ import server/listener
 import server/rules
 import server/saved_state
 import ./clock
-import ./data_folder { DataFolder }
+import ./data_folder { Data }
 import ./dispatch { Setup }
 import ./memory
 import ./orders
@@ -13,7 +13,7 @@ import ./protocol { Message, RestaurantRequest, Welcome }
 import ./refusal { Refusal }
 import ./state { database }
 
-pub fn serve(edit connection: listener.Connection, setup: Setup, folder: DataFolder, name: Str) {
+pub fn serve(edit connection: listener.Connection, setup: Setup, name: Str) {
   var told = database.state().outcome_count(name)
   connection.send(Message.welcome(Welcome { name }).line())
 
@@ -26,7 +26,7 @@ pub fn serve(edit connection: listener.Connection, setup: Setup, folder: DataFol
       connection.read_line_or(protocol.max_line_size, news.key, () => news.is_due()) else continue
 
     request = json.decode_strict<RestaurantRequest>(line)
-    reply = respond(setup, folder, name, request) catch Refusal(reason) { protocol.refused(reason) }
+    reply = respond(setup, name, request) catch Refusal(reason) { protocol.refused(reason) }
     connection.send(reply.line())
   }
 }
@@ -41,9 +41,9 @@ fn catch_up(name: Str, edit told: Size) -> List<Message> {
   ended.map(((id, order)) => protocol.status_of(id, order.status, pushed: true))
 }
 
-fn respond(setup: Setup, folder: DataFolder, name: Str, request: RestaurantRequest) -> Message {
+fn respond(setup: Setup, name: Str, request: RestaurantRequest) -> Message {
   claim if succeeds { result.pushed() is none }
-  claim before saved_state.Database.change(_, _, _) { DataFolder.check returned _ }
+  claim before saved_state.Database.change(_, _, _) { Data.check returned _ }
 
   match request {
     :publish(order) => {
@@ -52,7 +52,7 @@ fn respond(setup: Setup, folder: DataFolder, name: Str, request: RestaurantReque
         fail error.new(507, "there's no memory for more offers")
       }
 
-      folder.check()
+      Data.check()
       status = database.change(rules.no_caller(), (state, tx) => {
         dispatch.publish(edit state, setup, name, order.id, order.delivery, clock.time_of(tx.now))
       })
@@ -62,7 +62,7 @@ fn respond(setup: Setup, folder: DataFolder, name: Str, request: RestaurantReque
     :reschedule(wanted) => {
       id = orders.order_id(name, wanted.id)
       has_room = memory.has_room_for_offers()
-      folder.check()
+      Data.check()
       status = database.change(rules.no_caller(), (state, tx) => {
         now = clock.time_of(tx.now)
         dispatch.reschedule(edit state, setup, id, wanted.ready_at, now, wanted.sequence, has_room)

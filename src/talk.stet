@@ -7,7 +7,6 @@ import server/config
 import server/listener
 import ./arrivals
 import ./courier_talk
-import ./data_folder { DataFolder }
 import ./dispatch { Setup }
 import ./orders { Name }
 import ./protocol { SignIn }
@@ -24,13 +23,8 @@ pub const options: listener.Options = listener.Options {
 // Who may sign in.
 pub data Members { restaurants: config.Tokens, couriers: config.Tokens }
 
-pub fn handle_connection(
-  edit connection: listener.Connection,
-  setup: Setup,
-  members: Members,
-  folder: DataFolder,
-) {
-  sign_in_and_serve(edit connection, setup, members, folder) catch e {
+pub fn handle_connection(edit connection: listener.Connection, setup: Setup, members: Members) {
+  sign_in_and_serve(edit connection, setup, members) catch e {
     last_message = match e {
       listener.EndReason(reason) => fail reason
       Refusal(reason) => protocol.refused(reason)
@@ -45,22 +39,17 @@ pub fn handle_connection(
   }
 }
 
-fn sign_in_and_serve(
-  edit connection: listener.Connection,
-  setup: Setup,
-  members: Members,
-  folder: DataFolder,
-) {
+fn sign_in_and_serve(edit connection: listener.Connection, setup: Setup, members: Members) {
   session = arrivals.session_of(connection.socket)
   connection.mark_idle()
   match json.decode_strict<SignIn>(connection.read_line(protocol.max_line_size)) {
     :restaurant(hello) => {
       name = admit(edit connection, hello.token, members.restaurants)
-      restaurant_talk.serve(edit connection, setup, folder, name)
+      restaurant_talk.serve(edit connection, setup, name)
     }
     :courier(hello) => {
       name = admit(edit connection, hello.token, members.couriers)
-      courier_talk.serve(edit connection, folder, name, session, hello.showing)
+      courier_talk.serve(edit connection, name, session, hello.showing)
     }
   }
 }

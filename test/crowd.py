@@ -2,6 +2,7 @@
 """Fills every slot of the built broker, which is started with few file descriptors.
 
 The next courier is told `full`, those inside are still served, and a slot that's freed is reused.
+Changes are still saved while those who are being turned away hold every other descriptor.
 """
 import json, os, resource, socket, subprocess, time
 
@@ -28,13 +29,19 @@ def ask(stream, **request):
     return json.loads(stream.readline())
 
 
-def sign_in(number):
+def connect():
     with socket.create_connection(("127.0.0.1", PORT), timeout=30) as connection:
-        stream = connection.makefile("rwb")
+        return connection.makefile("rwb")
+
+
+def sign_in(number):
+    stream = connect()
     return stream, ask(stream, type="courier", token=token(f"courier-{number}"))
 
 
 def crowd():
+    luigi = connect()
+    assert ask(luigi, type="restaurant", token=token("luigi"))["type"] == "welcome"
     inside = []
     for number in range(MAX_FILES):
         stream, reply = sign_in(number)
@@ -48,6 +55,14 @@ def crowd():
     for stream in inside:
         route = {"at": "square", "space": 1, "stops": []}
         assert ask(stream, type="report", route=route) == {"type": "ok"}
+
+    outside = [connect() for _ in range(2 * MAX_FILES)]
+    delivery = {"from": "square", "to": "square", "size": 1, "deliver_by": int(time.time()) + 3600}
+    for id in range(20):
+        reply = ask(luigi, type="publish", id=str(id), delivery=delivery)
+        assert reply == {"type": "open", "order": f"luigi/{id}"}, reply
+    for stream in outside:
+        stream.close()
 
     inside.pop().close()
     deadline = time.monotonic() + 30
