@@ -109,15 +109,45 @@ fn decline(connection: Str, order: Str = "luigi/1") -> List<Text> {
   brief(send(connection, "\{'type':'decline','order':'{order}'}"))
 }
 
-// Shortens each message to its type, order and reason, as in "withdrawn luigi/1 taken".
-fn brief(lines: [Text]) -> List<Text> {
+// How much of a message `brief` keeps. Each of these adds to the one before.
+type Detail =
+  | headline    // its type, order and reason, as in "withdrawn luigi/1 taken"
+  | terms       // an offer's detour, and a win's count and stops
+  | times(Int)  // an offer's wait and claim_by, and each stop's ready_at, counting from this time
+
+fn brief(lines: [Text], detail: Detail = :headline) -> List<Text> {
   lines.map(line => {
-    message = json.parse(line.replace("'", "\"")) catch _ { return line }
-    ["type", "order", "reason"].filter_map(field => message.at(field).as_text()).join(" ")
+    text = line.replace("'", "\"")
+    fields = json.parse(text) catch _ { return line }
+    headline = ["type", "order", "reason"].filter_map(name => fields.at(name).as_text()).join(" ")
+    if detail is :headline { return headline }
+    match json.try_decode<protocol.Message>(text) {
+      some(:offer(offer)) => "{headline} {describe_offer(offer, detail)}"
+      some(:won(won)) => "{headline} {describe_win(won, detail)}"
+      else => headline
+    }
   })
 }
 
-fn news(connection: Str) -> List<Text> { brief(exchange(connection, "")) }
+fn describe_offer(offer: protocol.OfferDetails, detail: Detail) -> Text {
+  :times(t) = detail else return "{offer.detour}"
+  waiting: Text = if offer.wait is some(seconds) { " wait {seconds}" } else { "" }
+  "{offer.detour}{waiting} by {offer.claim_by - t}"
+}
+
+fn describe_win(won: protocol.Won, detail: Detail) -> Text {
+  stops = won.route.stops.map(stop => match (detail, stop.ready_at) {
+    (:times(t), some(ready_at)) => "{stop.place}@{ready_at - t}"
+    else => stop.place
+  })
+
+  "{won.wins}: {stops.join(" ")}"
+}
+
+// What the connection has been sent since it last looked.
+fn news(connection: Str, detail: Detail = :headline) -> List<Text> {
+  brief(exchange(connection, ""), detail)
+}
 
 // Publishes luigi/1, which goes from c to d within the hour.
 fn publish_first_order() {
@@ -540,16 +570,6 @@ fn claim_within(connection: Str, order: Str, max_detour: Int) -> List<Text> {
   send(connection, limited_claim(order, "{max_detour}"))
 }
 
-// Like `brief`, with each offer's detour, and each win's count and stops.
-fn terms(lines: [Text]) -> List<Text> {
-  lines.map(line => match json.try_decode<protocol.Message>(line.replace("'", "\"")) {
-    some(:offer(offer)) => "offer {offer.order} {offer.detour}"
-    some(:won(won)) =>
-      "won {won.order} {won.wins}: {won.route.stops.map(stop => stop.place).join(" ")}"
-    else => brief([line]).join("")
-  })
-}
-
 // Either order makes the other's detour longer for Ann.
 fn offer_two_orders_from_the_square() {
   start_shift("ann", "square", space: 1)
@@ -557,13 +577,13 @@ fn offer_two_orders_from_the_square() {
   open_restaurant("luigi")
   _ = publish("luigi", "1", after(3600), from: "square", to: "hill")
   _ = publish("luigi", "2", after(3600), from: "square", to: "quay")
-  expect terms(exchange("ann", "")) == ["offer luigi/1 400", "offer luigi/2 120"]
-  expect terms(exchange("bo", "")) == ["offer luigi/1 640", "offer luigi/2 360"]
+  expect news("ann", :terms) == ["offer luigi/1 400", "offer luigi/2 120"]
+  expect news("bo", :terms) == ["offer luigi/1 640", "offer luigi/2 360"]
 }
 
 fn claim_both_as_offered() {
   replies = send("ann", "{limited_claim("luigi/1", "400")}\n{limited_claim("luigi/2", "120")}")
-  expect terms(replies)
+  expect brief(replies, :terms)
     == ["won luigi/1 1: square hill", "offer luigi/2 240", "refused detour_too_long"]
   expect news("bo") == ["withdrawn luigi/1 taken"]
   expect news("luigi") == ["assigned luigi/1"]
@@ -577,7 +597,7 @@ test "a courier who claims two offers at once doesn't win the second on a longer
 
     expect claim_within("ann", "luigi/2", 239) == [refusal("detour_too_long")]
     won = claim_within("ann", "luigi/2", 240)
-    expect terms(won) == ["won luigi/2 2: square quay square hill"]
+    expect brief(won, :terms) == ["won luigi/2 2: square quay square hill"]
     expect claim_within("ann", "luigi/2", 0) == won
   })
 }
@@ -595,9 +615,9 @@ test "a claim just after claim_by doesn't win on a longer detour" {
     wait(Duration.from_ms((now + 5) * 1000 + (if is_renewed { 500 } else { 1 }) - checkpoint().at))
     renewal: List<Text> = ["offer luigi/3 180"]
     refused: List<Text> = ["refused detour_too_long"]
-    expect terms(claim_within("ann", "luigi/3", 20) + exchange("ann", ""))
+    expect brief(claim_within("ann", "luigi/3", 20) + exchange("ann", ""), :terms)
       == if is_renewed { renewal + refused } else { refused + renewal }
-    expect terms(claim_within("ann", "luigi/3", 180)) == ["won luigi/3 1: square hill quay"]
+    expect brief(claim_within("ann", "luigi/3", 180), :terms) == ["won luigi/3 1: square hill quay"]
   })
 }
 
@@ -606,7 +626,7 @@ test "an order that was too far out of one courier's way is still open to the ot
     offer_two_orders_from_the_square()
     claim_both_as_offered()
 
-    expect terms(claim_within("bo", "luigi/2", 360)) == ["won luigi/2 1: square quay"]
+    expect brief(claim_within("bo", "luigi/2", 360), :terms) == ["won luigi/2 1: square quay"]
     expect news("ann") == ["withdrawn luigi/2 taken"]
     expect claim_within("ann", "luigi/2", 0) == [refusal("taken")]
   })
@@ -615,7 +635,7 @@ test "an order that was too far out of one courier's way is still open to the ot
 test "a claim that's over its limit doesn't stop one that's made at the same time" {
   with_broker(() => {
     offer_to_rivals()
-    for name in rivals { expect terms(exchange(name, "")) == ["offer luigi/1 60"] }
+    for name in rivals { expect news(name, :terms) == ["offer luigi/1 60"] }
 
     claims = [("ann", 59), ("bo", 60)]
     replies = simulate(only: [], () => {
@@ -637,7 +657,7 @@ test "a claim with no limit wins on any detour, even after one that had a limit"
 
     replies =
       send("ann", "\{'type':'claim','order':'luigi/1'}\n\{'type':'claim','order':'luigi/2'}")
-    expect terms(replies) == [
+    expect brief(replies, :terms) == [
       "won luigi/1 1: square hill",
       "offer luigi/2 240",
       "won luigi/2 2: square quay square hill",
@@ -667,9 +687,9 @@ test "a limit can be negative, for an order that makes a shortcut" {
     start_shift("ann", "a", space: 1, stops: "\{'place':'c','load':0,'by':{after(3600)}}")
     open_restaurant("luigi")
     _ = publish("luigi", "1", after(3600), from: "a", to: "b")
-    expect terms(exchange("ann", "")) == ["offer luigi/1 -300"]
+    expect news("ann", :terms) == ["offer luigi/1 -300"]
     expect claim_within("ann", "luigi/1", -301) == [refusal("detour_too_long")]
-    expect terms(claim_within("ann", "luigi/1", -300)) == ["won luigi/1 1: a b c"]
+    expect brief(claim_within("ann", "luigi/1", -300), :terms) == ["won luigi/1 1: a b c"]
   })
 }
 
@@ -685,25 +705,6 @@ fn wait_until(time: Int) {
 fn open_for_the_evening() -> Int {
   open_restaurant("luigi")
   after(4)
-}
-
-// Like `terms`, with each offer's wait and claim_by, and each stop's ready_at. Times count from
-// `t`.
-fn timed_terms(lines: [Text], t: Int) -> List<Text> {
-  lines.map(line => match json.try_decode<protocol.Message>(line.replace("'", "\"")) {
-    some(:offer(offer)) => {
-      waiting: Text = if offer.wait is some(seconds) { " wait {seconds}" } else { "" }
-      "offer {offer.order} {offer.detour}{waiting} by {offer.claim_by - t}"
-    }
-    some(:won(won)) => {
-      stops = won.route.stops.map(stop => {
-        if stop.ready_at is some(ready_at) { "{stop.place}@{ready_at - t}" } else { stop.place }
-      })
-
-      "won {won.order}: {stops.join(" ")}"
-    }
-    else => brief([line]).join("")
-  })
 }
 
 // Publishes luigi/1, which is due at t + 3600.
@@ -749,7 +750,7 @@ test "an order that's ready already is offered at once, with a wait of 0" {
     start_shift("ann", "square", space: 1)
     wait_until(t)
     expect publish_ready(t, -60) == ["open luigi/1"]
-    expect timed_terms(exchange("ann", ""), t) == ["offer luigi/1 120 wait 0 by 3480"]
+    expect news("ann", :times(t)) == ["offer luigi/1 120 wait 0 by 3480"]
   })
 }
 
@@ -789,10 +790,10 @@ test "a report works from the present time, and brings an offer only if its term
   run_in(town, [], () => {
     t = offer_ann_a_wait()
     wait_until(t + 25)
-    expect timed_terms(report("ann", "square", space: 1), t)
+    expect brief(report("ann", "square", space: 1), :times(t))
       == ["ok", "offer luigi/1 775 wait 355 by 3180"]
     wait_until(t + 400)
-    expect timed_terms(report("ann", "square", space: 1), t)
+    expect brief(report("ann", "square", space: 1), :times(t))
       == ["ok", "offer luigi/1 420 wait 0 by 3180"]
     wait_until(t + 405)
     expect report("ann", "square", space: 1) == [ok]
@@ -806,7 +807,7 @@ test "a clock that's set back lengthens a wait, but not past a claim's limit" {
     scenarios.move_clock(-61s)
     expect claim_within("ann", "luigi/1", 800) == [refusal("detour_too_long")]
     expect claim_within("ann", "luigi/1", 859) == [refusal("detour_too_long")]
-    expect timed_terms(claim_within("ann", "luigi/1", 860), t) == ["won luigi/1: quay@500 hill"]
+    expect brief(claim_within("ann", "luigi/1", 860), :times(t)) == ["won luigi/1 1: quay@500 hill"]
   })
 }
 
@@ -822,7 +823,7 @@ test "an offer has no wait unless its delivery has a ready time" {
   run_in(town, [], () => {
     t = send_ann_up_the_hill()
     _ = publish("luigi", "1", t + 3600, from: "square", to: "quay")
-    expect timed_terms(exchange("ann", ""), t) == ["offer luigi/1 20 by 180"]
+    expect news("ann", :times(t)) == ["offer luigi/1 20 by 180"]
   })
 }
 
@@ -830,10 +831,10 @@ test "a wait may use all of a courier's spare time, and the offered detour wins 
   run_in(town, [], () => {
     t = send_ann_up_the_hill()
     _ = publish_ready(t, 180)
-    expect timed_terms(exchange("ann", ""), t) == ["offer luigi/1 200 wait 180 by 180"]
+    expect news("ann", :times(t)) == ["offer luigi/1 200 wait 180 by 180"]
     if each(false, true) { wait_until(t + 180) }
-    expect timed_terms(claim_within("ann", "luigi/1", 200), t)
-      == ["won luigi/1: square@180 quay hill"]
+    expect brief(claim_within("ann", "luigi/1", 200), :times(t))
+      == ["won luigi/1 1: square@180 quay hill"]
   })
 }
 
@@ -841,8 +842,8 @@ test "a wait that would break a promise moves the pickup later in the route" {
   run_in(town, [], () => {
     t = send_ann_up_the_hill()
     _ = publish_ready(t, 181)
-    expect timed_terms(exchange("ann", ""), t) == ["offer luigi/1 360 wait 0 by 200"]
-    expect timed_terms(claim_order("ann"), t) == ["won luigi/1: hill square@181 quay"]
+    expect news("ann", :times(t)) == ["offer luigi/1 360 wait 0 by 200"]
+    expect brief(claim_order("ann"), :times(t)) == ["won luigi/1 1: hill square@181 quay"]
   })
 }
 
@@ -853,11 +854,11 @@ test "a courier who would arrive as the food does goes before one who would stan
     start_shift("bo", "hill", space: 1, stops: "\{'place':'square','load':0,'by':{t + 3600}}")
     wait_until(t)
     _ = publish_ready(t, 300)
-    expect timed_terms(exchange("bo", ""), t) == ["offer luigi/1 180 wait 60 by 3240"]
+    expect news("bo", :times(t)) == ["offer luigi/1 180 wait 60 by 3240"]
     wait_until(t + 9)
     expect news("ann") == []
     wait_until(t + 11)
-    expect timed_terms(exchange("ann", ""), t) == ["offer luigi/1 410 wait 290 by 3480"]
+    expect news("ann", :times(t)) == ["offer luigi/1 410 wait 290 by 3480"]
     expect news("bo") == []
   })
 }
@@ -877,7 +878,7 @@ fn publish_a_second_from_the_quay(ready_in: Int) -> Int {
 test "two orders can share one wait" {
   run_in(town, [], () => {
     t = publish_a_second_from_the_quay(ready_in: 500)
-    expect timed_terms(exchange("ann", ""), t) == ["offer luigi/2 0 wait 0 by 380"]
+    expect news("ann", :times(t)) == ["offer luigi/2 0 wait 0 by 380"]
     [reply] = claim_order("ann", "luigi/2") else panic("there should be one reply")
     expect json.decode<protocol.Message>(reply.replace("'", "\"")) is :won(won)
       and won.route.stops.map(stop => "{stop.order else "?"} {stop.load}")
@@ -906,8 +907,8 @@ test "an order can fill a courier's wait at another stop, which keeps its ready 
   run_in(town, [], () => {
     t = open_for_the_evening()
     publish_during_anns_wait(t, hill_by: 900)
-    expect timed_terms(exchange("ann", ""), t) == ["offer luigi/1 240 by 240"]
-    expect timed_terms(claim_order("ann"), t) == ["won luigi/1: quay square quay@600 hill"]
+    expect news("ann", :times(t)) == ["offer luigi/1 240 by 240"]
+    expect brief(claim_order("ann"), :times(t)) == ["won luigi/1 1: quay square quay@600 hill"]
   })
 }
 
@@ -953,11 +954,11 @@ test "an order is held back until ten minutes before it's ready, even across a r
     wait_until(t + 29)
     for name in names { expect news(name) == [] }
     wait_until(t + 31)
-    expect timed_terms(exchange("bo", ""), t) == ["offer luigi/1 720 wait 600 by 3480"]
+    expect news("bo", :times(t)) == ["offer luigi/1 720 wait 600 by 3480"]
     wait_until(t + 39)
     for name in names { expect news(name) == [] }
     wait_until(t + 41)
-    expect timed_terms(exchange("cy", ""), t) == ["offer luigi/1 710 wait 590 by 3480"]
+    expect news("cy", :times(t)) == ["offer luigi/1 710 wait 590 by 3480"]
     wait(60s)
     for name in names { expect news(name) == [] }
   })
@@ -971,15 +972,14 @@ test "the operator sets how long before it's ready an order is first offered" {
     wait_until(t)
     ready_in = min(lead, 3000)
     _ = publish_ready(t, ready_in)
-    expect timed_terms(exchange("ann", ""), t)
-      == ["offer luigi/1 {ready_in + 120} wait {ready_in} by 3480"]
+    expect news("ann", :times(t)) == ["offer luigi/1 {ready_in + 120} wait {ready_in} by 3480"]
     if lead == 86_400 { return }
 
     _ = publish("luigi", "2", t + 3600, from: "square", to: "quay", ready_at: "{t + lead + 2}")
     wait_until(t + 1)
     expect news("ann") == []
     wait_until(t + 3)
-    expect timed_terms(exchange("ann", ""), t) == ["offer luigi/2 {lead + 120} wait {lead} by 3480"]
+    expect news("ann", :times(t)) == ["offer luigi/2 {lead + 120} wait {lead} by 3480"]
   })
 }
 
@@ -1022,7 +1022,7 @@ test "an earlier release's win is as it was, and its open order is ready at once
     offered = "'detour':120,'claim_by':{deadline - 120}"
     expect exchange("bo", "")
       == ["\{'type':'offer','order':'luigi/2','delivery':{delivery},{offered}}"]
-    expect terms(claim_within("bo", "luigi/2", 120)) == ["won luigi/2 1: square quay"]
+    expect brief(claim_within("bo", "luigi/2", 120), :terms) == ["won luigi/2 1: square quay"]
   })
 }
 
@@ -1058,7 +1058,7 @@ test "a holder who is chosen again wins on the new time, which then can't be cha
     expect claim_within("ann", "luigi/1", 800)
       == [offer_up_the_hill(t, 560, detour: 860, waiting: 440), refusal("detour_too_long")]
     won = claim_within("ann", "luigi/1", 860)
-    expect timed_terms(won, t) == ["won luigi/1: quay@560 hill"]
+    expect brief(won, :times(t)) == ["won luigi/1 1: quay@560 hill"]
 
     expect news("luigi") == ["assigned luigi/1"]
     for ready_in in [600, 500, 3601] { expect reschedule(t + ready_in) == ["refused taken"] }
@@ -1090,20 +1090,20 @@ test "a new time goes to whoever is best placed for it, and sending it again cha
     start_shift("bo", "hill", space: 1, stops: "\{'place':'quay','load':0,'by':{t + 3600}}")
     wait_until(t)
     _ = publish("luigi", "1", t + 3600, from: "square", to: "quay")
-    expect terms(exchange("ann", "")) == ["offer luigi/1 120"]
+    expect news("ann", :terms) == ["offer luigi/1 120"]
     expect news("bo") == []
 
     wait_until(t + 4)
     expect reschedule(t + 300) == ["open luigi/1"]
     expect brief(claim_order("ann")) == ["withdrawn luigi/1 rescheduled", "refused not_offered"]
-    expect timed_terms(exchange("bo", ""), t) == ["offer luigi/1 236 wait 56 by 3240"]
+    expect news("bo", :times(t)) == ["offer luigi/1 236 wait 56 by 3240"]
 
     wait_until(t + 8)
     expect reschedule(t + 300) == ["open luigi/1"]
     wait_until(t + 13)
     for name in rivals { expect news(name) == [] }
     wait_until(t + 15)
-    expect timed_terms(exchange("ann", ""), t) == ["offer luigi/1 406 wait 286 by 3480"]
+    expect news("ann", :times(t)) == ["offer luigi/1 406 wait 286 by 3480"]
     expect news("bo") == []
   })
 }
@@ -1132,11 +1132,11 @@ test "a later time holds an order back again, and its audience starts over, even
     wait_until(t + 39)
     for name in rivals { expect news(name) == [] }
     wait_until(t + 41)
-    expect timed_terms(exchange("ann", ""), t) == ["offer luigi/1 720 wait 600 by 3480"]
+    expect news("ann", :times(t)) == ["offer luigi/1 720 wait 600 by 3480"]
     wait_until(t + 49)
     expect news("bo") == []
     wait_until(t + 51)
-    expect timed_terms(exchange("bo", ""), t) == ["offer luigi/1 710 wait 590 by 3480"]
+    expect news("bo", :times(t)) == ["offer luigi/1 710 wait 590 by 3480"]
   })
 }
 
@@ -1144,7 +1144,7 @@ test "a reschedule that's refused leaves the offers alone, and one that fits nob
   run_in(town, [], () => {
     t = open_with_ann()
     _ = publish_ready(t, 100)
-    expect terms(exchange("ann", "")) == ["offer luigi/1 220"]
+    expect news("ann", :terms) == ["offer luigi/1 220"]
     expect reschedule(t + 3601) == ["refused ready_too_late"]
     open_restaurant("sakura")
     expect reschedule(t + 100, "sakura") == ["refused unknown_order"]
@@ -1178,7 +1178,7 @@ test "an earlier time brings a held order forward, and publishing compares again
     _ = publish_ready(t, 2000)
     expect news("ann") == []
     expect reschedule(t + 200) == ["open luigi/1"]
-    expect timed_terms(exchange("ann", ""), t) == ["offer luigi/1 320 wait 200 by 3480"]
+    expect news("ann", :times(t)) == ["offer luigi/1 320 wait 200 by 3480"]
     expect publish_ready(t, 200) == ["open luigi/1"]
     expect publish_ready(t, 2000) == ["refused id_in_use"]
   })
@@ -1215,8 +1215,8 @@ test "an order that an earlier release saved can be given a ready time, however 
 
     t = open_with_ann()
     expect reschedule(t + 100) == ["open luigi/1"]
-    expect terms(exchange("ann", "")) == ["offer luigi/1 500"]
-    expect timed_terms(claim_order("ann"), t) == ["won luigi/1: square@100 hill"]
+    expect news("ann", :terms) == ["offer luigi/1 500"]
+    expect brief(claim_order("ann"), :times(t)) == ["won luigi/1 1: square@100 hill"]
   })
 }
 
@@ -1253,7 +1253,7 @@ test "requests that a closed connection left behind don't undo a newer time" {
     expect numbered(t + 500, 2, "50") == ["open luigi/50"]
     wait(1s)
     _ = news("ann")
-    expect timed_terms(claim_order("ann", "luigi/50"), t) == ["won luigi/50: square@500 quay"]
+    expect brief(claim_order("ann", "luigi/50"), :times(t)) == ["won luigi/50 1: square@500 quay"]
   })
 }
 
@@ -1291,7 +1291,7 @@ test "a number counts even if the time stays, and a win comes before it as a rea
     expect news("ann") == ["offer luigi/1"]
     expect numbered(t + 100, 2) == ["open luigi/1"]
     expect numbered(t + 200, 1) == ["refused superseded"]
-    expect timed_terms(claim_order("ann"), t) == ["won luigi/1: square@100 quay"]
+    expect brief(claim_order("ann"), :times(t)) == ["won luigi/1 1: square@100 quay"]
 
     expect news("luigi") == ["assigned luigi/1"]
     expect numbered(t + 200, 1) == ["refused taken"]
