@@ -60,8 +60,17 @@ fn send(connection: Str, line: Str) -> List<Text> {
   exchange(connection, "{line.replace("'", "\"")}\n")
 }
 
+// A field that a request may leave out. Its value is text, so that a test can send a malformed one.
+fn optional(field: Str, value: Str?) -> Text {
+  if value is some(given) { ",'{field}':{given}" } else { "" }
+}
+
 fn refusal(reason: Str) -> Text { "\{'type':'refused','reason':'{reason}'}" }
 fn problem(reason: Str) -> Text { "\{'type':'error','reason':'{reason}'}" }
+
+fn is_bad_request(lines: [Text]) -> Bool {
+  lines is [reply, "closed"] and reply.starts_with("\{'type':'error','reason':'bad_request',")
+}
 
 // The time in this many seconds.
 fn after(seconds: Int) -> Int { checkpoint().at.ceil_div(1000) + seconds }
@@ -80,7 +89,7 @@ fn publish(
   to: Str = "d",
   ready_at: Str? = none,
 ) -> List<Text> {
-  ready: Text = if ready_at is some(time) { ",'ready_at':{time}" } else { "" }
+  ready = optional("ready_at", ready_at)
   delivery = "\{'from':'{from}','to':'{to}','size':{size},'deliver_by':{deliver_by}{ready}}"
   send(restaurant, "\{'type':'publish','id':'{ticket}','delivery':{delivery}}")
 }
@@ -101,8 +110,12 @@ fn start_shift(name: Str, at: Str, space: Int = 4, stops: Str = "") {
   expect report(name, at, space, stops) == [ok]
 }
 
-fn claim_order(connection: Str, order: Str = "luigi/1") -> List<Text> {
-  send(connection, "\{'type':'claim','order':'{order}'}")
+fn claim_request(order: Str, max_detour: Text? = none) -> Text {
+  "\{'type':'claim','order':'{order}'{optional("max_detour", max_detour)}}"
+}
+
+fn claim_order(connection: Str, order: Str = "luigi/1", max_detour: Int? = none) -> List<Text> {
+  send(connection, claim_request(order, max_detour.map(limit => "{limit}")))
 }
 
 fn decline(connection: Str, order: Str = "luigi/1") -> List<Text> {
@@ -515,8 +528,7 @@ fn offer_ann_two_orders_that_clash() {
 test "a courier can't win two orders that only fit one at a time" {
   with_broker(() => {
     offer_ann_two_orders_that_clash()
-    replies =
-      send("ann", "\{'type':'claim','order':'luigi/1'}\n\{'type':'claim','order':'luigi/2'}")
+    replies = send("ann", "{claim_request("luigi/1")}\n{claim_request("luigi/2")}")
     expect brief(replies)
       == ["won luigi/1", "withdrawn luigi/2 no_longer_fits", "refused not_offered"]
   })
@@ -562,14 +574,6 @@ test "a courier who was cut off is told what became of the offers that they saw"
 
 // ## Limits on a detour
 
-fn limited_claim(order: Str, max_detour: Str) -> Text {
-  "\{'type':'claim','order':'{order}','max_detour':{max_detour}}"
-}
-
-fn claim_within(connection: Str, order: Str, max_detour: Int) -> List<Text> {
-  send(connection, limited_claim(order, "{max_detour}"))
-}
-
 // Either order makes the other's detour longer for Ann.
 fn offer_two_orders_from_the_square() {
   start_shift("ann", "square", space: 1)
@@ -582,7 +586,7 @@ fn offer_two_orders_from_the_square() {
 }
 
 fn claim_both_as_offered() {
-  replies = send("ann", "{limited_claim("luigi/1", "400")}\n{limited_claim("luigi/2", "120")}")
+  replies = send("ann", "{claim_request("luigi/1", "400")}\n{claim_request("luigi/2", "120")}")
   expect brief(replies, :terms)
     == ["won luigi/1 1: square hill", "offer luigi/2 240", "refused detour_too_long"]
   expect news("bo") == ["withdrawn luigi/1 taken"]
@@ -595,10 +599,10 @@ test "a courier who claims two offers at once doesn't win the second on a longer
     offer_two_orders_from_the_square()
     claim_both_as_offered()
 
-    expect claim_within("ann", "luigi/2", 239) == [refusal("detour_too_long")]
-    won = claim_within("ann", "luigi/2", 240)
+    expect claim_order("ann", "luigi/2", max_detour: 239) == [refusal("detour_too_long")]
+    won = claim_order("ann", "luigi/2", max_detour: 240)
     expect brief(won, :terms) == ["won luigi/2 2: square quay square hill"]
-    expect claim_within("ann", "luigi/2", 0) == won
+    expect claim_order("ann", "luigi/2", max_detour: 0) == won
   })
 }
 
@@ -615,9 +619,10 @@ test "a claim just after claim_by doesn't win on a longer detour" {
     wait(Duration.from_ms((now + 5) * 1000 + (if is_renewed { 500 } else { 1 }) - checkpoint().at))
     renewal: List<Text> = ["offer luigi/3 180"]
     refused: List<Text> = ["refused detour_too_long"]
-    expect brief(claim_within("ann", "luigi/3", 20) + exchange("ann", ""), :terms)
+    expect brief(claim_order("ann", "luigi/3", max_detour: 20) + exchange("ann", ""), :terms)
       == if is_renewed { renewal + refused } else { refused + renewal }
-    expect brief(claim_within("ann", "luigi/3", 180), :terms) == ["won luigi/3 1: square hill quay"]
+    expect brief(claim_order("ann", "luigi/3", max_detour: 180), :terms)
+      == ["won luigi/3 1: square hill quay"]
   })
 }
 
@@ -626,9 +631,10 @@ test "an order that was too far out of one courier's way is still open to the ot
     offer_two_orders_from_the_square()
     claim_both_as_offered()
 
-    expect brief(claim_within("bo", "luigi/2", 360), :terms) == ["won luigi/2 1: square quay"]
+    expect brief(claim_order("bo", "luigi/2", max_detour: 360), :terms)
+      == ["won luigi/2 1: square quay"]
     expect news("ann") == ["withdrawn luigi/2 taken"]
-    expect claim_within("ann", "luigi/2", 0) == [refusal("taken")]
+    expect claim_order("ann", "luigi/2", max_detour: 0) == [refusal("taken")]
   })
 }
 
@@ -639,7 +645,7 @@ test "a claim that's over its limit doesn't stop one that's made at the same tim
 
     claims = [("ann", 59), ("bo", 60)]
     replies = simulate(only: [], () => {
-      tasks.map(claims, ((name, limit)) => brief(claim_within(name, "luigi/1", limit)))
+      tasks.map(claims, ((name, limit)) => brief(claim_order(name, "luigi/1", max_detour: limit)))
     })
 
     expect replies[1] == ["won luigi/1"]
@@ -652,11 +658,10 @@ test "a claim with no limit wins on any detour, even after one that had a limit"
   run_in(town, [], () => {
     offer_two_orders_from_the_square()
     if each(false, true) {
-      expect claim_within("ann", "luigi/2", 0) == [refusal("detour_too_long")]
+      expect claim_order("ann", "luigi/2", max_detour: 0) == [refusal("detour_too_long")]
     }
 
-    replies =
-      send("ann", "\{'type':'claim','order':'luigi/1'}\n\{'type':'claim','order':'luigi/2'}")
+    replies = send("ann", "{claim_request("luigi/1")}\n{claim_request("luigi/2")}")
     expect brief(replies, :terms) == [
       "won luigi/1 1: square hill",
       "offer luigi/2 240",
@@ -669,15 +674,14 @@ test "a limit has to be a whole number, and only a claim has one" {
   run_in(town, [], () => {
     offer_two_orders_from_the_square()
     request = each(
-      limited_claim("luigi/1", "1.5"),
-      limited_claim("luigi/1", "'120'"),
-      limited_claim("luigi/1", "null"),
-      limited_claim("luigi/1", "true"),
+      claim_request("luigi/1", "1.5"),
+      claim_request("luigi/1", "'120'"),
+      claim_request("luigi/1", "null"),
+      claim_request("luigi/1", "true"),
       "\{'type':'decline','order':'luigi/1','max_detour':400}",
     )
 
-    expect send("ann", request) is [reply, "closed"]
-      and reply.starts_with("\{'type':'error','reason':'bad_request',")
+    expect is_bad_request(send("ann", request))
     expect status("luigi", "1") == ["open luigi/1"]
   })
 }
@@ -688,8 +692,9 @@ test "a limit can be negative, for an order that makes a shortcut" {
     open_restaurant("luigi")
     _ = publish("luigi", "1", after(3600), from: "a", to: "b")
     expect news("ann", :terms) == ["offer luigi/1 -300"]
-    expect claim_within("ann", "luigi/1", -301) == [refusal("detour_too_long")]
-    expect brief(claim_within("ann", "luigi/1", -300), :terms) == ["won luigi/1 1: a b c"]
+    expect claim_order("ann", "luigi/1", max_detour: -301) == [refusal("detour_too_long")]
+    expect brief(claim_order("ann", "luigi/1", max_detour: -300), :terms)
+      == ["won luigi/1 1: a b c"]
   })
 }
 
@@ -738,8 +743,7 @@ test "a ready time has the form and range of a deadline, on a delivery or a stop
       publish("luigi", "1", after(3600), ready_at: ready_at),
       report("ann", "c", stops: "\{'place':'d','load':0,'by':0,'ready_at':{ready_at}}"),
     ] {
-      expect lines is [reply, "closed"]
-        and reply.starts_with("\{'type':'error','reason':'bad_request',")
+      expect is_bad_request(lines)
     }
   })
 }
@@ -772,12 +776,12 @@ test "the wait for the food is part of the detour, and shrinks without a new off
     t = offer_ann_a_wait()
     wait_until(t + 5)
     expect news("ann") == []
-    expect claim_within("ann", "luigi/1", 794) == [refusal("detour_too_long")]
+    expect claim_order("ann", "luigi/1", max_detour: 794) == [refusal("detour_too_long")]
 
     label = "'by':{t + 3600},'order':'luigi/1'"
     pickup = "\{'place':'quay','load':1,{label},'ready_at':{t + 500}}"
     route = "\{'at':'square','space':1,'stops':[{pickup},\{'place':'hill','load':-1,{label}}]}"
-    expect claim_within("ann", "luigi/1", 795)
+    expect claim_order("ann", "luigi/1", max_detour: 795)
       == ["\{'type':'won','order':'luigi/1','wins':1,'route':{route}}"]
 
     power_loss()
@@ -805,9 +809,10 @@ test "a clock that's set back lengthens a wait, but not past a claim's limit" {
     t = offer_ann_a_wait()
     wait_until(t + 1)
     scenarios.move_clock(-61s)
-    expect claim_within("ann", "luigi/1", 800) == [refusal("detour_too_long")]
-    expect claim_within("ann", "luigi/1", 859) == [refusal("detour_too_long")]
-    expect brief(claim_within("ann", "luigi/1", 860), :times(t)) == ["won luigi/1 1: quay@500 hill"]
+    expect claim_order("ann", "luigi/1", max_detour: 800) == [refusal("detour_too_long")]
+    expect claim_order("ann", "luigi/1", max_detour: 859) == [refusal("detour_too_long")]
+    expect brief(claim_order("ann", "luigi/1", max_detour: 860), :times(t))
+      == ["won luigi/1 1: quay@500 hill"]
   })
 }
 
@@ -833,7 +838,7 @@ test "a wait may use all of a courier's spare time, and the offered detour wins 
     _ = publish_ready(t, 180)
     expect news("ann", :times(t)) == ["offer luigi/1 200 wait 180 by 180"]
     if each(false, true) { wait_until(t + 180) }
-    expect brief(claim_within("ann", "luigi/1", 200), :times(t))
+    expect brief(claim_order("ann", "luigi/1", max_detour: 200), :times(t))
       == ["won luigi/1 1: square@180 quay hill"]
   })
 }
@@ -1022,18 +1027,24 @@ test "an earlier release's win is as it was, and its open order is ready at once
     offered = "'detour':120,'claim_by':{deadline - 120}"
     expect exchange("bo", "")
       == ["\{'type':'offer','order':'luigi/2','delivery':{delivery},{offered}}"]
-    expect brief(claim_within("bo", "luigi/2", 120), :terms) == ["won luigi/2 1: square quay"]
+    expect brief(claim_order("bo", "luigi/2", max_detour: 120), :terms)
+      == ["won luigi/2 1: square quay"]
   })
 }
 
 // ## Rescheduling
 
-fn reschedule_request(ready_at: Str, ticket: Str = "1") -> Text {
-  "\{'type':'reschedule','id':'{ticket}','ready_at':{ready_at}}"
+fn reschedule_request(ready_at: Str, sequence: Text? = none, ticket: Str = "1") -> Text {
+  "\{'type':'reschedule','id':'{ticket}','ready_at':{ready_at}{optional("sequence", sequence)}}"
 }
 
-fn reschedule(ready_at: Int, connection: Str = "luigi") -> List<Text> {
-  brief(send(connection, reschedule_request("{ready_at}")))
+fn reschedule(
+  ready_at: Int,
+  sequence: Int? = none,
+  ticket: Str = "1",
+  on: Str = "luigi",
+) -> List<Text> {
+  brief(send(on, reschedule_request("{ready_at}", sequence.map(number => "{number}"), ticket)))
 }
 
 // Ann is at the square, with nothing to do.
@@ -1055,9 +1066,9 @@ test "a holder who is chosen again wins on the new time, which then can't be cha
   run_in(town, [], () => {
     t = offer_ann_a_wait()
     expect reschedule(t + 560) == ["open luigi/1"]
-    expect claim_within("ann", "luigi/1", 800)
+    expect claim_order("ann", "luigi/1", max_detour: 800)
       == [offer_up_the_hill(t, 560, detour: 860, waiting: 440), refusal("detour_too_long")]
-    won = claim_within("ann", "luigi/1", 860)
+    won = claim_order("ann", "luigi/1", max_detour: 860)
     expect brief(won, :times(t)) == ["won luigi/1 1: quay@560 hill"]
 
     expect news("luigi") == ["assigned luigi/1"]
@@ -1147,13 +1158,13 @@ test "a reschedule that's refused leaves the offers alone, and one that fits nob
     expect news("ann", :terms) == ["offer luigi/1 220"]
     expect reschedule(t + 3601) == ["refused ready_too_late"]
     open_restaurant("sakura")
-    expect reschedule(t + 100, "sakura") == ["refused unknown_order"]
+    expect reschedule(t + 100, on: "sakura") == ["refused unknown_order"]
 
     var malformed =
       ["null", "1.5", "'soon'", "-1", "253402300800"].map(time => reschedule_request(time))
     malformed.push("\{'type':'reschedule','id':'1'}")
     for request in malformed {
-      expect brief(send("luigi", request)) is [reply, "closed"] and reply.contains("bad_request")
+      expect is_bad_request(send("luigi", request))
       scenarios.close("luigi")
       open_restaurant("luigi")
     }
@@ -1222,14 +1233,6 @@ test "an order that an earlier release saved can be given a ready time, however 
 
 // ## Numbered ready times
 
-fn numbered_request(ready_at: Int, sequence: Str, ticket: Str = "1") -> Text {
-  "\{'type':'reschedule','id':'{ticket}','ready_at':{ready_at},'sequence':{sequence}}"
-}
-
-fn numbered(ready_at: Int, sequence: Int, ticket: Str = "1", on: Str = "luigi") -> List<Text> {
-  brief(send(on, numbered_request(ready_at, "{sequence}", ticket)))
-}
-
 // Publishes an order from the square to the quay, which is ready at t + 100.
 fn publish_from_the_square(t: Int, ticket: Str, size: Int = 1) {
   expect brief(publish("luigi", ticket, t + 3600, size, "square", "quay", "{t + 100}"))
@@ -1242,15 +1245,15 @@ test "requests that a closed connection left behind don't undo a newer time" {
     var requests = ""
     for ticket in 1..=50 {
       publish_from_the_square(t, "{ticket}", size: if ticket < 50 { 2 } else { 1 })
-      requests.add("{numbered_request(t + 200, "1", "{ticket}")}\n")
+      requests.add(reschedule_request("{t + 200}", sequence: "1", ticket: "{ticket}") + "\n")
     }
 
     set_disk_fault(:slow(20ms))
     _ = write_bytes("luigi", requests.replace("'", "\""), 1ms)
     scenarios.close("luigi")
     open_restaurant("luigi")
-    expect numbered(t + 200, 1, "50") == ["open luigi/50"]
-    expect numbered(t + 500, 2, "50") == ["open luigi/50"]
+    expect reschedule(t + 200, sequence: 1, ticket: "50") == ["open luigi/50"]
+    expect reschedule(t + 500, sequence: 2, ticket: "50") == ["open luigi/50"]
     wait(1s)
     _ = news("ann")
     expect brief(claim_order("ann", "luigi/50"), :times(t)) == ["won luigi/50 1: square@500 quay"]
@@ -1261,26 +1264,26 @@ test "an order keeps its highest number, through a crash and a request that has 
   run_in(town, [], () => {
     t = open_with_ann()
     publish_from_the_square(t, "1")
-    expect numbered(t + 500, 2) == ["open luigi/1"]
+    expect reschedule(t + 500, sequence: 2) == ["open luigi/1"]
     expect news("ann") == ["offer luigi/1", "offer luigi/1"]
 
     _ = send("kitchen", "\{'type':'restaurant','token':'{token_of("luigi")}'}")
     for (ready_in, sequence) in [(200, 1), (300, 2), (3601, 1)] {
-      expect numbered(t + ready_in, sequence, on: "kitchen") == ["refused superseded"]
+      expect reschedule(t + ready_in, sequence: sequence, on: "kitchen") == ["refused superseded"]
     }
 
-    expect numbered(t + 500, 1, on: "kitchen") == ["open luigi/1"]
-    expect numbered(t + 3601, 9, on: "kitchen") == ["refused ready_too_late"]
+    expect reschedule(t + 500, sequence: 1, on: "kitchen") == ["open luigi/1"]
+    expect reschedule(t + 3601, sequence: 9, on: "kitchen") == ["refused ready_too_late"]
     expect news("ann") == []
 
     power_loss()
     start([])
     scenarios.close("luigi")
     open_restaurant("luigi")
-    expect numbered(t + 200, 2) == ["refused superseded"]
+    expect reschedule(t + 200, sequence: 2) == ["refused superseded"]
     expect reschedule(t + 300) == ["open luigi/1"]
-    expect numbered(t + 200, 2) == ["refused superseded"]
-    expect numbered(t + 400, 3) == ["open luigi/1"]
+    expect reschedule(t + 200, sequence: 2) == ["refused superseded"]
+    expect reschedule(t + 400, sequence: 3) == ["open luigi/1"]
   })
 }
 
@@ -1289,13 +1292,15 @@ test "a number counts even if the time stays, and a win comes before it as a rea
     t = open_with_ann()
     publish_from_the_square(t, "1")
     expect news("ann") == ["offer luigi/1"]
-    expect numbered(t + 100, 2) == ["open luigi/1"]
-    expect numbered(t + 200, 1) == ["refused superseded"]
+    expect reschedule(t + 100, sequence: 2) == ["open luigi/1"]
+    expect reschedule(t + 200, sequence: 1) == ["refused superseded"]
     expect brief(claim_order("ann"), :times(t)) == ["won luigi/1 1: square@100 quay"]
 
     expect news("luigi") == ["assigned luigi/1"]
-    expect numbered(t + 200, 1) == ["refused taken"]
-    for sequence in [1, 3] { expect numbered(t + 100, sequence) == ["assigned luigi/1"] }
+    expect reschedule(t + 200, sequence: 1) == ["refused taken"]
+    for sequence in [1, 3] {
+      expect reschedule(t + 100, sequence: sequence) == ["assigned luigi/1"]
+    }
   })
 }
 
@@ -1303,16 +1308,15 @@ test "a sequence is a whole number from 0 to 2^53" {
   run_in(town, [], () => {
     t = open_for_the_evening()
     publish_from_the_square(t, "1")
-    expect numbered(t + 200, 0) == ["open luigi/1"]
-    expect numbered(t + 300, 0) == ["refused superseded"]
+    expect reschedule(t + 200, sequence: 0) == ["open luigi/1"]
+    expect reschedule(t + 300, sequence: 0) == ["refused superseded"]
     for sequence in ["null", "-1", "1.5", "2.0", "1e2", "9007199254740993", "'1'", "true"] {
-      expect brief(send("luigi", numbered_request(t + 300, sequence))) is [reply, "closed"]
-        and reply.contains("bad_request")
+      expect is_bad_request(send("luigi", reschedule_request("{t + 300}", sequence)))
       scenarios.close("luigi")
       open_restaurant("luigi")
     }
 
-    expect numbered(t + 300, 9_007_199_254_740_992) == ["open luigi/1"]
+    expect reschedule(t + 300, sequence: 9_007_199_254_740_992) == ["open luigi/1"]
   })
 }
 
@@ -1323,8 +1327,8 @@ test "an order that an earlier release saved has no number" {
     start([])
 
     t = open_for_the_evening()
-    expect numbered(t + 200, 0) == ["open luigi/1"]
-    expect numbered(t + 300, 0) == ["refused superseded"]
+    expect reschedule(t + 200, sequence: 0) == ["open luigi/1"]
+    expect reschedule(t + 300, sequence: 0) == ["refused superseded"]
   })
 }
 
@@ -1681,7 +1685,7 @@ test "a reschedule that's sent again isn't confirmed while the first is still be
     t = offer_ann_a_wait()
     _ = send("kitchen", "\{'type':'restaurant','token':'{token_of("luigi")}'}")
     set_disk_fault(:slow(700ms))
-    for connection in ["luigi", "kitchen"] { expect reschedule(t + 560, connection) == [] }
+    for connection in ["luigi", "kitchen"] { expect reschedule(t + 560, on: connection) == [] }
     set_disk_fault(:ok)
     wait(5s)
     for connection in ["luigi", "kitchen"] { expect news(connection) == ["open luigi/1"] }
@@ -1696,7 +1700,10 @@ test "whatever fails, a confirmed numbered time outlasts an older request that r
     _ = send("kitchen", "\{'type':'restaurant','token':'{token_of("luigi")}'}")
     ready_in = each(500, 560)
     (reply, _) = simulate(() => {
-      tasks.all(() => numbered(t + ready_in, 2), () => numbered(t + 200, 1, on: "kitchen"))
+      tasks.all(
+        () => reschedule(t + ready_in, sequence: 2),
+        () => reschedule(t + 200, sequence: 1, on: "kitchen"),
+      )
     })
 
     wait(10s)  // A slow disk may still be saving them.
@@ -1707,12 +1714,15 @@ test "whatever fails, a confirmed numbered time outlasts an older request that r
     scenarios.close("luigi")
     open_restaurant("luigi")
     if was_confirmed {
-      for sequence in [1, 2] { expect numbered(t + 200, sequence) == ["refused superseded"] }
+      for sequence in [1, 2] {
+        expect reschedule(t + 200, sequence: sequence) == ["refused superseded"]
+      }
+
       expect publish_ready(t, ready_in, from: "quay", to: "hill") == ["open luigi/1"]
     }
 
     // Whether or not it was saved, it's safe to send again.
-    expect numbered(t + ready_in, 2) == ["open luigi/1"]
+    expect reschedule(t + ready_in, sequence: 2) == ["open luigi/1"]
   })
 }
 
@@ -1864,7 +1874,7 @@ fn ask_for(change: Change, t: Int) -> List<Text> {
   match change {
     :publishes => brief(publish("luigi", "2", t + 3600, from: "square", to: "quay"))
     :reschedules => reschedule(t + 560)
-    :renumbers => numbered(t + 500, 1)
+    :renumbers => reschedule(t + 500, sequence: 1)
     :claims => brief(claim_order("ann"))
     :declines => decline("ann")
   }
