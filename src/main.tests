@@ -23,11 +23,8 @@ const file_flags: [Str] = [
   "--couriers=couriers.txt",
 ]
 
-fn run_broker(flags: [Str], scene: fn()) {
-  run_in(json.encode(samples.street_file()), flags, scene)
-}
-
-fn run_in(city: Str, flags: [Str], scene: fn()) {
+// Plays the scene on a broker that has just started with no data.
+fn run_broker(city: Str, flags: [Str] = [], scene: fn()) {
   scenarios.run(
     main,
     settings: file_flags + flags,
@@ -40,7 +37,8 @@ fn run_in(city: Str, flags: [Str], scene: fn()) {
   )
 }
 
-fn with_broker(scene: fn()) { run_broker(["--wave-size=2"], scene) }
+// Places a to h, a minute apart.
+const street: Text = json.encode(samples.street_file())
 
 // The city in README.md.
 const town = `{"places":["square","quay","hill"],"seconds":[[0,120,400],[120,0,300],[240,180,0]]}`
@@ -171,7 +169,7 @@ fn publish_first_order() {
 // ## Restaurants
 
 test "an order can be sent twice, even across a power failure, but can't be changed" {
-  with_broker(() => {
+  run_broker(street, ["--wave-size=2"], () => {
     deadline = after(3600)
     open_restaurant("luigi")
     expect publish("luigi", "1", deadline) == ["\{'type':'open','order':'luigi/1'}"]
@@ -190,7 +188,7 @@ test "an order can be sent twice, even across a power failure, but can't be chan
 }
 
 test "an order has to be between places in the city" {
-  with_broker(() => {
+  run_broker(street, ["--wave-size=2"], () => {
     open_restaurant("luigi")
     delivery = "\{'from':'c','to':'moon','size':1,'deliver_by':{after(60)}}"
     expect send("luigi", "\{'type':'publish','id':'1','delivery':{delivery}}")
@@ -203,7 +201,7 @@ fn status(restaurant: Str, ticket: Str) -> List<Text> {
 }
 
 test "an order that's due more than a day from now is refused, and leaves its id free" {
-  run_in(town, [], () => {
+  run_broker(town, () => {
     start_shift("ann", "square", space: 1)
     open_restaurant("luigi")
     deadline = each(after(86_401), 253_402_300_799)
@@ -226,7 +224,7 @@ const old_data = embed "old_data/"
 const old_deadline = 1_830_880_397
 
 test "an order that an earlier release saved keeps its deadline, however far off" {
-  run_in(town, [], () => {
+  run_broker(town, () => {
     send_sigterm()
     for (name, bytes) in old_data { scenarios.write_file("data/{name}", bytes) }
     start([])
@@ -244,7 +242,7 @@ test "an order that an earlier release saved keeps its deadline, however far off
 }
 
 test "a restaurant that reconnects can ask what it missed, and is told the rest" {
-  with_broker(() => {
+  run_broker(street, ["--wave-size=2"], () => {
     start_shift("ann", "c")
     publish_first_order()
     _ = publish("luigi", "2", after(3600))
@@ -260,7 +258,7 @@ test "a restaurant that reconnects can ask what it missed, and is told the rest"
 }
 
 test "a restaurant with two connections is told on both how an order ends" {
-  with_broker(() => {
+  run_broker(street, ["--wave-size=2"], () => {
     start_shift("ann", "c")
     _ = send("kitchen", "\{'type':'restaurant','token':'{token_of("luigi")}'}")
     publish_first_order()
@@ -270,7 +268,7 @@ test "a restaurant with two connections is told on both how an order ends" {
 }
 
 test "a status that's pushed can't be taken for the reply to a reschedule" {
-  run_in(town, [], () => {
+  run_broker(town, () => {
     t = open_with_ann()
     publish_from_the_square(t, "1")
     _ = claim_order("ann")
@@ -316,7 +314,7 @@ fn Outcomes.check(edit self, connection: Str) {
 }
 
 test "each connection is told once of each of its restaurant's orders that ends" (seed: u32) {
-  with_broker(() => {
+  run_broker(street, ["--wave-size=2"], () => {
     var rng = random.new(seed), outcomes = Outcomes {}, open = List<(Text, Text)>()
     start_shift("ann", "c")
     for step in 0..20 {
@@ -360,7 +358,7 @@ test "each connection is told once of each of its restaurant's orders that ends"
 // ## Couriers
 
 test "a route has to stay in the city" {
-  with_broker(() => {
+  run_broker(street, ["--wave-size=2"], () => {
     start_shift("ann", "a")
     expect report("ann", "moon") == [refusal("unknown_place")]
     expect report("ann", "a", stops: "\{'place':'moon','load':0,'by':0}")
@@ -369,7 +367,7 @@ test "a route has to stay in the city" {
 }
 
 test "a courier's newest connection takes over from the old one" {
-  with_broker(() => {
+  run_broker(street, ["--wave-size=2"], () => {
     start_shift("ann", "a")
     expect sign_in("new phone", "ann") == ["\{'type':'welcome','name':'ann','wins':0}"]
     expect exchange("ann", "") == [refusal("replaced"), "closed"]
@@ -378,7 +376,7 @@ test "a courier's newest connection takes over from the old one" {
 }
 
 test "a sign-in on an earlier connection is refused, and leaves the later one alone" {
-  run_in(town, [], () => {
+  run_broker(town, () => {
     expect exchange("earlier", "") == []
     t = open_with_ann()
     publish_from_the_square(t, "1")
@@ -392,7 +390,7 @@ test "a sign-in on an earlier connection is refused, and leaves the later one al
 }
 
 test "in whatever order they sign in and leave, a courier is on the later connection" (seed: u32) {
-  with_broker(() => {
+  run_broker(street, ["--wave-size=2"], () => {
     var rng = random.new(seed), silent = List<Int>(), current: Int? = none
     for step in 0..16 {
       if silent.is_empty() or rng.below(2) == 0 {
@@ -418,7 +416,7 @@ test "in whatever order they sign in and leave, a courier is on the later connec
 }
 
 test "of a courier's connections that sign in at once, the latest stays" {
-  with_broker(() => {
+  run_broker(street, ["--wave-size=2"], () => {
     phones = ["first", "second", "third"]
     for phone in phones { expect exchange(phone, "") == [] }
     replies = simulate(only: [], () => tasks.map(phones, phone => brief(sign_in(phone, "ann"))))
@@ -435,7 +433,7 @@ test "of a courier's connections that sign in at once, the latest stays" {
 // ## Offers
 
 test "an order goes to the couriers with the smallest detours, among those whom it fits" {
-  with_broker(() => {
+  run_broker(street, ["--wave-size=2"], () => {
     start_shift("ann", "h")
     start_shift("bo", "c", space: 0)
     start_shift("cy", "a", stops: "\{'place':'h','load':-1,'by':{after(3000)}}")
@@ -455,7 +453,7 @@ test "an order goes to the couriers with the smallest detours, among those whom 
 }
 
 test "an offer follows the courier's route, and is withdrawn once it doesn't fit" {
-  with_broker(() => {
+  run_broker(street, ["--wave-size=2"], () => {
     start_shift("ann", "a")
     publish_first_order()
     expect news("ann") == ["offer luigi/1"]
@@ -466,7 +464,7 @@ test "an offer follows the courier's route, and is withdrawn once it doesn't fit
 }
 
 test "a courier who has left, or hasn't reported, takes no place in a wave" {
-  with_broker(() => {
+  run_broker(street, ["--wave-size=2"], () => {
     start_shift("ann", "c")
     scenarios.close("ann")
     _ = sign_in("bo", "bo")
@@ -480,7 +478,7 @@ test "a courier who has left, or hasn't reported, takes no place in a wave" {
 // ## Claims
 
 test "the first claim wins, and the others who saw the offer get a withdrawal" {
-  with_broker(() => {
+  run_broker(street, ["--wave-size=2"], () => {
     for (name, at) in [("ann", "c"), ("bo", "b"), ("cy", "a")] { start_shift(name, at) }
     open_restaurant("luigi")
     deadline = after(3600)
@@ -506,7 +504,7 @@ test "the first claim wins, and the others who saw the offer get a withdrawal" {
 }
 
 test "of couriers who claim at once, exactly one wins" {
-  with_broker(() => {
+  run_broker(street, ["--wave-size=2"], () => {
     names = ["ann", "bo"]
     for name in names { start_shift(name, "c") }
     publish_first_order()
@@ -526,7 +524,7 @@ fn offer_ann_two_orders_that_clash() {
 }
 
 test "a courier can't win two orders that only fit one at a time" {
-  with_broker(() => {
+  run_broker(street, ["--wave-size=2"], () => {
     offer_ann_two_orders_that_clash()
     replies = send("ann", "{claim_request("luigi/1")}\n{claim_request("luigi/2")}")
     expect brief(replies)
@@ -535,7 +533,7 @@ test "a courier can't win two orders that only fit one at a time" {
 }
 
 test "a report that doesn't know of a win can't undo it, even after a power failure" {
-  with_broker(() => {
+  run_broker(street, ["--wave-size=2"], () => {
     offer_ann_two_orders_that_clash()
     _ = claim_order("ann")
     expect report("ann", "c") == [refusal("stale_route")]
@@ -552,7 +550,7 @@ test "a report that doesn't know of a win can't undo it, even after a power fail
 }
 
 test "a courier who was cut off is told what became of the offers that they saw" {
-  with_broker(() => {
+  run_broker(street, ["--wave-size=2"], () => {
     for name in ["ann", "bo"] { start_shift(name, "c") }
     open_restaurant("luigi")
     for ticket in ["1", "2", "3"] { _ = publish("luigi", ticket, after(3600)) }
@@ -595,7 +593,7 @@ fn claim_both_as_offered() {
 }
 
 test "a courier who claims two offers at once doesn't win the second on a longer detour" {
-  run_in(town, [], () => {
+  run_broker(town, () => {
     offer_two_orders_from_the_square()
     claim_both_as_offered()
 
@@ -607,7 +605,7 @@ test "a courier who claims two offers at once doesn't win the second on a longer
 }
 
 test "a claim just after claim_by doesn't win on a longer detour" {
-  run_in(town, [], () => {
+  run_broker(town, () => {
     open_restaurant("luigi")
     now = after(0)
     start_shift("ann", "square", space: 1, stops: "\{'place':'hill','load':0,'by':{now + 425}}")
@@ -627,7 +625,7 @@ test "a claim just after claim_by doesn't win on a longer detour" {
 }
 
 test "an order that was too far out of one courier's way is still open to the others" {
-  run_in(town, [], () => {
+  run_broker(town, () => {
     offer_two_orders_from_the_square()
     claim_both_as_offered()
 
@@ -639,7 +637,7 @@ test "an order that was too far out of one courier's way is still open to the ot
 }
 
 test "a claim that's over its limit doesn't stop one that's made at the same time" {
-  with_broker(() => {
+  run_broker(street, ["--wave-size=2"], () => {
     offer_to_rivals()
     for name in rivals { expect news(name, :terms) == ["offer luigi/1 60"] }
 
@@ -655,7 +653,7 @@ test "a claim that's over its limit doesn't stop one that's made at the same tim
 }
 
 test "a claim with no limit wins on any detour, even after one that had a limit" {
-  run_in(town, [], () => {
+  run_broker(town, () => {
     offer_two_orders_from_the_square()
     if each(false, true) {
       expect claim_order("ann", "luigi/2", max_detour: 0) == [refusal("detour_too_long")]
@@ -671,7 +669,7 @@ test "a claim with no limit wins on any detour, even after one that had a limit"
 }
 
 test "a limit has to be a whole number, and only a claim has one" {
-  run_in(town, [], () => {
+  run_broker(town, () => {
     offer_two_orders_from_the_square()
     request = each(
       claim_request("luigi/1", "1.5"),
@@ -687,7 +685,7 @@ test "a limit has to be a whole number, and only a claim has one" {
 }
 
 test "a limit can be negative, for an order that makes a shortcut" {
-  run_in(`{"places":["a","b","c"],"seconds":[[0,100,500],[100,0,100],[100,100,0]]}`, [], () => {
+  run_broker(`{"places":["a","b","c"],"seconds":[[0,100,500],[100,0,100],[100,100,0]]}`, () => {
     start_shift("ann", "a", space: 1, stops: "\{'place':'c','load':0,'by':{after(3600)}}")
     open_restaurant("luigi")
     _ = publish("luigi", "1", after(3600), from: "a", to: "b")
@@ -718,7 +716,7 @@ fn publish_ready(t: Int, ready_in: Int, from: Str = "square", to: Str = "quay") 
 }
 
 test "an order has to be ready by its deadline, and publishing can't change its ready time" {
-  run_in(town, [], () => {
+  run_broker(town, () => {
     t = open_for_the_evening()
     expect publish_ready(t, 3601) == ["refused ready_too_late"]
     expect status("luigi", "1") == ["refused unknown_order"]
@@ -735,7 +733,7 @@ test "an order has to be ready by its deadline, and publishing can't change its 
 }
 
 test "a ready time has the form and range of a deadline, on a delivery or a stop" {
-  with_broker(() => {
+  run_broker(street, ["--wave-size=2"], () => {
     ready_at = each("1.5", "'soon'", "-1", "253402300800")
     open_restaurant("luigi")
     start_shift("ann", "c")
@@ -749,7 +747,7 @@ test "a ready time has the form and range of a deadline, on a delivery or a stop
 }
 
 test "an order that's ready already is offered at once, with a wait of 0" {
-  run_in(town, [], () => {
+  run_broker(town, () => {
     t = open_for_the_evening()
     start_shift("ann", "square", space: 1)
     wait_until(t)
@@ -772,7 +770,7 @@ fn offer_ann_a_wait() -> Int {
 }
 
 test "the wait for the food is part of the detour, and shrinks without a new offer" {
-  run_in(town, [], () => {
+  run_broker(town, () => {
     t = offer_ann_a_wait()
     wait_until(t + 5)
     expect news("ann") == []
@@ -791,7 +789,7 @@ test "the wait for the food is part of the detour, and shrinks without a new off
 }
 
 test "a report works from the present time, and brings an offer only if its terms have changed" {
-  run_in(town, [], () => {
+  run_broker(town, () => {
     t = offer_ann_a_wait()
     wait_until(t + 25)
     expect brief(report("ann", "square", space: 1), :times(t))
@@ -805,7 +803,7 @@ test "a report works from the present time, and brings an offer only if its term
 }
 
 test "a clock that's set back lengthens a wait, but not past a claim's limit" {
-  run_in(town, [], () => {
+  run_broker(town, () => {
     t = offer_ann_a_wait()
     wait_until(t + 1)
     scenarios.move_clock(-61s)
@@ -825,7 +823,7 @@ fn send_ann_up_the_hill() -> Int {
 }
 
 test "an offer has no wait unless its delivery has a ready time" {
-  run_in(town, [], () => {
+  run_broker(town, () => {
     t = send_ann_up_the_hill()
     _ = publish("luigi", "1", t + 3600, from: "square", to: "quay")
     expect news("ann", :times(t)) == ["offer luigi/1 20 by 180"]
@@ -833,7 +831,7 @@ test "an offer has no wait unless its delivery has a ready time" {
 }
 
 test "a wait may use all of a courier's spare time, and the offered detour wins up to claim_by" {
-  run_in(town, [], () => {
+  run_broker(town, () => {
     t = send_ann_up_the_hill()
     _ = publish_ready(t, 180)
     expect news("ann", :times(t)) == ["offer luigi/1 200 wait 180 by 180"]
@@ -844,7 +842,7 @@ test "a wait may use all of a courier's spare time, and the offered detour wins 
 }
 
 test "a wait that would break a promise moves the pickup later in the route" {
-  run_in(town, [], () => {
+  run_broker(town, () => {
     t = send_ann_up_the_hill()
     _ = publish_ready(t, 181)
     expect news("ann", :times(t)) == ["offer luigi/1 360 wait 0 by 200"]
@@ -853,7 +851,7 @@ test "a wait that would break a promise moves the pickup later in the route" {
 }
 
 test "a courier who would arrive as the food does goes before one who would stand waiting" {
-  run_in(town, ["--wave-size=1"], () => {
+  run_broker(town, ["--wave-size=1"], () => {
     t = open_for_the_evening()
     start_shift("ann", "square", space: 1)
     start_shift("bo", "hill", space: 1, stops: "\{'place':'square','load':0,'by':{t + 3600}}")
@@ -881,7 +879,7 @@ fn publish_a_second_from_the_quay(ready_in: Int) -> Int {
 }
 
 test "two orders can share one wait" {
-  run_in(town, [], () => {
+  run_broker(town, () => {
     t = publish_a_second_from_the_quay(ready_in: 500)
     expect news("ann", :times(t)) == ["offer luigi/2 0 wait 0 by 380"]
     [reply] = claim_order("ann", "luigi/2") else panic("there should be one reply")
@@ -892,7 +890,7 @@ test "two orders can share one wait" {
 }
 
 test "an order isn't offered if waiting for it would make an earlier win late" {
-  run_in(town, [], () => {
+  run_broker(town, () => {
     _ = publish_a_second_from_the_quay(ready_in: 501)
     wait(25s)
     expect news("ann") == []
@@ -909,7 +907,7 @@ fn publish_during_anns_wait(t: Int, hill_by: Int) {
 }
 
 test "an order can fill a courier's wait at another stop, which keeps its ready time" {
-  run_in(town, [], () => {
+  run_broker(town, () => {
     t = open_for_the_evening()
     publish_during_anns_wait(t, hill_by: 900)
     expect news("ann", :times(t)) == ["offer luigi/1 240 by 240"]
@@ -918,7 +916,7 @@ test "an order can fill a courier's wait at another stop, which keeps its ready 
 }
 
 test "a courier whose wait will make them late is offered nothing" {
-  run_in(town, [], () => {
+  run_broker(town, () => {
     publish_during_anns_wait(open_for_the_evening(), hill_by: 899)
     wait(25s)
     expect news("ann") == []
@@ -926,7 +924,7 @@ test "a courier whose wait will make them late is offered nothing" {
 }
 
 test "a stop that's ready after its own deadline is believed, and ends the courier's offers" {
-  with_broker(() => {
+  run_broker(street, ["--wave-size=2"], () => {
     start_shift("ann", "c")
     publish_first_order()
     expect news("ann") == ["offer luigi/1"]
@@ -937,7 +935,7 @@ test "a stop that's ready after its own deadline is believed, and ends the couri
 }
 
 test "an order is held back until ten minutes before it's ready, even across a restart" {
-  run_in(town, ["--wave-size=1"], () => {
+  run_broker(town, ["--wave-size=1"], () => {
     names: List<Text> = ["ann", "bo", "cy"]
     t = open_for_the_evening()
     for name in names { start_shift(name, "square", space: 1) }
@@ -971,7 +969,7 @@ test "an order is held back until ten minutes before it's ready, even across a r
 
 test "the operator sets how long before it's ready an order is first offered" {
   lead = each(0, 45, 86_400)
-  run_in(town, ["--lead-seconds={lead}"], () => {
+  run_broker(town, ["--lead-seconds={lead}"], () => {
     t = open_for_the_evening()
     start_shift("ann", "square", space: 1)
     wait_until(t)
@@ -989,7 +987,7 @@ test "the operator sets how long before it's ready an order is first offered" {
 }
 
 test "the broker won't start with a lead that's negative or over a day" {
-  with_broker(() => {
+  run_broker(street, ["--wave-size=2"], () => {
     send_sigterm()
     outcome = scenarios.run_command("{file_flags.join(" ")} --lead-seconds={each(-1, 86_401)}")
     expect outcome.exit_code == 2 and outcome.stderr.contains("--lead-seconds")
@@ -1002,7 +1000,7 @@ const old_win = embed "old_win/"
 const old_win_saved_at = 1_799_349_548
 
 test "an earlier release's win is as it was, and its open order is ready at once" {
-  run_in(town, [], () => {
+  run_broker(town, () => {
     send_sigterm()
     for (name, bytes) in old_win { scenarios.write_file("data/{name}", bytes) }
     scenarios.move_clock(Duration.from_seconds(old_win_saved_at - after(0)))
@@ -1063,7 +1061,7 @@ fn offer_up_the_hill(t: Int, ready_in: Int, detour: Int, waiting: Int) -> Text {
 }
 
 test "a holder who is chosen again wins on the new time, which then can't be changed" {
-  run_in(town, [], () => {
+  run_broker(town, () => {
     t = offer_ann_a_wait()
     expect reschedule(t + 560) == ["open luigi/1"]
     expect claim_order("ann", "luigi/1", max_detour: 800)
@@ -1085,7 +1083,7 @@ test "a holder who is chosen again wins on the new time, which then can't be cha
 }
 
 test "a holder gets the new offer even if only its ready time differs" {
-  run_in(town, [], () => {
+  run_broker(town, () => {
     t = open_with_ann()
     _ = publish_ready(t, 50, from: "quay", to: "hill")
     expect exchange("ann", "") == [offer_up_the_hill(t, 50, detour: 420, waiting: 0)]
@@ -1095,7 +1093,7 @@ test "a holder gets the new offer even if only its ready time differs" {
 }
 
 test "a new time goes to whoever is best placed for it, and sending it again changes nothing" {
-  run_in(town, ["--wave-size=1"], () => {
+  run_broker(town, ["--wave-size=1"], () => {
     t = open_for_the_evening()
     start_shift("ann", "square", space: 1)
     start_shift("bo", "hill", space: 1, stops: "\{'place':'quay','load':0,'by':{t + 3600}}")
@@ -1120,7 +1118,7 @@ test "a new time goes to whoever is best placed for it, and sending it again cha
 }
 
 test "a later time holds an order back again, and its audience starts over, even after a crash" {
-  run_in(town, ["--wave-size=1"], () => {
+  run_broker(town, ["--wave-size=1"], () => {
     t = open_for_the_evening()
     for name in rivals { start_shift(name, "square", space: 1) }
     wait_until(t)
@@ -1152,7 +1150,7 @@ test "a later time holds an order back again, and its audience starts over, even
 }
 
 test "a reschedule that's refused leaves the offers alone, and one that fits nobody ends them" {
-  run_in(town, [], () => {
+  run_broker(town, () => {
     t = open_with_ann()
     _ = publish_ready(t, 100)
     expect news("ann", :terms) == ["offer luigi/1 220"]
@@ -1176,7 +1174,7 @@ test "a reschedule that's refused leaves the offers alone, and one that fits nob
 }
 
 test "an offer on the new time that stops fitting isn't blamed on the kitchen" {
-  run_in(town, [], () => {
+  run_broker(town, () => {
     _ = reschedule(offer_ann_a_wait() + 560)
     expect brief(report("ann", "square", space: 0))
       == ["offer luigi/1", "ok", "withdrawn luigi/1 no_longer_fits"]
@@ -1184,7 +1182,7 @@ test "an offer on the new time that stops fitting isn't blamed on the kitchen" {
 }
 
 test "an earlier time brings a held order forward, and publishing compares against it" {
-  run_in(town, [], () => {
+  run_broker(town, () => {
     t = open_with_ann()
     _ = publish_ready(t, 2000)
     expect news("ann") == []
@@ -1196,7 +1194,7 @@ test "an earlier time brings a held order forward, and publishing compares again
 }
 
 test "an order can't be rescheduled once its deadline has passed" {
-  run_in(town, [], () => {
+  run_broker(town, () => {
     t = open_for_the_evening()
     wait_until(t)
     _ = publish("luigi", "1", t + 2, from: "square", to: "quay")
@@ -1206,7 +1204,7 @@ test "an order can't be rescheduled once its deadline has passed" {
 }
 
 test "a courier who declined isn't asked about the new time, and takes no place in its wave" {
-  run_in(town, ["--wave-size=1"], () => {
+  run_broker(town, ["--wave-size=1"], () => {
     t = open_with_ann()
     start_shift("bo", "hill", space: 1)
     _ = publish_ready(t, 100)
@@ -1219,7 +1217,7 @@ test "a courier who declined isn't asked about the new time, and takes no place 
 }
 
 test "an order that an earlier release saved can be given a ready time, however far off it's due" {
-  run_in(town, [], () => {
+  run_broker(town, () => {
     send_sigterm()
     for (name, bytes) in old_data { scenarios.write_file("data/{name}", bytes) }
     start([])
@@ -1240,7 +1238,7 @@ fn publish_from_the_square(t: Int, ticket: Str, size: Int = 1) {
 }
 
 test "requests that a closed connection left behind don't undo a newer time" {
-  run_in(town, [], () => {
+  run_broker(town, () => {
     t = open_with_ann()
     var requests = ""
     for ticket in 1..=50 {
@@ -1261,7 +1259,7 @@ test "requests that a closed connection left behind don't undo a newer time" {
 }
 
 test "an order keeps its highest number, through a crash and a request that has none" {
-  run_in(town, [], () => {
+  run_broker(town, () => {
     t = open_with_ann()
     publish_from_the_square(t, "1")
     expect reschedule(t + 500, sequence: 2) == ["open luigi/1"]
@@ -1288,7 +1286,7 @@ test "an order keeps its highest number, through a crash and a request that has 
 }
 
 test "a number counts even if the time stays, and a win comes before it as a reason" {
-  run_in(town, [], () => {
+  run_broker(town, () => {
     t = open_with_ann()
     publish_from_the_square(t, "1")
     expect news("ann") == ["offer luigi/1"]
@@ -1305,7 +1303,7 @@ test "a number counts even if the time stays, and a win comes before it as a rea
 }
 
 test "a sequence is a whole number from 0 to 2^53" {
-  run_in(town, [], () => {
+  run_broker(town, () => {
     t = open_for_the_evening()
     publish_from_the_square(t, "1")
     expect reschedule(t + 200, sequence: 0) == ["open luigi/1"]
@@ -1321,7 +1319,7 @@ test "a sequence is a whole number from 0 to 2^53" {
 }
 
 test "an order that an earlier release saved has no number" {
-  run_in(town, [], () => {
+  run_broker(town, () => {
     send_sigterm()
     for (name, bytes) in old_data { scenarios.write_file("data/{name}", bytes) }
     start([])
@@ -1335,7 +1333,7 @@ test "an order that an earlier release saved has no number" {
 // ## Declines
 
 test "a decline ends the offer, and a win can't be declined" {
-  with_broker(() => {
+  run_broker(street, ["--wave-size=2"], () => {
     for name in ["ann", "bo"] { start_shift(name, "c") }
     publish_first_order()
     for name in ["ann", "bo"] { expect news(name) == ["offer luigi/1"] }
@@ -1352,7 +1350,7 @@ test "a decline ends the offer, and a win can't be declined" {
 // ## Waves
 
 test "every ten seconds, the next best couriers get the offer too" {
-  with_broker(() => {
+  run_broker(street, ["--wave-size=2"], () => {
     for (name, at) in [("ed", "c"), ("di", "d"), ("cy", "e"), ("bo", "f"), ("ann", "g")] {
       start_shift(name, at)
     }
@@ -1387,7 +1385,7 @@ fn newly_offered(names: [Text]) -> List<Text> {
 }
 
 test "by default, each wave adds three couriers" {
-  run_broker([], () => {
+  run_broker(street, () => {
     names = line_up_couriers()
     publish_first_order()
     expect newly_offered(names) == names[..3]
@@ -1402,7 +1400,7 @@ test "by default, each wave adds three couriers" {
 
 test "the operator sets the time between waves" {
   seconds = each(3, 45)
-  run_broker(["--wave-size=1", "--wave-seconds={seconds}"], () => {
+  run_broker(street, ["--wave-size=1", "--wave-seconds={seconds}"], () => {
     names = line_up_couriers()
     publish_first_order()
     published = checkpoint().at
@@ -1418,7 +1416,7 @@ test "the operator sets the time between waves" {
 }
 
 test "the broker won't start with waves that are empty or take no time" {
-  with_broker(() => {
+  run_broker(street, ["--wave-size=2"], () => {
     send_sigterm()
     flag = each("--wave-size", "--wave-seconds")
     outcome = scenarios.run_command("{file_flags.join(" ")} {flag}=0")
@@ -1427,7 +1425,7 @@ test "the broker won't start with waves that are empty or take no time" {
 }
 
 test "a courier who declined isn't asked again, even after a power failure" {
-  with_broker(() => {
+  run_broker(street, ["--wave-size=2"], () => {
     start_shift("ann", "c")
     publish_first_order()
     expect news("ann") == ["offer luigi/1"]
@@ -1447,7 +1445,7 @@ test "a courier who declined isn't asked again, even after a power failure" {
 }
 
 test "an offer that runs out is renewed if the order fits elsewhere in the route, or else withdrawn" {
-  with_broker(() => {
+  run_broker(street, ["--wave-size=2"], () => {
     // She has 20 seconds in which to set out for c, d and b, and 40 for c, b and d.
     start_shift("ann", "c", stops: "\{'place':'b','load':0,'by':{after(200)}}")
     open_restaurant("luigi")
@@ -1461,7 +1459,7 @@ test "an offer that runs out is renewed if the order fits elsewhere in the route
 }
 
 test "an order that nobody wins expires at its deadline" {
-  with_broker(() => {
+  run_broker(street, ["--wave-size=2"], () => {
     start_shift("ann", "h")
     open_restaurant("luigi")
     deadline = after(15)
@@ -1474,7 +1472,7 @@ test "an order that nobody wins expires at its deadline" {
 }
 
 test "an order is forgotten a week after its deadline, and a late retry doesn't reopen it" {
-  with_broker(() => {
+  run_broker(street, ["--wave-size=2"], () => {
     for name in ["ann", "bo"] { start_shift(name, "c") }
     open_restaurant("luigi")
     deadline = after(3600)
@@ -1497,7 +1495,7 @@ test "an order is forgotten a week after its deadline, and a late retry doesn't 
 // ## Connections
 
 test "a token only works for its own kind of client" {
-  with_broker(() => {
+  run_broker(street, ["--wave-size=2"], () => {
     expect sign_in("luigi", "luigi") == [refusal("bad_token"), "closed"]
     expect send("ann", "\{'type':'restaurant','token':'{token_of("ann")}'}")
       == [refusal("bad_token"), "closed"]
@@ -1505,7 +1503,7 @@ test "a token only works for its own kind of client" {
 }
 
 test "a wrong token closes the connection, and the lines after it aren't run" {
-  with_broker(() => {
+  run_broker(street, ["--wave-size=2"], () => {
     guess = `{'type':'restaurant','token':'guess'}`
     expect send("stranger", "{guess}\n{guess}") == [refusal("bad_token"), "closed"]
   })
@@ -1522,7 +1520,7 @@ fn sign_in_from_afar(connection: Str, token: Str) -> List<Text> {
 }
 
 test "an address that guesses too often is told to try later, but a member there gets in" {
-  with_broker(() => {
+  run_broker(street, ["--wave-size=2"], () => {
     replies = List.filled_by(40, attempt => sign_in_from_afar("stranger {attempt}", "guess"))
     expect replies[..30].all(reply => reply == [refusal("bad_token"), "closed"])
     expect replies[30..].has([refusal("try_later"), "closed"])
@@ -1534,7 +1532,7 @@ test "an address that guesses too often is told to try later, but a member there
 }
 
 test "a token is never sent back, logged or saved, even with a request that's refused" {
-  with_broker(() => {
+  run_broker(street, ["--wave-size=2"], () => {
     since = checkpoint()
     token = token_of("ann")
     offer_to_rivals()
@@ -1552,7 +1550,7 @@ test "a token is never sent back, logged or saved, even with a request that's re
 }
 
 test "a malformed request is told what's wrong, and closes the connection" {
-  with_broker(() => {
+  run_broker(street, ["--wave-size=2"], () => {
     open_restaurant("luigi")
     expect publish("luigi", "1", after(60), size: 0) == [
       `{'type':'error','reason':'bad_request','detail':'\'delivery.size\': must be 1 to 1000000'}`,
@@ -1565,7 +1563,7 @@ test "a malformed request is told what's wrong, and closes the connection" {
 }
 
 test "an order that can't be saved isn't confirmed" {
-  with_broker(() => {
+  run_broker(street, ["--wave-size=2"], () => {
     open_restaurant("luigi")
     set_disk_fault(:full)
     expect publish("luigi", "1", after(60)) == [problem("down"), "closed"]
@@ -1573,7 +1571,7 @@ test "an order that can't be saved isn't confirmed" {
 }
 
 test "a shutdown doesn't wait for an idle client" {
-  with_broker(() => {
+  run_broker(street, ["--wave-size=2"], () => {
     open_restaurant("luigi")
     since = checkpoint()
     send_sigterm()
@@ -1613,14 +1611,14 @@ fn expect_one_winner_at_most(replies: [List<Text>]) {
 
 // This runs many times, with a crash, a power loss or a bad disk at each step in turn.
 test "whatever fails, an order has one winner at most, and a confirmed win stands" {
-  with_broker(() => {
+  run_broker(street, ["--wave-size=2"], () => {
     offer_to_rivals()
     expect_one_winner_at_most(simulate(() => claim_together()))
   })
 }
 
 test "a win that a slow disk confirms late stands too" {
-  with_broker(() => {
+  run_broker(street, ["--wave-size=2"], () => {
     offer_to_rivals()
     set_disk_fault(:slow(700ms))
     replies = claim_together()
@@ -1632,7 +1630,7 @@ test "a win that a slow disk confirms late stands too" {
 }
 
 test "whatever fails, a confirmed decline is kept, and the waves go on" {
-  with_broker(() => {
+  run_broker(street, ["--wave-size=2"], () => {
     start_shift("ann", "c")
     publish_first_order()
     expect news("ann") == ["offer luigi/1"]
@@ -1659,7 +1657,7 @@ fn claim_while_rescheduling(ready_at: Int) -> (List<Text>, List<Text>) {
 
 // She's chosen again at once for the first of these times, and the order is held for the second.
 test "whatever fails, a claim that races a confirmed reschedule doesn't win on the old time" {
-  run_in(town, [], () => {
+  run_broker(town, () => {
     t = offer_ann_a_wait()
     ready_at = t + each(560, 2000)
     (to_ann, to_luigi) = simulate(() => claim_while_rescheduling(ready_at))
@@ -1681,7 +1679,7 @@ test "whatever fails, a claim that races a confirmed reschedule doesn't win on t
 }
 
 test "a reschedule that's sent again isn't confirmed while the first is still being saved" {
-  run_in(town, [], () => {
+  run_broker(town, () => {
     t = offer_ann_a_wait()
     _ = send("kitchen", "\{'type':'restaurant','token':'{token_of("luigi")}'}")
     set_disk_fault(:slow(700ms))
@@ -1695,7 +1693,7 @@ test "a reschedule that's sent again isn't confirmed while the first is still be
 
 // The newer request either changes the time, or only confirms the one that the order has.
 test "whatever fails, a confirmed numbered time outlasts an older request that races it" {
-  run_in(town, [], () => {
+  run_broker(town, () => {
     t = offer_ann_a_wait()
     _ = send("kitchen", "\{'type':'restaurant','token':'{token_of("luigi")}'}")
     ready_in = each(500, 560)
@@ -1727,7 +1725,7 @@ test "whatever fails, a confirmed numbered time outlasts an older request that r
 }
 
 test "a new time that can't be saved isn't confirmed, and ends no offer" {
-  run_in(town, [], () => {
+  run_broker(town, () => {
     t = offer_ann_a_wait()
     set_disk_fault(:full)
     expect reschedule(t + 2000) == ["error down", "closed"]
@@ -1736,7 +1734,7 @@ test "a new time that can't be saved isn't confirmed, and ends no offer" {
 }
 
 test "waves wait for a full disk, and then go on" {
-  with_broker(() => {
+  run_broker(street, ["--wave-size=2"], () => {
     publish_first_order()
     set_disk_fault(:full)
     start_shift("ann", "c")
@@ -1749,7 +1747,7 @@ test "waves wait for a full disk, and then go on" {
 }
 
 test "a courier who is cut off by a failing disk takes no place in later waves" {
-  run_broker(["--wave-size=1"], () => {
+  run_broker(street, ["--wave-size=1"], () => {
     start_shift("ann", "c")
     start_shift("bo", "d")
     publish_first_order()
@@ -1786,7 +1784,7 @@ fn depart(name: Str, how: Departure) {
 test "however a connection ends, and whatever the disk does, waves go to those who are left" {
   how = each(Departure.all)
   fault = each(scenarios.DiskFault.ok, :full, :error, :error_after(1), :slow(700ms))
-  run_broker(["--wave-size=1"], () => {
+  run_broker(street, ["--wave-size=1"], () => {
     start_shift("ann", "c")
     start_shift("bo", "d")
     publish_first_order()
@@ -1806,7 +1804,7 @@ test "however a connection ends, and whatever the disk does, waves go to those w
 }
 
 test "a restart reads the travel times again, even if the disk is full" {
-  with_broker(() => {
+  run_broker(street, ["--wave-size=2"], () => {
     publish_first_order()
     send_sigterm()
     scenarios.write_file("city.json", `{"places":["c","d"],"seconds":[[0,777],[777,0]]}`)
@@ -1823,7 +1821,7 @@ test "a restart reads the travel times again, even if the disk is full" {
 
 test "a courier who stops reading holds up nobody, and gets a withdrawal for each offer" {
   set_time_limit(120s)
-  with_broker(() => {
+  run_broker(street, ["--wave-size=2"], () => {
     start_shift("ann", "c")
     open_restaurant("luigi")
     deadline = after(400)
@@ -1884,7 +1882,7 @@ test "no change is confirmed after the data has been swapped, however soon" {
   how = each(Swap.all)
   change = each(Change.all)
   delay = each(0ms, 5ms, 50ms)
-  run_in(town, [], () => {
+  run_broker(town, () => {
     t = offer_ann_a_wait()
     open_restaurant("sakura")
     copy_data()
@@ -1908,7 +1906,7 @@ test "no change is confirmed after the data has been swapped, however soon" {
 test "nor is a change confirmed again after the data has been swapped" {
   how = each(Swap.all)
   change = each(Change.all)
-  run_in(town, [], () => {
+  run_broker(town, () => {
     t = offer_ann_a_wait()
     _ = ask_for(change, t) + news("ann") + news("luigi")
     copy_data()
@@ -1918,7 +1916,7 @@ test "nor is a change confirmed again after the data has been swapped" {
 }
 
 test "what saves nothing still works after a swap, and the rest does once the folder is back" {
-  run_in(town, [], () => {
+  run_broker(town, () => {
     _ = offer_ann_a_wait()
     copy_data()
     swap_data_with_copy(:whole_folder)
