@@ -37,6 +37,11 @@ fn run_broker(city: Str, flags: [Str] = [], scene: fn()) {
   )
 }
 
+fn lose_power_and_restart() {
+  power_loss()
+  start([])
+}
+
 // Places a to h, a minute apart.
 const street: Text = json.encode(samples.street_file())
 
@@ -73,9 +78,15 @@ fn is_bad_request(lines: [Text]) -> Bool {
 // The time in this many seconds.
 fn after(seconds: Int) -> Int { checkpoint().at.ceil_div(1000) + seconds }
 
-fn open_restaurant(name: Str) {
-  expect send(name, "\{'type':'restaurant','token':'{token_of(name)}'}")
+// Signs a restaurant in, by default on a connection of the same name.
+fn open_restaurant(name: Str, on: Str? = none) {
+  expect send(on else name, "\{'type':'restaurant','token':'{token_of(name)}'}")
     == ["\{'type':'welcome','name':'{name}'}"]
+}
+
+fn reopen_restaurant(name: Str) {
+  scenarios.close(name)
+  open_restaurant(name)
 }
 
 fn publish(
@@ -106,6 +117,11 @@ fn report(connection: Str, at: Str, space: Int = 4, stops: Str = "") -> List<Tex
 fn start_shift(name: Str, at: Str, space: Int = 4, stops: Str = "") {
   expect sign_in(name, name) == ["\{'type':'welcome','name':'{name}','wins':0}"]
   expect report(name, at, space, stops) == [ok]
+}
+
+fn restart_shift(name: Str, at: Str, space: Int) {
+  scenarios.close(name)
+  start_shift(name, at, space)
 }
 
 fn claim_request(order: Str, max_detour: Text? = none) -> Text {
@@ -174,10 +190,8 @@ test "an order can be sent twice, even across a power failure, but can't be chan
     open_restaurant("luigi")
     expect publish("luigi", "1", deadline) == ["\{'type':'open','order':'luigi/1'}"]
 
-    power_loss()
-    start([])
-    scenarios.close("luigi")
-    open_restaurant("luigi")
+    lose_power_and_restart()
+    reopen_restaurant("luigi")
     expect publish("luigi", "1", deadline, size: 2) == [refusal("id_in_use")]
     expect publish("luigi", "1", deadline) == ["\{'type':'open','order':'luigi/1'}"]
 
@@ -218,24 +232,29 @@ test "an order that's due more than a day from now is refused, and leaves its id
   })
 }
 
+// Restarts the broker with these files in its data folder, and its clock at any time that's given.
+fn restart_on(files: [(Str, [u8])], at: Int? = none) {
+  send_sigterm()
+  for (name, bytes) in files { scenarios.write_file("data/{name}", bytes) }
+  if at is some(time) { scenarios.move_clock(Duration.from_seconds(time - after(0))) }
+  start([])
+}
+
 // This is the data folder of a release that had no limit on deadlines, without its padding. It has
 // one open order, luigi/1, which is due ten months after a scene begins.
-const old_data = embed "old_data/"
-const old_deadline = 1_830_880_397
+const before_deadline_limit = embed "scenes/old_data/before_deadline_limit/"
+const far_deadline = 1_830_880_397
 
 test "an order that an earlier release saved keeps its deadline, however far off" {
   run_broker(town, () => {
-    send_sigterm()
-    for (name, bytes) in old_data { scenarios.write_file("data/{name}", bytes) }
-    start([])
-
+    restart_on(before_deadline_limit)
     open_restaurant("luigi")
-    expect publish("luigi", "2", old_deadline, from: "square", to: "hill") == [refusal("too_far")]
-    expect brief(publish("luigi", "1", old_deadline, from: "square", to: "hill"))
+    expect publish("luigi", "2", far_deadline, from: "square", to: "hill") == [refusal("too_far")]
+    expect brief(publish("luigi", "1", far_deadline, from: "square", to: "hill"))
       == ["open luigi/1"]
     start_shift("ann", "square", space: 1)
     wait(11s)
-    expect exchange("ann", "") is [offer] and offer.contains("'deliver_by':{old_deadline}}")
+    expect exchange("ann", "") is [offer] and offer.contains("'deliver_by':{far_deadline}}")
     expect brief(claim_order("ann")) == ["won luigi/1"]
     expect news("luigi") == ["assigned luigi/1"]
   })
@@ -260,7 +279,7 @@ test "a restaurant that reconnects can ask what it missed, and is told the rest"
 test "a restaurant with two connections is told on both how an order ends" {
   run_broker(street, ["--wave-size=2"], () => {
     start_shift("ann", "c")
-    _ = send("kitchen", "\{'type':'restaurant','token':'{token_of("luigi")}'}")
+    open_restaurant("luigi", on: "kitchen")
     publish_first_order()
     _ = claim_order("ann")
     for connection in ["luigi", "kitchen"] { expect news(connection) == ["assigned luigi/1"] }
@@ -321,7 +340,7 @@ test "each connection is told once of each of its restaurant's orders that ends"
       (connection, restaurant) = terminals[rng.below(terminals.size)]
       order = "{restaurant}/{step}"
       if not outcomes.due.has(connection) {
-        _ = send(connection, "\{'type':'restaurant','token':'{token_of(restaurant)}'}")
+        open_restaurant(restaurant, on: connection)
         outcomes.due[connection] = []
         continue
       }
@@ -538,8 +557,7 @@ test "a report that doesn't know of a win can't undo it, even after a power fail
     _ = claim_order("ann")
     expect report("ann", "c") == [refusal("stale_route")]
 
-    power_loss()
-    start([])
+    lose_power_and_restart()
     expect sign_in("again", "ann") is [welcome]
       and welcome.contains("'wins':1,")
       and welcome.count("'order':'luigi/1'") == 2
@@ -782,8 +800,7 @@ test "the wait for the food is part of the detour, and shrinks without a new off
     expect claim_order("ann", "luigi/1", max_detour: 795)
       == ["\{'type':'won','order':'luigi/1','wins':1,'route':{route}}"]
 
-    power_loss()
-    start([])
+    lose_power_and_restart()
     expect sign_in("again", "ann") == ["\{'type':'welcome','name':'ann','wins':1,'route':{route}}"]
   })
 }
@@ -948,10 +965,7 @@ test "an order is held back until ten minutes before it's ready, even across a r
     if each(false, true) {
       wait_until(t + 10)
       start((file_flags + ["--wave-size=1", "--lead-seconds=3600"]).map(flag => copy flag))
-      for name in names {
-        scenarios.close(name)
-        start_shift(name, "square", space: 1)
-      }
+      for name in names { restart_shift(name, "square", space: 1) }
     }
 
     wait_until(t + 29)
@@ -996,19 +1010,15 @@ test "the broker won't start with a lead that's negative or over a day" {
 
 // This is the data folder of a release that had no ready times, without its padding. Ann has won
 // luigi/1, and luigi/2 is open. Both are due an hour after it was saved.
-const old_win = embed "old_win/"
-const old_win_saved_at = 1_799_349_548
+const before_ready_times = embed "scenes/old_data/before_ready_times/"
+const saved_at = 1_799_349_548
 
 test "an earlier release's win is as it was, and its open order is ready at once" {
   run_broker(town, () => {
-    send_sigterm()
-    for (name, bytes) in old_win { scenarios.write_file("data/{name}", bytes) }
-    scenarios.move_clock(Duration.from_seconds(old_win_saved_at - after(0)))
-    start([])
-
-    deadline = old_win_saved_at + 3600
+    restart_on(before_ready_times, at: saved_at)
+    deadline = saved_at + 3600
     label = "'by':{deadline},'order':'luigi/1'"
-    own_stop = "\{'place':'quay','load':0,'by':{old_win_saved_at + 3000}}"
+    own_stop = "\{'place':'quay','load':0,'by':{saved_at + 3000}}"
     stops = "\{'place':'quay','load':1,{label}},{own_stop},\{'place':'hill','load':-1,{label}}"
     route = "\{'at':'square','space':1,'stops':[{stops}]}"
     expect sign_in("ann", "ann") == ["\{'type':'welcome','name':'ann','wins':1,'route':{route}}"]
@@ -1130,12 +1140,8 @@ test "a later time holds an order back again, and its audience starts over, even
 
     if each(false, true) {
       wait_until(t + 20)
-      power_loss()
-      start([])
-      for name in rivals {
-        scenarios.close(name)
-        start_shift(name, "square", space: 1)
-      }
+      lose_power_and_restart()
+      for name in rivals { restart_shift(name, "square", space: 1) }
     }
 
     wait_until(t + 39)
@@ -1163,8 +1169,7 @@ test "a reschedule that's refused leaves the offers alone, and one that fits nob
     malformed.push("\{'type':'reschedule','id':'1'}")
     for request in malformed {
       expect is_bad_request(send("luigi", request))
-      scenarios.close("luigi")
-      open_restaurant("luigi")
+      reopen_restaurant("luigi")
     }
 
     expect news("ann") == []
@@ -1218,10 +1223,7 @@ test "a courier who declined isn't asked about the new time, and takes no place 
 
 test "an order that an earlier release saved can be given a ready time, however far off it's due" {
   run_broker(town, () => {
-    send_sigterm()
-    for (name, bytes) in old_data { scenarios.write_file("data/{name}", bytes) }
-    start([])
-
+    restart_on(before_deadline_limit)
     t = open_with_ann()
     expect reschedule(t + 100) == ["open luigi/1"]
     expect news("ann", :terms) == ["offer luigi/1 500"]
@@ -1248,8 +1250,7 @@ test "requests that a closed connection left behind don't undo a newer time" {
 
     set_disk_fault(:slow(20ms))
     _ = write_bytes("luigi", requests.replace("'", "\""), 1ms)
-    scenarios.close("luigi")
-    open_restaurant("luigi")
+    reopen_restaurant("luigi")
     expect reschedule(t + 200, sequence: 1, ticket: "50") == ["open luigi/50"]
     expect reschedule(t + 500, sequence: 2, ticket: "50") == ["open luigi/50"]
     wait(1s)
@@ -1265,7 +1266,7 @@ test "an order keeps its highest number, through a crash and a request that has 
     expect reschedule(t + 500, sequence: 2) == ["open luigi/1"]
     expect news("ann") == ["offer luigi/1", "offer luigi/1"]
 
-    _ = send("kitchen", "\{'type':'restaurant','token':'{token_of("luigi")}'}")
+    open_restaurant("luigi", on: "kitchen")
     for (ready_in, sequence) in [(200, 1), (300, 2), (3601, 1)] {
       expect reschedule(t + ready_in, sequence: sequence, on: "kitchen") == ["refused superseded"]
     }
@@ -1274,10 +1275,8 @@ test "an order keeps its highest number, through a crash and a request that has 
     expect reschedule(t + 3601, sequence: 9, on: "kitchen") == ["refused ready_too_late"]
     expect news("ann") == []
 
-    power_loss()
-    start([])
-    scenarios.close("luigi")
-    open_restaurant("luigi")
+    lose_power_and_restart()
+    reopen_restaurant("luigi")
     expect reschedule(t + 200, sequence: 2) == ["refused superseded"]
     expect reschedule(t + 300) == ["open luigi/1"]
     expect reschedule(t + 200, sequence: 2) == ["refused superseded"]
@@ -1310,8 +1309,7 @@ test "a sequence is a whole number from 0 to 2^53" {
     expect reschedule(t + 300, sequence: 0) == ["refused superseded"]
     for sequence in ["null", "-1", "1.5", "2.0", "1e2", "9007199254740993", "'1'", "true"] {
       expect is_bad_request(send("luigi", reschedule_request("{t + 300}", sequence)))
-      scenarios.close("luigi")
-      open_restaurant("luigi")
+      reopen_restaurant("luigi")
     }
 
     expect reschedule(t + 300, sequence: 9_007_199_254_740_992) == ["open luigi/1"]
@@ -1320,10 +1318,7 @@ test "a sequence is a whole number from 0 to 2^53" {
 
 test "an order that an earlier release saved has no number" {
   run_broker(town, () => {
-    send_sigterm()
-    for (name, bytes) in old_data { scenarios.write_file("data/{name}", bytes) }
-    start([])
-
+    restart_on(before_deadline_limit)
     t = open_for_the_evening()
     expect reschedule(t + 200, sequence: 0) == ["open luigi/1"]
     expect reschedule(t + 300, sequence: 0) == ["refused superseded"]
@@ -1434,8 +1429,7 @@ test "a courier who declined isn't asked again, even after a power failure" {
     wait(25s)
     expect news("ann") == []
 
-    power_loss()
-    start([])
+    lose_power_and_restart()
     scenarios.close("ann")
     for name in ["ann", "bo"] { start_shift(name, "c") }
     wait(25s)
@@ -1603,8 +1597,7 @@ fn expect_one_winner_at_most(replies: [List<Text>]) {
     if has_won { winners += 1 }
   }
 
-  scenarios.close("luigi")
-  open_restaurant("luigi")
+  reopen_restaurant("luigi")
   expect winners <= 1
   expect status("luigi", "1") == [if winners == 1 { "assigned luigi/1" } else { "open luigi/1" }]
 }
@@ -1665,11 +1658,9 @@ test "whatever fails, a claim that races a confirmed reschedule doesn't win on t
     was_confirmed = (to_luigi + news("luigi")).has("open luigi/1")
     was_won = (to_ann + news("ann")).has("won luigi/1")
 
-    power_loss()
-    start([])
+    lose_power_and_restart()
     [welcome] = sign_in("again", "ann") else panic("there was no welcome")
-    scenarios.close("luigi")
-    open_restaurant("luigi")
+    reopen_restaurant("luigi")
     has_new_time = publish_ready(t, ready_at - t, from: "quay", to: "hill") != ["refused id_in_use"]
     if was_confirmed { expect has_new_time }
     if was_won or welcome.contains("'wins':1,") {
@@ -1681,7 +1672,7 @@ test "whatever fails, a claim that races a confirmed reschedule doesn't win on t
 test "a reschedule that's sent again isn't confirmed while the first is still being saved" {
   run_broker(town, () => {
     t = offer_ann_a_wait()
-    _ = send("kitchen", "\{'type':'restaurant','token':'{token_of("luigi")}'}")
+    open_restaurant("luigi", on: "kitchen")
     set_disk_fault(:slow(700ms))
     for connection in ["luigi", "kitchen"] { expect reschedule(t + 560, on: connection) == [] }
     set_disk_fault(:ok)
@@ -1695,7 +1686,7 @@ test "a reschedule that's sent again isn't confirmed while the first is still be
 test "whatever fails, a confirmed numbered time outlasts an older request that races it" {
   run_broker(town, () => {
     t = offer_ann_a_wait()
-    _ = send("kitchen", "\{'type':'restaurant','token':'{token_of("luigi")}'}")
+    open_restaurant("luigi", on: "kitchen")
     ready_in = each(500, 560)
     (reply, _) = simulate(() => {
       tasks.all(
@@ -1707,10 +1698,8 @@ test "whatever fails, a confirmed numbered time outlasts an older request that r
     wait(10s)  // A slow disk may still be saving them.
     was_confirmed = (reply + news("luigi")).has("open luigi/1")
 
-    power_loss()
-    start([])
-    scenarios.close("luigi")
-    open_restaurant("luigi")
+    lose_power_and_restart()
+    reopen_restaurant("luigi")
     if was_confirmed {
       for sequence in [1, 2] {
         expect reschedule(t + 200, sequence: sequence) == ["refused superseded"]
