@@ -4,183 +4,17 @@ import json
 import net
 import random
 import tasks
-import server/scenarios {
-  checkpoint, power_loss, send_sigterm, set_disk_fault, start, wait, write_bytes,
-}
+import server/scenarios { checkpoint, send_sigterm, set_disk_fault, start, wait, write_bytes }
 import ./protocol
-import ./samples
+import ./scenes/helpers {
+  after, brief, claim_order, claim_request, decline, exchange, file_flags, is_bad_request,
+  lose_power_and_restart, news, offer_ann_a_wait, offer_to_rivals, ok, open_for_the_evening,
+  open_restaurant, open_with_ann, problem, publish, publish_first_order, publish_from_the_square,
+  publish_ready, refusal, reopen_restaurant, report, reschedule, reschedule_request, restart_shift,
+  rivals, run_broker, send, sign_in, start_shift, status, street, token_of, town, wait_until,
+}
 
 with scenarios
-
-fn token_of(name: Str) -> Text { "{name}-0123456789abcdef" }
-
-fn token_file(names: [Str]) -> Text { names.map(name => "{name} 0 {token_of(name)}\n").join("") }
-
-const file_flags: [Str] = [
-  "--listen=127.0.0.1:8090",
-  "--city=city.json",
-  "--restaurants=restaurants.txt",
-  "--couriers=couriers.txt",
-]
-
-// Plays the scene on a broker that has just started with no data.
-fn run_broker(city: Str, flags: [Str] = [], scene: fn()) {
-  scenarios.run(
-    main,
-    settings: file_flags + flags,
-    files: [
-      ("city.json", city),
-      ("restaurants.txt", token_file(["luigi", "sakura"])),
-      ("couriers.txt", token_file(["ann", "bo", "cy", "di", "ed", "flo", "gus"])),
-    ],
-    scene,
-  )
-}
-
-fn lose_power_and_restart() {
-  power_loss()
-  start([])
-}
-
-// Places a to h, a minute apart.
-const street: Text = json.encode(samples.street_file())
-
-// The city in README.md.
-const town = `{"places":["square","quay","hill"],"seconds":[[0,120,400],[120,0,300],[240,180,0]]}`
-
-// Returns the lines that arrive on the named connection, with single quotes for double ones, and
-// then "closed" if the broker has closed it.
-fn exchange(connection: Str, bytes: Str) -> List<Text> {
-  reply = write_bytes(connection, bytes, 200ms)
-  text = reply.bytes().utf8_lossy().replace("\"", "'")
-  var lines = text.lines().map(line => copy line)
-  if reply.is_closed() { lines.push("closed") }
-  lines
-}
-
-// Sends a line, which is written with single quotes too.
-fn send(connection: Str, line: Str) -> List<Text> {
-  exchange(connection, "{line.replace("'", "\"")}\n")
-}
-
-// A field that a request may leave out. Its value is text, so that a test can send a malformed one.
-fn optional(field: Str, value: Str?) -> Text {
-  if value is some(given) { ",'{field}':{given}" } else { "" }
-}
-
-fn refusal(reason: Str) -> Text { "\{'type':'refused','reason':'{reason}'}" }
-fn problem(reason: Str) -> Text { "\{'type':'error','reason':'{reason}'}" }
-
-fn is_bad_request(lines: [Text]) -> Bool {
-  lines is [reply, "closed"] and reply.starts_with("\{'type':'error','reason':'bad_request',")
-}
-
-// The time in this many seconds.
-fn after(seconds: Int) -> Int { checkpoint().at.ceil_div(1000) + seconds }
-
-// Signs a restaurant in, by default on a connection of the same name.
-fn open_restaurant(name: Str, on: Str? = none) {
-  expect send(on else name, "\{'type':'restaurant','token':'{token_of(name)}'}")
-    == ["\{'type':'welcome','name':'{name}'}"]
-}
-
-fn reopen_restaurant(name: Str) {
-  scenarios.close(name)
-  open_restaurant(name)
-}
-
-fn publish(
-  restaurant: Str,
-  ticket: Str,
-  deliver_by: Int,
-  size: Int = 1,
-  from: Str = "c",
-  to: Str = "d",
-  ready_at: Str? = none,
-) -> List<Text> {
-  ready = optional("ready_at", ready_at)
-  delivery = "\{'from':'{from}','to':'{to}','size':{size},'deliver_by':{deliver_by}{ready}}"
-  send(restaurant, "\{'type':'publish','id':'{ticket}','delivery':{delivery}}")
-}
-
-const ok = "\{'type':'ok'}"
-
-fn sign_in(connection: Str, name: Str) -> List<Text> {
-  send(connection, "\{'type':'courier','token':'{token_of(name)}'}")
-}
-
-fn report(connection: Str, at: Str, space: Int = 4, stops: Str = "") -> List<Text> {
-  send(connection, "\{'type':'report','route':\{'at':'{at}','space':{space},'stops':[{stops}]}}")
-}
-
-// Signs a courier in on a connection of the same name.
-fn start_shift(name: Str, at: Str, space: Int = 4, stops: Str = "") {
-  expect sign_in(name, name) == ["\{'type':'welcome','name':'{name}','wins':0}"]
-  expect report(name, at, space, stops) == [ok]
-}
-
-fn restart_shift(name: Str, at: Str, space: Int) {
-  scenarios.close(name)
-  start_shift(name, at, space)
-}
-
-fn claim_request(order: Str, max_detour: Text? = none) -> Text {
-  "\{'type':'claim','order':'{order}'{optional("max_detour", max_detour)}}"
-}
-
-fn claim_order(connection: Str, order: Str = "luigi/1", max_detour: Int? = none) -> List<Text> {
-  send(connection, claim_request(order, max_detour.map(limit => "{limit}")))
-}
-
-fn decline(connection: Str, order: Str = "luigi/1") -> List<Text> {
-  brief(send(connection, "\{'type':'decline','order':'{order}'}"))
-}
-
-// How much of a message `brief` keeps. Each of these adds to the one before.
-type Detail =
-  | headline    // its type, order and reason, as in "withdrawn luigi/1 taken"
-  | terms       // an offer's detour, and a win's count and stops
-  | times(Int)  // an offer's wait and claim_by, and each stop's ready_at, counting from this time
-
-fn brief(lines: [Text], detail: Detail = :headline) -> List<Text> {
-  lines.map(line => {
-    text = line.replace("'", "\"")
-    fields = json.parse(text) catch _ { return line }
-    headline = ["type", "order", "reason"].filter_map(name => fields.at(name).as_text()).join(" ")
-    if detail is :headline { return headline }
-    match json.try_decode<protocol.Message>(text) {
-      some(:offer(offer)) => "{headline} {describe_offer(offer, detail)}"
-      some(:won(won)) => "{headline} {describe_win(won, detail)}"
-      else => headline
-    }
-  })
-}
-
-fn describe_offer(offer: protocol.OfferDetails, detail: Detail) -> Text {
-  :times(t) = detail else return "{offer.detour}"
-  waiting: Text = if offer.wait is some(seconds) { " wait {seconds}" } else { "" }
-  "{offer.detour}{waiting} by {offer.claim_by - t}"
-}
-
-fn describe_win(won: protocol.Won, detail: Detail) -> Text {
-  stops = won.route.stops.map(stop => match (detail, stop.ready_at) {
-    (:times(t), some(ready_at)) => "{stop.place}@{ready_at - t}"
-    else => stop.place
-  })
-
-  "{won.wins}: {stops.join(" ")}"
-}
-
-// What the connection has been sent since it last looked.
-fn news(connection: Str, detail: Detail = :headline) -> List<Text> {
-  brief(exchange(connection, ""), detail)
-}
-
-// Publishes luigi/1, which goes from c to d within the hour.
-fn publish_first_order() {
-  open_restaurant("luigi")
-  expect brief(publish("luigi", "1", after(3600))) == ["open luigi/1"]
-}
 
 // ## Restaurants
 
@@ -208,10 +42,6 @@ test "an order has to be between places in the city" {
     expect send("luigi", "\{'type':'publish','id':'1','delivery':{delivery}}")
       == [refusal("unknown_place")]
   })
-}
-
-fn status(restaurant: Str, ticket: Str) -> List<Text> {
-  brief(send(restaurant, "\{'type':'status','id':'{ticket}'}"))
 }
 
 test "an order that's due more than a day from now is refused, and leaves its id free" {
@@ -716,23 +546,6 @@ test "a limit can be negative, for an order that makes a shortcut" {
 
 // ## Ready times
 
-// Waits until the present time, rounded up, has just become `time`. Each request takes a part of a
-// second, so only the next few are made at that time.
-fn wait_until(time: Int) {
-  wait(Duration.from_ms((time - 1) * 1000 + 1 - checkpoint().at))
-}
-
-// Signs Luigi in. Returns a time that leaves a few seconds for couriers to start their shifts.
-fn open_for_the_evening() -> Int {
-  open_restaurant("luigi")
-  after(4)
-}
-
-// Publishes luigi/1, which is due at t + 3600.
-fn publish_ready(t: Int, ready_in: Int, from: Str = "square", to: Str = "quay") -> List<Text> {
-  brief(publish("luigi", "1", t + 3600, from: from, to: to, ready_at: "{t + ready_in}"))
-}
-
 test "an order has to be ready by its deadline, and publishing can't change its ready time" {
   run_broker(town, () => {
     t = open_for_the_evening()
@@ -766,25 +579,10 @@ test "a ready time has the form and range of a deadline, on a delivery or a stop
 
 test "an order that's ready already is offered at once, with a wait of 0" {
   run_broker(town, () => {
-    t = open_for_the_evening()
-    start_shift("ann", "square", space: 1)
-    wait_until(t)
+    t = open_with_ann()
     expect publish_ready(t, -60) == ["open luigi/1"]
     expect news("ann", :times(t)) == ["offer luigi/1 120 wait 0 by 3480"]
   })
-}
-
-// Ann is at the square, and would get to the quay 380 seconds before the food is ready.
-fn offer_ann_a_wait() -> Int {
-  t = open_for_the_evening()
-  start_shift("ann", "square", space: 1)
-  wait_until(t)
-  expect publish_ready(t, 500, from: "quay", to: "hill") == ["open luigi/1"]
-  delivery = "\{'from':'quay','to':'hill','size':1,'deliver_by':{t + 3600},'ready_at':{t + 500}}"
-  offered = "'detour':800,'wait':380,'claim_by':{t + 3180}"
-  expect exchange("ann", "")
-    == ["\{'type':'offer','order':'luigi/1','delivery':{delivery},{offered}}"]
-  t
 }
 
 test "the wait for the food is part of the detour, and shrinks without a new offer" {
@@ -984,9 +782,7 @@ test "an order is held back until ten minutes before it's ready, even across a r
 test "the operator sets how long before it's ready an order is first offered" {
   lead = each(0, 45, 86_400)
   run_broker(town, ["--lead-seconds={lead}"], () => {
-    t = open_for_the_evening()
-    start_shift("ann", "square", space: 1)
-    wait_until(t)
+    t = open_with_ann()
     ready_in = min(lead, 3000)
     _ = publish_ready(t, ready_in)
     expect news("ann", :times(t)) == ["offer luigi/1 {ready_in + 120} wait {ready_in} by 3480"]
@@ -1041,27 +837,6 @@ test "an earlier release's win is as it was, and its open order is ready at once
 }
 
 // ## Rescheduling
-
-fn reschedule_request(ready_at: Str, sequence: Text? = none, ticket: Str = "1") -> Text {
-  "\{'type':'reschedule','id':'{ticket}','ready_at':{ready_at}{optional("sequence", sequence)}}"
-}
-
-fn reschedule(
-  ready_at: Int,
-  sequence: Int? = none,
-  ticket: Str = "1",
-  on: Str = "luigi",
-) -> List<Text> {
-  brief(send(on, reschedule_request("{ready_at}", sequence.map(number => "{number}"), ticket)))
-}
-
-// Ann is at the square, with nothing to do.
-fn open_with_ann() -> Int {
-  t = open_for_the_evening()
-  start_shift("ann", "square", space: 1)
-  wait_until(t)
-  t
-}
 
 fn offer_up_the_hill(t: Int, ready_in: Int, detour: Int, waiting: Int) -> Text {
   times = "'deliver_by':{t + 3600},'ready_at':{t + ready_in}"
@@ -1232,12 +1007,6 @@ test "an order that an earlier release saved can be given a ready time, however 
 }
 
 // ## Numbered ready times
-
-// Publishes an order from the square to the quay, which is ready at t + 100.
-fn publish_from_the_square(t: Int, ticket: Str, size: Int = 1) {
-  expect brief(publish("luigi", ticket, t + 3600, size, "square", "quay", "{t + 100}"))
-    == ["open luigi/{ticket}"]
-}
 
 test "requests that a closed connection left behind don't undo a newer time" {
   run_broker(town, () => {
@@ -1576,13 +1345,6 @@ test "a shutdown doesn't wait for an idle client" {
 }
 
 // ## Failures
-
-const rivals: List<Text> = ["ann", "bo"]
-
-fn offer_to_rivals() {
-  for name in rivals { start_shift(name, "c") }
-  publish_first_order()
-}
 
 fn claim_together() -> List<List<Text>> { tasks.map(rivals, name => brief(claim_order(name))) }
 
