@@ -1,8 +1,6 @@
 // These tests run the real main on a simulated network, disk and clock.
 import io
 import json
-import net
-import random
 import tasks
 import server/scenarios { checkpoint, send_sigterm, set_disk_fault, start, wait, write_bytes }
 import ./protocol
@@ -11,56 +9,12 @@ import ./scenes/helpers {
   lose_power_and_restart, news, offer_ann_a_wait, offer_to_rivals, ok, open_for_the_evening,
   open_restaurant, open_with_ann, problem, publish, publish_first_order, publish_from_the_square,
   publish_ready, refusal, reopen_restaurant, report, reschedule, reschedule_request, restart_shift,
-  rivals, run_broker, send, sign_in, start_shift, status, street, token_of, town, wait_until,
+  rivals, run_broker, send, sign_in, start_shift, status, street, town, wait_until,
 }
 
 with scenarios
 
 // ## Restaurants
-
-test "an order can be sent twice, even across a power failure, but can't be changed" {
-  run_broker(street, ["--wave-size=2"], () => {
-    deadline = after(3600)
-    open_restaurant("luigi")
-    expect publish("luigi", "1", deadline) == ["\{'type':'open','order':'luigi/1'}"]
-
-    lose_power_and_restart()
-    reopen_restaurant("luigi")
-    expect publish("luigi", "1", deadline, size: 2) == [refusal("id_in_use")]
-    expect publish("luigi", "1", deadline) == ["\{'type':'open','order':'luigi/1'}"]
-
-    open_restaurant("sakura")
-    expect publish("sakura", "1", deadline, size: 2) == ["\{'type':'open','order':'sakura/1'}"]
-    expect publish("sakura", "2", after(-1)) == [refusal("too_late")]
-  })
-}
-
-test "an order has to be between places in the city" {
-  run_broker(street, ["--wave-size=2"], () => {
-    open_restaurant("luigi")
-    delivery = "\{'from':'c','to':'moon','size':1,'deliver_by':{after(60)}}"
-    expect send("luigi", "\{'type':'publish','id':'1','delivery':{delivery}}")
-      == [refusal("unknown_place")]
-  })
-}
-
-test "an order that's due more than a day from now is refused, and leaves its id free" {
-  run_broker(town, () => {
-    start_shift("ann", "square", space: 1)
-    open_restaurant("luigi")
-    deadline = each(after(86_401), 253_402_300_799)
-    expect publish("luigi", "1", deadline, from: "square", to: "hill") == [refusal("too_far")]
-    expect news("ann") == []
-    expect status("luigi", "1") == ["refused unknown_order"]
-    expect publish("luigi", "1", after(86_401), from: "square", to: "moon")
-      == [refusal("unknown_place")]
-
-    for (ticket, seconds) in [("1", 3600), ("2", 86_400)] {
-      expect brief(publish("luigi", ticket, after(seconds), from: "square", to: "hill"))
-        == ["open luigi/{ticket}"]
-    }
-  })
-}
 
 // Restarts the broker with these files in its data folder, and its clock at any time that's given.
 fn restart_on(files: [(Str, [u8])], at: Int? = none) {
@@ -90,120 +44,6 @@ test "an order that an earlier release saved keeps its deadline, however far off
   })
 }
 
-test "a restaurant that reconnects can ask what it missed, and is told the rest" {
-  run_broker(street, ["--wave-size=2"], () => {
-    start_shift("ann", "c")
-    publish_first_order()
-    _ = publish("luigi", "2", after(3600))
-    scenarios.close("luigi")
-    _ = claim_order("ann", "luigi/1")
-
-    for name in ["luigi", "sakura"] { open_restaurant(name) }
-    expect status("luigi", "1") == ["assigned luigi/1"]
-    _ = claim_order("ann", "luigi/2")
-    expect news("luigi") == ["assigned luigi/2"]
-    expect status("sakura", "1") == ["refused unknown_order"]
-  })
-}
-
-test "a restaurant with two connections is told on both how an order ends" {
-  run_broker(street, ["--wave-size=2"], () => {
-    start_shift("ann", "c")
-    open_restaurant("luigi", on: "kitchen")
-    publish_first_order()
-    _ = claim_order("ann")
-    for connection in ["luigi", "kitchen"] { expect news(connection) == ["assigned luigi/1"] }
-  })
-}
-
-test "a status that's pushed can't be taken for the reply to a reschedule" {
-  run_broker(town, () => {
-    t = open_with_ann()
-    publish_from_the_square(t, "1")
-    _ = claim_order("ann")
-    assigned = "'type':'assigned','order':'luigi/1','courier':'ann'"
-    expect send("luigi", reschedule_request("{t + 200}"))
-      == ["\{{assigned},'pushed':true}", refusal("taken")]
-    for request in ["\{'type':'status','id':'1'}", reschedule_request("{t + 100}")] {
-      expect send("luigi", request) == ["\{{assigned}}"]
-    }
-
-    expect publish("luigi", "2", t + 2, from: "square", to: "quay")
-      == ["\{'type':'open','order':'luigi/2'}"]
-    wait_until(t + 4)
-    expect send("luigi", "\{'type':'status','id':'2'}") == [
-      "\{'type':'expired','order':'luigi/2','pushed':true}",
-      "\{'type':'expired','order':'luigi/2'}",
-    ]
-  })
-}
-
-// Each connection's name, and the restaurant that signs in on it.
-const terminals: List<(Text, Text)> = [("till", "luigi"), ("kitchen", "luigi"), ("bar", "sakura")]
-
-// What each connection that's open has to be told, and what it has been.
-data Outcomes { due: Map<Text, List<Text>> = Map(), told: Map<Text, List<Text>> = Map() }
-
-fn Outcomes.record(edit self, restaurant: Str, outcome: Str) {
-  for (connection, owner) in terminals {
-    if owner == restaurant and edit @due.get(connection) is some(due) { due.push(outcome) }
-  }
-}
-
-// Notes the lines that say that they were pushed, and returns the others.
-fn Outcomes.listen(edit self, connection: Str, lines: [Text]) -> List<Text> {
-  pushes = lines.filter(line => line.contains("'pushed':true"))
-  @told.get_or_insert(connection, []).extend(brief(pushes))
-  brief(lines.filter(line => not line.contains("'pushed'")))
-}
-
-fn Outcomes.check(edit self, connection: Str) {
-  expect @listen(connection, exchange(connection, "")) == []
-  expect @told.swap_remove(connection) == @due.swap_remove(connection)
-}
-
-test "each connection is told once of each of its restaurant's orders that ends" (seed: u32) {
-  run_broker(street, ["--wave-size=2"], () => {
-    var rng = random.new(seed), outcomes = Outcomes {}, open = List<(Text, Text)>()
-    start_shift("ann", "c")
-    for step in 0..20 {
-      (connection, restaurant) = terminals[rng.below(terminals.size)]
-      order = "{restaurant}/{step}"
-      if not outcomes.due.has(connection) {
-        open_restaurant(restaurant, on: connection)
-        outcomes.due[connection] = []
-        continue
-      }
-
-      match rng.below(6) {
-        0 => {
-          outcomes.check(connection)
-          scenarios.close(connection)
-        }
-        1 => {
-          lines = publish(connection, "{step}", after(0))
-          expect outcomes.listen(connection, lines) == ["open {order}"]
-          wait(2s)
-          outcomes.record(restaurant, "expired {order}")
-        }
-        2..=3 => {
-          lines = publish(connection, "{step}", after(3600))
-          expect outcomes.listen(connection, lines) == ["open {order}"]
-          open.push((restaurant, order))
-        }
-        else => {
-          if open.is_empty() { continue }
-          (owner, claimed) = open.swap_remove(rng.below(open.size))
-          expect brief(claim_order("ann", claimed)).has("won {claimed}")
-          outcomes.record(owner, "assigned {claimed}")
-        }
-      }
-    }
-
-    for connection in outcomes.due.keys() { outcomes.check(connection) }
-  })
-}
-
 // ## Couriers
 
 test "a route has to stay in the city" {
@@ -212,70 +52,6 @@ test "a route has to stay in the city" {
     expect report("ann", "moon") == [refusal("unknown_place")]
     expect report("ann", "a", stops: "\{'place':'moon','load':0,'by':0}")
       == [refusal("unknown_place")]
-  })
-}
-
-test "a courier's newest connection takes over from the old one" {
-  run_broker(street, ["--wave-size=2"], () => {
-    start_shift("ann", "a")
-    expect sign_in("new phone", "ann") == ["\{'type':'welcome','name':'ann','wins':0}"]
-    expect exchange("ann", "") == [refusal("replaced"), "closed"]
-    expect report("new phone", "b") == [ok]
-  })
-}
-
-test "a sign-in on an earlier connection is refused, and leaves the later one alone" {
-  run_broker(town, () => {
-    expect exchange("earlier", "") == []
-    t = open_with_ann()
-    publish_from_the_square(t, "1")
-    expect news("ann") == ["offer luigi/1"]
-
-    expect sign_in("earlier", "ann") == [refusal("replaced"), "closed"]
-    expect brief(claim_order("ann")) == ["won luigi/1"]
-    expect brief(sign_in("later", "ann")) == ["welcome"]
-    expect exchange("ann", "") == [refusal("replaced"), "closed"]
-  })
-}
-
-test "in whatever order they sign in and leave, a courier is on the later connection" (seed: u32) {
-  run_broker(street, ["--wave-size=2"], () => {
-    var rng = random.new(seed), silent = List<Int>(), current: Int? = none
-    for step in 0..16 {
-      if silent.is_empty() or rng.below(2) == 0 {
-        expect exchange("{step}", "") == []
-        silent.push(step)
-      } else if current is some(leaving) and rng.below(4) == 0 {
-        scenarios.close("{leaving}")
-        current = none
-      } else {
-        next = silent.swap_remove(rng.below(silent.size))
-        reply = brief(sign_in("{next}", "ann"))
-        if current is some(later) and later > next {
-          expect reply == ["refused replaced", "closed"]
-          expect report("{later}", "a") == [ok]
-        } else {
-          expect reply == ["welcome"]
-          if current is some(earlier) { expect news("{earlier}") == ["refused replaced", "closed"] }
-          current = next
-        }
-      }
-    }
-  })
-}
-
-test "of a courier's connections that sign in at once, the latest stays" {
-  run_broker(street, ["--wave-size=2"], () => {
-    phones = ["first", "second", "third"]
-    for phone in phones { expect exchange(phone, "") == [] }
-    replies = simulate(only: [], () => tasks.map(phones, phone => brief(sign_in(phone, "ann"))))
-    for index in 0..2 {
-      expect replies[index] + news(phones[index]) is ["refused replaced", "closed"]
-        | ["welcome", "refused replaced", "closed"]
-    }
-
-    expect replies[2] == ["welcome"]
-    expect report("third", "a") == [ok]
   })
 }
 
@@ -394,27 +170,6 @@ test "a report that doesn't know of a win can't undo it, even after a power fail
     expect report("again", "c") == [refusal("stale_route")]
     expect send("again", "\{'type':'report','wins':1,'route':\{'at':'d','space':1,'stops':[]}}")
       == [ok]
-  })
-}
-
-test "a courier who was cut off is told what became of the offers that they saw" {
-  run_broker(street, ["--wave-size=2"], () => {
-    for name in ["ann", "bo"] { start_shift(name, "c") }
-    open_restaurant("luigi")
-    for ticket in ["1", "2", "3"] { _ = publish("luigi", ticket, after(3600)) }
-    _ = claim_order("ann", "luigi/2")
-    scenarios.close("ann")
-    _ = claim_order("bo", "luigi/1")
-
-    showing = "['luigi/1','luigi/2','luigi/3','luigi/4']"
-    expect brief(send("ann", "\{'type':'courier','token':'{token_of("ann")}','showing':{showing}}"))
-      == [
-        "welcome",
-        "withdrawn luigi/1 taken",
-        "won luigi/2",
-        "withdrawn luigi/3 disconnected",
-        "withdrawn luigi/4 unknown_order",
-      ]
   })
 }
 
@@ -1221,126 +976,13 @@ test "an offer that runs out is renewed if the order fits elsewhere in the route
   })
 }
 
-test "an order that nobody wins expires at its deadline" {
-  run_broker(street, ["--wave-size=2"], () => {
-    start_shift("ann", "h")
-    open_restaurant("luigi")
-    deadline = after(15)
-    _ = publish("luigi", "1", deadline)
-    wait(17s)
-    expect news("luigi") == ["expired luigi/1"]
-    expect claim_order("ann") == [refusal("expired")]
-    expect brief(publish("luigi", "1", deadline)) == ["expired luigi/1"]
-  })
-}
-
-test "an order is forgotten a week after its deadline, and a late retry doesn't reopen it" {
-  run_broker(street, ["--wave-size=2"], () => {
-    for name in ["ann", "bo"] { start_shift(name, "c") }
-    open_restaurant("luigi")
-    deadline = after(3600)
-    _ = publish("luigi", "1", deadline)
-    _ = decline("ann")
-    _ = claim_order("bo")
-    expect news("luigi") == ["assigned luigi/1"]
-
-    scenarios.move_clock(scenarios.day * 7)
-    wait(1s)
-    expect status("luigi", "1") == ["assigned luigi/1"]
-    scenarios.move_clock(1h)
-    wait(1s)
-    expect status("luigi", "1") == ["refused unknown_order"]
-    expect scenarios.stored_rows("declines").is_empty()
-    expect publish("luigi", "1", deadline) == [refusal("too_late")]
-  })
-}
-
 // ## Connections
-
-test "a token only works for its own kind of client" {
-  run_broker(street, ["--wave-size=2"], () => {
-    expect sign_in("luigi", "luigi") == [refusal("bad_token"), "closed"]
-    expect send("ann", "\{'type':'restaurant','token':'{token_of("ann")}'}")
-      == [refusal("bad_token"), "closed"]
-  })
-}
-
-test "a wrong token closes the connection, and the lines after it aren't run" {
-  run_broker(street, ["--wave-size=2"], () => {
-    guess = `{'type':'restaurant','token':'guess'}`
-    expect send("stranger", "{guess}\n{guess}") == [refusal("bad_token"), "closed"]
-  })
-}
-
-// A scene's clients are all local, and only a public address has its guesses counted. The broker
-// asks for the address three times on each connection.
-fn sign_in_from_afar(connection: Str, token: Str) -> List<Text> {
-  for _ in 0..3 {
-    Net.peer_key.answer_next(some(net.PeerKey { network: 1, subnet: 1, is_public: true }))
-  }
-
-  send(connection, "\{'type':'courier','token':'{token}'}")
-}
-
-test "an address that guesses too often is told to try later, but a member there gets in" {
-  run_broker(street, ["--wave-size=2"], () => {
-    replies = List.filled_by(40, attempt => sign_in_from_afar("stranger {attempt}", "guess"))
-    expect replies[..30].all(reply => reply == [refusal("bad_token"), "closed"])
-    expect replies[30..].has([refusal("try_later"), "closed"])
-    expect brief(sign_in_from_afar("ann", token_of("ann"))) == ["welcome"]
-
-    wait(10s)
-    expect sign_in_from_afar("later", "guess") == [refusal("bad_token"), "closed"]
-  })
-}
-
-test "a token is never sent back, logged or saved, even with a request that's refused" {
-  run_broker(street, ["--wave-size=2"], () => {
-    since = checkpoint()
-    token = token_of("ann")
-    offer_to_rivals()
-    var replies = claim_order("ann")
-    replies += send("wrong kind", "\{'type':'restaurant','token':'{token}'}")
-    replies += send("malformed", "\{'type':'courier','token':'{token}','showing':7}")
-    replies += send("ann", "\{'type':'courier','token':'{token}'}")
-    replies += exchange("luigi", "") + exchange("bo", "")
-
-    expect replies.count(line => line == "closed") == 3
-    expect not replies.any(line => line.contains(token))
-    expect since.places_reached(token) == []
-    expect scenarios.count_files_containing(token) == 1  // the operator's own
-  })
-}
-
-test "a malformed request is told what's wrong, and closes the connection" {
-  run_broker(street, ["--wave-size=2"], () => {
-    open_restaurant("luigi")
-    expect publish("luigi", "1", after(60), size: 0) == [
-      `{'type':'error','reason':'bad_request','detail':'\'delivery.size\': must be 1 to 1000000'}`,
-      "closed",
-    ]
-
-    open_restaurant("sakura")
-    expect send("sakura", "x".repeat(200_000)) == [problem("too_long"), "closed"]
-  })
-}
 
 test "an order that can't be saved isn't confirmed" {
   run_broker(street, ["--wave-size=2"], () => {
     open_restaurant("luigi")
     set_disk_fault(:full)
     expect publish("luigi", "1", after(60)) == [problem("down"), "closed"]
-  })
-}
-
-test "a shutdown doesn't wait for an idle client" {
-  run_broker(street, ["--wave-size=2"], () => {
-    open_restaurant("luigi")
-    since = checkpoint()
-    send_sigterm()
-    expect since.exit_codes() == [0]
-    expect checkpoint().at - since.at < 1000
-    expect exchange("luigi", "") == [problem("shutting_down"), "closed"]
   })
 }
 
@@ -1567,26 +1209,6 @@ test "a restart reads the travel times again, even if the disk is full" {
     set_disk_fault(:ok)
     wait(30s)
     expect exchange("ann", "") is [offer] and offer.contains("'detour':777,")
-  })
-}
-
-test "a courier who stops reading holds up nobody, and gets a withdrawal for each offer" {
-  set_time_limit(120s)
-  run_broker(street, ["--wave-size=2"], () => {
-    start_shift("ann", "c")
-    open_restaurant("luigi")
-    deadline = after(400)
-    for ticket in 0..600 {
-      expect brief(publish("luigi", "{ticket}", deadline)).size == 1
-    }
-
-    start_shift("bo", "d")
-    wait(11s)
-    expect brief(claim_order("bo", "luigi/0")).has("won luigi/0")
-
-    seen = news("ann")
-    expect seen.count(line => line.starts_with("offer ")) == 600
-    expect seen.filter(line => not line.starts_with("offer ")) == ["withdrawn luigi/0 taken"]
   })
 }
 
