@@ -3,8 +3,9 @@ import tasks
 import server/scenarios { checkpoint, wait }
 import ./helpers {
   after, brief, claim_order, claim_request, decline, exchange, is_bad_request,
-  lose_power_and_restart, news, offer_to_rivals, ok, open_restaurant, publish, publish_first_order,
-  refusal, report, rivals, run_broker, send, sign_in, start_shift, status, street, town,
+  lose_power_and_restart, news, offer_to_rivals, ok, open_restaurant, open_with_ann, publish,
+  publish_first_order, refusal, report, rivals, run_broker, send, sign_in, start_shift, status,
+  street, town,
 }
 
 with scenarios
@@ -49,6 +50,25 @@ test "of couriers who claim at once, exactly one wins" {
   })
 }
 
+test "a winner who claims again gets their latest route, and the restaurant isn't told twice" {
+  run_broker(town, () => {
+    t = open_with_ann()
+    _ = publish("luigi", "1", t + 3600, from: "square", to: "quay")
+    expect brief(claim_order("ann")) == ["offer luigi/1", "won luigi/1"]
+    expect news("luigi") == ["assigned luigi/1"]
+    expect report("ann", "square", space: 1, wins: 1) == [ok]
+
+    expect brief(publish("luigi", "2", t + 3600, from: "square", to: "hill")) == ["open luigi/2"]
+    expect brief(claim_order("ann", "luigi/2")) == ["offer luigi/2", "won luigi/2"]
+    expect news("luigi") == ["assigned luigi/2"]
+
+    again = claim_order("ann", "luigi/1")
+    expect brief(again, :terms) == ["won luigi/1 2: square hill"]
+    expect again[0].count("'order':'luigi/2'") == 2
+    expect news("luigi") == []
+  })
+}
+
 // There's only time for one ride from c to d, and the bag holds one order.
 fn offer_ann_two_orders_that_clash() {
   start_shift("ann", "c", space: 1)
@@ -77,8 +97,7 @@ test "a report that doesn't know of a win can't undo it, even after a power fail
       and welcome.contains("'wins':1,")
       and welcome.count("'order':'luigi/1'") == 2
     expect report("again", "c") == [refusal("stale_route")]
-    expect send("again", "\{'type':'report','wins':1,'route':\{'at':'d','space':1,'stops':[]}}")
-      == [ok]
+    expect report("again", "d", space: 1, wins: 1) == [ok]
   })
 }
 
@@ -193,6 +212,19 @@ test "a limit has to be a whole number, and only a claim has one" {
 
     expect is_bad_request(send("ann", request))
     expect status("luigi", "1") == ["open luigi/1"]
+  })
+}
+
+test "a limit is written as an integer, and fits in 64 bits" {
+  run_broker(town, () => {
+    for limit in ["120.0", "1e2", "9223372036854775808"] {
+      _ = sign_in(limit, "ann")
+      expect is_bad_request(send(limit, claim_request("luigi/9", limit)))
+    }
+
+    _ = sign_in("ann", "ann")
+    expect claim_order("ann", "luigi/9", max_detour: 9_223_372_036_854_775_807)
+      == [refusal("unknown_order")]
   })
 }
 

@@ -4,9 +4,9 @@ import random
 import tasks
 import server/scenarios { checkpoint, send_sigterm, wait }
 import ./helpers {
-  after, brief, claim_order, exchange, news, offer_to_rivals, ok, open_restaurant, open_with_ann,
-  problem, publish, publish_from_the_square, refusal, report, run_broker, send, sign_in,
-  start_shift, street, token_of, town,
+  after, brief, claim_order, decline, exchange, file_flags, news, offer_to_rivals, ok,
+  open_restaurant, open_with_ann, problem, publish, publish_from_the_square, refusal, report,
+  reschedule, run_broker, send, sign_in, start_shift, street, token_of, town, wait_until,
 }
 
 with scenarios
@@ -144,18 +144,40 @@ test "a courier who was cut off is told what became of the offers that they saw"
     _ = claim_order("bo", "luigi/1")
 
     showing = "['luigi/1','luigi/2','luigi/3','luigi/4']"
-    expect brief(send("ann", "\{'type':'courier','token':'{token_of("ann")}','showing':{showing}}"))
-      == [
-        "welcome",
-        "withdrawn luigi/1 taken",
-        "won luigi/2",
-        "withdrawn luigi/3 disconnected",
-        "withdrawn luigi/4 unknown_order",
-      ]
+    expect brief(sign_in("ann", "ann", showing)) == [
+      "welcome",
+      "withdrawn luigi/1 taken",
+      "won luigi/2",
+      "withdrawn luigi/3 disconnected",
+      "withdrawn luigi/4 unknown_order",
+    ]
   })
 }
 
-// ## Bad requests, slow readers and shutdown
+test "the offers that were on screen are withdrawn in order, each for its own reason" {
+  run_broker(town, () => {
+    t = open_with_ann()
+    for ticket in ["1", "2"] {
+      _ = publish("luigi", ticket, t + 3600, from: "square", to: "quay")
+    }
+
+    _ = publish("luigi", "3", t + 2, from: "square", to: "square")
+    expect news("ann") == ["offer luigi/1", "offer luigi/2", "offer luigi/3"]
+    expect decline("ann", "luigi/2") == ["ok", "withdrawn luigi/2 declined"]
+    scenarios.close("ann")
+    expect reschedule(t + 2000) == ["open luigi/1"]
+
+    wait_until(t + 4)
+    expect brief(sign_in("ann", "ann", showing: "['luigi/1','luigi/2','luigi/3']")) == [
+      "welcome",
+      "withdrawn luigi/1 disconnected",
+      "withdrawn luigi/2 declined",
+      "withdrawn luigi/3 expired",
+    ]
+  })
+}
+
+// ## Bad requests and slow readers
 
 test "a malformed request is told what's wrong, and closes the connection" {
   run_broker(street, ["--wave-size=2"], () => {
@@ -187,6 +209,16 @@ test "a courier who stops reading holds up nobody, and gets a withdrawal for eac
     seen = news("ann")
     expect seen.count(line => line.starts_with("offer ")) == 600
     expect seen.filter(line => not line.starts_with("offer ")) == ["withdrawn luigi/0 taken"]
+  })
+}
+
+// ## Starting and stopping
+
+test "a second broker can't take the first one's port" {
+  run_broker(town, () => {
+    outcome = scenarios.run_command("{file_flags.join(" ")} --data=other")
+    expect outcome.exit_code == 1 and outcome.stderr.contains("in use") and outcome.stdout == ""
+    expect brief(sign_in("ann", "ann")) == ["welcome"]
   })
 }
 

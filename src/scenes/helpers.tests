@@ -40,6 +40,8 @@ pub fn run_broker(city: Str, flags: [Str] = [], scene: fn()) {
   )
 }
 
+pub fn restart_with(flags: [Str]) { start((file_flags + flags).map(flag => copy flag)) }
+
 pub fn lose_power_and_restart() {
   power_loss()
   start([])
@@ -173,12 +175,20 @@ pub fn status(restaurant: Str, ticket: Str) -> List<Text> {
 
 // ## A courier's requests
 
-pub fn sign_in(connection: Str, name: Str) -> List<Text> {
-  send(connection, "\{'type':'courier','token':'{token_of(name)}'}")
+pub fn sign_in(connection: Str, name: Str, showing: Str? = none) -> List<Text> {
+  send(connection, "\{'type':'courier','token':'{token_of(name)}'{optional("showing", showing)}}")
 }
 
-pub fn report(connection: Str, at: Str, space: Int = 4, stops: Str = "") -> List<Text> {
-  send(connection, "\{'type':'report','route':\{'at':'{at}','space':{space},'stops':[{stops}]}}")
+pub fn report(
+  connection: Str,
+  at: Str,
+  space: Int = 4,
+  stops: Str = "",
+  wins: Int? = none,
+) -> List<Text> {
+  count = wins.map(number => "{number}")
+  route = "\{'at':'{at}','space':{space},'stops':[{stops}]}"
+  send(connection, "\{'type':'report'{optional("wins", count)},'route':{route}}")
 }
 
 // Signs a courier in on a connection of the same name.

@@ -2,8 +2,9 @@
 import tasks
 import server/scenarios { checkpoint, send_sigterm, wait }
 import ./helpers {
-  after, brief, claim_order, exchange, file_flags, news, ok, open_restaurant, publish,
-  publish_first_order, refusal, report, run_broker, sign_in, start_shift, street,
+  after, brief, claim_order, exchange, file_flags, news, ok, open_for_the_evening, open_restaurant,
+  publish, publish_first_order, refusal, report, restart_with, run_broker, sign_in, start_shift,
+  street, town, wait_until,
 }
 
 with scenarios
@@ -150,5 +151,39 @@ test "a courier who has left, or hasn't reported, takes no place in a wave" {
     publish_first_order()
     for name in ["cy", "di"] { expect news(name) == ["offer luigi/1"] }
     expect news("bo") == []
+  })
+}
+
+test "a tie goes to whoever has waited longest since signing in or winning" {
+  run_broker(town, ["--wave-size=1"], () => {
+    for name in ["bo", "ann"] {
+      start_shift(name, "square", space: 1)
+      wait(2s)
+    }
+
+    open_restaurant("luigi")
+    deadline = after(3600)
+    _ = publish("luigi", "1", deadline, from: "square", to: "quay")
+    expect news("bo") == ["offer luigi/1"] and news("ann") == []
+    expect brief(claim_order("bo")) == ["won luigi/1"]
+    expect report("bo", "square", space: 1, wins: 1) == [ok]
+
+    _ = publish("luigi", "2", deadline, from: "square", to: "quay")
+    expect news("ann") == ["offer luigi/2"] and news("bo") == []
+  })
+}
+
+test "a restart doesn't bring a wave forward, even with less time between waves" {
+  run_broker(town, () => {
+    t = open_for_the_evening()
+    wait_until(t)
+    _ = publish("luigi", "1", t + 3600, from: "square", to: "quay")
+    restart_with(["--wave-seconds=1"])
+    start_shift("ann", "square", space: 1)
+
+    wait_until(t + 9)
+    expect news("ann") == []
+    wait_until(t + 11)
+    expect news("ann") == ["offer luigi/1"]
   })
 }

@@ -1,10 +1,11 @@
 // Publishing an order, how it ends, and what its restaurant is told.
 import random
-import server/scenarios { wait }
+import server/scenarios { send_sigterm, start, wait }
 import ./helpers {
-  after, brief, claim_order, decline, exchange, lose_power_and_restart, news, open_restaurant,
-  open_with_ann, publish, publish_first_order, publish_from_the_square, refusal, reopen_restaurant,
-  reschedule_request, run_broker, send, start_shift, status, street, town, wait_until,
+  after, brief, claim_order, decline, exchange, is_bad_request, lose_power_and_restart, news,
+  open_restaurant, open_with_ann, publish, publish_first_order, publish_from_the_square, refusal,
+  reopen_restaurant, reschedule, reschedule_request, run_broker, send, start_shift, status, street,
+  town, wait_until,
 }
 
 with scenarios
@@ -52,6 +53,32 @@ test "an order that's due more than a day from now is refused, and leaves its id
       expect brief(publish("luigi", ticket, after(seconds), from: "square", to: "hill"))
         == ["open luigi/{ticket}"]
     }
+  })
+}
+
+test "a deadline in milliseconds isn't a time" {
+  run_broker(town, () => {
+    open_restaurant("luigi")
+    expect is_bad_request(publish("luigi", "1", after(3600) * 1000, from: "square", to: "quay"))
+  })
+}
+
+test "an order whose place has left the city stays open, but reaches nobody" {
+  run_broker(town, ["--wave-seconds=1"], () => {
+    open_restaurant("luigi")
+    t = after(0)
+    expect brief(publish("luigi", "1", t + 3600, from: "square", to: "hill")) == ["open luigi/1"]
+    send_sigterm()
+    scenarios.write_file("city.json", `{"places":["square","quay"],"seconds":[[0,120],[120,0]]}`)
+    start([])
+    start_shift("ann", "square", space: 1)
+
+    reopen_restaurant("luigi")
+    expect brief(publish("luigi", "1", t + 3600, from: "square", to: "hill")) == ["open luigi/1"]
+    expect publish("luigi", "2", t + 3600, from: "square", to: "hill") == [refusal("unknown_place")]
+    expect reschedule(t + 100) == ["open luigi/1"]
+    wait(3s)
+    expect claim_order("ann") == [refusal("not_offered")]
   })
 }
 

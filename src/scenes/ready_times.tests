@@ -1,12 +1,12 @@
 // Orders and stops that aren't ready yet.
 import json
-import server/scenarios { send_sigterm, start, wait }
+import server/scenarios { send_sigterm, wait }
 import /src/protocol
 import ./helpers {
   after, brief, claim_order, decline, file_flags, is_bad_request, lose_power_and_restart, news,
   offer_ann_a_wait, ok, open_for_the_evening, open_restaurant, open_with_ann, publish,
-  publish_first_order, publish_ready, refusal, report, restart_shift, run_broker, sign_in,
-  start_shift, status, street, town, wait_until,
+  publish_first_order, publish_ready, refusal, report, restart_shift, restart_with, run_broker,
+  sign_in, start_shift, status, street, town, wait_until,
 }
 
 with scenarios
@@ -233,7 +233,7 @@ test "an order is held back until ten minutes before it's ready, even across a r
 
     if each(false, true) {
       wait_until(t + 10)
-      start((file_flags + ["--wave-size=1", "--lead-seconds=3600"]).map(flag => copy flag))
+      restart_with(["--wave-size=1", "--lead-seconds=3600"])
       for name in names { restart_shift(name, "square", space: 1) }
     }
 

@@ -234,6 +234,21 @@ test "a number counts even if the time stays, and a win comes before it as a rea
   })
 }
 
+test "an expiry comes before the number as a reason, and an expired order can still be declined" {
+  run_broker(town, () => {
+    t = open_with_ann()
+    _ = publish("luigi", "1", t + 2, from: "square", to: "quay")
+    expect reschedule(t + 1, sequence: 5) == ["open luigi/1"]
+
+    wait_until(t + 4)
+    expect exchange("luigi", "") == ["\{'type':'expired','order':'luigi/1','pushed':true}"]
+    expect reschedule(t, sequence: 1) == ["refused expired"]
+    expect send("luigi", reschedule_request("{t + 1}", sequence: "9"))
+      == ["\{'type':'expired','order':'luigi/1'}"]
+    expect decline("ann") + news("ann") == ["ok"]
+  })
+}
+
 test "a sequence is a whole number from 0 to 2^53" {
   run_broker(town, () => {
     t = open_for_the_evening()
