@@ -6,9 +6,9 @@ saved. The figures are read from README.md's table.
 
 Usage: allowance.py [SCALE], with PROGRAM and PORT set.
 """
-import contextlib, hashlib, json, math, os, pathlib, re, resource, socket, subprocess, sys, tempfile, time
+import hashlib, math, os, pathlib, re, sys, tempfile, time
+from harness import Client, allow_many_connections, run_broker, write_files
 
-PORT = int(os.environ["PORT"])
 SCALE = int(sys.argv[1]) if len(sys.argv) > 1 else 1
 README = (pathlib.Path(__file__).resolve().parent.parent / "README.md").read_text()
 UNITS = {"byte": 1, "bytes": 1, "KB": 1 << 10, "MB": 1 << 20}
@@ -37,24 +37,12 @@ def allowance(counts):
     )
 
 
-def token(name):
-    return f"{name}-0123456789abcdef"
-
-
-class Client:
-    def __init__(self, kind, name):
-        with socket.create_connection(("127.0.0.1", PORT), timeout=60) as connection:
-            self.stream = connection.makefile("rwb")
-        self.ask("welcome", type=kind, token=token(name))
-
-    def ask(self, expected, **request):
-        self.stream.write(json.dumps(request).encode() + b"\n")
-        self.stream.flush()
-        while True:
-            reply = json.loads(self.stream.readline())
-            if reply["type"] not in ("offer", "withdrawn") and "pushed" not in reply:
-                assert reply["type"] == expected, (request, reply)
-                return reply
+def expect(kind, client, **request):
+    reply = client.ask(**request)
+    while reply["type"] in ("offer", "withdrawn") or "pushed" in reply:
+        reply = client.receive()
+    assert reply["type"] == kind, (request, reply)
+    return reply
 
 
 class Town:
@@ -64,65 +52,50 @@ class Town:
         self.couriers = [self.name(f"courier-{n}") for n in range(couriers)]
         self.restaurants = [self.name(f"restaurant-{n}") for n in range(4)]
         self.data = tempfile.mkdtemp(dir=".")
-        with open("city.json", "w") as file:
-            file.write(json.dumps({"places": self.places, "seconds": [[120] * places] * places}))
-        for path, names in [("couriers.txt", self.couriers), ("restaurants.txt", self.restaurants)]:
-            with open(path, "w") as file:
-                file.writelines(f"{name} 0 {token(name)}\n" for name in names)
+        city = {"places": self.places, "seconds": [[120] * places] * places}
+        write_files(city, self.couriers, self.restaurants)
 
     def name(self, short):
         return hashlib.sha256(short.encode()).hexdigest() if self.has_long_names else short
 
-    @contextlib.contextmanager
     def broker(self, wave_size=3, **counts):
         counts.update(brokers=1, tokens=len(self.couriers) + len(self.restaurants))
         counts.update(travel_times=len(self.places) ** 2, city_bytes=os.path.getsize("city.json"))
         megabytes = math.ceil(allowance(counts) / (1 << 20))
         print(f"{megabytes} MB for {counts}", flush=True)
-        flags = ["--city", "city.json", "--couriers", "couriers.txt", "--restaurants", "restaurants.txt"]
-        flags += ["--data", self.data, "--wave-size", str(wave_size)]
-        broker = subprocess.Popen(
-            [os.environ["PROGRAM"], "--listen", f"127.0.0.1:{PORT}", *flags],
-            stdout=subprocess.PIPE,
-            env={**os.environ, "STET_MEMORY": f"{megabytes}M"},
-        )
-        try:
-            assert broker.stdout.readline().startswith(b"listening on")
-            yield
-        finally:
-            broker.kill()
-            broker.wait()
+        flags = [f"--data={self.data}", f"--wave-size={wave_size}"]
+        return run_broker(*flags, megabytes=megabytes, ends_in_a_crash=True)
 
     def report(self, courier, wins=0, stops=0):
         times = {"ready_at": int(time.time()), "by": int(time.time()) + 86400}
         label = f"{self.restaurants[0]}/{self.name('earlier')}"
         stop = {"place": self.places[2], "load": 0, "order": label, **times}
         route = {"at": self.places[0], "space": 1, "stops": [stop] * stops}
-        courier.ask("ok", type="report", wins=wins, route=route)
+        expect("ok", courier, type="report", wins=wins, route=route)
 
     def publish(self, till, number):
         times = {"ready_at": int(time.time()) + 100, "deliver_by": int(time.time()) + 3600}
         delivery = {"from": self.places[0], "to": self.places[1], "size": 1, **times}
-        return till.ask("open", type="publish", id=self.name(str(number)), delivery=delivery)["order"]
+        return expect("open", till, type="publish", id=self.name(str(number)), delivery=delivery)["order"]
 
 
 def start_in(town, **counts):
     with town.broker(connections=1, **counts):
-        town.publish(Client("restaurant", town.restaurants[0]), "first")
+        town.publish(Client.sign_in("restaurant", town.restaurants[0]), "first")
 
 
 def remember(town, orders):
     saved = {"orders": orders, "declines": orders * (len(town.couriers) - 1), "winners": 1}
     with town.broker(connections=4 + len(town.couriers), offers=2, **saved):
-        tills = [Client("restaurant", name) for name in town.restaurants]
-        ann, *others = [Client("courier", name) for name in town.couriers]
+        tills = [Client.sign_in("restaurant", name) for name in town.restaurants]
+        ann, *others = [Client.sign_in("courier", name) for name in town.couriers]
         town.report(others[0])
         for number in range(orders):
             town.report(ann, wins=number)
             order = town.publish(tills[number % 4], number)
             for other in others:
-                other.ask("ok", type="decline", order=order)
-            ann.ask("won", type="claim", order=order)
+                expect("ok", other, type="decline", order=order)
+            expect("won", ann, type="claim", order=order)
     start_in(town, **saved)
 
 
@@ -130,12 +103,12 @@ def remember(town, orders):
 def win_in_turn(town):
     saved = {"orders": len(town.couriers), "winners": len(town.couriers)}
     with town.broker(connections=3, offers=2, **saved):
-        till = Client("restaurant", town.restaurants[0])
+        till = Client.sign_in("restaurant", town.restaurants[0])
         for number, name in enumerate(town.couriers):
-            courier = Client("courier", name)
+            courier = Client.sign_in("courier", name)
             town.report(courier, stops=62)
-            courier.ask("won", type="claim", order=town.publish(till, number))
-            courier.stream.close()
+            expect("won", courier, type="claim", order=town.publish(till, number))
+            courier.close()
     start_in(town, **saved)
 
 
@@ -143,19 +116,19 @@ def win_in_turn(town):
 def offer_to_all(town, orders):
     size = len(town.couriers)
     with town.broker(wave_size=size, connections=size + 1, orders=orders, offers=orders * size):
-        couriers = [Client("courier", name) for name in town.couriers]
+        couriers = [Client.sign_in("courier", name) for name in town.couriers]
         for courier in couriers:
             town.report(courier, stops=62)
-        till = Client("restaurant", town.restaurants[0])
+        till = Client.sign_in("restaurant", town.restaurants[0])
         for number in range(orders):
             order = town.publish(till, number)
             for courier in couriers:
-                offer = json.loads(courier.stream.readline())
+                offer = courier.receive()
                 assert (offer["type"], offer["order"]) == ("offer", order), offer
 
 
-_, most_files = resource.getrlimit(resource.RLIMIT_NOFILE)
-resource.setrlimit(resource.RLIMIT_NOFILE, (min(most_files, 65536), most_files))
+allow_many_connections()
+Client.timeout = 60
 
 remember(Town(), orders=30_000 * SCALE)
 remember(Town(has_long_names=True), orders=4000 * SCALE)

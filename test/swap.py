@@ -3,9 +3,10 @@
 
 The order has to end up with one winner.
 """
-import contextlib, json, os, socket, subprocess, time
+import subprocess, time
+from harness import Client, run_broker, write_files
 
-PORT = int(os.environ["PORT"])
+CITY = {"places": ["square", "quay"], "seconds": [[0, 120], [120, 0]]}
 
 # The broker is started in run/.
 SWAPS = {
@@ -14,68 +15,26 @@ SWAPS = {
 }
 
 
-def token(name):
-    return f"{name}-0123456789abcdef"
-
-
-def write_files(folder):
-    os.makedirs(folder)
-    with open(f"{folder}/city.json", "w") as file:
-        json.dump({"places": ["square", "quay"], "seconds": [[0, 120], [120, 0]]}, file)
-    for path, names in [("couriers.txt", ["ann", "bo"]), ("restaurants.txt", ["luigi"])]:
-        with open(f"{folder}/{path}", "w") as file:
-            file.writelines(f"{name} 0 {token(name)}\n" for name in names)
-
-
-@contextlib.contextmanager
-def broker_in(folder):
-    flags = ["--city", "city.json", "--couriers", "couriers.txt", "--restaurants", "restaurants.txt"]
-    command = [os.environ["PROGRAM"], "--listen", f"127.0.0.1:{PORT}", "--wave-seconds", "3", *flags]
-    broker = subprocess.Popen(command, cwd=folder, stdout=subprocess.PIPE)
-    try:
-        assert broker.stdout.readline().startswith(b"listening on")
-        yield
-        broker.terminate()
-        assert broker.wait(30) == 0
-    finally:
-        broker.kill()
-
-
-def ask(stream, **request):
-    stream.write(json.dumps(request).encode() + b"\n")
-    stream.flush()
-    return json.loads(stream.readline())
-
-
-def sign_in(kind, name):
-    with socket.create_connection(("127.0.0.1", PORT), timeout=30) as connection:
-        stream = connection.makefile("rwb")
-    assert ask(stream, type=kind, token=token(name))["type"] == "welcome"
-    return stream
-
-
-def start_shift(name):
-    stream = sign_in("courier", name)
-    route = {"at": "square", "space": 1, "stops": []}
-    assert ask(stream, type="report", route=route) == {"type": "ok"}
-    return stream
-
-
 def claim_after_swap(top, swap):
-    write_files(f"{top}/run")
-    with broker_in(f"{top}/run"), start_shift("ann") as ann, sign_in("restaurant", "luigi") as luigi:
+    write_files(CITY, ["ann", "bo"], folder=f"{top}/run")
+    with run_broker("--wave-seconds=3", cwd=f"{top}/run"):
+        ann, luigi = Client.start_shift("ann"), Client.sign_in("restaurant", "luigi")
         times = {"ready_at": int(time.time()) + 100, "deliver_by": int(time.time()) + 3600}
         delivery = {"from": "square", "to": "quay", "size": 1, **times}
-        assert ask(luigi, type="publish", id="1", delivery=delivery)["type"] == "open"
-        assert json.loads(ann.readline())["type"] == "offer"
+        assert luigi.ask(type="publish", id="1", delivery=delivery)["type"] == "open"
+        assert ann.receive()["type"] == "offer"
         subprocess.run(swap, shell=True, cwd=top, check=True)
-        reply = ask(ann, type="claim", order="luigi/1")
+        reply = ann.ask(type="claim", order="luigi/1")
         assert reply == {"type": "error", "reason": "down"}, (swap, reply)
         time.sleep(2)
+        ann.close()
+        luigi.close()
 
-    with broker_in(f"{top}/run"), start_shift("bo") as bo:
-        assert json.loads(bo.readline())["type"] == "offer"
-        assert ask(bo, type="claim", order="luigi/1")["type"] == "won"
+    with run_broker("--wave-seconds=3", cwd=f"{top}/run"):
+        bo = Client.start_shift("bo")
+        assert bo.receive()["type"] == "offer"
+        assert bo.ask(type="claim", order="luigi/1")["type"] == "won"
+        bo.close()
 
 
 for top, swap in SWAPS.items():
