@@ -2,7 +2,7 @@
 
 `stet test --scripts` sets PROGRAM and PORT. This file has no #! line, so it isn't run as a script.
 """
-import contextlib, json, os, resource, socket, subprocess
+import asyncio, contextlib, json, os, resource, socket, subprocess
 
 HOST, PORT = "127.0.0.1", int(os.environ["PORT"])
 FILE_FLAGS = ["--city=city.json", "--couriers=couriers.txt", "--restaurants=restaurants.txt"]
@@ -93,3 +93,31 @@ class Client:
 
     def close(self):
         self.stream.close()
+
+
+class AsyncClient:
+    """The same, for a script that has to read hundreds of connections at once."""
+
+    def __init__(self, name, reader, writer):
+        self.name, self.reader, self.writer = name, reader, writer
+
+    @classmethod
+    async def sign_in(cls, kind, name):
+        client = cls(name, *await asyncio.open_connection(HOST, PORT))
+        reply = await client.ask(type=kind, token=token(name))
+        assert reply["type"] == "welcome", reply
+        return client
+
+    @classmethod
+    async def start_shift(cls, name, route=IDLE_ROUTE):
+        client = await cls.sign_in("courier", name)
+        reply = await client.ask(type="report", route=route)
+        assert reply == {"type": "ok"}, reply
+        return client
+
+    async def ask(self, **request):
+        self.writer.write(line_of(request))
+        return await self.receive()
+
+    async def receive(self):
+        return json.loads(await self.reader.readline())

@@ -4,9 +4,9 @@
 However the offers pile up, it may turn orders away and hold waves back. But it has to go on
 answering, expire the orders that it took, and then take new ones.
 """
-import asyncio, json, os, subprocess, time
+import asyncio, time
+from harness import ONE_PLACE, AsyncClient, run_broker, write_files
 
-PORT = int(os.environ["PORT"])
 COURIERS = [f"courier-{n}" for n in range(200)]
 SECONDS_OPEN = {"early": 15, "late": 15, "rescheduled": 10}
 
@@ -15,41 +15,13 @@ SECONDS_OPEN = {"early": 15, "late": 15, "rescheduled": 10}
 FLOODS = [(200, "early"), (20, "early"), (200, "late"), (200, "rescheduled")]
 
 
-def token(name):
-    return f"{name}-0123456789abcdef"
-
-
-def write_files():
-    with open("city.json", "w") as file:
-        json.dump({"places": ["square"], "seconds": [[0]]}, file)
-    for path, names in [("couriers.txt", COURIERS), ("restaurants.txt", ["luigi"])]:
-        with open(path, "w") as file:
-            file.writelines(f"{name} 0 {token(name)}\n" for name in names)
-
-
-class Client:
-    async def sign_in(self, kind, name):
-        self.reader, self.writer = await asyncio.open_connection("127.0.0.1", PORT)
-        assert (await self.ask(type=kind, token=token(name)))["type"] == "welcome"
-        return self
-
-    async def ask(self, **request):
-        self.writer.write(json.dumps(request).encode() + b"\n")
-        return await self.receive()
-
-    async def receive(self):
-        return json.loads(await self.reader.readline())
-
-    async def ignore_offers(self):
-        while await self.reader.read(1 << 16):
-            pass
+async def ignore_offers(client):
+    while await client.reader.read(1 << 16):
+        pass
 
 
 async def start_shift(name):
-    client = await Client().sign_in("courier", name)
-    route = {"at": "square", "space": 1, "stops": []}
-    assert await client.ask(type="report", route=route) == {"type": "ok"}
-    return asyncio.create_task(client.ignore_offers())
+    return asyncio.create_task(ignore_offers(await AsyncClient.start_shift(name)))
 
 
 async def start_shifts():
@@ -71,8 +43,8 @@ async def bring_forward(till, orders, until):
 
 async def flood(arrival):
     shifts = await start_shifts() if arrival != "late" else []
-    kitchen = await Client().sign_in("restaurant", "luigi")
-    till = await Client().sign_in("restaurant", "luigi")
+    kitchen = await AsyncClient.sign_in("restaurant", "luigi")
+    till = await AsyncClient.sign_in("restaurant", "luigi")
 
     deadline, taken = int(time.time()) + SECONDS_OPEN[arrival], set()
     ready_at = deadline if arrival == "rescheduled" else None
@@ -94,34 +66,18 @@ async def flood(arrival):
         assert outcome["type"] == "expired", outcome
         taken.remove(outcome["order"])
 
-    till = await Client().sign_in("restaurant", "luigi")
+    till = await AsyncClient.sign_in("restaurant", "luigi")
     assert await till.ask(**order("new", deadline + 3600)) == {"type": "open", "order": "luigi/new"}
     assert not any(shift.done() for shift in shifts)
     for shift in shifts:
         shift.cancel()
 
 
-def run_broker(wave_size, arrival):
-    flags = ["--city", "city.json", "--couriers", "couriers.txt", "--restaurants", "restaurants.txt"]
-    flags += ["--data", f"data-{wave_size}-{arrival}", "--wave-size", str(wave_size)]
-    flags += ["--lead-seconds", "0"]
-    broker = subprocess.Popen(
-        [os.environ["PROGRAM"], "--listen", f"127.0.0.1:{PORT}", *flags, "--wave-seconds", "1"],
-        stdout=subprocess.PIPE,
-        stderr=open("log.txt", "w"),
-        env={**os.environ, "STET_MEMORY": "48M"},
-    )
-    try:
-        assert broker.stdout.readline().startswith(b"listening on")
-        asyncio.run(asyncio.wait_for(flood(arrival), 90))
-        broker.terminate()
-        assert broker.wait(30) == 0
-        log = open("log.txt").read()
-        assert "task stopped" not in log and "timed changes failed" not in log, log[:2000]
-    finally:
-        broker.kill()
-
-
-write_files()
+write_files(ONE_PLACE, COURIERS)
 for wave_size, arrival in FLOODS:
-    run_broker(wave_size, arrival)
+    flags = [f"--data=data-{wave_size}-{arrival}", f"--wave-size={wave_size}"]
+    flags += ["--wave-seconds=1", "--lead-seconds=0"]
+    with run_broker(*flags, megabytes=48, stderr=open("log.txt", "w")):
+        asyncio.run(asyncio.wait_for(flood(arrival), 90))
+    log = open("log.txt").read()
+    assert "task stopped" not in log and "timed changes failed" not in log, log[:2000]

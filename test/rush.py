@@ -7,29 +7,17 @@ orders and half of the stops have a ready time, and those orders are rescheduled
 
 Usage: rush.py [COURIERS [STOPS [SECONDS_BEFORE_CLAIMS]]], with PROGRAM and PORT set.
 """
-import asyncio, collections, json, os, random, resource, subprocess, sys, time
+import asyncio, collections, json, random, sys, time
+from harness import AsyncClient, allow_many_connections, run_broker, write_files
 
 arguments = [int(word) for word in sys.argv[1:]]
 COURIERS, STOPS, PAUSE = arguments + [400, 62, 0][len(arguments):]
 ORDERS = 1000
-PORT = int(os.environ["PORT"])
 
 rng = random.Random(1)
 places = [f"place-{n}" for n in range(300)]
 seconds = {a: {b: rng.randrange(30, 600) for b in places} for a in places}
 couriers = [f"courier-{n}" for n in range(COURIERS)]
-
-
-def token(name):
-    return f"{name}-0123456789abcdef"
-
-
-def write_files():
-    with open("city.json", "w") as file:
-        json.dump({"places": places, "seconds": [list(seconds[a].values()) for a in places]}, file)
-    for path, names in [("couriers.txt", couriers), ("restaurants.txt", ["luigi"])]:
-        with open(path, "w") as file:
-            file.writelines(f"{name} 0 {token(name)}\n" for name in names)
 
 
 def check_route(route, start):
@@ -41,15 +29,13 @@ def check_route(route, start):
         assert space >= 0 and now <= stop["by"], route
 
 
-class Client:
-    def __init__(self, name):
-        self.name, self.offers, self.outcomes = name, set(), {}
-        self.replies = asyncio.Queue()
+class App(AsyncClient):
+    """Keeps track of the offers or the winners that it has been told of."""
 
-    async def sign_in(self, kind):
-        self.reader, self.writer = await asyncio.open_connection("127.0.0.1", PORT)
+    def __init__(self, *connection):
+        super().__init__(*connection)
+        self.offers, self.outcomes, self.replies = set(), {}, asyncio.Queue()
         self.listener = asyncio.create_task(self.listen())
-        assert (await self.ask(type=kind, token=token(self.name)))["type"] == "welcome"
 
     async def listen(self):
         while line := await self.reader.readline():
@@ -65,20 +51,16 @@ class Client:
                     self.offers.remove(message["order"])
                 self.replies.put_nowait(message)
 
-    async def ask(self, **request):
-        self.writer.write(json.dumps(request).encode() + b"\n")
+    async def receive(self):
         return await self.replies.get()
 
 
 async def start_shift(name, deadline):
-    client = Client(name)
-    await client.sign_in("courier")
     stops = [{"place": rng.choice(places), "load": 0, "by": deadline} for _ in range(STOPS)]
     for stop in stops[::2]:
         stop["ready_at"] = int(time.time()) + rng.randrange(20000)
     route = {"at": rng.choice(places), "space": 4, "stops": stops}
-    assert await client.ask(type="report", route=route) == {"type": "ok"}
-    return client
+    return await App.start_shift(name, route)
 
 
 async def claim_all(client, winners, ready_times):
@@ -102,8 +84,7 @@ async def until(condition):
 async def rush():
     deadline = int(time.time()) + 86400
     clients = [await start_shift(name, deadline) for name in couriers]
-    luigi = Client("luigi")
-    await luigi.sign_in("restaurant")
+    luigi = await App.sign_in("restaurant", "luigi")
 
     began = time.time()
     for n in range(ORDERS + 1):
@@ -139,20 +120,7 @@ async def rush():
     assert not any(client.listener.done() for client in clients + [luigi])
 
 
-def main():
-    _, most_files = resource.getrlimit(resource.RLIMIT_NOFILE)
-    resource.setrlimit(resource.RLIMIT_NOFILE, (min(most_files, 65536), most_files))
-    write_files()
-    flags = ["--city", "city.json", "--couriers", "couriers.txt", "--restaurants", "restaurants.txt"]
-    command = [os.environ["PROGRAM"], "--listen", f"127.0.0.1:{PORT}", *flags]
-    broker = subprocess.Popen(command, stdout=subprocess.PIPE)
-    try:
-        assert broker.stdout.readline().startswith(b"listening on")
-        asyncio.run(asyncio.wait_for(rush(), 240))
-        broker.terminate()
-        assert broker.wait(30) == 0
-    finally:
-        broker.kill()
-
-
-main()
+allow_many_connections()
+write_files({"places": places, "seconds": [list(seconds[a].values()) for a in places]}, couriers)
+with run_broker():
+    asyncio.run(asyncio.wait_for(rush(), 240))
