@@ -140,9 +140,9 @@ The present time is rounded up to a whole second. So a claim made part of the wa
 
 **Of each request:**
 - A claim with a `max_detour` either leaves the courier's route alone, or adds no more than that to it, in riding and the wait for that food together.
-- A claim on the courier's newest connection wins just when they hold an offer that they can still safely take within any limit that it gives, or have already won that order. It gets `detour_too_long` just when the limit is all that stops it. A claim that loses changes nothing.
+- A claim on the connection that's signed in wins just when they hold an offer that they can still safely take within any limit that it gives, or have already won that order. It gets `detour_too_long` just when the limit is all that stops it. A claim that loses changes nothing.
 - A claim that's made by `claim_by`, with no limit or one of at least the offered detour, wins with no more than that detour, unless the offer has ended or been replaced. A report, a reschedule or another win can replace it before the courier has seen the new terms. If the order has a `ready_at` and the clock has gone back to before the offer was made, the claim may need a longer detour, but only its limit can stop it.
-- A report with the wrong `wins` is refused. One with the right count, on the newest connection and inside the city, replaces the route.
+- A report with the wrong `wins` is refused. One with the right count, on the connection that's signed in and inside the city, replaces the route.
 - A courier's sign-in gets `replaced` just when a later connection of theirs is signed in, and then it changes nothing. Nor does the end of any connection but the one that's signed in.
 - Any other sign-in or sign-out clears the courier's route. Apart from that, only their own report or win changes it, and no wave, reschedule, expiry or renewal does.
 - A courier can decline any order that the broker remembers and they haven't won.

@@ -5,10 +5,10 @@ import server/rules
 import server/saved_state
 import ./clock { Time }
 import ./couriers { Courier }
-import ./data_folder { Data }
+import ./data_folder { DataFolder }
 import ./insertion
 import ./orders { OrderId }
-import ./presence { Presence }
+import ./shift_guard { ShiftGuard }
 import ./protocol { CourierRequest, Message, Welcome }
 import ./refusal { Refusal }
 import ./screen { Screen }
@@ -20,8 +20,8 @@ pub fn serve(
   session: Session,
   showing: [OrderId],
 ) {
-  here = Presence(Courier { name, session })
-  courier = here.courier
+  guard = ShiftGuard(Courier { name, session })
+  courier = guard.courier
   record = database.change(rules.no_caller(), (state, tx) => {
     couriers.sign_in(edit state, courier, clock.time_of(tx.now))
     state.records.get(name)
@@ -62,10 +62,10 @@ fn catch_up(edit screen: Screen, courier: Courier, now: Time) -> List<Message> {
 fn respond(courier: Courier, request: CourierRequest) -> Message {
   // A report is the only request that isn't saved.
   claim before saved_state.Database.change(_, _, _) {
-    request is :report(_) or Data.check returned _
+    request is :report(_) or DataFolder.fail_if_swapped returned _
   }
 
-  if request is not :report(_) { Data.check() }
+  if request is not :report(_) { DataFolder.fail_if_swapped() }
   database.change(rules.no_caller(), (state, tx) => {
     carry_out(edit state, courier, request, clock.time_of(tx.now))
   })

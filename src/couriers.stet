@@ -65,7 +65,7 @@ pub fn is_signed_in(state: State, courier: Courier) -> Bool {
   state.shifts.read(courier.name, shift => shift.session == courier.session) == true
 }
 
-// This connection is the courier's newest.
+// The courier is signed in on this connection. A later one may be open, and not signed in yet.
 spec fn is_current(state: State, courier: Courier) -> Bool {
   state.shifts.row(courier.name)?.session == courier.session
 }

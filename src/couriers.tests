@@ -121,7 +121,8 @@ fn Trial.reschedule_order(edit self, edit rng: random.Rng, id: OrderId) {
 
 type TimedJob = renew(Name, OrderId) | advance(OrderId)
 
-// The timer's two loops run side by side, so their jobs may come in any order.
+// The timer's three loops run side by side, so their jobs may come in any order. The one that ends
+// shifts has nothing to do here, since no sign-out fails.
 fn Trial.run_timer(edit self, edit rng: random.Rng) {
   now = Time(@model.now)
   var jobs = @state.lapsed_offers(now).map(key => TimedJob.renew(key.0, key.1))

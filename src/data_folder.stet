@@ -4,9 +4,9 @@
 import error
 import io
 
-pub shared port Data = DataFolder { check }
+pub shared port DataFolder = WatchedFolder { fail_if_swapped }
 
-pub type DataFolder {
+pub type WatchedFolder {
   path: Path,
   opened: Journal,  // where the store's journal was when it was opened
 
@@ -19,12 +19,12 @@ pub type DataFolder {
 data Journal { real_path: Text, files: List<(Int, Int)?> }
 
 // Call this as soon as the store has been opened there.
-pub fn DataFolder.new(path: Path) -> DataFolder {
-  DataFolder { path, opened: journal_in(path), spare: io.Folder.open_to_read(path) }
+pub fn WatchedFolder.new(path: Path) -> WatchedFolder {
+  WatchedFolder { path, opened: journal_in(path), spare: io.Folder.open_to_read(path) }
 }
 
 // Fails unless a restart would read what the store saves now.
-fn DataFolder.check(edit self) fails error.Error {
+fn WatchedFolder.fail_if_swapped(edit self) fails error.Error {
   @spare = none
   found = journal_in(@path) catch e { fail e.error() }
   @spare = io.Folder.open_to_read(@path) catch e { fail e.error() }
@@ -33,6 +33,8 @@ fn DataFolder.check(edit self) fails error.Error {
   }
 }
 
+// These names are the store's own, so check them after each upgrade of the toolchain. If they
+// change, nothing here fails: it just stops noticing swapped files.
 fn journal_in(folder: Path) -> Journal {
   files = [io.stat("{folder}/state.0"), io.stat("{folder}/state.1")]
   Journal {

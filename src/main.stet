@@ -11,11 +11,11 @@ import server/config
 import server/listener
 import server/rules
 import server/saved_state
-import ./arrivals { Arrivals, Lobby }
+import ./session_numbers { SessionNumbers, SessionCounter }
 import ./city { City, CityFile }
-import ./data_folder { Data, DataFolder }
+import ./data_folder { DataFolder, WatchedFolder }
 import ./dispatch { Setup }
-import ./presence { Connected, Sessions }
+import ./shift_guard { OpenSessions, OpenSessionSet }
 import ./state { State, database }
 import ./talk
 import ./timer
@@ -32,6 +32,8 @@ data Options is cli.Cli {
   lead_seconds: LeadSeconds = 600,  // how long before an order is ready its first wave is
 }
 
+// Of a courier's connections, the one that arrived later counts. `listener.serve` can start their
+// handlers out of order after a stall, so this has its own accept step, which numbers each one.
 fn run_listener(address: net.Address, setup: Setup, members: talk.Members) {
   _serving = serving.begin()
   socket = net.listen(address.host, address.port)
@@ -42,7 +44,7 @@ fn run_listener(address: net.Address, setup: Setup, members: talk.Members) {
     talk.options,
     () => {
       accepted = Net.accept(socket)
-      if accepted is :ok(client) { Arrivals.enter(client.id()) }
+      if accepted is :ok(client) { SessionNumbers.assign(client.id()) }
       accepted
     },
     connection => talk.handle_connection(edit connection, setup, members),
@@ -74,9 +76,9 @@ fn main() {
 
   data: Path = options.data?.path() else "data"
   with saved_state.Store = database.open_in(data),
-      Data = DataFolder(data),
-      Arrivals = Lobby(),
-      Connected = Sessions() {
+      DataFolder = WatchedFolder(data),
+      SessionNumbers = SessionCounter(),
+      OpenSessions = OpenSessionSet() {
     database.change(rules.no_caller(), (state, tx) => {
       tx.allow_when_full()
       state.set_city(city)

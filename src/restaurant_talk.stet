@@ -5,7 +5,7 @@ import server/listener
 import server/rules
 import server/saved_state
 import ./clock
-import ./data_folder { Data }
+import ./data_folder { DataFolder }
 import ./dispatch { Setup }
 import ./memory
 import ./orders
@@ -43,7 +43,7 @@ fn catch_up(name: Str, edit told: Size) -> List<Message> {
 
 fn respond(setup: Setup, name: Str, request: RestaurantRequest) -> Message {
   claim if succeeds { result.pushed() is none }
-  claim before saved_state.Database.change(_, _, _) { Data.check returned _ }
+  claim before saved_state.Database.change(_, _, _) { DataFolder.fail_if_swapped returned _ }
 
   match request {
     :publish(order) => {
@@ -52,7 +52,7 @@ fn respond(setup: Setup, name: Str, request: RestaurantRequest) -> Message {
         fail error.new(507, "there's no memory for more offers")
       }
 
-      Data.check()
+      DataFolder.fail_if_swapped()
       status = database.change(rules.no_caller(), (state, tx) => {
         dispatch.publish(edit state, setup, name, order.id, order.delivery, clock.time_of(tx.now))
       })
@@ -62,7 +62,7 @@ fn respond(setup: Setup, name: Str, request: RestaurantRequest) -> Message {
     :reschedule(wanted) => {
       id = orders.order_id(name, wanted.id)
       has_room = memory.has_room_for_offers()
-      Data.check()
+      DataFolder.fail_if_swapped()
       status = database.change(rules.no_caller(), (state, tx) => {
         now = clock.time_of(tx.now)
         dispatch.reschedule(edit state, setup, id, wanted.ready_at, now, wanted.sequence, has_room)

@@ -5,7 +5,7 @@ import net
 import server/auth_throttle
 import server/config
 import server/listener
-import ./arrivals
+import ./session_numbers
 import ./courier_talk
 import ./dispatch { Setup }
 import ./orders { Name }
@@ -40,7 +40,7 @@ pub fn handle_connection(edit connection: listener.Connection, setup: Setup, mem
 }
 
 fn sign_in_and_serve(edit connection: listener.Connection, setup: Setup, members: Members) {
-  session = arrivals.session_of(connection.socket)
+  session = session_numbers.session_of(connection.socket)
   connection.mark_idle()
   match json.decode_strict<SignIn>(connection.read_line(protocol.max_line_size)) {
     :restaurant(hello) => {

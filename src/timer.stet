@@ -7,7 +7,7 @@ import ./couriers
 import ./dispatch { Setup }
 import ./memory
 import ./orders { OrderId }
-import ./presence
+import ./shift_guard
 import ./state { database, State }
 
 const tick = 250ms
@@ -30,7 +30,7 @@ pub fn run(setup: Setup) {
       (state, key, now) => dispatch.renew_offer(edit state, key.0, key.1, now),
     ),
     () => repeat(
-      (state, _) => presence.departed(state),
+      (state, _) => shift_guard.departed(state),
       (state, courier, _) => couriers.sign_out(edit state, courier),
     ),
   )

@@ -70,7 +70,7 @@ test "a token is never sent back, logged or saved, even with a request that's re
 
 // ## A courier's connections
 
-test "a courier's newest connection takes over from the old one" {
+test "a sign-in on a later connection takes over from the earlier one" {
   run_broker(street, ["--wave-size=2"], () => {
     start_shift("ann", "a")
     expect sign_in("new phone", "ann") == ["\{'type':'welcome','name':'ann','wins':0}"]

@@ -4,27 +4,27 @@ import server/rules
 import ./couriers { Courier }
 import ./state { database, Session, State }
 
-pub shared port Connected = Sessions { add, remove, has }
+pub shared port OpenSessions = OpenSessionSet { add, remove, has }
 
-pub type Sessions { open: Set<Session> = Set() }
+pub type OpenSessionSet { open: Set<Session> = Set() }
 
-pub fn Sessions.new() -> Sessions { Sessions {} }
+pub fn OpenSessionSet.new() -> OpenSessionSet { OpenSessionSet {} }
 
-fn Sessions.add(edit self, session: Session) { @open.add(session) }
-fn Sessions.remove(edit self, session: Session) { @open.swap_remove(session) }
-fn Sessions.has(self, session: Session) -> Bool { @open.has(session) }
+fn OpenSessionSet.add(edit self, session: Session) { @open.add(session) }
+fn OpenSessionSet.remove(edit self, session: Session) { @open.swap_remove(session) }
+fn OpenSessionSet.has(self, session: Session) -> Bool { @open.has(session) }
 
 // However the connection ends, even in a panic, this is dropped and the shift ends.
-pub unique type Presence { pub readonly courier: Courier } cleanup leave(courier)
+pub unique type ShiftGuard { pub readonly courier: Courier } cleanup leave(courier)
 
-pub fn Presence.new(courier: Courier) -> Presence {
-  presence = Presence { courier }
-  Connected.add(courier.session)
-  presence
+pub fn ShiftGuard.new(courier: Courier) -> ShiftGuard {
+  guard = ShiftGuard { courier }
+  OpenSessions.add(courier.session)
+  guard
 }
 
 fn leave(courier: Courier) {
-  Connected.remove(courier.session)
+  OpenSessions.remove(courier.session)
   database.change(rules.no_caller(), (state, tx) => {
     tx.allow_when_full()
     couriers.sign_out(edit state, courier)
@@ -38,7 +38,7 @@ pub fn departed(state: State) -> List<Courier> {
   var found = List<Courier>()
   for row in state.shifts.all() {
     session = row.read(shift => shift.session)
-    if not Connected.has(session) { found.push(Courier { name: row.key(), session }) }
+    if not OpenSessions.has(session) { found.push(Courier { name: row.key(), session }) }
   }
 
   found
