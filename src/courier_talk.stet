@@ -86,16 +86,8 @@ fn carry_out(edit state: State, courier: Courier, request: CourierRequest, now: 
     }
   }
 
-  // However it ends, a claim with a limit leaves the route alone, or adds no more than that to it.
-  claim if request is :claim(wanted)
-      and wanted.max_detour is some(limit)
-      and old state.shifts.row(courier.name)?.route is some(before) {
-    state.shifts.row(courier.name)?.route is some(after)
-      and (after == before
-        or (state.city_row() is some(city) and insertion.added_time(city, before, after) <= limit))
-  }
-
-  // That's so even with the wait for the food added to the riding.
+  // However it ends, a claim with a limit leaves the route alone, or adds no more than that to it,
+  // in riding and the wait for the food together.
   claim if request is :claim(wanted)
       and wanted.max_detour is some(limit)
       and old state.shifts.row(courier.name)?.route is some(before) {

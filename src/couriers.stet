@@ -142,7 +142,6 @@ pub fn claim_order(
       and state.city_row() is some(city)
       and old state.shifts.row(courier.name)?.route is some(before)
       and state.shifts.row(courier.name)?.route is some(after)
-      and insertion.added_time(city, before, after) <= terms.detour
       and insertion.is_within(city, before, after, wanted.delivery, now, limit: terms.detour)
   }
 
@@ -168,7 +167,7 @@ pub fn claim_order(
 
   // A new win adds the order to the winner's route, which still works if they set out now, and is
   // within any limit.
-  claim if succeeds and old state.is_open(id) {
+  claim if succeeds and was_open {
     old state.shifts.row(courier.name)?.route is some(before)
       and state.shifts.row(courier.name)?.route is some(after)
       and state.records.row(courier.name)?.route == after
@@ -181,7 +180,7 @@ pub fn claim_order(
   }
 
   // Nobody is left holding an offer for it.
-  claim if succeeds and old state.is_open(id) {
+  claim if succeeds and was_open {
     every other: Name { state.offers.row((other, id)) is none }
   }
 
@@ -216,7 +215,6 @@ pub fn decline(edit state: State, courier: Courier, id: OrderId) {
   claim succeeds
     == (is_current(old state, courier) and status is not none and status != :won(courier.name))
   claim if succeeds { state.declines.row((id, courier.name)) is not none }
-  claim if succeeds { not state.may_ask(courier.name, id) }
   claim identical(state.shifts, old state.shifts)
   claim if succeeds and old state.offers_fit() { state.offers_fit() }
 

@@ -372,10 +372,8 @@ pub fn State.city(self) -> Frozen<City> {
   @cities.get(only_row) else panic("the city is set before anything else is done")
 }
 
-pub fn State.is_open(self, id: OrderId) -> Bool { @orders.get(id)?.status is some(:open) }
-
 pub fn State.may_ask(self, name: Name, id: OrderId) -> Bool {
-  @is_open(id) and not @declines.has((id, name))
+  @orders.get(id)?.status is some(:open) and not @declines.has((id, name))
 }
 
 pub fn State.count_holders(self, id: OrderId) -> Int {
