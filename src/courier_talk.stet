@@ -8,10 +8,10 @@ import ./couriers { Courier }
 import ./data_folder { DataFolder }
 import ./insertion
 import ./orders { OrderId }
-import ./shift_guard { ShiftGuard }
 import ./protocol { CourierRequest, Message, Welcome }
 import ./refusal { Refusal }
 import ./screen { Screen }
+import ./shift_guard { ShiftGuard }
 import ./state { Session, database, State }
 
 pub fn serve(

@@ -2,6 +2,7 @@
 // fails. None of them waits or reads the clock.
 import ./clock { Time }
 import ./dispatch
+import ./offers { end_offers_held_by, review_offers }
 import ./insertion
 import ./orders { Name, OrderId }
 import ./refusal { Refusal }
@@ -33,7 +34,7 @@ pub fn sign_in(edit state: State, courier: Courier, now: Time) {
     fail Refusal.replaced
   }
 
-  drop_offers(edit state, courier.name)
+  end_offers_held_by(edit state, courier.name)
   state.shifts.put(courier.name, Shift { session: courier.session, waiting_since: now })
 }
 
@@ -49,16 +50,8 @@ pub fn sign_out(edit state: State, courier: Courier) {
   claim if old state.offers_fit() { state.offers_fit() }
 
   if not is_signed_in(state, courier) { return }
-  drop_offers(edit state, courier.name)
+  end_offers_held_by(edit state, courier.name)
   state.shifts.remove(courier.name)
-}
-
-fn drop_offers(edit state: State, name: Name) {
-  claim every key: (Name, OrderId) {
-    state.offers.row(key) == if key.0 == name { none } else { old state.offers.row(key) }
-  }
-
-  state.remove_offers(state.offers.all().under(name).keys())
 }
 
 pub fn is_signed_in(state: State, courier: Courier) -> Bool {
@@ -100,7 +93,7 @@ pub fn report(edit state: State, courier: Courier, wins: Size, route: Route, now
   if wins != state.win_count(courier.name) { fail Refusal.stale_route }
   if not route.is_in(state.city()) { fail Refusal.unknown_place }
   state.shifts.put(courier.name, Shift { ..shift, route })
-  dispatch.review_offers(edit state, courier.name, now)
+  review_offers(edit state, courier.name, now)
 }
 
 // The winner can claim again, which changes nothing, so they can retry if they got no reply.
@@ -205,7 +198,7 @@ pub fn claim_order(
   dispatch.close(edit state, id, :won(name))
   state.records.put(name, Record { wins: state.win_count(name) + 1, route: plan.route })
   state.shifts.put(name, Shift { ..shift, waiting_since: now, route: plan.route })
-  dispatch.review_offers(edit state, name, now)
+  review_offers(edit state, name, now)
 }
 
 // This doesn't need an offer, since the offer may have ended just before, and could come back.

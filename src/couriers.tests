@@ -2,12 +2,12 @@
 import random
 import server/saved_state
 import ./city { City, CityFile, Leg, Place }
-import ./dispatch { Setup }
 import ./model { Model }
 import ./orders { Delivery }
 import ./protocol { OfferDetails }
 import ./samples { stop }
 import ./screen { Screen }
+import ./waves { Setup }
 
 const names: List<Text> = ["ann", "bo", "cy", "di"]
 const places: List<Place> = ["a", "b", "c"]
@@ -130,7 +130,7 @@ fn Trial.run_timer(edit self, edit rng: random.Rng) {
   rng.shuffle(edit jobs)
   for job in jobs {
     expect change(edit @state, now, draft => match job {
-      :renew(name, id) => dispatch.renew_offer(edit draft, name, id, now)
+      :renew(name, id) => offers.renew_offer(edit draft, name, id, now)
       :advance(id) => dispatch.advance(edit draft, @setup, id, now)
     })
   }
@@ -245,7 +245,7 @@ test "an offer that has run out isn't withdrawn while the order fits elsewhere i
   expect screen.catch_up(state, 0) is [:offer(first)] and first.claim_by == 20
 
   expect screen.catch_up(state, 21) == []
-  dispatch.renew_offer(edit state, "ann", "luigi/1", 21)
+  offers.renew_offer(edit state, "ann", "luigi/1", 21)
   expect screen.catch_up(state, 21) is [:offer(second)] and second.claim_by == 40
 }
 
@@ -261,7 +261,7 @@ test "an offer that was renewed before the timer got to it isn't sent again as i
 
   report(edit state, ann, 0, Route { at: "c", space: 1, stops: [] }, 21)
   expect screen.catch_up(state, 21) is [:offer(renewed)] and renewed.wait == 279
-  dispatch.renew_offer(edit state, "ann", "luigi/1", 22)
+  offers.renew_offer(edit state, "ann", "luigi/1", 22)
   expect screen.catch_up(state, 22) == []
 }
 

@@ -11,15 +11,14 @@ import server/config
 import server/listener
 import server/rules
 import server/saved_state
-import ./session_numbers { SessionNumbers, SessionCounter }
 import ./city { City, CityFile }
 import ./data_folder { DataFolder, WatchedFolder }
-import ./dispatch { Setup }
+import ./session_numbers { SessionNumbers, SessionCounter }
 import ./shift_guard { OpenSessions, OpenSessionSet }
 import ./state { State, database }
 import ./talk
 import ./timer
-import ./waves { LeadSeconds, WaveSeconds, WaveSize }
+import ./waves { LeadSeconds, Setup, WaveSeconds, WaveSize }
 
 data Options is cli.Cli {
   listen: net.Address,              // where clients connect

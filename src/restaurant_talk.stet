@@ -6,12 +6,13 @@ import server/rules
 import server/saved_state
 import ./clock
 import ./data_folder { DataFolder }
-import ./dispatch { Setup }
+import ./dispatch
 import ./memory
 import ./orders
 import ./protocol { Message, RestaurantRequest, Welcome }
 import ./refusal { Refusal }
 import ./state { database }
+import ./waves { Setup }
 
 pub fn serve(edit connection: listener.Connection, setup: Setup, name: Str) {
   var told = database.state().outcome_count(name)

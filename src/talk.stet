@@ -5,13 +5,13 @@ import net
 import server/auth_throttle
 import server/config
 import server/listener
-import ./session_numbers
 import ./courier_talk
-import ./dispatch { Setup }
 import ./orders { Name }
 import ./protocol { SignIn }
 import ./refusal { Refusal }
 import ./restaurant_talk
+import ./session_numbers
+import ./waves { Setup }
 
 pub const options: listener.Options = listener.Options {
   shutdown_timeout: 4s,

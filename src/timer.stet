@@ -4,11 +4,13 @@ import tasks
 import server/rules
 import ./clock { Time }
 import ./couriers
-import ./dispatch { Setup }
+import ./dispatch
 import ./memory
+import ./offers
 import ./orders { OrderId }
 import ./shift_guard
 import ./state { database, State }
+import ./waves { Setup }
 
 const tick = 250ms
 const pause_after_failure = 2s
@@ -27,7 +29,7 @@ pub fn run(setup: Setup) {
     ),
     () => repeat(
       (state, now) => state.lapsed_offers(now),
-      (state, key, now) => dispatch.renew_offer(edit state, key.0, key.1, now),
+      (state, key, now) => offers.renew_offer(edit state, key.0, key.1, now),
     ),
     () => repeat(
       (state, _) => shift_guard.departed(state),

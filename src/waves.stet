@@ -1,10 +1,13 @@
-// Chooses who is in a wave.
+// The operator's settings for waves, and who is chosen for one.
 import ./clock { Time }
 import ./orders { Name }
 
 pub type WaveSize = Int where 1 <= it <= 1_000_000
 pub type WaveSeconds = Int where 1 <= it <= 86_400
 pub type LeadSeconds = Int where 0 <= it <= 86_400
+
+// What the operator chose at startup.
+pub data Setup { wave_size: WaveSize, wave_seconds: WaveSeconds, lead_seconds: LeadSeconds }
 
 // A courier whom the order fits.
 pub data Candidate { name: Name, detour: Int, waiting_since: Time }
