@@ -94,9 +94,7 @@ pub fn publish(
     fail Refusal.too_many_orders
   }
 
-  first_wave = (delivery.ready_at else now) - setup.lead_seconds
-  state.orders.insert(id, Order { restaurant, delivery, next_wave: first_wave })
-  if first_wave <= now { send_wave(edit state, setup, id, now) }
+  start_waves(edit state, setup, id, Order { restaurant, delivery, next_wave: now }, now)
   :open
 }
 
@@ -202,19 +200,33 @@ pub fn reschedule(
   if sequence is not none and not is_newest { fail Refusal.superseded }
   if ready_at > order.delivery.deliver_by { fail Refusal.ready_too_late }
 
-  first_wave = ready_at - setup.lead_seconds
-  state.orders.put(id, Order {
+  revised = Order {
     ..order,
     delivery: Delivery { ..order.delivery, ready_at },
-    audience: 0,
-    next_wave: first_wave,
     revision: order.revision + 1,
     sequence: sequence else order.sequence,
-  })
+  }
 
   end_offers_for(edit state, id)
-  if first_wave <= now and has_room { send_wave(edit state, setup, id, now) }
+  start_waves(edit state, setup, id, revised, now, has_room)
   :open
+}
+
+// Saves an order with no audience, and with its first wave set for the lead time before it's ready.
+// That wave is made now if it can be, and is otherwise left to the timer.
+fn start_waves(
+  edit state: State,
+  setup: Setup,
+  id: OrderId,
+  take order: Order,
+  now: Time,
+  has_room: Bool = true,
+) {
+  proved require order.status is :open
+
+  first_wave = (order.delivery.ready_at else now) - setup.lead_seconds
+  state.orders.put(id, Order { ..order, audience: 0, next_wave: first_wave })
+  if first_wave <= now and has_room { send_wave(edit state, setup, id, now) }
 }
 
 // Does what's due for an order, if anything still is.
