@@ -1,4 +1,5 @@
 // Runs random shifts on both the broker and the model, and compares what the couriers see.
+import error
 import random
 import server/saved_state
 import ./city { City, CityFile, Leg, Place }
@@ -24,7 +25,7 @@ data Trial {
 }
 
 // Makes a change as the store does. Returns whether it was accepted.
-fn change(edit state: State, now: Time, apply: fn(edit State) fails Refusal) -> Bool {
+fn change(edit state: State, now: Time, apply: fn(edit State) fails Refusal | error.Error) -> Bool {
   var draft = copy state, tx = saved_state.fake_tx("", Moment.from_seconds(now))
   apply(edit draft) catch _ { return false }
   saved_state.run_rules(state, draft, edit tx)
@@ -101,7 +102,7 @@ fn Trial.publish_order(edit self, edit rng: random.Rng) {
   }
 
   is_accepted = change(edit @state, now, draft => {
-    _ = dispatch.publish(edit draft, @setup, "luigi", ticket, delivery, now)
+    _ = dispatch.publish(edit draft, @setup, "luigi", ticket, delivery, now, room: :enough)
   })
 
   expect is_accepted == @model.publish("luigi/{ticket}", delivery)
@@ -113,7 +114,15 @@ fn Trial.reschedule_order(edit self, edit rng: random.Rng, id: OrderId) {
   ready_at = repeated else Time(max(now - 3, 0) + rng.below(20))
   sequence = orders.Sequence.of(rng.below(6) - 2)  // A third of them have none.
   is_accepted = change(edit @state, now, draft => {
-    _ = dispatch.reschedule(edit draft, @setup, id, ready_at, now, sequence)
+    _ = dispatch.reschedule(
+      edit draft,
+      @setup,
+      id,
+      ready_at,
+      now,
+      room: :enough,
+      sequence: sequence,
+    )
   })
 
   expect is_accepted == @model.reschedule(id, ready_at, sequence)
@@ -131,7 +140,7 @@ fn Trial.run_timer(edit self, edit rng: random.Rng) {
   for job in jobs {
     expect change(edit @state, now, draft => match job {
       :renew(name, id) => offers.renew_offer(edit draft, name, id, now)
-      :advance(id) => dispatch.advance(edit draft, @setup, id, now)
+      :advance(id) => dispatch.advance(edit draft, @setup, id, now, room: :enough)
     })
   }
 
@@ -223,7 +232,7 @@ test "a claim is checked at its own time, even if the timer hasn't withdrawn the
   sign_in(edit state, ann, 0)
   report(edit state, ann, 0, Route { at: "a", space: 1, stops: [] }, 0)
   delivery = Delivery { from: "a", to: "b", size: 1, deliver_by: 100 }
-  _ = dispatch.publish(edit state, setup, "luigi", "1", delivery, 0)
+  _ = dispatch.publish(edit state, setup, "luigi", "1", delivery, 0, room: :enough)
 
   expect Screen("ann").is_behind(state, 40) and not Screen("ann").is_behind(state, 41)
   expect claim_order(edit state, ann, "luigi/1", 41) fails :no_longer_fits
@@ -241,7 +250,7 @@ test "an offer that has run out isn't withdrawn while the order fits elsewhere i
   // She has 20 seconds in which to set out for c, d and b, and 40 for c, b and d.
   report(edit state, ann, 0, Route { at: "c", space: 1, stops: [stop("b", 0, 200)] }, 0)
   delivery = Delivery { from: "c", to: "d", size: 1, deliver_by: 220 }
-  _ = dispatch.publish(edit state, setup, "luigi", "1", delivery, 0)
+  _ = dispatch.publish(edit state, setup, "luigi", "1", delivery, 0, room: :enough)
   expect screen.catch_up(state, 0) is [:offer(first)] and first.claim_by == 20
 
   expect screen.catch_up(state, 21) == []
@@ -256,7 +265,7 @@ test "an offer that was renewed before the timer got to it isn't sent again as i
   sign_in(edit state, ann, 0)
   report(edit state, ann, 0, Route { at: "c", space: 1, stops: [stop("b", 0, 80)] }, 0)
   delivery = Delivery { from: "c", to: "d", size: 1, deliver_by: 900, ready_at: 300 }
-  _ = dispatch.publish(edit state, setup, "luigi", "1", delivery, 0)
+  _ = dispatch.publish(edit state, setup, "luigi", "1", delivery, 0, room: :enough)
   expect state.lapsed_offers(21) == [("ann", "luigi/1")]
 
   report(edit state, ann, 0, Route { at: "c", space: 1, stops: [] }, 21)
@@ -275,11 +284,11 @@ test "a slow phone is told of a reschedule, even if the time has been changed ba
   }
 
   delivery = Delivery { from: "a", to: "b", size: 1, deliver_by: 900, ready_at: 300 }
-  _ = dispatch.publish(edit state, setup, "luigi", "1", delivery, 0)
-  dispatch.advance(edit state, setup, "luigi/1", 10)
+  _ = dispatch.publish(edit state, setup, "luigi", "1", delivery, 0, room: :enough)
+  dispatch.advance(edit state, setup, "luigi/1", 10, room: :enough)
   expect screen.catch_up(state, 10) is [:offer(_)]
 
-  _ = dispatch.reschedule(edit state, setup, "luigi/1", 400, 10)
-  _ = dispatch.reschedule(edit state, setup, "luigi/1", 300, 10)
+  _ = dispatch.reschedule(edit state, setup, "luigi/1", 400, 10, room: :enough)
+  _ = dispatch.reschedule(edit state, setup, "luigi/1", 300, 10, room: :enough)
   expect screen.catch_up(state, 10) is [:withdrawn(notice)] and notice.reason is :rescheduled
 }

@@ -1,6 +1,7 @@
 // An order's life, from publishing it to forgetting it. Each function edits a draft of the State,
 // which is discarded if the function fails. None of them waits or reads the clock.
 import ./clock { Time }
+import ./memory { Room }
 import ./offers { end_offers_for, is_widened, send_wave }
 import ./orders { Delivery, Name, Order, OrderId, Sequence, Status, Ticket }
 import ./refusal { Refusal }
@@ -23,12 +24,14 @@ pub fn publish(
   ticket: Ticket,
   delivery: Delivery,
   now: Time,
+  room: Room,
 ) -> Status {
   spec named = orders.order_id(restaurant, ticket)
 
-  // A new order is accepted if it's in the city, is due within a day, is ready by then, and is
-  // within the quotas.
+  // A new order is accepted if it's in the city, is due within a day, is ready by then, is
+  // within the quotas, and there's room for its offers.
   claim if old state.orders.row(named) is none
+      and room is :enough
       and old state.knows(delivery.from)
       and old state.knows(delivery.to)
       and now <= delivery.deliver_by <= now + 86_400
@@ -43,6 +46,8 @@ pub fn publish(
       and ready_at > delivery.deliver_by {
     fails
   }
+
+  claim if old state.orders.row(named) is none and room is :short { fails }
 
   claim if succeeds {
     state.orders.row(named) is some(saved) and saved.delivery == delivery and saved.status == result
@@ -80,6 +85,7 @@ pub fn publish(
     return order.status
   }
 
+  room.admit_new_order()
   city = state.city()
   if not (city.has(delivery.from) and city.has(delivery.to)) { fail Refusal.unknown_place }
 
@@ -94,21 +100,21 @@ pub fn publish(
     fail Refusal.too_many_orders
   }
 
-  start_waves(edit state, setup, id, Order { restaurant, delivery, next_wave: now }, now)
+  start_waves(edit state, setup, id, Order { restaurant, delivery, next_wave: now }, now, room)
   :open
 }
 
 // Gives an order a new ready time, and starts its waves over. Those who declined it still aren't
-// asked. Sending the same time again can only raise the order's sequence. If there's no room for
-// more offers, the first wave is left to the timer. Returns the order's status.
+// asked. Sending the same time again can only raise the order's sequence. Returns the order's
+// status.
 pub fn reschedule(
   edit state: State,
   setup: Setup,
   id: OrderId,
   ready_at: Time,
   now: Time,
+  room: Room,
   sequence: Sequence? = none,
-  has_room: Bool = true,
 ) -> Status {
   spec is_stale = sequence is some(number)
     and old state.orders.row(id)?.sequence is some(highest)
@@ -163,7 +169,7 @@ pub fn reschedule(
 
   // The order starts over. Nobody holds it until its new first wave, which may be at once.
   claim if succeeds and old state.orders.row(id)?.delivery.ready_at != ready_at {
-    if has_room and ready_at <= now + setup.lead_seconds {
+    if room is :enough and ready_at <= now + setup.lead_seconds {
       is_widened(state, setup, id, now, from: 0)
     } else {
       (every name: Name { state.offers.row((name, id)) is none })
@@ -208,7 +214,7 @@ pub fn reschedule(
   }
 
   end_offers_for(edit state, id)
-  start_waves(edit state, setup, id, revised, now, has_room)
+  start_waves(edit state, setup, id, revised, now, room)
   :open
 }
 
@@ -220,34 +226,48 @@ fn start_waves(
   id: OrderId,
   take order: Order,
   now: Time,
-  has_room: Bool = true,
+  room: Room,
 ) {
   proved require order.status is :open
 
   first_wave = (order.delivery.ready_at else now) - setup.lead_seconds
   state.orders.put(id, Order { ..order, audience: 0, next_wave: first_wave })
-  if first_wave <= now and has_room { send_wave(edit state, setup, id, now) }
+  if first_wave <= now and room.allows_a_wave() { send_wave(edit state, setup, id, now) }
 }
 
-// Does what's due for an order, if anything still is.
-pub fn advance(edit state: State, setup: Setup, id: OrderId, now: Time) {
+pub type Step = wave | expire | forget
+
+// What's due for an order and can be done now, if anything.
+pub fn next_step(state: State, id: OrderId, now: Time, room: Room) -> Step? {
+  order = try state.orders.get(id)
+  if order.status is not :open {
+    return if now >= order.forget_at() { :forget } else { none }
+  }
+
+  if now > order.delivery.deliver_by { return :expire }
+  if now >= order.next_wave and room.allows_a_wave() { :wave } else { none }
+}
+
+// Takes an order's next step, if it still has one.
+pub fn advance(edit state: State, setup: Setup, id: OrderId, now: Time, room: Room) {
   // An open order stays open through its deadline, and expires after it.
   claim if old state.orders.row(id) is some(was) and was.status is :open {
     state.orders.row(id)?.status
       == if now <= was.delivery.deliver_by { Status.open } else { Status.expired }
   }
 
-  // No wave comes early.
+  // No wave comes early, or without room for its offers.
   claim if old state.orders.row(id) is some(was)
       and was.status is :open
-      and now < was.next_wave
+      and (now < was.next_wave or room is :short)
       and now <= was.delivery.deliver_by {
     identical(state, old state)
   }
 
-  // A wave that's due goes out, and those who hold a standing offer keep it.
+  // Any other wave that's due goes out, and those who hold a standing offer keep it.
   claim if old state.orders.row(id) is some(was)
       and was.status is :open
+      and room is :enough
       and was.next_wave <= now <= was.delivery.deliver_by {
     is_widened(state, setup, id, now, from: was.audience) and every key: (Name, OrderId) {
       if old state.offers.row(key) is some(offer) and now <= offer.claim_by {
@@ -263,13 +283,11 @@ pub fn advance(edit state: State, setup: Setup, id: OrderId, now: Time) {
   claim identical(state.shifts, old state.shifts)
   claim if old state.offers_fit() { state.offers_fit() }
 
-  order = state.orders.get(id) else return
-  if order.status is not :open {
-    if now >= order.forget_at() { forget(edit state, id) }
-  } else if now > order.delivery.deliver_by {
-    close(edit state, id, :expired)
-  } else if now >= order.next_wave {
-    send_wave(edit state, setup, id, now)
+  step = next_step(state, id, now, room) else return
+  match step {
+    :wave => send_wave(edit state, setup, id, now)
+    :expire => close(edit state, id, :expired)
+    :forget => forget(edit state, id)
   }
 }
 

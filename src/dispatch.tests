@@ -1,3 +1,4 @@
+import error
 import ./couriers { Courier }
 import ./routes { Route }
 import ./samples
@@ -19,6 +20,7 @@ fn try_publish(
     ticket,
     Delivery { ..delivery, deliver_by: by, ready_at },
     0,
+    room: :enough,
   )
 }
 
@@ -58,14 +60,34 @@ test "an order that's held back counts towards the quota" {
 test "an order can be rescheduled through its deadline, whatever the timer or the quota says" {
   setup = Setup { wave_size: 1, wave_seconds: 10, lead_seconds: 600 }
   var state = state_with(1000, :open)
-  expect reschedule(edit state, setup, "luigi/1", 50, 101) fails :expired
-  expect reschedule(edit state, setup, "luigi/1", 101, 101) fails :expired
-  expect reschedule(edit state, setup, "luigi/1", 50, 100) is :open
+  expect reschedule(edit state, setup, "luigi/1", 50, 101, room: :enough) fails :expired
+  expect reschedule(edit state, setup, "luigi/1", 101, 101, room: :enough) fails :expired
+  expect reschedule(edit state, setup, "luigi/1", 50, 100, room: :enough) is :open
 
   // Once it has expired, a clock that's set back doesn't reopen it.
-  advance(edit state, setup, "luigi/1", 101)
-  expect reschedule(edit state, setup, "luigi/1", 60, 99) fails :expired
-  expect reschedule(edit state, setup, "luigi/1", 50, 101) is :expired
+  advance(edit state, setup, "luigi/1", 101, room: :enough)
+  expect reschedule(edit state, setup, "luigi/1", 60, 99, room: :enough) fails :expired
+  expect reschedule(edit state, setup, "luigi/1", 50, 101, room: :enough) is :expired
+}
+
+test "with no room for offers, a new order fails and a wave waits, but retries and expiries go on" {
+  setup = Setup { wave_size: 1, wave_seconds: 10, lead_seconds: 600 }
+  var state = state_with(1, :open)
+  expect publish(edit state, setup, "luigi", "0", delivery, 0, room: :short) is :open
+
+  // That comes before any other reason, such as that it's too late.
+  now: Time = each(0, 101)
+  expect publish(edit state, setup, "luigi", "new", delivery, now, room: :short) fails error.Error {
+    status: 507,
+    ..,
+  }
+
+  advance(edit state, setup, "luigi/0", 100, room: :short)
+  expect state.order("luigi/0").audience == 0 and state.due_orders(100) == ["luigi/0"]
+  advance(edit state, setup, "luigi/0", 101, room: :short)
+  expect state.order("luigi/0").status is :expired
+  advance(edit state, setup, "luigi/0", 100 + 7 * 86_400, room: :short)
+  expect state.orders.size() == 0
 }
 
 test "with no room for offers, a new time still ends the old ones, and its wave stays due" {
@@ -74,11 +96,11 @@ test "with no room for offers, a new time still ends the old ones, and its wave 
   var state = samples.state_in(samples.street())
   couriers.sign_in(edit state, ann, 0)
   couriers.report(edit state, ann, 0, Route { at: "a", space: 1, stops: [] }, 0)
-  _ = publish(edit state, setup, "luigi", "1", delivery, 0)
+  _ = publish(edit state, setup, "luigi", "1", delivery, 0, room: :enough)
 
-  expect reschedule(edit state, setup, "luigi/1", 30, 1, has_room: false) is :open
+  expect reschedule(edit state, setup, "luigi/1", 30, 1, room: :short) is :open
   expect state.offers.size() == 0 and state.due_orders(1) == ["luigi/1"]
-  advance(edit state, setup, "luigi/1", 2)
+  advance(edit state, setup, "luigi/1", 2, room: :enough)
   expect state.offers.get(("ann", "luigi/1"))?.wait == 28
 }
 
@@ -93,8 +115,8 @@ test "a wave fills the place of an offer that has run out, even if it gets there
     couriers.report(edit state, courier, 0, Route { at: "a", space: 1, stops }, 0)
   }
 
-  _ = publish(edit state, setup, "luigi", "1", delivery, 0)
+  _ = publish(edit state, setup, "luigi", "1", delivery, 0, room: :enough)
   expect state.offers.all().keys() == [("ann", "luigi/1")]
-  advance(edit state, setup, "luigi/1", 10)
+  advance(edit state, setup, "luigi/1", 10, room: :enough)
   expect state.offers.all().keys() == [("bo", "luigi/1"), ("cy", "luigi/1")]
 }

@@ -1,5 +1,4 @@
 // Serves a restaurant that has signed in, and tells it how each of its orders ends.
-import error
 import json
 import server/listener
 import server/rules
@@ -49,24 +48,22 @@ fn respond(setup: Setup, name: Str, request: RestaurantRequest) -> Message {
   match request {
     :publish(order) => {
       id = orders.order_id(name, order.id)
-      if not (memory.has_room_for_offers() or database.state().orders.has(id)) {
-        fail error.new(507, "there's no memory for more offers")
-      }
-
+      room = memory.room_for_offers()
       DataFolder.fail_if_swapped()
       status = database.change(rules.no_caller(), (state, tx) => {
-        dispatch.publish(edit state, setup, name, order.id, order.delivery, clock.time_of(tx.now))
+        now = clock.time_of(tx.now)
+        dispatch.publish(edit state, setup, name, order.id, order.delivery, now, room)
       })
 
       protocol.status_of(id, status)
     }
     :reschedule(wanted) => {
       id = orders.order_id(name, wanted.id)
-      has_room = memory.has_room_for_offers()
+      room = memory.room_for_offers()
       DataFolder.fail_if_swapped()
       status = database.change(rules.no_caller(), (state, tx) => {
         now = clock.time_of(tx.now)
-        dispatch.reschedule(edit state, setup, id, wanted.ready_at, now, wanted.sequence, has_room)
+        dispatch.reschedule(edit state, setup, id, wanted.ready_at, now, room, wanted.sequence)
       })
 
       protocol.status_of(id, status)

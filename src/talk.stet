@@ -17,6 +17,9 @@ pub const options: listener.Options = listener.Options {
   shutdown_timeout: 4s,
   request_read_timeout: 30s,
   files_per_connection: 0,
+
+  // The listener only gives half of the memory limit to connections, so this takes one for each
+  // 128 KB, which is the figure in README.md.
   memory_per_connection: 64 << 10,
 }
 

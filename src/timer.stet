@@ -1,13 +1,14 @@
 // Does the work that falls due with time. What's due is read from the State, so it survives a
 // restart.
+import error
 import tasks
 import server/rules
 import ./clock { Time }
-import ./couriers
+import ./couriers { Courier }
 import ./dispatch
 import ./memory
 import ./offers
-import ./orders { OrderId }
+import ./orders { Name, OrderId }
 import ./shift_guard
 import ./state { database, State }
 import ./waves { Setup }
@@ -22,48 +23,44 @@ const max_changes_at_once = 8
 // can't delay them.
 pub fn run(setup: Setup) {
   _ = tasks.all(
-    () => repeat(
-      (state, now) => state.due_orders(now),
-      (state, id, now) => dispatch.advance(edit state, setup, id, now),
-      must_wait: is_wave_without_room,
-    ),
-    () => repeat(
-      (state, now) => state.lapsed_offers(now),
-      (state, key, now) => offers.renew_offer(edit state, key.0, key.1, now),
-    ),
-    () => repeat(
-      (state, _) => shift_guard.departed(state),
-      (state, courier, _) => couriers.sign_out(edit state, courier),
-    ),
+    () => repeat((state, now) => state.due_orders(now), id => advance_order(setup, id)),
+    () => repeat((state, now) => state.lapsed_offers(now), ((name, id)) => renew_offer(name, id)),
+    () => repeat((state, _) => shift_guard.departed(state), end_shift),
   )
 }
 
-// Expiring or forgetting an order frees memory, so only a wave waits for it.
-fn is_wave_without_room(id: OrderId) -> Bool {
-  order = database.state().orders.get(id) else return false
-  order.status is :open
-    and clock.time_of(Clock.now()) <= order.delivery.deliver_by
-    and not memory.has_room_for_offers()
+fn advance_order(setup: Setup, id: OrderId) {
+  room = memory.room_for_offers()
+
+  // A wave that waits is due at every tick, and thousands of empty changes would be slow.
+  if dispatch.next_step(database.state(), id, clock.time_of(Clock.now()), room) is none { return }
+  change((state, now) => dispatch.advance(edit state, setup, id, now, room))
 }
 
-// Makes a change for each key that's due. One that fails or has to wait is still due, so it's tried
+fn renew_offer(name: Name, id: OrderId) {
+  change((state, now) => offers.renew_offer(edit state, name, id, now))
+}
+
+fn end_shift(courier: Courier) { change((state, _) => couriers.sign_out(edit state, courier)) }
+
+// A panic only ends this one change.
+fn change(apply: pure fn(edit State, Time) uses nothing) {
+  tasks.isolated(() => database.change(rules.no_caller(), (state, tx) => {
+    apply(edit state, clock.time_of(tx.now))
+  }))
+}
+
+// Takes a step for each key that's due. One that fails or has to wait is still due, so it's tried
 // again.
 fn repeat<K: Copy + Owned>(
   due: fn(State, Time) -> List<K>,
-  apply: pure fn(edit State, K, Time) uses nothing,
-  must_wait: fn(K) -> Bool = never_waits,
+  step: concurrent fn(K) fails error.Error | tasks.StopReport,
 ) {
   while tasks.sleep(tick) is :woke {
     keys = due(database.state(), clock.time_of(Clock.now()))
     failures = tasks
       .map(keys, max_tasks: max_changes_at_once, key => {
-        if must_wait(key) { return none }
-        tasks.isolated(() => database.change(rules.no_caller(), (state, tx) => {
-          apply(edit state, key, clock.time_of(tx.now))
-        })) catch e {
-          return "{e}"
-        }
-
+        step(key) catch e { return "{e}" }
         none
       })
       .filter_map(failure => failure)
@@ -74,5 +71,3 @@ fn repeat<K: Copy + Owned>(
     }
   }
 }
-
-fn never_waits<K>(_key: K) -> Bool { false }
