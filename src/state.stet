@@ -1,5 +1,7 @@
-// The broker's tables, and the rules that every change to them has to follow.
-import server/saved_state
+// The broker's tables. state_rules.stet has the rules that every change to them has to follow.
+part state_rules
+
+import server/saved_state { Tx }
 import server/store
 import ./city { City, Place }
 import ./clock { Time }
@@ -76,165 +78,6 @@ pub type State {
 pub State is store.Tables
 
 pub const database = saved_state.Database<State>.new()
-
-pub State is saved_state.Stored {
-  // This runs after every change, and nothing is saved if a rule is broken.
-  fn rules(before: State, after: State, edit tx: saved_state.Tx) {
-    now = clock.time_of(tx.now)
-    is_final = after.orders.all_changes(before.orders, (_, earlier, later) => {
-      match (earlier, later) {
-        (none, _) => true
-        (some(was), none) => was.status is not :open and now > was.delivery.deliver_by
-        (some(was), some(order)) => was.status is :open
-          and order.delivery == Delivery { ..was.delivery, ready_at: order.delivery.ready_at }
-      }
-    })
-
-    kept_is_final =
-      tx.keeps_rule("an order's trip and outcome are final, and outlast its deadline", is_final)
-    proved require kept_is_final
-
-    // The revision is what tells the offers on the new time from those on the old one.
-    is_revised = after.orders.all_changes(before.orders, (_, earlier, later) => {
-      match (earlier, later) {
-        (some(was), some(order)) => if order.delivery.ready_at == was.delivery.ready_at {
-          order.revision == was.revision
-        } else {
-          was.status is :open and order.status is :open and order.revision > was.revision
-        }
-        else => true
-      }
-    })
-
-    kept_is_revised =
-      tx.keeps_rule("a ready time only changes on an open order, as a new revision", is_revised)
-    proved require kept_is_revised
-
-    // This is why a request that has been superseded stays so.
-    sequence_rises = after.orders.all_changes(before.orders, (_, earlier, later) => {
-      match (earlier?.sequence, later) {
-        (some(was), some(order)) => order.sequence is some(sequence) and sequence >= was
-        else => true
-      }
-    })
-
-    kept_sequence_rises = tx.keeps_rule("an order's sequence never falls", sequence_rises)
-    proved require kept_sequence_rises
-
-    // Orders that were saved before this rule may be due much later.
-    is_due_soon = after.orders.all_changes(before.orders, (_, earlier, later) => {
-      earlier is not none or later is not some(order) or order.delivery.deliver_by <= now + 86_400
-    })
-
-    kept_is_due_soon = tx.keeps_rule("a new order is due within a day", is_due_soon)
-    proved require kept_is_due_soon
-
-    has_run_out = after.orders.all_changes(before.orders, (_, _, later) => {
-      later is not some(order) or order.status is not :expired or now > order.delivery.deliver_by
-    })
-
-    kept_has_run_out = tx.keeps_rule("an order only expires after its deadline", has_run_out)
-    proved require kept_has_run_out
-
-    was_offered = after.orders.all_changes(before.orders, (id, _, later) => {
-      later?.status is not some(:won(winner)) or before.offers.has((winner, id))
-    })
-
-    kept_was_offered =
-      tx.keeps_rule("an order is only won by a courier who held an offer", was_offered)
-    proved require kept_was_offered
-
-    // These two are why a report that was written before a win is refused ever after.
-    win_is_counted = after.orders.all_changes(before.orders, (_, _, later) => {
-      later?.status is not some(:won(winner)) or after.win_count(winner) > before.win_count(winner)
-    })
-
-    kept_win_is_counted = tx.keeps_rule("a win raises the winner's count", win_is_counted)
-    proved require kept_win_is_counted
-
-    count_rises = after.records.all_changes(before.records, (name, _, _) => {
-      after.win_count(name) > before.win_count(name)
-    })
-
-    kept_count_rises = tx.keeps_rule("a record only changes as its count rises", count_rises)
-    proved require kept_count_rises
-
-    decline_is_kept = after.declines.all_changes(before.declines, (key, _, later) => {
-      later is not none or not after.orders.has(key.0)
-    })
-
-    kept_decline_is_kept =
-      tx.keeps_rule("a decline is kept for as long as its order", decline_is_kept)
-    proved require kept_decline_is_kept
-
-    decline_ends_offer = after.declines.all_changes(before.declines, (key, _, later) => {
-      later is none or not after.offers.has((key.1, key.0))
-    })
-
-    kept_decline_ends_offer =
-      tx.keeps_rule("a decline ends the courier's offer", decline_ends_offer)
-    proved require kept_decline_ends_offer
-
-    may_be_asked = after.offers.all_changes(before.offers, (key, _, later) => {
-      later is none or after.may_ask(key.0, key.1)
-    })
-
-    kept_may_be_asked =
-      tx.keeps_rule("an offer is for an open order that the courier hasn't declined", may_be_asked)
-    proved require kept_may_be_asked
-
-    // These two are why nobody is offered an order before its first wave's time.
-    is_held_back = after.orders.all_changes(before.orders, (_, earlier, later) => {
-      match (earlier, later) {
-        (some(was), some(order)) => was.has_had_a_wave()
-          or order.revision != was.revision
-          or now >= was.next_wave
-          or (not order.has_had_a_wave() and order.next_wave == was.next_wave)
-        else => true
-      }
-    })
-
-    kept_is_held_back = tx.keeps_rule("only a new ready time moves a first wave", is_held_back)
-    proved require kept_is_held_back
-
-    follows_a_wave = after.offers.all_changes(before.offers, (key, earlier, later) => {
-      order = after.orders.get(key.1)
-      is_new = earlier is none or order?.revision != before.orders.get(key.1)?.revision
-      later is none or not is_new or order?.has_had_a_wave() == true
-    })
-
-    kept_follows_a_wave =
-      tx.keeps_rule("no offer comes before its order's first wave", follows_a_wave)
-    proved require kept_follows_a_wave
-
-    is_dated = after.offers.all_changes(before.offers, (_, earlier, later) => {
-      later is not some(offer) or later == earlier or offer.made_at == now
-    })
-
-    kept_is_dated = tx.keeps_rule("an offer's terms are worked out from the present time", is_dated)
-    proved require kept_is_dated
-
-    stays_later = after.shifts.all_changes(before.shifts, (_, earlier, later) => {
-      earlier is not some(was) or later is not some(shift) or shift.session >= was.session
-    })
-
-    kept_stays_later = tx.keeps_rule("a shift never passes to an earlier connection", stays_later)
-    proved require kept_stays_later
-
-    // These are only proved, since they can't be tested quickly.
-    if not tx.skips_proof {
-      proved require if before.offers_fit() { after.offers_fit() }
-      proved require every id: OrderId { after.win_is_safe(before, id, now) }
-      proved require every name: Name {
-        every id: OrderId { after.passes_nobody_over(before, name, id, now) }
-      }
-
-      proved require if before.city_row() is some(city) {
-        after.city_row() is some(kept) and identical(kept, city)
-      }
-    }
-  }
-}
 
 // ## Terms for claims
 
@@ -342,19 +185,6 @@ pub spec fn State.passes_nobody_over(
       }
     }
   }
-}
-
-// If this order has been won since `before`, it was added to the winner's route in a way that works
-// if they set out now, and that route was saved.
-spec fn State.win_is_safe(self, before: State, id: OrderId, now: Int) -> Bool {
-  order = @orders.row(id) else return true
-  :won(winner) = order.status else return true
-  if before.orders.row(id)?.status is some(:won(_)) { return true }
-  @city_row() is some(city)
-    and before.shifts.row(winner)?.route is some(earlier)
-    and @shifts.row(winner)?.route is some(later)
-    and @records.row(winner)?.route == later
-    and insertion.is_safe_plan(city, earlier, later, order.delivery, now)
 }
 
 // ## Reading and editing the tables

@@ -1,4 +1,4 @@
-// These tests break each rule in `State.rules` on purpose, which the broker never does.
+// These tests break each of the store's rules on purpose, which the broker never does.
 import ./orders { Delivery, Status }
 
 const offer = Offer { detour: 0, wait: 0, claim_by: 50, made_at: 0, revision: 0 }
