@@ -1,7 +1,7 @@
 // broker --listen HOST:PORT --city FILE --restaurants FILE --couriers FILE [--data DIR]
 //   [--wave-size N] [--wave-seconds N] [--lead-seconds N]
 //
-// Offers each delivery to couriers in widening waves. README.md describes the protocol.
+// Offers each delivery to couriers in widening waves. docs/PROTOCOL.md describes the protocol.
 import cli
 import net
 import serving

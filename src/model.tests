@@ -1,5 +1,5 @@
-// A slow and obvious broker, written from the spec and README.md. It calls none of the real one's
-// code, and works out who holds each offer from scratch after every step.
+// A slow and obvious broker, written from the spec and docs/PROTOCOL.md. It calls none of the real
+// one's code, and works out who holds each offer from scratch after every step.
 import ./city { CityFile }
 import ./clock { Time }
 import ./orders { Delivery }

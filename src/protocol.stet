@@ -1,4 +1,5 @@
-// The messages. Each is one line of JSON, whose "type" says which it is. README.md describes them.
+// The messages. Each is one line of JSON, whose "type" says which it is. docs/PROTOCOL.md describes
+// them.
 import json { Json }
 import ./clock { Time }
 import ./orders { Delivery, Name, OrderId, Sequence, Status, Ticket }

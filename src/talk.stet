@@ -19,7 +19,7 @@ pub const options: listener.Options = listener.Options {
   files_per_connection: 0,
 
   // The listener only gives half of the memory limit to connections, so this takes one for each
-  // 128 KB, which is the figure in README.md.
+  // 128 KB, which is the figure in docs/OPERATING.md.
   memory_per_connection: 64 << 10,
 }
 

@@ -1,8 +1,8 @@
 #!/usr/bin/env python3
-"""Gives the built broker just the memory that README.md allows, which has to be enough.
+"""Gives the built broker just the memory that docs/OPERATING.md allows, which has to be enough.
 
 It fills the broker with each kind of thing that takes memory, and restarts it on those that are
-saved. The figures are read from README.md's table.
+saved. The figures are read from that page's table.
 
 Usage: allowance.py [SCALE], with PROGRAM and PORT set.
 """
@@ -10,7 +10,7 @@ import hashlib, math, os, pathlib, re, sys, tempfile, time
 from harness import Client, allow_many_connections, run_broker, write_files
 
 SCALE = int(sys.argv[1]) if len(sys.argv) > 1 else 1
-README = (pathlib.Path(__file__).resolve().parent.parent / "README.md").read_text()
+PAGE = (pathlib.Path(__file__).resolve().parent.parent / "docs/OPERATING.md").read_text()
 UNITS = {"byte": 1, "bytes": 1, "KB": 1 << 10, "MB": 1 << 20}
 
 # How the row for each count begins.
@@ -28,7 +28,7 @@ ROWS = {
 
 
 def allowance(counts):
-    rows = re.findall(r"^\| (\d+) (bytes?|KB|MB) \| (.*)", README, re.MULTILINE)
+    rows = re.findall(r"^\| (\d+) (bytes?|KB|MB) \| (.*)", PAGE, re.MULTILINE)
     return sum(
         count * int(number) * UNITS[unit]
         for kind, count in counts.items()
