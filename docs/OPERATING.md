@@ -33,6 +33,8 @@ Data from an earlier release opens, and its orders keep their deadlines, however
 - If the data needs no backup, as in a trial, set `BACKUP_SENT=none`.
 - Otherwise run `stet release --verify` and then `stet deploy backup`. That writes out/backup, a tool that copies the data while the broker runs. Run `out/backup send` regularly to get copies off the machine, and set `BACKUP_SENT` to the folder where it writes its receipt. The broker then warns if the latest backup is older than `BACKUP_MAX_LAG`, which is 26 hours by default, and won't start on data that's behind its backup.
 
+out/backup needs Stet's extra tools, which are a separate download. Without them, stop the broker, copy the whole `--data` folder to another machine, and start it again. The broker doesn't know of such a copy, so the message stays.
+
 ## Memory
 Add these up, with 1,024 bytes to a KB and 1,024 KB to an MB:
 
